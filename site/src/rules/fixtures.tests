@@ -1,7 +1,9 @@
 // Values that the tests of the rules share.
 import time { Date }
+import ./debt { Debt }
+import ./money { Amount }
 import ./period { Period }
-import ./scheme { Scheme }
+import ./scheme { Kind, Scheme }
 
 pub fn date(text: Str) -> Date { Date.parse(text) else panic("that isn't a date") }
 
@@ -12,4 +14,9 @@ pub fn span(first: Str, last: Str) -> Period { Period { first: date(first), last
 // Its window for wages opens on January 1, 2026.
 pub fn june_scheme() -> Scheme {
   Scheme { filed_on: date("2026-06-30"), claims_due: date("2026-09-30") }
+}
+
+// A claim that's inside every window, and was lodged in time.
+pub fn debt_for(kind: Kind, amount: Amount, creditor: Str = "ann") -> Debt {
+  Debt { creditor, kind, amount, period: day("2026-06-01"), lodged_on: date("2026-07-15") }
 }

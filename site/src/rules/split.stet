@@ -1,0 +1,99 @@
+// Splits one claim. Rejections come off first, then the offset, the security and the priority, and
+// whatever is left is ordinary or deferred.
+import ./debt { Debt }
+import ./money { Amount, Usd, fraction_of }
+import ./scheme { Class, Scheme }
+
+// What's left for a claim, after older claims have drawn on the same things.
+pub data Allowance { offset: Amount = 0, security: Amount = 0, cap: Amount? = none }
+
+// `over_cap` would have had priority but for the cap. It ranks with `ordinary`.
+pub data Split {
+  disputed: Amount = 0,
+  after_filing: Amount = 0,
+  offset: Amount = 0,
+  secured: Amount = 0,
+  priority: Amount = 0,
+  over_cap: Amount = 0,
+  ordinary: Amount = 0,
+  deferred: Amount = 0,
+}
+
+pub fn Split.rejected(self) -> Usd { @disputed + @after_filing }
+
+pub fn Split.unsecured(self) -> Usd { @priority + @over_cap + @ordinary + @deferred }
+
+// Why a claim has to wait behind the ordinary ones.
+pub type Deferral = insider | penalty | late
+
+pub fn deferral_of(debt: Debt, is_insider: Bool, scheme: Scheme) -> Deferral? {
+  if is_insider { return :insider }
+  if debt.kind == :penalty { return :penalty }
+  if debt.lodged_on > scheme.claims_due { return :late }
+  none
+}
+
+pub fn split_debt(debt: Debt, deferral: Deferral?, left: Allowance, scheme: Scheme) -> Split {
+  claim result.rejected() + result.offset + result.secured + result.unsecured() == debt.amount
+  claim result.disputed == debt.disputed
+  claim result.offset == min(left.offset, debt.amount - result.rejected())
+  claim result.secured == min(left.security, result.secured + result.unsecured())
+  claim if left.cap is some(cap) {
+    result.priority == min(cap, result.priority + result.over_cap)
+  } else {
+    result.over_cap == 0
+  }
+
+  claim if not debt.kind.best_class.is_priority { result.priority == 0 }
+  claim if scheme.priority_days(debt.kind.best_class, debt.period) == 0 { result.priority == 0 }
+
+  // A debt from before the filing is only rejected as far as it's disputed.
+  claim if debt.period.days_after(scheme.filed_on) == 0 { result.after_filing == 0 }
+
+  // Only the cap can cost a claim its priority, if it's inside the window and isn't deferred.
+  claim if deferral is none and scheme.window(debt.kind.best_class) is some(days) {
+    scheme.filed_on.day_number() - debt.period.first.day_number() > days
+      or result.unsecured() == result.priority + result.over_cap
+  }
+
+  admitted = debt.amount - debt.disputed
+  after_filing = part_for_days(debt, rejected_days(debt, scheme))
+  offset = min(left.offset, admitted - after_filing)
+  secured = min(left.security, admitted - after_filing - offset)
+  unsecured = admitted - after_filing - offset - secured
+
+  // The offset and the security settle the oldest days first, which leaves those in the window.
+  qualifying = min(unsecured, part_in_window(debt, deferral, scheme))
+  priority = min(qualifying, left.cap else qualifying)
+  rest = unsecured - qualifying
+
+  Split {
+    disputed: debt.disputed,
+    after_filing,
+    offset,
+    secured,
+    priority,
+    over_cap: qualifying - priority,
+    ordinary: if deferral is none { rest } else { 0 },
+    deferred: if deferral is none { 0 } else { rest },
+  }
+}
+
+fn rejected_days(debt: Debt, scheme: Scheme) -> Int {
+  if debt.kind == :costs { 0 } else { debt.period.days_after(scheme.filed_on) }
+}
+
+fn part_in_window(debt: Debt, deferral: Deferral?, scheme: Scheme) -> Amount {
+  // Work on the case goes on after the deadline for claims, so it can't be late.
+  is_excused = deferral == some(:late) and debt.kind == :costs
+  if deferral is not none and not is_excused { return 0 }
+
+  // Both parts are measured from the end of the period, so rounding leaves no cent between them.
+  rejected = rejected_days(debt, scheme)
+  in_window = scheme.priority_days(debt.kind.best_class, debt.period)
+  part_for_days(debt, in_window + rejected) - part_for_days(debt, rejected)
+}
+
+fn part_for_days(debt: Debt, days: Int) -> Amount {
+  fraction_of(debt.amount - debt.disputed, days, debt.period.days())
+}
