@@ -1,5 +1,6 @@
 // Values that the tests of the rules share.
 import time { Date }
+import ./case { Case, Creditor, Details }
 import ./debt { Debt }
 import ./money { Amount }
 import ./period { Period }
@@ -19,4 +20,12 @@ pub fn june_scheme() -> Scheme {
 // A claim that's inside every window, and was lodged in time.
 pub fn debt_for(kind: Kind, amount: Amount, creditor: Str = "ann") -> Debt {
   Debt { creditor, kind, amount, period: day("2026-06-01"), lodged_on: date("2026-07-15") }
+}
+
+pub fn case_with(free_money: Amount) -> Case {
+  Case(Details { company: "Acme", accountant: "Bea Count", free_money, scheme: june_scheme() })
+}
+
+pub fn lodge(edit case: Case, debt: Debt, owes_company: Amount = 0) {
+  _ = case.record(none, Creditor { name: debt.creditor, owes_company }, debt)
 }

@@ -1,0 +1,47 @@
+import ./fixtures { case_with, debt_for, lodge }
+
+expect creditor_key("  Acme,  INC. ") == creditor_key("acme inc")
+expect creditor_key("Ann Lee") != creditor_key("Anna Lee")
+
+test "a removed claim's number isn't used again, and its creditor goes with their last claim" {
+  var case = case_with(0)
+  lodge(edit case, debt_for(:wages, 1))
+  lodge(edit case, debt_for(:wages, 2))
+  case.remove_debt(2)
+  expect case.creditors.keys() == ["ann"]
+  case.remove_debt(1)
+  lodge(edit case, debt_for(:wages, 3, creditor: "bo"))
+  expect case.creditors.keys() == ["bo"] and case.debts.keys() == [3]
+}
+
+test "a new name reaches all of a creditor's claims, and nobody else's" {
+  var case = case_with(0)
+  for creditor in ["ann", "bo", "ann"] { lodge(edit case, debt_for(:wages, 1, creditor)) }
+  case.rename_creditor("ann", Creditor { name: "Anne" })
+  expect case.debts.map((_, debt) => case.creditor_of(debt).name) == ["Anne", "bo", "Anne"]
+}
+
+test "property can't be removed while it's pledged" {
+  var case = case_with(0)
+  van = case.set_property(none, Property { name: "Van", value: 900 })
+  lodge(edit case, Debt { ..debt_for(:loan, 100), property: van })
+  case.remove_property(van)
+  expect case.properties.has(van)
+  case.remove_debt(1)
+  case.remove_property(van)
+  expect case.properties.is_empty()
+}
+
+test "a case reads back from JSON, unless it has been made inconsistent" {
+  var case = case_with(5)
+  lodge(edit case, debt_for(:wages, 100))
+  text = json.encode(case)
+  expect json.try_decode<Case>(text) == case
+  (good, bad) = each(
+    (`"creditor":"ann"`, `"creditor":"bo"`),
+    (`"name":"ann"`, `"name":"bo"`),
+    (`"disputed":0.00`, `"disputed":100.01`),
+    (`"next_number":2`, `"next_number":1`),
+  )
+  expect json.try_decode<Case>(text.replace(good, bad)) is none
+}
