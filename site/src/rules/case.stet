@@ -55,7 +55,13 @@ pub fn Case.creditor_of(self, debt: Debt) -> read Creditor {
   @creditors.get(debt.creditor) else panic("every claim has a creditor")
 }
 
-pub fn Case.property_of(self, debt: Debt) -> read Property? { @properties.get(try debt.property) }
+pub fn Case.debt(self, number: Int) -> read Debt {
+  @debts.get(number) else panic("no claim has this number")
+}
+
+pub fn Case.property(self, id: Int) -> read Property {
+  @properties.get(id) else panic("no property has this id")
+}
 
 pub fn Case.is_pledged(self, id: Int) -> Bool { @debts.any((_, debt) => debt.property == some(id)) }
 

@@ -1,0 +1,132 @@
+// Ranks all the claims in a case. A creditor's offset and caps, and a property's value, are shared
+// among several claims, and the oldest debt draws on them first.
+import ./case { Case }
+import ./debt { Debt }
+import ./money { Usd }
+import ./scheme { Class }
+import ./split { Allowance, Deferral, Split, deferral_of, split_debt }
+
+// `left` is what the older claims had left for this one.
+pub type Ranked {
+  pub readonly number: Int,
+  pub readonly debt: Debt,
+  pub readonly deferral: Deferral?,
+  pub readonly left: Allowance,
+  pub readonly split: Split,
+}
+  // The rejected, offset and ranked parts add up to the claim.
+  claim @split.rejected() + @split.offset + @split.secured + @split.unsecured() == @debt.amount
+  claim @debt.kind.best_class.is_priority or @split.priority == 0
+
+// How much of the claim ranks in a class.
+pub fn Ranked.in_class(self, class: Class) -> Usd {
+  match class {
+    :ordinary => @split.over_cap + @split.ordinary
+    :deferred => @split.deferred
+    else => if class == @debt.kind.best_class { @split.priority } else { 0 }
+  }
+}
+
+pub spec fn priority_total(claims: [Ranked], creditor: Text, class: Class) -> Int {
+  claims.sum(it => {
+    is_counted = it.debt.creditor == creditor and it.debt.kind.best_class == class
+    if is_counted { it.split.priority.units } else { 0 }
+  })
+}
+
+pub spec fn offset_total(claims: [Ranked], creditor: Text) -> Int {
+  claims.sum(it => if it.debt.creditor == creditor { it.split.offset.units } else { 0 })
+}
+
+pub spec fn secured_total(claims: [Ranked], property: Int) -> Int {
+  claims.sum(it => if it.debt.property == some(property) { it.split.secured.units } else { 0 })
+}
+
+pub fn rank(case: Case) -> List<Ranked> {
+  // Every claim is ranked, once.
+  claim is_permutation(result.map(it => it.number), case.debts.keys())
+  claim every it in result { case.debts.get(it.number) == it.debt }
+
+  // No creditor gets more than one cap, however many claims they make.
+  claim every creditor: Text {
+    priority_total(result, creditor, :wages) <= case.details.scheme.wage_cap.units
+      and priority_total(result, creditor, :deposits) <= case.details.scheme.deposit_cap.units
+  }
+
+  // No debt to the company is offset twice, and no property secures more than it's worth.
+  claim every key, it in case.creditors { offset_total(result, key) <= it.owes_company.units }
+  claim every id, it in case.properties { secured_total(result, id) <= it.value.units }
+
+  var tally = Tally {}
+  order = oldest_first(case)
+  for at, number in order {
+    invariant tally.claims.map(it => it.number) == order[..at]
+    invariant tally.is_within_limits(case)
+
+    tally.add(rank_next(number, tally, case))
+  }
+
+  tally.claims
+}
+
+fn oldest_first(case: Case) -> List<Int> {
+  case.debts.keys().sorted_by(number => (case.debt(number).period.first.day_number(), number))
+}
+
+fn rank_next(number: Int, older: Tally, case: Case) -> Ranked {
+  debt = case.debt(number)
+  scheme = case.details.scheme
+  deferral = deferral_of(debt, case.creditor_of(debt).is_insider, scheme)
+  left = older.allowance_for(debt, case)
+  Ranked { number, debt, deferral, left, split: split_debt(debt, deferral, left, scheme) }
+}
+
+// The claims that have been ranked so far, with running totals of what they've drawn.
+type Tally {
+  claims: List<Ranked> = [],
+  offsets: Map<Text, Usd> = Map(),
+  securities: Map<Int, Usd> = Map(),
+  priorities: Map<(Text, Class), Usd> = Map(),
+}
+  claim every creditor: Text { @offset(creditor).units == offset_total(@claims, creditor) }
+  claim every property: Int { @secured(property).units == secured_total(@claims, property) }
+  claim every creditor: Text {
+    every class: Class {
+      @priority(creditor, class).units == priority_total(@claims, creditor, class)
+    }
+  }
+
+fn Tally.offset(self, creditor: Text) -> Usd { @offsets.get(creditor) else 0 }
+
+fn Tally.secured(self, property: Int) -> Usd { @securities.get(property) else 0 }
+
+fn Tally.priority(self, creditor: Text, class: Class) -> Usd {
+  @priorities.get((creditor, class)) else 0
+}
+
+fn Tally.add(edit self, ranked: Ranked) {
+  (debt, split) = (ranked.debt, ranked.split)
+  @offsets.get_or_insert(debt.creditor, 0) += split.offset
+  if debt.property is some(id) { @securities.get_or_insert(id, 0) += split.secured }
+  @priorities.get_or_insert((debt.creditor, debt.kind.best_class), 0) += split.priority
+  @claims.push(ranked)
+}
+
+fn Tally.allowance_for(self, debt: Debt, case: Case) -> Allowance {
+  class = debt.kind.best_class
+  var left = Allowance { offset: case.creditor_of(debt).owes_company - @offset(debt.creditor) }
+  if debt.property is some(id) { left.security = case.property(id).value - @secured(id) }
+  if case.details.scheme.cap(class) is some(cap) {
+    left.cap = cap - @priority(debt.creditor, class)
+  }
+
+  left
+}
+
+spec fn Tally.is_within_limits(self, case: Case) -> Bool {
+  scheme = case.details.scheme
+  (every key: Text { @priority(key, :wages) <= scheme.wage_cap })
+    and (every key: Text { @priority(key, :deposits) <= scheme.deposit_cap })
+    and (every key, creditor in case.creditors { @offset(key) <= creditor.owes_company })
+    and (every id, property in case.properties { @secured(id) <= property.value })
+}
