@@ -1,0 +1,10 @@
+// The case that's open. It's saved in the browser, and is only changed through this file.
+import storage
+import ./rules/estimate { estimate_case }
+import ./sample { sample_case }
+
+// An accountant's work mustn't be lost if the browser is killed, which is what :unsent is for.
+live saved = storage.slot("case", sample_case(), area: :unsent)
+
+pub live case = @saved.value
+pub live estimate = estimate_case(@case)
