@@ -1,0 +1,129 @@
+// Says why each slice ranks where it does. The page and the letter use the same sentences.
+import ../rules/case { Case }
+import ../rules/estimate { Estimate, Slice }
+import ../rules/money { Usd }
+import ../rules/place { Place }
+import ../rules/ranking { Ranked }
+import ../rules/scheme { Class, Scheme }
+import ./figures { date_text, dollars, percent }
+
+// Explains a place at which the claim has a slice.
+pub fn why_ranked(ranked: Ranked, place: Place, case: Case) -> Text {
+  scheme = case.details.scheme
+  sentences: List<Text> = match place {
+    :offset => why_offset(ranked, case)
+    :secured => why_secured(ranked, case)
+    :general(:ordinary) => why_unsecured(ranked) + why_ordinary(ranked, scheme)
+    :general(:deferred) => why_unsecured(ranked) + [why_deferred(ranked, scheme)]
+    :general(class) => why_unsecured(ranked) + why_priority(ranked, class, scheme)
+    :rejected => why_rejected(ranked, scheme)
+  }
+
+  sentences.join(" ")
+}
+
+// Explains what a slice is expected to be paid. It's none for one that isn't waiting for money.
+pub fn why_paid(slice: Slice, estimate: Estimate) -> Text? {
+  if slice.place == :secured { return "It is paid from the sale of the property." }
+  :general(class) = slice.place else return none
+  total = estimate.total_at(slice.place)
+  name = "class {class.rank()} of {Class.all.size}"
+  if total.paid == total.amount { return "The general fund covers {name} in full." }
+  if total.paid == 0 {
+    return "The general fund has nothing left when it reaches {name}."
+  }
+
+  "The general fund has {dollars(total.paid)} left for the {dollars(total.amount)} in {name}, "
+    + "so each claim there gets {percent(total.paid, total.amount)}."
+}
+
+// Names the days on which a debt earns this class's priority.
+pub fn window_text(class: Class, scheme: Scheme) -> Text {
+  days = scheme.window(class) else return "the days after the filing"
+  window = "the {days.with_commas()}-day window"
+  start = scheme.filed_on.plus_days(-days) else return window
+  "{window} from {date_text(start)} to the filing"
+}
+
+fn why_offset(ranked: Ranked, case: Case) -> List<Text> {
+  creditor = case.creditor_of(ranked.debt)
+  sentences: List<Text> = [
+    "{creditor.name} owed the company {dollars(creditor.owes_company)} on the filing date.",
+    "The debts cancel out, so this much is settled without a payment.",
+  ]
+
+  sentences + already_used(creditor.owes_company - ranked.left.offset, "the offset")
+}
+
+fn why_secured(ranked: Ranked, case: Case) -> List<Text> {
+  property = case.property(ranked.debt.property else panic("a secured claim has property"))
+  sentences: List<Text> = [
+    "The company pledged property for this debt: {property.name}, worth {dollars(property.value)}.",
+  ]
+
+  sentences + already_used(property.value - ranked.left.security, "its value")
+}
+
+fn why_unsecured(ranked: Ranked) -> List<Text> {
+  if ranked.debt.property is none {
+    []
+  } else {
+    ["The pledged property doesn’t stretch to this part."]
+  }
+}
+
+fn why_priority(ranked: Ranked, class: Class, scheme: Scheme) -> List<Text> {
+  rule = "{class.title} have priority if they arose in {window_text(class, scheme)}"
+  cap = scheme.cap(class) else return ["{rule}."]
+  sentences: List<Text> = ["{rule}, up to {dollars(cap)} for each creditor."]
+  sentences + already_used(cap - (ranked.left.cap else cap), "that cap")
+}
+
+fn why_ordinary(ranked: Ranked, scheme: Scheme) -> List<Text> {
+  (class, split) = (ranked.debt.kind.best_class, ranked.split)
+  if not class.is_priority { return ["A debt of this kind has no priority."] }
+
+  var sentences = List<Text>()
+  if split.ordinary > 0 {
+    sentences.push("{dollars(split.ordinary)} arose before {window_text(class, scheme)}.")
+  }
+
+  if split.over_cap > 0 and scheme.cap(class) is some(cap) {
+    sentences.push("{dollars(split.over_cap)} is over the priority cap of {dollars(cap)}.")
+    sentences.push("All of a creditor’s claims of this kind share that cap.")
+  }
+
+  sentences
+}
+
+fn why_deferred(ranked: Ranked, scheme: Scheme) -> Text {
+  match ranked.deferral else panic("a deferred claim has a reason") {
+    :insider => "A director’s or an owner’s claim waits behind the ordinary ones."
+    :penalty => "A fine or penalty waits behind the ordinary claims."
+    :late => {
+      "The claim was received on {date_text(ranked.debt.lodged_on)}, after the deadline of "
+        + "{date_text(scheme.claims_due)}, so it waits behind the ordinary ones."
+    }
+  }
+}
+
+fn why_rejected(ranked: Ranked, scheme: Scheme) -> List<Text> {
+  (split, reason) = (ranked.split, ranked.debt.dispute_reason)
+  var sentences = List<Text>()
+  if split.after_filing > 0 {
+    filing = date_text(scheme.filed_on)
+    sentences.push("{dollars(split.after_filing)} arose after the filing on {filing}.")
+    sentences.push("Only what was owed by then can be claimed.")
+  }
+
+  if split.disputed > 0 {
+    sentences.push("{dollars(split.disputed)} is disputed.")
+    if not reason.is_blank() { sentences.push(reason) }
+  }
+
+  sentences
+}
+
+fn already_used(amount: Usd, what: Str) -> List<Text> {
+  if amount == 0 { [] } else { ["Earlier claims had used {dollars(amount)} of {what}."] }
+}
