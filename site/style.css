@@ -51,3 +51,6 @@ h2 { font-size: 1.45rem; font-weight: 500; }
 }
 
 .unpaid, .paid, .rank { print-color-adjust: exact; }
+
+.halves { display: grid; grid-template-columns: repeat(2, minmax(0, 1fr)); align-items: start; gap: 1.5rem 2.5rem; }
+@media (width < 56rem) { .halves { grid-template-columns: minmax(0, 1fr); } }

@@ -1,6 +1,7 @@
 import calls { CallError }
 import icons { Icon }
 import ./views/overview
+import ./views/statement
 
 pub view Layout(children: view()) {
   <div class="shell">

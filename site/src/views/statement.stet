@@ -1,0 +1,97 @@
+// One claim's screen: where it ranks, why, and what it's expected to be paid.
+import icons { Icon }
+import ../app { Layout }
+import ../desk
+import ../rules/case { Case }
+import ../rules/estimate { Estimate, Outcome }
+import ../words/figures { dollars, percent, period_text }
+import ../words/reasons { why_paid, why_ranked }
+import ./drawing { tone }
+import ./ladder { Ladder, Marker }
+
+view Statement(number: Int) at "/claims/{number}" in Layout {
+  <title>"Claim {number}"</title>
+  <main class="flow">
+    if desk.estimate.outcome(number) is some(outcome) {
+      <Heading outcome={outcome}/>
+      <OtherClaims outcome={outcome}/>
+      <div class="halves">
+        <Forecast outcome={outcome}/>
+        <Reasons outcome={outcome} case={desk.case} estimate={desk.estimate}/>
+      </div>
+    } else {
+      <NoSuchClaim number={number}/>
+    }
+  </main>
+}
+
+pub view NoSuchClaim(number: Int) {
+  <h1>"This case has no claim {number}"</h1>
+  <p>"It may have been removed. " <a href="/">"See all the claims"</a></p>
+}
+
+view Heading(outcome: Outcome) {
+  (number, debt) = (outcome.ranked.number, outcome.ranked.debt)
+
+  <header>
+    <hgroup>
+      <h1>{desk.case.creditor_of(debt).name}</h1>
+      <p>"Claim {number}: {debt.title()}, {period_text(debt.period)}"</p>
+    </hgroup>
+  </header>
+}
+
+view OtherClaims(outcome: Outcome) {
+  theirs = desk.estimate.outcomes_for(outcome.ranked.debt.creditor).map(it => it.ranked)
+
+  if theirs.size > 1 {
+    <nav class="row siblings" aria-label="This creditor’s claims">
+      <span class="muted">"These claims share any offset and caps, oldest first:"</span>
+      for it in theirs key it.number {
+        <a
+          class="button small"
+          href="/claims/{it.number}"
+          aria-current={if it.number == outcome.ranked.number { "page" }}
+        >
+          "{it.debt.title()}, {dollars(it.debt.amount)}"
+        </a>
+      }
+    </nav>
+  }
+}
+
+pub view Forecast(outcome: Outcome) {
+  (claimed, paid) = (outcome.ranked.debt.amount, outcome.paid())
+
+  <div class="card stack">
+    <dl class="forecast">
+      <div><dt>"Claimed"</dt><dd>{dollars(claimed)}</dd></div>
+      <div><dt>"Estimated payment ({percent(paid, claimed)})"</dt><dd>{dollars(paid)}</dd></div>
+    </dl>
+    <Ladder outcome={outcome}/>
+  </div>
+}
+
+pub view Reasons(outcome: Outcome, case: Case, estimate: Estimate) {
+  slices = outcome.slices()
+
+  <div class="stack">
+    <ul class="reasons">
+      for slice in slices {
+        <li class={tone(slice.place)}>
+          <Marker place={slice.place}/>
+          <h2>{slice.place.title()}</h2>
+          <strong>{dollars(slice.amount)}</strong>
+          <p>{why_ranked(outcome.ranked, slice.place, case)}</p>
+          if why_paid(slice, estimate) is some(payment) { <p class="muted">{payment}</p> }
+        </li>
+      }
+    </ul>
+    if slices.size > 1 {
+      parts = slices.map(slice => dollars(slice.amount)).join(" + ")
+      <p class="proof-sum">
+        <Icon name={icons.check}/>"{parts} = {dollars(outcome.ranked.debt.amount)}"
+      </p>
+    }
+  </div>
+}

@@ -1,0 +1,38 @@
+import test_tabs { css, open_tab }
+
+with test_tabs
+
+test "a supplier's claim is shown in four slices that add up" {
+  tab = open_tab("/claims/7")
+  amounts: List<Text> = ["$6,000.00", "$18,000.00", "$36,000.00", "$4,000.00"]
+  expect tab.texts(css(".forecast dd")) == ["$64,000.00", "$30,600.00"]
+  expect tab.is_visible("Estimated payment (47.8%)")
+  expect tab.texts(css(".taken .name")) == ["Offset", "Secured", "Ordinary", "Rejected"]
+  expect tab.texts(css(".taken strong")) == amounts
+  expect tab.texts(css(".taken small")) == ["pays $18,000.00", "pays $12,600.00"]
+  expect tab.attribute(css(".rung.tone-ordinary .paid"), "style") == "width: 35%;"
+  expect tab.texts(css(".reasons strong")) == amounts
+  expect tab.is_visible("$6,000.00 + $18,000.00 + $36,000.00 + $4,000.00 = $64,000.00")
+  expect tab.has_text(css(".reasons"), "$32,620.00 left for the $93,200.00 in class 5 of 6")
+}
+
+test "each ribbon is as thick as its slice, and ends in the middle of its rung" {
+  tab = open_tab("/claims/6")
+  expect tab.count(css(".ladder g")) == 2
+  expect tab.attribute(css("g.tone-secured path"), "d")
+    == "M10 400 C55 400 45 110 100 110 v80 c-55 0 -45 290 -90 290 z"
+  expect tab.attribute(css("g.tone-ordinary path"), "d")
+    == "M10 480 C55 480 45 640 100 640 v20 c-55 0 -45 -160 -90 -160 z"
+}
+
+test "a creditor's second claim finds the cap used up" {
+  tab = open_tab("/claims/1")
+  expect tab.texts(css(".taken strong")) == ["$1,200.00", "$15,000.00", "$4,900.00"]
+  tab.click("Holiday pay, $2,400.00")
+  expect tab.texts(css(".taken .name")) == ["Ordinary"]
+  expect tab.texts(css(".forecast dd")) == ["$2,400.00", "$840.00"]
+}
+
+test "an address with no claim says so" {
+  expect open_tab("/claims/99").is_visible("This case has no claim 99")
+}
