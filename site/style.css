@@ -12,7 +12,7 @@
 
 body { font-variant-numeric: tabular-nums; }
 h1 { font-size: clamp(1.75rem, 5vw, 2.4rem); font-weight: 500; overflow-wrap: anywhere; }
-h2 { font-size: 1.45rem; font-weight: 500; }
+h2 { font: 500 1.45rem var(--font-heading); }
 .brand { font: 600 1.15rem var(--font-heading); }
 .stats dd { font-family: var(--font-heading); font-weight: 500; }
 .card { padding: clamp(1rem, 3vw, 1.75rem); }

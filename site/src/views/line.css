@@ -21,7 +21,9 @@ input[type="range"] {
     radial-gradient(circle at 50% calc(100% - 0.7rem), var(--card) 0.2rem, var(--foreground) 0.26rem 0.62rem, transparent 0.68rem),
     linear-gradient(var(--foreground) 0 0) top / 3px 90% no-repeat;
 }
-input::-webkit-slider-thumb { appearance: none; width: 1.5rem; height: 6.25rem; background: var(--marker); box-shadow: none; }
+input::-webkit-slider-thumb { appearance: none; width: 1.5rem; height: 6.25rem; border: 0; border-radius: 0; background: var(--marker); box-shadow: none; }
+input::-webkit-slider-runnable-track { background: none; }
+input::-moz-range-track, input::-moz-range-progress { background: none; }
 input::-moz-range-thumb { width: 1.5rem; height: 6.25rem; border: 0; border-radius: 0; background: var(--marker); }
 
 .hint { margin: 0.25rem 0 0; font-size: 0.875em; }

@@ -2,6 +2,7 @@ import ../app { Layout }
 import ../desk
 import ../words/figures { date_text, dollars }
 import ./line { Line }
+import ./register { Register }
 
 view Overview() at "/" in Layout {
   details = desk.case.details
@@ -16,6 +17,7 @@ view Overview() at "/" in Layout {
     </header>
     <Totals/>
     <Line/>
+    <Register/>
   </main>
 }
 
