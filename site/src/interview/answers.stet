@@ -1,0 +1,129 @@
+// The answers to an interview, which may be unfinished, and how they become a claim.
+import time { Date }
+import unicode
+import ../rules/case { Case, Creditor, Property, creditor_key }
+import ../rules/debt { Debt }
+import ../rules/money { Amount }
+import ../rules/period { Period }
+import ../rules/scheme { Kind }
+
+// `number` is the claim that's being changed, if it isn't a new one. A pledge with no `property` is
+// of one that the case doesn't have yet. The details of a Yes are kept, unused, if it turns to No.
+pub data Answers {
+  number: Int? = none,
+  name: Text = "",
+  address: Text = "",
+  is_insider: Bool = false,
+  kind: Kind? = none,
+  amount: Amount? = none,
+  description: Text = "",
+  first_day: Date? = none,
+  built_up: Bool = false,
+  last_day: Date? = none,
+  lodged_on: Date? = none,
+  is_pledged: Bool = false,
+  property: Int? = none,
+  property_name: Text = "",
+  property_value: Amount? = none,
+  is_debtor: Bool = false,
+  owes_company: Amount? = none,
+  is_disputed: Bool = false,
+  disputed: Amount? = none,
+  dispute_reason: Text = "",
+}
+
+pub fn Answers.for_claim(case: Case, number: Int) -> Answers {
+  debt = case.debt(number)
+  var answers = Answers {
+    number,
+    name: case.creditor_of(debt).name,
+    kind: debt.kind,
+    amount: debt.amount,
+    description: debt.description,
+    first_day: debt.period.first,
+    built_up: debt.period.days() > 1,
+    last_day: debt.period.last,
+    lodged_on: debt.lodged_on,
+    is_pledged: debt.property is not none,
+    property: debt.property,
+    is_disputed: debt.disputed > 0,
+    disputed: unless_zero(debt.disputed),
+    dispute_reason: debt.dispute_reason,
+  }
+
+  answers.fill_from(case.creditor_of(debt))
+  answers
+}
+
+// Copies the answers that belong to the creditor, and so are the same for all their claims.
+pub fn Answers.fill_from(edit self, creditor: Creditor) {
+  @address = creditor.address
+  @is_insider = creditor.is_insider
+  @is_debtor = creditor.owes_company > 0
+  @owes_company = unless_zero(creditor.owes_company)
+}
+
+fn unless_zero(amount: Amount) -> Amount? {
+  if amount == 0 { none } else { amount }
+}
+
+// Returns the creditor in the case whom these answers are about. When a claim is being changed, a
+// name that the case doesn't know is a correction of the old one.
+pub fn Answers.known_creditor(self, case: Case) -> Creditor? {
+  if case.creditors.get(creditor_key(@name)) is some(named) { return named }
+  case.creditor_of(try case.debts.get(try @number))
+}
+
+// Puts the claim in the case and returns its number, or none if it has no kind or amount. Any other
+// gap gets a harmless stand-in, for the sake of the preview, so check for problems before saving.
+pub fn Answers.record_in(self, edit case: Case) -> Int? {
+  var debt = try @debt(case.details.scheme.filed_on)
+  if @is_pledged { debt.property = @pledge(edit case) }
+
+  var creditor = @creditor()
+  if @known_creditor(case) is some(known) {
+    key = creditor_key(known.name)
+    is_own = @number is some(number) and case.debts.get(number)?.creditor == key
+    if is_own { case.rename_creditor(key, creditor) } else { creditor.name = known.name }
+  }
+
+  case.record(@number, creditor, debt)
+}
+
+fn Answers.creditor(self) -> Creditor {
+  Creditor {
+    name: unicode.trim(@name),
+    address: unicode.trim(@address),
+    is_insider: @is_insider,
+    owes_company: if @is_debtor { @owes_company else 0 } else { 0 },
+  }
+}
+
+fn Answers.debt(self, filed_on: Date) -> Debt? {
+  kind = try @kind
+  amount = try unless_zero(try @amount)
+  usual_day = if kind == :costs { filed_on.plus_days(1) else filed_on } else { filed_on }
+  first = @first_day else usual_day
+  last = if @built_up and @last_day is some(day) and first < day { day } else { first }
+  Debt {
+    creditor: creditor_key(@creditor().name),
+    kind,
+    description: unicode.trim(@description),
+    amount,
+    disputed: if @is_disputed { min(amount, @disputed else 0) } else { 0 },
+    dispute_reason: if @is_disputed { unicode.trim(@dispute_reason) } else { "" },
+    period: Period { first, last },
+    lodged_on: @lodged_on else filed_on,
+  }
+}
+
+fn Answers.pledge(self, edit case: Case) -> Int? {
+  if @property is some(id) {
+    return if case.properties.has(id) { id } else { none }
+  }
+
+  case.set_property(none, Property {
+    name: unicode.trim(@property_name),
+    value: try @property_value,
+  })
+}

@@ -1,0 +1,50 @@
+import ../rules/estimate { estimate_case }
+import ../sample { sample_case }
+import ../words/reasons { why_ranked }
+import ./problems { first_unanswered }
+
+test "saving a claim's own answers changes nothing" {
+  number = each(1..=13)
+  var case = sample_case()
+  answers = Answers.for_claim(case, number)
+  expect first_unanswered(answers, case) is none
+  expect answers.record_in(edit case) == number
+  expect case == sample_case()
+}
+
+test "a corrected name keeps a creditor's claims together" {
+  var case = sample_case()
+  _ = Answers { ..Answers.for_claim(case, 1), name: "Dana Ruiz-Lee" }.record_in(edit case)
+  expect case.creditor_of(case.debt(2)).name == "Dana Ruiz-Lee"
+}
+
+test "another creditor's name moves just that claim to them" {
+  var case = sample_case()
+  _ = Answers { ..Answers.for_claim(case, 1), name: "tom okafor" }.record_in(edit case)
+  expect [1, 2, 3].map(it => case.creditor_of(case.debt(it)).name)
+    == ["Tom Okafor", "Dana Ruiz", "Tom Okafor"]
+}
+
+test "any answers can be previewed, and finished ones are saved as they were given" (
+  answers: Answers,
+) {
+  var case = sample_case()
+  is_finished = first_unanswered(answers, case) is none
+  number = answers.record_in(edit case) else {
+    expect not is_finished
+    return
+  }
+
+  outcome = estimate_case(case).outcome(number) else panic("the claim wasn't ranked")
+  for slice in outcome.slices() {
+    expect not why_ranked(outcome.ranked, slice.place, case).is_empty()
+  }
+
+  if not is_finished { return }
+
+  debt = case.debt(number)
+  expect answers.first_day == debt.period.first and answers.lodged_on == debt.lodged_on
+  expect not answers.built_up or answers.last_day == debt.period.last
+  expect not answers.is_disputed or answers.disputed == debt.disputed
+  expect answers.is_pledged == (debt.property is not none)
+}
