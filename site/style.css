@@ -15,6 +15,7 @@ h1 { font-size: clamp(1.75rem, 5vw, 2.4rem); font-weight: 500; overflow-wrap: an
 h2 { font: 500 1.45rem var(--font-heading); }
 .brand { font: 600 1.15rem var(--font-heading); }
 .stats dd { font-family: var(--font-heading); font-weight: 500; }
+form > p { margin: 0; }
 .card { padding: clamp(1rem, 3vw, 1.75rem); }
 
 /* Each place has one color everywhere. The four priority classes are shades of green. */
@@ -54,3 +55,21 @@ h2 { font: 500 1.45rem var(--font-heading); }
 
 .halves { display: grid; grid-template-columns: repeat(2, minmax(0, 1fr)); align-items: start; gap: 1.5rem 2.5rem; }
 @media (width < 56rem) { .halves { grid-template-columns: minmax(0, 1fr); } }
+
+.pair, .choices { display: grid; grid-template-columns: repeat(2, minmax(0, 1fr)); }
+.pair { gap: 1rem; }
+@media (width < 30rem) { .pair { grid-template-columns: minmax(0, 1fr); } }
+
+/* Radio buttons that are drawn as tiles. */
+.choices { gap: 0.5rem; }
+.choices label {
+  width: auto;
+  margin: 0;
+  padding: 0.75rem;
+  border: 1px solid var(--border);
+  border-radius: var(--radius);
+  background: var(--card);
+  cursor: pointer;
+}
+.choices label:hover { border-color: var(--primary); }
+.choices label:has(:checked) { border-color: var(--primary); box-shadow: 0 0 0 1px var(--primary); }

@@ -1,12 +1,25 @@
 import calls { CallError }
 import icons { Icon }
+import router
+import ./interview/interview
 import ./views/overview
 import ./views/statement
 
 pub view Layout(children: view()) {
+  live section = router.segments().first() else ""
+
   <div class="shell">
     <header>
       <a class="brand" href="/"><Icon name={icons.scale}/>"Where This Claim Ranks"</a>
+      <nav>
+        <a href="/" aria-current={if @section is "" | "claims" { "page" }}>
+          <Icon name={icons.list_ordered}/>"Claims"
+        </a>
+        <a href="/interview" aria-current={if @section == "interview" { "page" }}>
+          <Icon name={icons.messages_square}/>"Interview"
+        </a>
+      </nav>
+      <small class="muted wide-only">"A sample scheme, and not legal advice"</small>
     </header>
     children()
   </div>

@@ -1,5 +1,6 @@
 // The case that's open. It's saved in the browser, and is only changed through this file.
 import storage
+import ./interview/answers { Answers }
 import ./rules/estimate { estimate_case }
 import ./sample { sample_case }
 
@@ -8,3 +9,8 @@ live saved = storage.slot("case", sample_case(), area: :unsent)
 
 pub live case = @saved.value
 pub live estimate = estimate_case(@case)
+
+// Returns the claim's number.
+pub fn save_claim(answers: Answers) -> Int {
+  @saved.change(it => answers.record_in(edit it)) else panic("only finished answers are saved")
+}

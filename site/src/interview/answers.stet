@@ -122,8 +122,6 @@ fn Answers.pledge(self, edit case: Case) -> Int? {
     return if case.properties.has(id) { id } else { none }
   }
 
-  case.set_property(none, Property {
-    name: unicode.trim(@property_name),
-    value: try @property_value,
-  })
+  name = if @property_name.is_blank() { "not yet named" } else { unicode.trim(@property_name) }
+  case.set_property(none, Property { name, value: try @property_value })
 }

@@ -1,5 +1,4 @@
 // The interview's questions, and what can be wrong with the answer to each.
-import time { Date }
 import unicode
 import ../rules/case { Case, creditor_key }
 import ../words/figures { dollars }
@@ -37,24 +36,17 @@ pub fn problem_with(question: Question, answers: Answers, case: Case) -> Problem
 }
 
 fn problem_with_dates(answers: Answers) -> Problem? {
-  first = whole_date(answers.first_day)
+  first = answers.first_day
     else return problem("first-day", "Enter the full date on which the debt arose.")
   if answers.built_up {
-    last =
-      whole_date(answers.last_day) else return problem("last-day", "Enter the last day in full.")
+    last = answers.last_day else return problem("last-day", "Enter the last day in full.")
     if last < first {
       return problem("last-day", "The last day can’t be before the first.")
     }
   }
 
-  if whole_date(answers.lodged_on) is not none { return none }
+  if answers.lodged_on is not none { return none }
   problem("lodged-on", "Enter the full date on which the claim was received.")
-}
-
-// A date field reads a year typed as "26" as the year 26, which would be outside every window.
-pub fn whole_date(typed: Date?) -> Date? {
-  date = try typed
-  if date.year < 1000 { none } else { date }
 }
 
 fn problem_with_pledge(answers: Answers, case: Case) -> Problem? {

@@ -45,6 +45,14 @@ pub view Ladder(outcome: Outcome) {
   </div>
 }
 
+pub view EmptyLadder() {
+  <ol aria-label="The places in line">
+    for i, place in places key i {
+      <li class="rung"><Marker place={place}/>{place.title()}</li>
+    }
+  </ol>
+}
+
 view Rung(outcome: Outcome, place: Place) {
   (amount, paid) = (outcome.amount_at(place), outcome.paid_at(place))
 

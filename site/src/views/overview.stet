@@ -1,3 +1,5 @@
+// The first screen, which has the whole case.
+import icons { Icon }
 import ../app { Layout }
 import ../desk
 import ../words/figures { date_text, dollars }
@@ -14,6 +16,7 @@ view Overview() at "/" in Layout {
         <h1>{details.company}</h1>
         <p>"Filed for insolvency on {date_text(details.scheme.filed_on)}"</p>
       </hgroup>
+      <a class="button primary" href="/interview"><Icon name={icons.plus}/>"Rank a claim"</a>
     </header>
     <Totals/>
     <Line/>

@@ -30,7 +30,7 @@ pub view Register() {
   <section class="register">
     <header>
       <h2>{@rows.size.with_noun("claim", "claims")}</h2>
-      <data_table.Search table={@table} label="Search the claims"/>
+      <div><data_table.Search table={@table} label="Search the claims"/></div>
     </header>
     <data_table.Table table={@table} label="Claims">
       view cell(row, field) {

@@ -7,11 +7,11 @@ import ../rules/ranking { Ranked }
 import ../rules/scheme { Class, Scheme }
 import ./figures { date_text, dollars, percent }
 
-// Explains a place at which the claim has a slice.
-pub fn why_ranked(ranked: Ranked, place: Place, case: Case) -> Text {
+// Explains a place at which the claim has a slice. `who` is what to call the creditor.
+pub fn why_ranked(ranked: Ranked, place: Place, case: Case, who: Str = "The creditor") -> Text {
   scheme = case.details.scheme
   sentences: List<Text> = match place {
-    :offset => why_offset(ranked, case)
+    :offset => why_offset(ranked, case, who)
     :secured => why_secured(ranked, case)
     :general(:ordinary) => why_unsecured(ranked) + why_ordinary(ranked, scheme)
     :general(:deferred) => why_unsecured(ranked) + [why_deferred(ranked, scheme)]
@@ -45,10 +45,10 @@ pub fn window_text(class: Class, scheme: Scheme) -> Text {
   "{window} from {date_text(start)} to the filing"
 }
 
-fn why_offset(ranked: Ranked, case: Case) -> List<Text> {
+fn why_offset(ranked: Ranked, case: Case, who: Str) -> List<Text> {
   creditor = case.creditor_of(ranked.debt)
   sentences: List<Text> = [
-    "{creditor.name} owed the company {dollars(creditor.owes_company)} on the filing date.",
+    "{who} owed the company {dollars(creditor.owes_company)} on the filing date.",
     "The debts cancel out, so this much is settled without a payment.",
   ]
 

@@ -1,0 +1,129 @@
+// The interview's screen. It asks one question at a time, beside the claim as it would rank so far.
+import icons { Icon }
+import router
+import widgets/tabs
+import ../app { Layout }
+import ../desk
+import ../rules/case { Case, Creditor }
+import ../rules/estimate { Estimate, Outcome, estimate_case }
+import ../views/ladder { EmptyLadder }
+import ../views/statement { Forecast, Reasons }
+import ./answers { Answers }
+import ./problems { Question, first_unanswered, problem_with }
+import ./questions { Fields }
+
+view NewClaim() at "/interview" in Layout {
+  <title>"Rank a claim"</title>
+  <main class="flow"><Interview heading="Rank a claim" start={Answers {}}/></main>
+}
+
+view Interview(heading: Str, start: Answers) {
+  var answers = start
+  var question = Question.who
+  var shows_problem = false
+  live problem = problem_with(@question, @answers, desk.case)
+  live known_creditor = @answers.known_creditor(desk.case)
+  live next = Question.all.get(Int(@question) + 1)
+
+  task follow_creditor {
+    restart on @known_creditor
+
+    @answers.fill_from(@known_creditor else Creditor { name: "" })
+  }
+
+  fn ask(chosen: Question) {
+    @question = chosen
+    @shows_problem = false
+  }
+
+  fn step_to(chosen: Question) {
+    ask(chosen)
+    Window.focus("question")
+  }
+
+  fn point_out_problem() {
+    @shows_problem = true
+    if @problem is some(problem) { Window.focus(problem.field) }
+  }
+
+  fn save() {
+    if first_unanswered(@answers, desk.case) is some(unanswered) {
+      ask(unanswered)
+      return point_out_problem()
+    }
+
+    router.replace("/claims/{desk.save_claim(@answers)}")
+  }
+
+  fn go_on() {
+    if @problem is not none { return point_out_problem() }
+    if @next is some(next) { step_to(next) } else { save() }
+  }
+
+  <h1>{heading}</h1>
+  <div class="halves">
+    <div class="stack">
+      <tabs.Tabs
+        id="questions"
+        aria-label="Questions"
+        items={Question.all}
+        selected={@question}
+        on.select={ask(value)}
+      >
+        view label(it) { {it.label} }
+      </tabs.Tabs>
+      <tabs.Panel id="questions">
+        <form on.submit={go_on()}>
+          <hgroup>
+            <p>"Question {Int(@question) + 1} of {Question.all.size}"</p>
+            <h2 id="question" tabindex="-1">{@question.heading}</h2>
+          </hgroup>
+          <Fields question={@question} answers={edit @answers}/>
+          if @shows_problem and @problem is some(problem) {
+            <p class="alert danger" role="alert">{problem.message}</p>
+          }
+          <footer>
+            if Question.all.get(Int(@question) - 1) is some(previous) {
+              <button type="button" on.click={step_to(previous)}>"Back"</button>
+            }
+            <button class="primary end">
+              if @next is none { "Save the claim" } else { "Next" <Icon name={icons.arrow_right}/> }
+            </button>
+          </footer>
+        </form>
+      </tabs.Panel>
+    </div>
+    <Preview answers={@answers}/>
+  </div>
+}
+
+view Preview(answers: Answers) {
+  live trial = try_out(answers, desk.case)
+
+  <aside class="stack" aria-label="The claim so far">
+    if @trial is some(trial) {
+      <Forecast outcome={trial.outcome}/>
+      if problem_with(:when, answers, desk.case) is not none {
+        <p class="alert warning">"The dates aren’t all in yet, and may change this."</p>
+      }
+      <Reasons outcome={trial.outcome} case={trial.case} estimate={trial.estimate}/>
+    } else {
+      <div class="card stack">
+        <p class="muted">
+          "These are the places in line. Say what’s owed, and the claim will flow into them."
+        </p>
+        <EmptyLadder/>
+      </div>
+    }
+  </aside>
+}
+
+data Trial { case: Case, estimate: Estimate, outcome: Outcome }
+
+// Records the answers in a copy of the case, since the claim competes with all the others.
+fn try_out(answers: Answers, take case: Case) -> Trial? {
+  number = try answers.record_in(edit case)
+  estimate = estimate_case(case)
+  outcome = try estimate.outcome(number)
+  Trial { case, estimate, outcome }
+}

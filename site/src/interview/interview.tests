@@ -1,0 +1,131 @@
+import test_tabs { css, open_tab }
+import ./steps { answer_yes, begin_claim, complaint, give_dates, rungs, save_claim }
+
+with test_tabs
+
+test "each answer changes the preview, and the saved claim matches it after a reload" {
+  tab = open_tab("/")
+  begin_claim(tab, "Lee Park", "Wages or holiday pay", "26,800")
+  expect rungs(tab) == ["Priority: wages $15,000.00", "Ordinary $11,800.00"]
+  give_dates(tab)
+  answer_yes(tab, "What was pledged", "Lathe")
+  tab.type("What it should sell for", "3000")
+  tab.click("Next")
+  answer_yes(tab, "Total that they owed", "1500.25")
+  tab.click("Next")
+  answer_yes(tab, "Amount in dispute", "499.75")
+  previewed = rungs(tab)
+  expect previewed == [
+    "Offset $1,500.25",
+    "Secured $3,000.00",
+    "Priority: wages $15,000.00",
+    "Ordinary $6,800.00",
+    "Rejected $499.75",
+  ]
+
+  tab.click("Save the claim")
+  tab.reload()
+  expect tab.address() == "/claims/14" and rungs(tab) == previewed
+
+  // The new wages leave $17,620 for $100,000 of ordinary claims, so $6,800 gets $1,198.16.
+  expect tab.texts(css(".forecast dd")) == ["$26,800.00", "$19,198.16"]
+}
+
+test "another spelling of a name doesn't earn another cap or offset" {
+  tab = open_tab("/")
+  begin_claim(tab, " dana  RUIZ.", "Wages or holiday pay", "1000")
+  give_dates(tab)
+  tab.click("Offset")
+  expect tab.value("Total that they owed") == "1200.00"
+  save_claim(tab)
+  expect tab.texts(css("h1")) == ["Dana Ruiz"] and rungs(tab) == ["Ordinary $1,000.00"]
+}
+
+test "a name that only begins like a known one doesn't keep that creditor's details" {
+  tab = open_tab("/interview")
+  tab.type("Creditor’s name", "wal")
+  tab.click("Walter Pine")
+  expect tab.is_checked("They’re a director or an owner of the company")
+  tab.type("Creditor’s name", "Walter Pines")
+  expect not tab.is_checked("They’re a director or an owner of the company")
+}
+
+test "a second debt on a property gets only what the first leaves" {
+  tab = open_tab("/")
+  begin_claim(tab, "Lee Park", "Money lent", "4000")
+  give_dates(tab)
+  answer_yes(tab, "Which property", "Forklift ($9,500.00)")
+  expect rungs(tab) == ["Secured $2,500.00", "Ordinary $1,500.00"]
+}
+
+test "a Yes that's changed to No leaves no trace" {
+  tab = open_tab("/")
+  begin_claim(tab, "Lee Park", "Money lent", "4000")
+  give_dates(tab)
+  for field in ["What it should sell for", "Total that they owed", "Amount in dispute"] {
+    answer_yes(tab, field, "100")
+    expect rungs(tab).size == 2
+    tab.click("No")
+    tab.click(css("form .primary"))
+  }
+
+  expect tab.address() == "/claims/14" and rungs(tab) == ["Ordinary $4,000.00"]
+}
+
+test "skipping to the end goes back to the first gap" {
+  tab = open_tab("/interview")
+  save_claim(tab)
+  expect complaint(tab) == "Enter the creditor’s name." and tab.is_focused("Creditor’s name")
+  tab.type("Creditor’s name", "Lee Park")
+  expect complaint(tab) == ""
+  save_claim(tab)
+  expect complaint(tab) == "Choose what the debt is for."
+  tab.click("Tax")
+  tab.type("Amount claimed", each("0", "-5", "1.234", "lots", "1000000000000"))
+  save_claim(tab)
+  expect complaint(tab) == "Enter the amount that’s claimed."
+}
+
+test "dates that are missing, short or backward are pointed out" {
+  tab = open_tab("/")
+  begin_claim(tab, "Lee Park", "Tax", "100")
+  give_dates(tab, arose: "0026-09-01")
+  expect tab.is_visible("When did the debt arise?")
+  save_claim(tab)
+  expect complaint(tab) == "Enter the full date on which the debt arose."
+  give_dates(tab, received: "")
+  expect complaint(tab) == "Enter the full date on which the claim was received."
+  tab.click("Evenly, over a period")
+  expect complaint(tab) == "Enter the last day in full."
+  tab.type("Last day", "2026-08-31")
+  expect complaint(tab) == "The last day can’t be before the first."
+}
+
+test "a property can't be listed twice, and a dispute can't be larger than the claim" {
+  tab = open_tab("/")
+  begin_claim(tab, "Lee Park", "Tax", "100")
+  give_dates(tab)
+  answer_yes(tab, "What was pledged", "forklift")
+  tab.click("Next")
+  expect complaint(tab).starts_with("Choose that property from the list")
+  tab.click("No")
+  tab.click("Dispute")
+  answer_yes(tab, "Amount in dispute", "100.01")
+  tab.click("Save the claim")
+  expect complaint(tab) == "That’s more than the $100.00 that’s claimed."
+}
+
+test "two tabs interview the same new creditor at once, and both claims share one cap" {
+  (one, other) = (open_tab("/"), open_tab("/"))
+  for tab in [one, other] {
+    begin_claim(tab, "Lee Park", "A customer’s deposit", "2000")
+    give_dates(tab)
+  }
+
+  one.click("Offset")
+  answer_yes(one, "Total that they owed", "100")
+  save_claim(one)
+  save_claim(other)
+  expect rungs(one) == ["Offset $100.00", "Priority: customer deposits $1,900.00"]
+  expect rungs(other) == ["Priority: customer deposits $1,100.00", "Ordinary $900.00"]
+}

@@ -1,0 +1,164 @@
+// The fields for each of the interview's questions.
+import text_search
+import widgets/combobox
+import ../desk
+import ../rules/case { creditor_key }
+import ../rules/scheme { Kind }
+import ../views/controls { MoneyField, YesOrNo }
+import ../words/figures { date_text, dollars }
+import ../words/reasons { window_text }
+import ./answers { Answers }
+import ./problems { Question }
+
+const max_suggestions = 8
+
+pub view Fields(question: Question, edit answers: Answers) {
+  match question {
+    :who => <Who answers={edit @answers}/>
+    :what => <What answers={edit @answers}/>
+    :when => <When answers={edit @answers}/>
+    :security => <Security answers={edit @answers}/>
+    :offset => <Offset answers={edit @answers}/>
+    :dispute => <Dispute answers={edit @answers}/>
+  }
+}
+
+view Who(edit answers: Answers) {
+  live names = desk.case.creditors
+    .map((_, it) => it.name)
+    .filter(it => it != @answers.name and text_search.contains(it, @answers.name))
+
+  <label>
+    "Creditor’s name"
+    <combobox.Combobox
+      id="name"
+      aria-label="Creditor’s name"
+      text={@answers.name}
+      options={@names[..min(@names.size, max_suggestions)]}
+      no_options=""
+      on.input={@answers.name = value}
+      on.pick={@answers.name = value}
+    >
+      view row(name) { {name} }
+    </combobox.Combobox>
+  </label>
+  if @answers.known_creditor(desk.case) is some(known) {
+    <p class="alert">
+      if creditor_key(known.name) == creditor_key(@answers.name) {
+        "{known.name} is already in this case. All their claims share these details, and the priority caps."
+      } else {
+        "This corrects the name on every claim by {known.name}."
+      }
+    </p>
+  }
+  <label>
+    "Address for the letter (optional)" <textarea value={edit @answers.address}></textarea>
+  </label>
+  <label>
+    <input type="checkbox" checked={edit @answers.is_insider}/>
+    "They’re a director or an owner of the company"
+  </label>
+}
+
+view What(edit answers: Answers) {
+  <fieldset class="choices" aria-label="What the debt is for">
+    for kind in Kind.all {
+      <label>
+        <input
+          type="radio"
+          name="kind"
+          id="kind-{kind.name}"
+          checked={@answers.kind == kind}
+          on.change={@answers.kind = kind}
+        />
+        {kind.title}
+      </label>
+    }
+  </fieldset>
+  <div class="pair">
+    <MoneyField id="amount" label="Amount claimed" amount={edit @answers.amount}/>
+    <label>"Short description (optional)" <input value={edit @answers.description}/></label>
+  </div>
+}
+
+view When(edit answers: Answers) {
+  scheme = desk.case.details.scheme
+
+  <p class="muted">
+    "The company filed on {date_text(scheme.filed_on)}."
+    if @answers.kind?.best_class is some(class) and class.is_priority {
+      " {class.title} have priority in {window_text(class, scheme)}."
+    }
+    " Claims are due by {date_text(scheme.claims_due)}."
+  </p>
+  <YesOrNo
+    label="How it arose"
+    no="On one day"
+    yes="Evenly, over a period"
+    is_yes={edit @answers.built_up}
+  />
+  <div class="pair">
+    <label>
+      if @answers.built_up { "First day" } else { "Date of the debt" }
+      <input type="date" id="first-day" value={edit @answers.first_day}/>
+    </label>
+    if @answers.built_up {
+      <label>"Last day" <input type="date" id="last-day" value={edit @answers.last_day}/></label>
+    }
+    <label>
+      "Claim received on" <input type="date" id="lodged-on" value={edit @answers.lodged_on}/>
+    </label>
+  </div>
+}
+
+view Security(edit answers: Answers) {
+  <p class="muted">
+    "A debt is secured as far as the property’s value goes, after any older debts on it."
+  </p>
+  <YesOrNo label="Property was pledged" is_yes={edit @answers.is_pledged}/>
+  if @answers.is_pledged {
+    <label>
+      "Which property"
+      <select id="property" value={edit @answers.property}>
+        <option value="">"One that isn’t listed yet"</option>
+        for id, property in desk.case.properties key id {
+          <option value={id}>"{property.name} ({dollars(property.value)})"</option>
+        }
+      </select>
+    </label>
+    if @answers.property is none {
+      <div class="pair">
+        <label>
+          "What was pledged" <input id="property-name" value={edit @answers.property_name}/>
+        </label>
+        <MoneyField
+          id="property-value"
+          label="What it should sell for"
+          amount={edit @answers.property_value}
+        />
+      </div>
+    }
+  }
+}
+
+view Offset(edit answers: Answers) {
+  <p class="muted">
+    "Count what they owed on {date_text(desk.case.details.scheme.filed_on)}, such as an unpaid invoice "
+    "or an advance on wages. Give one total, which is offset once across all their claims."
+  </p>
+  <YesOrNo label="They owe the company" is_yes={edit @answers.is_debtor}/>
+  if @answers.is_debtor {
+    <MoneyField id="owes-company" label="Total that they owed" amount={edit @answers.owes_company}/>
+  }
+}
+
+view Dispute(edit answers: Answers) {
+  <p class="muted">
+    "Whatever the company’s records don’t support is rejected, and the rest is ranked."
+  </p>
+  <YesOrNo label="Some is disputed" is_yes={edit @answers.is_disputed}/>
+  if @answers.is_disputed {
+    <MoneyField id="disputed" label="Amount in dispute" amount={edit @answers.disputed}/>
+    <label>"Reason for the letter (optional)" <input value={edit @answers.dispute_reason}/></label>
+  }
+}
