@@ -1,6 +1,7 @@
 import calls { CallError }
 import icons { Icon }
 import router
+import widgets/dialog
 import ./interview/interview
 import ./views/overview
 import ./views/statement
@@ -22,6 +23,7 @@ pub view Layout(children: view()) {
       <small class="muted wide-only">"A sample scheme, and not legal advice"</small>
     </header>
     children()
+    <dialog.ConfirmDialog/>
   </div>
 }
 

@@ -14,3 +14,5 @@ pub live estimate = estimate_case(@case)
 pub fn save_claim(answers: Answers) -> Int {
   @saved.change(it => answers.record_in(edit it)) else panic("only finished answers are saved")
 }
+
+pub fn remove_claim(number: Int) { @saved.change(it => it.remove_debt(number)) }

@@ -1,13 +1,15 @@
 // The interview's screen. It asks one question at a time, beside the claim as it would rank so far.
 import icons { Icon }
+import json
 import router
 import widgets/tabs
 import ../app { Layout }
 import ../desk
 import ../rules/case { Case, Creditor }
 import ../rules/estimate { Estimate, Outcome, estimate_case }
+import ../views/controls { AskBeforeLeaving }
 import ../views/ladder { EmptyLadder }
-import ../views/statement { Forecast, Reasons }
+import ../views/statement { Forecast, NoSuchClaim, Reasons }
 import ./answers { Answers }
 import ./problems { Question, first_unanswered, problem_with }
 import ./questions { Fields }
@@ -15,6 +17,22 @@ import ./questions { Fields }
 view NewClaim() at "/interview" in Layout {
   <title>"Rank a claim"</title>
   <main class="flow"><Interview heading="Rank a claim" start={Answers {}}/></main>
+}
+
+view ChangeClaim(number: Int) at "/claims/{number}/change" in Layout {
+  <title>"Change claim {number}"</title>
+  <main class="flow">
+    if desk.case.debts.get(number) is some(debt) {
+      // The key starts the interview over if another tab changes the claim.
+      <Interview
+        key={json.encode(debt)}
+        heading="Change claim {number}"
+        start={Answers.for_claim(desk.case, number)}
+      />
+    } else {
+      <NoSuchClaim number={number}/>
+    }
+  </main>
 }
 
 view Interview(heading: Str, start: Answers) {
@@ -60,7 +78,11 @@ view Interview(heading: Str, start: Answers) {
     if @next is some(next) { step_to(next) } else { save() }
   }
 
-  <h1>{heading}</h1>
+  <AskBeforeLeaving has_changes={@answers != start}/>
+  <header>
+    <h1>{heading}</h1>
+    if start.number is not none { <button on.click={save()}>"Save changes"</button> }
+  </header>
   <div class="halves">
     <div class="stack">
       <tabs.Tabs

@@ -129,3 +129,47 @@ test "two tabs interview the same new creditor at once, and both claims share on
   expect rungs(one) == ["Offset $100.00", "Priority: customer deposits $1,900.00"]
   expect rungs(other) == ["Priority: customer deposits $1,100.00", "Ordinary $900.00"]
 }
+
+test "a changed claim replaces the old one, and doesn't compete with it" {
+  tab = open_tab("/claims/3")
+  tab.click("Change answers")
+  tab.type("Creditor’s name", "Thomas Okafor")
+  expect tab.is_visible("This corrects the name on every claim by Tom Okafor.")
+  tab.click("What")
+  tab.type("Amount claimed", "15000")
+  expect rungs(tab) == ["Priority: wages $15,000.00"]
+  tab.click("Save changes")
+  expect tab.address() == "/claims/3" and tab.texts(css("h1")) == ["Thomas Okafor"]
+  expect rungs(tab) == ["Priority: wages $15,000.00"]
+  tab.click("Claims")
+  expect tab.is_visible("13 claims")
+}
+
+test "leaving a half-finished interview asks first, and saves nothing" {
+  tab = open_tab("/")
+  begin_claim(tab, "Lee Park", "Tax", "100")
+  tab.click("Claims")
+  tab.click("Stay")
+  tab.click("Back")
+  expect tab.value("Amount claimed") == "100.00"
+  tab.back()
+  tab.click("Leave")
+  expect tab.is_visible("13 claims")
+}
+
+test "a double click on Save adds one claim" {
+  tab = open_tab("/")
+  begin_claim(tab, "Lee Park", "Tax", "100")
+  give_dates(tab)
+  tab.click("Dispute")
+  tab.double_click("Save the claim")
+  tab.click("Claims")
+  expect tab.is_visible("14 claims")
+}
+
+test "a claim that another tab removes can't be saved back" {
+  (one, other) = (open_tab("/claims/3/change"), open_tab("/claims/3"))
+  other.click("Remove")
+  other.click("Remove the claim")
+  expect one.is_visible("This case has no claim 3")
+}

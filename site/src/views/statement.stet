@@ -1,5 +1,7 @@
 // One claim's screen: where it ranks, why, and what it's expected to be paid.
 import icons { Icon }
+import router
+import widgets/dialog
 import ../app { Layout }
 import ../desk
 import ../rules/case { Case }
@@ -38,7 +40,27 @@ view Heading(outcome: Outcome) {
       <h1>{desk.case.creditor_of(debt).name}</h1>
       <p>"Claim {number}: {debt.title()}, {period_text(debt.period)}"</p>
     </hgroup>
+    <div class="row">
+      <button class="ghost" on.click={remove(number)}><Icon name={icons.trash}/>"Remove"</button>
+      <a class="button ghost" href="/claims/{number}/change">
+        <Icon name={icons.pencil}/>"Change answers"
+      </a>
+    </div>
   </header>
+}
+
+action remove(number: Int) {
+  skip if running
+
+  is_sure = await dialog.confirm(
+    "Remove claim {number}?",
+    detail: "The other claims will be ranked again without it. This can’t be undone.",
+    accept: "Remove the claim",
+    is_destructive: true,
+  )
+  if not is_sure { return }
+  desk.remove_claim(number)
+  router.replace("/")
 }
 
 view OtherClaims(outcome: Outcome) {

@@ -36,3 +36,15 @@ test "a creditor's second claim finds the cap used up" {
 test "an address with no claim says so" {
   expect open_tab("/claims/99").is_visible("This case has no claim 99")
 }
+
+test "removing a claim asks first, and frees its offset and cap for the next" {
+  tab = open_tab("/claims/1")
+  tab.click("Remove")
+  tab.click("Cancel")
+  expect tab.texts(css("h1")) == ["Dana Ruiz"]
+  tab.click("Remove")
+  tab.click("Remove the claim")
+  expect tab.is_visible("12 claims")
+  tab.click("Dana Ruiz")
+  expect tab.texts(css(".taken .name")) == ["Offset", "Priority: wages"]
+}
