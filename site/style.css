@@ -73,3 +73,5 @@ form > p { margin: 0; }
 }
 .choices label:hover { border-color: var(--primary); }
 .choices label:has(:checked) { border-color: var(--primary); box-shadow: 0 0 0 1px var(--primary); }
+
+@media print { .shell > header { display: none; } }

@@ -2,9 +2,11 @@ import calls { CallError }
 import icons { Icon }
 import router
 import widgets/dialog
+import widgets/toasts
 import ./interview/interview
 import ./views/overview
 import ./views/statement
+import ./views/stationery
 
 pub view Layout(children: view()) {
   live section = router.segments().first() else ""
@@ -24,6 +26,7 @@ pub view Layout(children: view()) {
     </header>
     children()
     <dialog.ConfirmDialog/>
+    <toasts.ToastList/>
   </div>
 }
 

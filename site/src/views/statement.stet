@@ -45,6 +45,9 @@ view Heading(outcome: Outcome) {
       <a class="button ghost" href="/claims/{number}/change">
         <Icon name={icons.pencil}/>"Change answers"
       </a>
+      <a class="button primary" href="/claims/{number}/letter">
+        <Icon name={icons.mail}/>"Draft the letter"
+      </a>
     </div>
   </header>
 }

@@ -1,0 +1,102 @@
+// Drafts the letter to a creditor. It covers all their claims, since those share offsets and caps.
+import time { Date }
+import ../rules/case { Case, Creditor, creditor_key }
+import ../rules/estimate { Estimate, Outcome }
+import ../rules/scheme { Class }
+import ./figures { date_text, dollars, period_text }
+import ./reasons { why_paid, why_ranked }
+
+pub type Block = paragraph(Text) | heading(Text) | slice(title: Text, figures: Text, why: Text)
+
+pub fn draft_letter(
+  creditor: Creditor,
+  case: Case,
+  estimate: Estimate,
+  today: Date,
+) -> List<Block> {
+  details = case.details
+  outcomes = estimate.outcomes_for(creditor_key(creditor.name))
+  claims = if outcomes.size == 1 { "claim" } else { "claims" }
+  var blocks: List<Block> = [
+    :paragraph(date_text(today)),
+    :paragraph("{creditor.name}\n{creditor.address}".trim()),
+    :paragraph("Dear {creditor.name},"),
+    :paragraph(
+      "{details.company} filed for insolvency on {date_text(details.scheme.filed_on)}. "
+        + "I have now reviewed your {claims}. {summary(outcomes)}"
+    ),
+  ]
+
+  for outcome in outcomes { blocks.append(claim_blocks(outcome, case, estimate)) }
+
+  still_owed = creditor.owes_company - outcomes.sum(it => it.amount_at(:offset))
+  if still_owed > 0 {
+    blocks.push(:paragraph("After any offset, you still owe the company {dollars(still_owed)}."))
+  }
+
+  blocks + closing_blocks(details.accountant, estimate)
+}
+
+fn summary(outcomes: [Outcome]) -> Text {
+  claimed = outcomes.sum(it => it.ranked.debt.amount)
+  offset = outcomes.sum(it => it.amount_at(:offset))
+  rejected = outcomes.sum(it => it.amount_at(:rejected))
+  var text = "You claimed {dollars(claimed)}, of which "
+  if offset > 0 { text.add("{dollars(offset)} is offset, ") }
+  if rejected > 0 { text.add("{dollars(rejected)} is rejected, ") }
+  if offset + rejected == 0 {
+    text.add("all ranks for payment.")
+  } else {
+    text.add("and {dollars(claimed - offset - rejected)} ranks for payment.")
+  }
+
+  "{text} I estimate that you will be paid {dollars(outcomes.sum(it => it.paid()))}."
+}
+
+fn claim_blocks(outcome: Outcome, case: Case, estimate: Estimate) -> List<Block> {
+  debt = outcome.ranked.debt
+  var blocks: List<Block> = [
+    :heading("Claim {outcome.ranked.number}: {debt.title()}"),
+    :paragraph("This claim is for {dollars(debt.amount)}, and arose {period_text(debt.period)}."),
+  ]
+
+  for slice in outcome.slices() {
+    var figures = dollars(slice.amount)
+    var why = why_ranked(outcome.ranked, slice.place, case, who: "You")
+    if why_paid(slice, estimate) is some(payment) {
+      figures.add(", estimated to pay {dollars(slice.paid)}")
+      why.add(" {payment}")
+    }
+
+    blocks.push(:slice(slice.place.title(), figures, why))
+  }
+
+  blocks
+}
+
+fn closing_blocks(accountant: Str, estimate: Estimate) -> List<Block> {
+  order = Class.all.map(it => "({it.rank()}) {it.title.lower_ascii()}").join(", ")
+  [
+    :heading("What happens next"),
+    :paragraph(
+      "The general fund of {dollars(estimate.fund)} will be paid to these classes in turn: "
+        + "{order}. A class gets nothing from it until those above are paid in full."
+    ),
+    :paragraph(
+      "These figures are estimates, and may change as property is sold and other claims are "
+        + "reviewed. If you think any part is wrong, please write to me with your evidence."
+    ),
+    :paragraph("Yours sincerely,"),
+    :paragraph("{accountant}\nCase accountant".trim()),
+  ]
+}
+
+pub fn plain_text(blocks: [Block]) -> Text {
+  texts = blocks.map(block => match block {
+    :paragraph(text) => "{text}\n"
+    :heading(text) => "{text}\n{"-".repeat(text.char_count())}\n"
+    :slice(title, figures, why) => "* {title} — {figures}\n  {why}\n"
+  })
+
+  texts.join("\n")
+}
