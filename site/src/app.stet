@@ -4,6 +4,7 @@ import router
 import widgets/dialog
 import widgets/toasts
 import ./interview/interview
+import ./views/case_screen
 import ./views/overview
 import ./views/statement
 import ./views/stationery
@@ -20,6 +21,9 @@ pub view Layout(children: view()) {
         </a>
         <a href="/interview" aria-current={if @section == "interview" { "page" }}>
           <Icon name={icons.messages_square}/>"Interview"
+        </a>
+        <a href="/case" aria-current={if @section == "case" { "page" }}>
+          <Icon name={icons.briefcase}/>"Case"
         </a>
       </nav>
       <small class="muted wide-only">"A sample scheme, and not legal advice"</small>

@@ -1,6 +1,7 @@
 // The case that's open. It's saved in the browser, and is only changed through this file.
 import storage
 import ./interview/answers { Answers }
+import ./rules/case { Details, Property }
 import ./rules/estimate { estimate_case }
 import ./sample { sample_case }
 
@@ -16,3 +17,11 @@ pub fn save_claim(answers: Answers) -> Int {
 }
 
 pub fn remove_claim(number: Int) { @saved.change(it => it.remove_debt(number)) }
+
+pub fn set_details(details: Details) { @saved.change(it => it.set_details(details)) }
+
+pub fn set_property(id: Int, property: Property) {
+  _ = @saved.change(it => it.set_property(id, property))
+}
+
+pub fn remove_property(id: Int) { @saved.change(it => it.remove_property(id)) }

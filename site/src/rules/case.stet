@@ -13,6 +13,8 @@ pub data Details {
   scheme: Scheme,
 }
 
+Details is Json
+
 // `owes_company` is what they owed it on the filing date.
 pub data Creditor {
   name: Text,

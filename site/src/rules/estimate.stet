@@ -116,6 +116,10 @@ pub fn Estimate.outcomes_for(self, creditor: Str) -> List<Outcome> {
   @outcomes.filter(it => it.ranked.debt.creditor == creditor)
 }
 
+pub fn Estimate.secured_on(self, property: Int) -> Usd {
+  @outcomes.filter(it => it.ranked.debt.property == property).sum(it => it.amount_at(:secured))
+}
+
 // Adds up what every claim in the case has at one place.
 pub fn Estimate.total_at(self, place: Place) -> Slice {
   Slice {
