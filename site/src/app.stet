@@ -4,6 +4,7 @@ import router
 import widgets/dialog
 import widgets/toasts
 import ./interview/interview
+import ./views/case_files
 import ./views/case_screen
 import ./views/overview
 import ./views/statement

@@ -1,7 +1,7 @@
 // The case that's open. It's saved in the browser, and is only changed through this file.
 import storage
 import ./interview/answers { Answers }
-import ./rules/case { Details, Property }
+import ./rules/case { Case, Details, Property }
 import ./rules/estimate { estimate_case }
 import ./sample { sample_case }
 
@@ -10,6 +10,10 @@ live saved = storage.slot("case", sample_case(), area: :unsent)
 
 pub live case = @saved.value
 pub live estimate = estimate_case(@case)
+pub live is_unreadable = @saved.is_unreadable
+pub live is_sample = @case.details.company == sample_case().details.company
+
+pub fn open_case(opened: Case) { @saved.set(opened) }
 
 // Returns the claim's number.
 pub fn save_claim(answers: Answers) -> Int {

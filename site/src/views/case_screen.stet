@@ -4,6 +4,7 @@ import widgets/toasts
 import ../app { Layout }
 import ../desk
 import ../rules/case { Details }
+import ./case_files { FileButtons }
 import ./details_form { DetailsForm, Entries }
 import ./fund { Fund }
 
@@ -12,7 +13,7 @@ view CaseScreen() at "/case" in Layout {
 
   <title>"The case"</title>
   <main class="flow">
-    <header><h1>"The case"</h1></header>
+    <header><h1>"The case"</h1><FileButtons/></header>
     <div class="halves">
       <div>
         // The key fills the form in again when the details are changed from anywhere.

@@ -18,9 +18,32 @@ view Overview() at "/" in Layout {
       </hgroup>
       <a class="button primary" href="/interview"><Icon name={icons.plus}/>"Rank a claim"</a>
     </header>
-    <Totals/>
-    <Line/>
-    <Register/>
+    if desk.is_unreadable {
+      <p class="alert danger" role="alert">
+        "The saved case couldn’t be read, so this is the sample. If you downloaded yours, you can "
+        <a href="/case">"open its file"</a>"."
+      </p>
+    } else if desk.is_sample and desk.case.debts.keys().first() is some(first) {
+      <p class="alert">
+        "This company is made up, and can’t pay everyone. "
+        <a href="/claims/{first}">"See how one claim splits"</a>
+        ", or rank a new one. Ready for real figures? "
+        <a href="/case/new">"Start your own case"</a>"."
+      </p>
+    }
+    if desk.case.debts.is_empty() {
+      <div class="empty">
+        <Icon name={icons.users}/>
+        <h2>"Nobody is in line yet"</h2>
+        <p>
+          "The general fund has {dollars(desk.estimate.fund)}. Rank a claim to see how far it goes."
+        </p>
+      </div>
+    } else {
+      <Totals/>
+      <Line/>
+      <Register/>
+    }
   </main>
 }
 

@@ -1,0 +1,64 @@
+import test_tabs { BrowserTab, css, open_tab }
+import ../interview/steps { begin_claim, give_dates, save_claim }
+
+with test_tabs
+
+fn start_acme(tab: BrowserTab) {
+  tab.click("Start your own case")
+  tab.type("Company", "Acme")
+  tab.type("Filed for insolvency on", "2026-10-15")
+  tab.type("Claims are due by", "2026-12-31")
+  tab.type("Money available, apart from pledged property", "250")
+  tab.click("Start the case")
+}
+
+fn choose_file(tab: BrowserTab, text: Str) {
+  tab.add_file("case.json", "application/json", text.bytes)
+  tab.type(css("input[type=file]"), "case.json")
+}
+
+test "a new case starts empty, and pays its first claim from its own money" {
+  tab = open_tab("/")
+  start_acme(tab)
+  expect tab.texts(css("h1")) == ["Acme"] and tab.is_visible("Nobody is in line yet")
+  expect not tab.is_visible("Start your own case")
+  begin_claim(tab, "Lee Park", "Money lent", "1000")
+  give_dates(tab)
+  save_claim(tab)
+  expect tab.texts(css(".forecast dd")) == ["$1,000.00", "$250.00"]
+}
+
+test "someone's own work is only replaced if they agree" {
+  tab = open_tab("/")
+  start_acme(tab)
+  (answer, company) = each(("Cancel", "Acme"), ("Replace the case", "Harbor & Pine Furniture"))
+  tab.visit("/case/new")
+  tab.click("Use the sample case")
+  tab.click(answer)
+  tab.visit("/")
+  expect tab.texts(css("h1")) == [company]
+}
+
+test "a downloaded case opens in another browser" {
+  tab = open_tab("/case")
+  tab.type("Money available, apart from pledged property", "104900")
+  tab.click("Save and rank again")
+  tab.click("Download")
+
+  other = open_tab("/case", browser: "laptop")
+  choose_file(other, tab.downloads()[0].text())
+  expect other.is_visible("13 claims") and other.texts(css(".tiers strong"))[4] == "50%"
+}
+
+test "a file that isn't a case changes nothing" {
+  tab = open_tab("/case")
+  choose_file(tab, each("", "\{}", "name,amount"))
+  expect tab.is_visible("That file isn’t a case that this page can read. Nothing was changed.")
+  expect tab.value("Company") == "Harbor & Pine Furniture"
+}
+
+test "a saved case that can't be read is reported" {
+  tab = open_tab("/")
+  tab.store(:unsent, "case", "damaged")
+  expect tab.has_text(css(".alert.danger"), "The saved case couldn’t be read")
+}
