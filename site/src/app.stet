@@ -7,6 +7,7 @@ import ./interview/interview
 import ./views/case_files
 import ./views/case_screen
 import ./views/overview
+import ./views/scheme_screen
 import ./views/statement
 import ./views/stationery
 
@@ -25,6 +26,9 @@ pub view Layout(children: view()) {
         </a>
         <a href="/case" aria-current={if @section == "case" { "page" }}>
           <Icon name={icons.briefcase}/>"Case"
+        </a>
+        <a href="/scheme" aria-current={if @section == "scheme" { "page" }}>
+          <Icon name={icons.book_open}/>"Scheme"
         </a>
       </nav>
       <small class="muted wide-only">"A sample scheme, and not legal advice"</small>

@@ -1,0 +1,71 @@
+// Sets out the ranking scheme, with the limits of the case that's open.
+import ../app { Layout }
+import ../desk
+import ../rules/place { Place }
+import ../rules/scheme { Class, Scheme }
+import ../words/figures { date_text, dollars }
+import ../words/reasons { window_text }
+import ./drawing { tone }
+import ./ladder { Marker }
+
+view SchemeScreen() at "/scheme" in Layout {
+  <title>"The ranking scheme"</title>
+  <main class="flow">
+    <header>
+      <hgroup>
+        <h1>"The ranking scheme"</h1>
+        <p>"It borrows ideas from several countries, and is the law of none."</p>
+      </hgroup>
+      <a class="button" href="/case">"Change the limits"</a>
+    </header>
+    <div class="halves">
+      <section class="card stack">
+        <h2>"First, these come off each claim"</h2>
+        <Rules places={[:rejected, :offset, :secured]}/>
+        <p class="muted">
+          "When several claims share an offset, a property or a cap, the oldest debt draws on it first. "
+          "A debt that built up over a period is divided evenly among its days."
+        </p>
+      </section>
+      <section class="card stack">
+        <h2>"Then the rest waits in line"</h2>
+        <Rules places={Class.all.map(class => Place.general(class))}/>
+        <p class="muted">
+          "A class gets nothing from the general fund until those above it are paid in full. "
+          "Where the money runs out, it’s shared in proportion to what’s owed."
+        </p>
+      </section>
+    </div>
+  </main>
+}
+
+view Rules(places: [Place]) {
+  <dl class="rules">
+    for i, place in places key i {
+      <dt class={tone(place)}><Marker place={place}/>{place.title()}</dt>
+      <dd>{rule_for(place, desk.case.details.scheme)}</dd>
+    }
+  </dl>
+}
+
+fn rule_for(place: Place, scheme: Scheme) -> Text {
+  match place {
+    :rejected => {
+      "Whatever is disputed, and any debt from after the filing on {date_text(scheme.filed_on)}, "
+        + "unless it’s for work on the case."
+    }
+    :offset => "As much as the creditor owed the company on the filing date."
+    :secured => "As much as the pledged property is worth. This is paid from its sale."
+    :general(:ordinary) =>
+      "Debts with no priority, and any part that’s over a cap or before a window."
+    :general(:deferred) => {
+      "Fines, the claims of directors and owners, and claims received after "
+        + "{date_text(scheme.claims_due)}. The costs of the case can’t be late."
+    }
+    :general(class) => {
+      rule = "Those that arose in {window_text(class, scheme)}"
+      cap = scheme.cap(class) else return "{rule}."
+      "{rule}, up to {dollars(cap)} for each creditor across all their claims."
+    }
+  }
+}
