@@ -1,4 +1,6 @@
+import json
 import test_tabs { css, open_tab }
+import ./rules/fixtures { case_with, debt_for, lodge }
 
 with test_tabs
 
@@ -6,4 +8,26 @@ test "an unknown address leads back to the claims" {
   tab = open_tab("/nowhere")
   tab.click("See all the claims")
   expect tab.texts(css("h1")) == ["Harbor & Pine Furniture"]
+}
+
+test "every screen fits a phone, even with a long name and the largest amounts" {
+  set_time_limit(2m)
+  var case = case_with(999_999_999_999.99)
+  for _ in 0..2 {
+    lodge(edit case, debt_for(:deposit, 999_999_999_999.99, creditor: "w".repeat(60)))
+  }
+
+  tab = open_tab("/")
+  tab.resize(390, 800)
+  tab.store(:unsent, "case", json.encode(case))
+  expect tab.texts(css("tbody strong")) == ["$500,000,000,749.99", "$499,999,999,250.00"]
+  for address in ["/", "/claims/1", "/claims/1/change", "/claims/1/letter", "/case", "/scheme"] {
+    tab.visit(address)
+    expect (address, tab.overflows_horizontally(css("html"))) == (address, false)
+  }
+}
+
+test "random clicking and typing never breaks the page" {
+  set_time_limit(2m)
+  open_tab(each("/", "/claims/7/change", "/claims/1", "/case")).run_random_steps(80)
 }

@@ -32,6 +32,7 @@ view Who(edit answers: Answers) {
     "Creditor’s name"
     <combobox.Combobox
       id="name"
+      autofocus={@answers.name.is_empty()}
       aria-label="Creditor’s name"
       text={@answers.name}
       options={@names[..min(@names.size, max_suggestions)]}

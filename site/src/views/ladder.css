@@ -28,7 +28,13 @@ ol { display: grid; grid-auto-rows: 1fr; margin: 0; padding: 0; list-style: none
 .taken { border-color: var(--tone); background: color-mix(in srgb, var(--tone) 8%, transparent); color: inherit; }
 .taken .name { font-weight: 600; }
 
-.gauge { grid-column: 2; height: 0.45rem; max-width: 9rem; }
+.payment { display: flex; grid-column: 2 / -1; align-items: center; justify-content: space-between; gap: 0.5rem; }
+.gauge { width: 40%; height: 0.45rem; }
 strong, small { text-align: right; }
 
-@media (width < 36rem) { .ladder { --ribbons: 16%; } }
+@media (prefers-reduced-motion: no-preference) { path, rect, .paid { transition: all 0.3s; } }
+
+@media (width < 36rem) {
+  .ladder { --ribbons: 14%; }
+  .rung { column-gap: 0.35rem; padding-inline: 0.4rem; font-size: 0.82rem; }
+}

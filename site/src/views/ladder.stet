@@ -62,10 +62,12 @@ view Rung(outcome: Outcome, place: Place) {
     if amount > 0 {
       <strong>{dollars(amount)}</strong>
       if place.is_payable() {
-        <div class="gauge unpaid">
-          <div class="paid" style.width="{scaled(paid, amount)}%"></div>
+        <div class="payment">
+          <div class="gauge unpaid">
+            <div class="paid" style.width="{scaled(paid, amount)}%"></div>
+          </div>
+          <small>"pays {dollars(paid)}"</small>
         </div>
-        <small>"pays {dollars(paid)}"</small>
       }
     }
   </li>

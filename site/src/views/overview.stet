@@ -27,7 +27,7 @@ view Overview() at "/" in Layout {
       <p class="alert">
         "This company is made up, and can’t pay everyone. "
         <a href="/claims/{first}">"See how one claim splits"</a>
-        ", or rank a new one. Ready for real figures? "
+        ", or rank a new one. Have figures of your own? "
         <a href="/case/new">"Start your own case"</a>"."
       </p>
     }

@@ -16,6 +16,7 @@
 .slice { display: flex; flex-wrap: wrap; justify-content: space-between; gap: 0.1rem 1rem; padding-top: 0.7rem; border-top: 1px solid var(--border); font-size: 1rem; break-inside: avoid; }
 .slice h3, .slice strong { margin: 0; font: inherit; font-weight: 700; }
 .slice p { width: 100%; }
+.slice + .slice { margin-top: 0; }
 
 @media print {
   .tools { display: none; }
