@@ -129,6 +129,9 @@ pub fn Estimate.total_at(self, place: Place) -> Slice {
   }
 }
 
+// Adds up what all the classes are owed from the general fund.
+pub fn Estimate.in_line(self) -> Usd { @payout.tiers.sum(tier => tier.owed) }
+
 // Returns the class in which the money runs out, if it does.
 pub fn Estimate.first_short_class(self) -> Class? {
   @payout.tiers.first_where(tier => tier.paid < tier.owed)?.class

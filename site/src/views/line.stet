@@ -9,56 +9,60 @@ import ./drawing { scaled, tone }
 pub view Line() {
   var trial_fund: Usd? = none
   live shown = if @trial_fund is some(fund) { desk.estimate.with_fund(fund) } else { desk.estimate }
-  live owed = @shown.payout.tiers.sum(tier => tier.owed)
+
+  fn end_trial() {
+    @trial_fund = none
+    Window.focus("trial-fund")
+  }
 
   <section class="card stack line" aria-label="The line for the general fund">
     <hgroup>
       <h2>"How far the money goes"</h2>
       <p role="status">{verdict(@shown, is_trial: @trial_fund is not none)}</p>
     </hgroup>
-    <div>
-      <div class="queue" aria-hidden="true">
-        for tier in @shown.payout.tiers if tier.owed > 0 {
-          <div
-            class="stretch unpaid {tone(:general(tier.class))}"
-            style.width="{scaled(tier.owed, @owed)}%"
-          >
-            <div class="paid" style.width="{scaled(tier.paid, tier.owed)}%"></div>
-            <span class="rank">"{tier.class.rank()}"</span>
-          </div>
-        }
+    if @shown.in_line() > 0 {
+      <div>
+        <Queue estimate={@shown} on.move={@trial_fund = value}/>
+        <p class="hint muted">
+          if @trial_fund is none {
+            "Solid is paid, and hatched is not. Drag the marker to try more or less money."
+          } else {
+            "This is only a trial, and changes no estimate or letter. "
+            <button class="link" on.click={end_trial()}>"Go back to the real fund"</button>
+          }
+        </p>
       </div>
-      <input
-        type="range"
-        id="trial-fund"
-        aria-label="Try another general fund"
-        aria-valuetext={dollars(@shown.fund)}
-        min="0"
-        max={@owed.to_int(:up)}
-        value={@shown.fund.to_int(:down)}
-        on.input={@trial_fund = Usd.units(value * 100)}
-      />
-      <p class="hint muted">
-        if @trial_fund is none {
-          "Drag the marker to try more or less money."
-        } else {
-          "This is only a trial, and changes no estimate or letter. "
-          <button
-            class="link"
-            on.click={
-              @trial_fund = none
-              Window.focus("trial-fund")
-            }
-          >
-            "Go back to the real fund"
-          </button>
-        }
-      </p>
-    </div>
+    }
     <ol class="tiers">
       for tier in @shown.payout.tiers { <TierSummary tier={tier}/> }
     </ol>
   </section>
+}
+
+view Queue(estimate: Estimate, on.move: Usd) {
+  owed = estimate.in_line()
+  most = owed.to_int(:up)
+
+  <div class="queue" aria-hidden="true">
+    for tier in estimate.payout.tiers if tier.owed > 0 {
+      <div class="stretch unpaid {tone(:general(tier.class))}" style.width="{scaled(tier.owed, owed)}%">
+        <div class="paid" style.width="{scaled(tier.paid, tier.owed)}%"></div>
+        <span class="rank">"{tier.class.rank()}"</span>
+      </div>
+    }
+  </div>
+  // With step="any", an arrow key moves a hundredth of the way, and not a single dollar.
+  <input
+    type="range"
+    id="trial-fund"
+    aria-label="Try another general fund"
+    aria-valuetext={dollars(estimate.fund)}
+    step="any"
+    min="0"
+    max={most}
+    value={F64(estimate.fund.to_int(:down))}
+    on.input={on.move(Usd.units(value.round().to_int_clamped(0, most) * 100))}
+  />
 }
 
 view TierSummary(tier: Tier) {

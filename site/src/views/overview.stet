@@ -57,7 +57,7 @@ view Totals() {
     <div><dt>"Offset"</dt><dd>{dollars(estimate.total_at(:offset).amount)}</dd></div>
     <div><dt>"Secured"</dt><dd>{dollars(estimate.total_at(:secured).amount)}</dd></div>
     <div>
-      <dt>"Waiting in line"</dt><dd>{dollars(estimate.payout.tiers.sum(it => it.owed))}</dd>
+      <dt>"Waiting in line"</dt><dd>{dollars(estimate.in_line())}</dd>
     </div>
     <div><dt>"Rejected"</dt><dd>{dollars(estimate.total_at(:rejected).amount)}</dd></div>
   </dl>

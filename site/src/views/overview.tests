@@ -30,3 +30,9 @@ test "the slider tries another fund, and can be put back" {
   expect tab.value("Try another general fund") == "93420"
   expect tab.texts(css(".tiers strong"))[4] == "35%"
 }
+
+test "an arrow key moves the slider far enough to see" {
+  tab = open_tab("/")
+  tab.press_in("Try another general fund", "right")
+  expect tab.has_text(css(".line"), "A trial fund of $95,286.00")
+}
