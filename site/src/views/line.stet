@@ -45,12 +45,16 @@ view Queue(estimate: Estimate, on.move: Usd) {
 
   <div class="queue" aria-hidden="true">
     for tier in estimate.payout.tiers if tier.owed > 0 {
-      <div class="stretch unpaid {tone(:general(tier.class))}" style.width="{scaled(tier.owed, owed)}%">
+      <div
+        class="stretch unpaid {tone(:general(tier.class))}"
+        style.width="{scaled(tier.owed, owed)}%"
+      >
         <div class="paid" style.width="{scaled(tier.paid, tier.owed)}%"></div>
         <span class="rank">"{tier.class.rank()}"</span>
       </div>
     }
   </div>
+
   // With step="any", an arrow key moves a hundredth of the way, and not a single dollar.
   <input
     type="range"

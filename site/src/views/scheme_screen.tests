@@ -8,7 +8,7 @@ test "the scheme is set out with the case's own limits" with test_tabs {
   tab.click("Save and rank again")
   tab.click("Scheme")
   expect tab.texts(css(".tone-wages + dd")) == [
-    "Those that arose in the 30-day window from Aug 31, 2026 to the filing, "
+    "Those that arose in the window that opens on Aug 31, 2026 (30 days before the filing), "
       + "up to $800.00 for each creditor across all their claims.",
   ]
 }

@@ -55,9 +55,14 @@ view Heading(outcome: Outcome) {
 action remove(number: Int) {
   skip if running
 
+  var detail = "The other claims will be ranked again without it. This can’t be undone."
+  if desk.case.debt(number).property is some(id) {
+    detail.add(" {desk.case.property(id).name} stays in the case, and its value goes to others.")
+  }
+
   is_sure = await dialog.confirm(
     "Remove claim {number}?",
-    detail: "The other claims will be ranked again without it. This can’t be undone.",
+    detail: detail,
     accept: "Remove the claim",
     is_destructive: true,
   )

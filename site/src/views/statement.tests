@@ -48,3 +48,11 @@ test "removing a claim asks first, and frees its offset and cap for the next" {
   tab.click("Dana Ruiz")
   expect tab.texts(css(".taken .name")) == ["Offset", "Priority: wages"]
 }
+
+test "removing a secured claim says that its property stays" {
+  tab = open_tab("/claims/8")
+  tab.click("Remove")
+  expect tab.has_text(css("dialog"), "Forklift stays in the case")
+  tab.click("Remove the claim")
+  expect tab.has_text(css(".line"), "The general fund of $100,420.00")
+}

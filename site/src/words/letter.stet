@@ -83,8 +83,8 @@ fn closing_blocks(accountant: Str, estimate: Estimate) -> List<Block> {
         + "{order}. A class gets nothing from it until those above are paid in full."
     ),
     :paragraph(
-      "These figures are estimates, and may change as property is sold and other claims are "
-        + "reviewed. If you think any part is wrong, please write to me with your evidence."
+      "These figures are estimates under a sample ranking scheme, and may change as property is "
+        + "sold and other claims are reviewed. If you think any part is wrong, please write to me."
     ),
     :paragraph("Yours sincerely,"),
     :paragraph("{accountant}\nCase accountant".trim()),

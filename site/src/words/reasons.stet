@@ -34,15 +34,15 @@ pub fn why_paid(slice: Slice, estimate: Estimate) -> Text? {
   }
 
   "The general fund has {dollars(total.paid)} left for the {dollars(total.amount)} in {name}, "
-    + "so each claim there gets {percent(total.paid, total.amount)}."
+    + "so each claim there gets the same share ({percent(total.paid, total.amount)}, rounded down)."
 }
 
 // Names the days on which a debt earns this class's priority.
 pub fn window_text(class: Class, scheme: Scheme) -> Text {
-  days = scheme.window(class) else return "the days after the filing"
-  window = "the {days.with_commas()}-day window"
-  start = scheme.filed_on.plus_days(-days) else return window
-  "{window} from {date_text(start)} to the filing"
+  days = scheme.window(class) else return "the window that opens on the day after the filing"
+  earlier = "{days.with_noun("day", "days")} before the filing"
+  start = scheme.filed_on.plus_days(-days) else return "the window that opens {earlier}"
+  "the window that opens on {date_text(start)} ({earlier})"
 }
 
 fn why_offset(ranked: Ranked, case: Case, who: Str) -> List<Text> {

@@ -10,7 +10,7 @@ fn reason(case: Case, number: Int, place: Place) -> Text {
 
 test "each way of missing priority is named, with its figures" {
   (number, place, words) = each(
-    (1, Place.general(:ordinary), "$1,800.00 arose before the 180-day window from Apr 3, 2026"),
+    (1, Place.general(:ordinary), "$1,800.00 arose before the window that opens on Apr 3, 2026"),
     (1, Place.general(:ordinary), "$3,100.00 is over the priority cap of $15,000.00."),
     (5, Place.general(:deferred), "A director’s or an owner’s claim"),
     (6, Place.general(:ordinary), "The pledged property doesn’t stretch to this part."),
