@@ -72,6 +72,12 @@ fn distribute(claims: [Ranked], fund: Usd) -> Estimate {
   require fund >= 0
   claim result.outcomes.map(it => it.ranked) == claims
   claim result.payout == pay_out(claims, fund)
+  claim every tier in result.payout.tiers {
+    every i in 0..claims.size {
+      result.outcomes[i].paid_at(:general(tier.class)) == tier.payments[i]
+    }
+  }
+
   claim is_paid_in_turn(result.outcomes)
 
   payout = pay_out(claims, fund)

@@ -53,6 +53,14 @@ pub fn rank(case: Case) -> List<Ranked> {
       and priority_total(result, creditor, :deposits) <= case.details.scheme.deposit_cap.units
   }
 
+  // Nobody loses priority to a cap that they haven't had in full.
+  claim every it in result {
+    class = it.debt.kind.best_class
+    it.split.over_cap == 0
+      or case.details.scheme.cap(class) is some(cap)
+        and priority_total(result, it.debt.creditor, class) == cap.units
+  }
+
   // No debt to the company is offset twice, and no property secures more than it's worth.
   claim every key, it in case.creditors { offset_total(result, key) <= it.owes_company.units }
   claim every id, it in case.properties { secured_total(result, id) <= it.value.units }
@@ -62,6 +70,7 @@ pub fn rank(case: Case) -> List<Ranked> {
   for at, number in order {
     invariant tally.claims.map(it => it.number) == order[..at]
     invariant tally.is_within_limits(case)
+    invariant every it in tally.claims { it.split.over_cap == 0 or tally.is_at_cap(it.debt, case) }
 
     tally.add(rank_next(number, tally, case))
   }
@@ -129,4 +138,9 @@ spec fn Tally.is_within_limits(self, case: Case) -> Bool {
     and (every key: Text { @priority(key, :deposits) <= scheme.deposit_cap })
     and (every key, creditor in case.creditors { @offset(key) <= creditor.owes_company })
     and (every id, property in case.properties { @secured(id) <= property.value })
+}
+
+spec fn Tally.is_at_cap(self, debt: Debt, case: Case) -> Bool {
+  class = debt.kind.best_class
+  case.details.scheme.cap(class) is some(cap) and @priority(debt.creditor, class) == cap
 }
