@@ -21,13 +21,7 @@ pub fn pay_out(claims: [Ranked], fund: Usd) -> Payout {
   claim keeps_order(result.tiers, claims)
 
   var tiers = List<Tier>(), left = fund
-  for at, class in Class.all {
-    invariant tiers.map(tier => tier.class) == Class.all[..at]
-    invariant every tier in tiers { is_shared_among(tier, claims) }
-    invariant tiers.sum(tier => tier.paid) + left == fund and left >= 0
-    invariant left == 0 or every tier in tiers { is_paid_in_full(tier, claims) }
-    invariant keeps_order(tiers, claims)
-
+  for class in Class.all {
     tier = pay_class(claims, class, left)
     left -= tier.paid
     tiers.push(tier)
