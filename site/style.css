@@ -78,3 +78,6 @@ form > p { margin: 0; }
 .choices label:has(:checked) { border-color: var(--primary); box-shadow: 0 0 0 1px var(--primary); }
 
 @media print { .shell > header { display: none; } }
+
+/* A dialog stays centered, though the layout that it's drawn in sets its children's margins. */
+dialog { margin: auto; }
