@@ -31,3 +31,20 @@ test "random clicking and typing never breaks the page" {
   set_time_limit(2m)
   open_tab(each("/", "/claims/7/change", "/claims/1", "/case")).run_random_steps(80)
 }
+
+test "a case of a thousand claims can be opened and changed" {
+  set_time_limit(2m)
+  var case = case_with(8_000_000)
+  for i in 0..1000 {
+    lodge(edit case, debt_for(:wages, 10_000, creditor: "worker {i % 500}"))
+  }
+
+  tab = open_tab("/")
+  tab.store(:unsent, "case", json.encode(case))
+  expect tab.texts(css(".tiers strong")) == ["—", "100%", "—", "—", "20%", "—"]
+  tab.visit("/claims/1000/change")
+  tab.click("What")
+  tab.type("Amount claimed", "4000")
+  tab.click("Save changes")
+  expect tab.texts(css(".forecast dd")) == ["$4,000.00", "$4,000.00"]
+}

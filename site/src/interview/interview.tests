@@ -173,3 +173,28 @@ test "a claim that another tab removes can't be saved back" {
   other.click("Remove the claim")
   expect one.is_visible("This case has no claim 3")
 }
+
+test "the optional answers reach the letter" {
+  tab = open_tab("/")
+  begin_claim(tab, "Lee Park", "Goods, services or rent", "1100")
+  tab.click("Who")
+  tab.type("Address for the letter (optional)", "2 Mill Lane")
+  tab.click("They’re a director or an owner of the company")
+  tab.click("Next")
+  tab.type("Short description (optional)", "Yard rent")
+  tab.click("Next")
+  tab.click("Evenly, over a period")
+  tab.type("First day", "2026-09-24")
+  tab.type("Last day", "2026-10-03")
+  tab.type("Claim received on", "2026-11-02")
+  tab.click("Dispute")
+  answer_yes(tab, "Amount in dispute", "100")
+  tab.type("Reason for the letter (optional)", "No fee was agreed.")
+  tab.click("Save the claim")
+  expect rungs(tab) == ["Deferred $700.00", "Rejected $400.00"]
+
+  tab.click("Draft the letter")
+  for words in ["2 Mill Lane", "Claim 14: Yard rent", "$100.00 is disputed. No fee was agreed."] {
+    expect tab.has_text(css(".sheet"), words)
+  }
+}

@@ -33,6 +33,7 @@ test "a search finds a claim, whose row draws its slices and opens it" {
   expect tab.attribute(css(".slices"), "aria-label")
     == "Priority: customer deposits $3,000.00, Ordinary $1,500.00"
   expect tab.attribute(css(".slices .tone-ordinary"), "style") == "width: 33.33%;"
+  expect tab.attribute(css(".slices .tone-ordinary .paid"), "style") == "width: 35%;"
   tab.click("Priya Nair")
   expect tab.address() == "/claims/4"
 }

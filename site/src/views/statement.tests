@@ -14,6 +14,7 @@ test "a supplier's claim is shown in four slices that add up" {
   expect tab.texts(css(".reasons strong")) == amounts
   expect tab.is_visible("$6,000.00 + $18,000.00 + $36,000.00 + $4,000.00 = $64,000.00")
   expect tab.has_text(css(".reasons"), "$32,620.00 left for the $93,200.00 in class 5 of 6")
+  expect tab.has_text(css(".reasons"), "gets the same share (35%, rounded down).")
 }
 
 test "each ribbon is as thick as its slice, and ends in the middle of its rung" {

@@ -35,5 +35,7 @@ test "a claim is told what earlier ones had used" {
   expect not reason(offset, 1, :offset).contains("Earlier claims")
   expect reason(offset, 2, :offset).ends_with("Earlier claims had used $100.00 of the offset.")
   expect reason(capped, 2, :general(:deposits)).ends_with("had used $2,000.00 of that cap.")
+  expect reason(capped, 2, :general(:deposits)).contains("up to $3,000.00 for each creditor.")
+  expect reason(secured, 2, :secured).contains("Van, worth $900.00.")
   expect reason(secured, 2, :secured).ends_with("had used $500.00 of its value.")
 }
