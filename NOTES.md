@@ -1,0 +1,28 @@
+# Notes
+
+## Open questions
+- The brief gives no ranking scheme. The page makes one up, in US dollars, and sets it out on its Scheme screen. It adds a deferred class below the ordinary one. Should it follow a real country's law?
+- Which of a creditor's claims should an offset reduce? It takes the oldest, even one that's secured or has priority, where the creditor would do better to lose an ordinary one.
+- Which of two debts on one property comes first? It's the one that arose first, since the interview doesn't ask when each pledge was made.
+- Should money be held back for a disputed part? None is, so if a dispute is later withdrawn, other creditors' estimates may fall.
+
+## Rules that must always hold
+- A claim's ranked, offset and rejected parts add up to it, to the cent.
+- A priority cap covers all of one creditor's claims in that class.
+- A class gets nothing from the general fund until every higher class is paid in full.
+- No offset or property is used beyond its amount, and no slice is paid more than it's owed.
+- The slider's trial fund and an unsaved interview never change the case or a letter.
+
+## Other rules
+- The filing day counts as before the filing. A window of N days includes that day and the N before it. A claim that's received on the deadline is in time.
+- A debt's age is that of its first day, and the lower claim number wins a tie. Numbers aren't reused within a case.
+- A dispute comes off all of a period's days evenly. An offset and security settle its oldest days first.
+- A deferred claim keeps its offset and security. The rest of an insider's claim is all deferred, even wages.
+- Within a class, shares are rounded down, oldest debt first, and the fraction is carried to the next. So two equal claims can differ by a cent. Percentages are rounded down.
+- What a creditor still owes after an offset is in their letter, but isn't counted in the fund.
+- Property stays in the case when nothing is secured on it, and all its value joins the fund until it's removed on the Case screen.
+- A creditor's address, insider status and debt to the company are shared by all their claims. One letter covers them all.
+- When a claim is changed, a new name renames its creditor everywhere, and another creditor's name moves just that claim to them.
+- Amounts are under a trillion dollars, and are typed without a dollar sign. No interest is added.
+- The browser keeps one case. Replacing it asks first, unless it's the untouched sample.
+- If another tab changes a claim, a creditor or the details that are being edited, the form takes the saved version.
