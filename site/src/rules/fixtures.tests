@@ -8,7 +8,7 @@ import ./scheme { Kind, Scheme }
 
 pub fn date(text: Str) -> Date { Date.parse(text) else panic("that isn't a date") }
 
-pub fn day(text: Str) -> Period { Period.on(date(text)) }
+pub fn day(text: Str) -> Period { span(text, text) }
 
 pub fn span(first: Str, last: Str) -> Period { Period { first: date(first), last: date(last) } }
 

@@ -6,8 +6,6 @@ import time { Date }
 pub data Period { first: Date, last: Date } where first.day_number() <= last.day_number()
 Period is Json
 
-pub fn Period.on(day: Date) -> Period { Period { first: day, last: day } }
-
 pub fn Period.days(self) -> Int {
   claim result >= 1
 

@@ -86,5 +86,7 @@ fn verdict(estimate: Estimate, is_trial: Bool = false) -> Text {
   fund = "{if is_trial { "A trial" } else { "The general" }} fund of {dollars(estimate.fund)}"
   class = estimate.first_short_class()
     else return "{fund} pays every class in full, with {dollars(estimate.payout.left_over)} left over."
-  "{fund} is paid out from the left, and runs out at class {class.rank()}, {class.title.lower_ascii()}."
+
+  name = class.title.lower_ascii()
+  "{fund} is paid out from the left, and runs out at class {class.rank()}, {name}."
 }
