@@ -46,7 +46,8 @@ view Who(edit answers: Answers) {
   if @answers.known_creditor(desk.case) is some(known) {
     <p class="alert">
       if creditor_key(known.name) == creditor_key(@answers.name) {
-        "{known.name} is already in this case. All their claims share these details, and the priority caps."
+        "{known.name} is already in this case. "
+        "All their claims share these details, and the priority caps."
       } else {
         "This corrects the name on every claim by {known.name}."
       }

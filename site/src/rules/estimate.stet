@@ -54,6 +54,7 @@ pub data Estimate { fund: Usd, payout: Payout, outcomes: List<Outcome> }
 
 pub fn estimate_case(case: Case) -> Estimate {
   claim result.outcomes.map(it => it.ranked) == rank(case)
+  claim result.payout.tiers.sum(tier => tier.paid) + result.payout.left_over == result.fund
   claim is_paid_in_turn(result.outcomes)
 
   claims = rank(case)

@@ -20,6 +20,11 @@ pub type Ranked {
 
 // How much of the claim ranks in a class.
 pub fn Ranked.in_class(self, class: Class) -> Usd {
+  // Only the part that the caps limit can reach a priority class.
+  claim if class.is_priority and result > 0 {
+    class == @debt.kind.best_class and result == @split.priority
+  }
+
   match class {
     :ordinary => @split.over_cap + @split.ordinary
     :deferred => @split.deferred

@@ -23,8 +23,8 @@ view SchemeScreen() at "/scheme" in Layout {
         <h2>"First, these come off each claim"</h2>
         <Rules places={[:rejected, :offset, :secured]}/>
         <p class="muted">
-          "When several claims share an offset, a property or a cap, the oldest debt draws on it first. "
-          "A debt that built up over a period is divided evenly among its days."
+          "When several claims share an offset, a property or a cap, the oldest debt draws on it "
+          "first. A debt that built up over a period is divided evenly among its days."
         </p>
       </section>
       <section class="card stack">
