@@ -5,6 +5,7 @@
 - Which of a creditor's claims should an offset reduce? It takes the oldest, even one that's secured or has priority, where the creditor would do better to lose an ordinary one.
 - Which of two debts on one property comes first? It's the one that arose first, since the interview doesn't ask when each pledge was made.
 - Should money be held back for a disputed part? None is, so if a dispute is later withdrawn, other creditors' estimates may fall.
+- Should two names that differ only in spacing be one creditor? They are, so that "JP Hart" and "J. P. Hart" share a cap. So are "Anna Lee" and "Ann Alee". The interview says whose name it matched, and adding a word tells them apart.
 
 ## Rules that must always hold
 - A claim's ranked, offset and rejected parts add up to it, to the cent.
@@ -23,6 +24,7 @@
 - Property stays in the case when nothing is secured on it, and all its value joins the fund until it's removed on the Case screen.
 - A creditor's address, insider status and debt to the company are shared by all their claims. One letter covers them all.
 - When a claim is changed, a new name renames its creditor everywhere, and another creditor's name moves just that claim to them.
+- If an older saved case has two creditors whose names now match, they're joined as it's read. They keep the first name and address and the larger debt to the company, and are an insider if either was.
 - Amounts are under a trillion dollars, and are typed without a dollar sign. No interest is added.
 - The browser keeps one case. Replacing it asks first, unless it's the untouched sample.
 - If another tab changes a claim, a creditor or the details that are being edited, the form takes the saved version.

@@ -31,7 +31,7 @@ These are only tested:
 
 - **Which class a cent belongs in,** by its kind, its dates, a late or insider's claim and the order of claims, and how large the general fund is. Generated cases are compared with a slow model that places one cent at a time. A few narrower facts about these are proved, in split.stet.
 - **That a class shares in proportion.** The function that divides is proved to come within a cent of each exact share, but its use for each class is only tested.
-- **Which names are the same creditor.** Case, spacing, periods and commas are ignored. "D. Ruiz" and "Dana Ruiz" are two creditors with two caps, so the interview suggests known names.
+- **Which names are the same creditor.** Case, spacing, periods, commas, apostrophes, quotation marks, dashes and invisible characters are ignored. "D. Ruiz" and "Dana Ruiz" are two creditors with two caps, so the interview suggests known names.
 - **All that the page shows and does:** the interview, the figures, the drawings, the letter's words, saving, and two tabs at once. Page tests read these back and compare them with sums done by hand.
 
 To check it all, run `stet prove --thorough` and then `stet test --thorough --scripts`. Some tests need Chromium.

@@ -1,8 +1,9 @@
 // The made-up case that a first visit opens with. Between them, its claims meet every rule.
 import time { Date }
-import ./rules/case { Case, Creditor, Details, Property, creditor_key }
+import ./rules/case { Case, Creditor, Details, Property }
 import ./rules/debt { Debt }
 import ./rules/money { Amount }
+import ./rules/names { creditor_key }
 import ./rules/period { Period }
 import ./rules/scheme { Kind, Scheme }
 

@@ -1,9 +1,10 @@
 // The answers to an interview, which may be unfinished, and how they become a claim.
 import time { Date }
 import unicode
-import ../rules/case { Case, Creditor, Property, creditor_key }
+import ../rules/case { Case, Creditor, Property }
 import ../rules/debt { Debt }
 import ../rules/money { Amount }
+import ../rules/names { creditor_key }
 import ../rules/period { Period }
 import ../rules/scheme { Kind }
 

@@ -33,7 +33,8 @@ test "each answer changes the preview, and the saved claim matches it after a re
 
 test "another spelling of a name doesn't earn another cap or offset" {
   tab = open_tab("/")
-  begin_claim(tab, " dana  RUIZ.", "Wages or holiday pay", "1000")
+  name = each(" dana  RUIZ.", "DanaRuiz", "Dana R’uiz")
+  begin_claim(tab, name, "Wages or holiday pay", "1000")
   give_dates(tab)
   tab.click("Offset")
   expect tab.value("Total that they owed") == "1200.00"

@@ -1,6 +1,7 @@
 // The interview's questions, and what can be wrong with the answer to each.
 import unicode
-import ../rules/case { Case, creditor_key }
+import ../rules/case { Case }
+import ../rules/names { creditor_key }
 import ../words/figures { dollars }
 import ./answers { Answers }
 

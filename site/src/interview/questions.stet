@@ -2,7 +2,7 @@
 import text_search
 import widgets/combobox
 import ../desk
-import ../rules/case { creditor_key }
+import ../rules/names { creditor_key }
 import ../rules/scheme { Kind }
 import ../views/controls { MoneyField, YesOrNo }
 import ../words/figures { date_text, dollars }

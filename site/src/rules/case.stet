@@ -1,9 +1,11 @@
 // A failed company's case: its creditors, its pledged property and the claims against it.
 import json { Json }
-import unicode
 import ./debt { Debt }
 import ./money { Amount }
+import ./names { creditor_key }
 import ./scheme { Scheme }
+
+part case_upgrade
 
 // `free_money` is what's in hand for creditors, apart from any pledged property.
 pub data Details {
@@ -26,11 +28,6 @@ pub data Creditor {
 // `value` is what a sale is expected to raise, after its costs.
 pub data Property { name: Text, value: Amount }
 
-// A creditor is known by their name, so that a second spelling of it can't earn a second cap.
-pub fn creditor_key(name: Str) -> Text {
-  unicode.name_key(unicode.words(name.replace(".", " ").replace(",", " ")).join(" "))
-}
-
 // `debts` has each claim under its number. Numbers are quoted in letters, so none is used twice.
 pub type Case {
   pub readonly details: Details,
@@ -47,7 +44,11 @@ pub type Case {
   claim every id, _ in @properties { id < @next_property }
   claim every key, creditor in @creditors { key == creditor_key(creditor.name) }
 
-pub Case is Json
+pub Case is Json {
+  is_saved = true
+  version = 2
+  fn upgrade(take old: CaseV1) -> Case { with_new_keys(old) }
+}
 
 pub fn Case.new(take details: Details) -> Case { Case { details } }
 

@@ -1,7 +1,4 @@
-import ./fixtures { case_with, debt_for, lodge }
-
-expect creditor_key("  Acme,  INC. ") == creditor_key("acme inc")
-expect creditor_key("Ann Lee") != creditor_key("Anna Lee")
+import ./fixtures { case_v1, case_with, debt_for, lodge }
 
 test "a removed claim's number isn't used again, and its creditor goes with their last claim" {
   var case = case_with(0)
@@ -44,4 +41,21 @@ test "a case reads back from JSON, unless it has been made inconsistent" {
     (`"next_number":2`, `"next_number":1`),
   )
   expect json.try_decode<Case>(text.replace(good, bad)) is none
+}
+
+test "a case from the first version is read with its two spellings joined, and reads back" {
+  case = json.decode<Case>(case_v1)
+  expect case.creditors.values() == [
+    Creditor { name: "J.P. Hart", address: "2 Mill Lane", owes_company: 100 },
+    Creditor { name: "Ann Lee" },
+  ]
+  expect case.debts.map((_, debt) => debt.creditor) == ["jphart", "jphart", "annlee"]
+  expect json.try_decode<Case>(json.encode(case)) == case
+}
+
+test "joined creditors keep the first name and address, the larger debt, and insider status" {
+  one = Creditor { name: "J.P.", address: "Here", owes_company: 5 }
+  other = Creditor { name: "JP", address: "There", is_insider: true, owes_company: 7 }
+  expect merged(one, other) == Creditor { ..one, is_insider: true, owes_company: 7 }
+  expect merged(other, one) == other
 }

@@ -3,8 +3,12 @@ import time { Date }
 import ./case { Case, Creditor, Details }
 import ./debt { Debt }
 import ./money { Amount }
+import ./names { creditor_key }
 import ./period { Period }
 import ./scheme { Kind, Scheme }
+
+// The first version of the page saved this. It has "J.P. Hart" and "JP Hart" as two creditors.
+pub const case_v1: Str = embed "golden/case_v1.json"
 
 pub fn date(text: Str) -> Date { Date.parse(text) else panic("that isn't a date") }
 
@@ -26,6 +30,12 @@ pub fn case_with(free_money: Amount) -> Case {
   Case(Details { company: "Acme", accountant: "Bea Count", free_money, scheme: june_scheme() })
 }
 
+// Takes `debt.creditor` as the creditor's name.
 pub fn lodge(edit case: Case, debt: Debt, owes_company: Amount = 0) {
-  _ = case.record(none, Creditor { name: debt.creditor, owes_company }, debt)
+  name = debt.creditor
+  _ = case.record(
+    none,
+    Creditor { name, owes_company },
+    Debt { ..debt, creditor: creditor_key(name) },
+  )
 }

@@ -1,5 +1,6 @@
 import test_tabs { BrowserTab, css, open_tab }
 import ../interview/steps { begin_claim, give_dates, save_claim }
+import ../rules/fixtures { case_v1 }
 
 with test_tabs
 
@@ -61,4 +62,14 @@ test "a saved case that can't be read is reported" {
   tab = open_tab("/")
   tab.store(:unsent, "case", "damaged")
   expect tab.has_text(css(".alert.danger"), "The saved case couldn’t be read")
+}
+
+test "a case from the first version opens, and two spellings in it share one cap and one offset" {
+  tab = open_tab("/case")
+  if each(true, false) { choose_file(tab, case_v1) } else { tab.store(:unsent, "case", case_v1) }
+  tab.visit("/")
+  tab.reload()
+  expect tab.texts(css("tbody a")) == ["Ann Lee", "J.P. Hart", "J.P. Hart"]
+  expect tab.texts(css(".stats dd"))[..3] == ["$30,500.00", "$100.00", "$500.00"]
+  expect tab.texts(css(".tiers small"))[1] == "$15,000.00 of $15,000.00"
 }

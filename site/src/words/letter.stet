@@ -1,7 +1,8 @@
 // Drafts the letter to a creditor. It covers all their claims, since those share offsets and caps.
 import time { Date }
-import ../rules/case { Case, Creditor, creditor_key }
+import ../rules/case { Case, Creditor }
 import ../rules/estimate { Estimate, Outcome }
+import ../rules/names { creditor_key }
 import ../rules/scheme { Class }
 import ./figures { date_text, dollars, period_text }
 import ./reasons { why_paid, why_ranked }

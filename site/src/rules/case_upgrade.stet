@@ -1,0 +1,71 @@
+// Reads the cases that were saved while spacing and apostrophes still told creditors apart.
+part of case
+
+type CaseV1 {
+  details: Details,
+  creditors: Map<Text, Creditor> = Map(),
+  properties: Map<Int, Property> = Map(),
+  debts: Map<Int, Debt> = Map(),
+  next_number: Int = 1,
+  next_property: Int = 1,
+}
+  claim every number, debt in @debts { number < @next_number and @creditors.has(debt.creditor) }
+  claim every _, debt in @debts {
+    if debt.property is some(id) { @properties.has(id) }
+  }
+  claim every id, _ in @properties { id < @next_property }
+
+pub CaseV1 is Json
+
+fn with_new_keys(saved: CaseV1) -> Case {
+  claim never panics
+
+  // Nothing is lost, and each claim goes to the creditor who has its creditor's name.
+  claim result.details == saved.details and identical(result.properties, saved.properties)
+  claim result.next_number == saved.next_number and result.debts.size == saved.debts.size
+  claim every number, debt in saved.debts { result.debts.get(number) == with_new_key(debt, saved) }
+
+  var creditors = Map<Text, Creditor>()
+  for _, creditor in saved.creditors {
+    key = creditor_key(creditor.name)
+    creditors[key] = if creditors.get(key) is some(first) {
+      merged(first, creditor)
+    } else {
+      creditor
+    }
+  }
+
+  var debts = Map<Int, Debt>()
+  for number, debt in saved.debts {
+    invariant every done, it in saved.debts {
+      _rest.has(done) or debts.get(done) == with_new_key(it, saved)
+    }
+
+    debts[number] = with_new_key(debt, saved)
+  }
+
+  Case {
+    details: saved.details,
+    creditors,
+    properties: saved.properties,
+    debts,
+    next_number: saved.next_number,
+    next_property: saved.next_property,
+  }
+}
+
+fn with_new_key(debt: Debt, saved: CaseV1) -> Debt {
+  require saved.creditors.has(debt.creditor)
+
+  Debt { ..debt, creditor: creditor_key(saved.creditors[debt.creditor].name) }
+}
+
+// Each interview asked for the total that the creditor owed, so adding two would count it twice.
+fn merged(first: Creditor, second: Creditor) -> Creditor {
+  Creditor {
+    name: first.name,
+    address: if first.address.is_empty() { second.address } else { first.address },
+    is_insider: first.is_insider or second.is_insider,
+    owes_company: max(first.owes_company, second.owes_company),
+  }
+}

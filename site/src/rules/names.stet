@@ -1,0 +1,20 @@
+// Decides which names are the same creditor, so that a second spelling can't earn a second cap.
+// Saved cases hold these keys, so a change here needs a new version of Case, with an upgrade.
+import unicode
+
+// Periods, commas, and the marks that keyboards and word processors give for quotes or apostrophes.
+const ignored_marks = ".,'`´‘’‚‛ʻʼʹ′\"“”„«»"
+
+pub fn creditor_key(name: Str) -> Text {
+  // NFKC makes a full-width period plain, but makes ´ an accent, so marks go before it and after.
+  unicode.name_key(without_marks(unicode.nfkc(without_marks(name))))
+}
+
+fn without_marks(name: Str) -> Text { unicode.split_where(name, is_ignored).join("") }
+
+fn is_ignored(char: Char) -> Bool {
+  char.is_space()
+    or unicode.is_default_ignorable(char)
+    or unicode.category(char) == :dash_punctuation
+    or ignored_marks.chars.has(char)
+}
