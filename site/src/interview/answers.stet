@@ -71,13 +71,25 @@ fn unless_zero(amount: Amount) -> Amount? {
 // Returns the creditor in the case whom these answers are about. When a claim is being changed, a
 // name that the case doesn't know is a correction of the old one.
 pub fn Answers.known_creditor(self, case: Case) -> Creditor? {
-  if case.creditors.get(creditor_key(@name)) is some(named) { return named }
+  if case.creditors.get(creditor_key(@creditor().name)) is some(named) { return named }
   case.creditor_of(try case.debts.get(try @number))
 }
 
 // Puts the claim in the case and returns its number, or none if it has no kind or amount. Any other
 // gap gets a harmless stand-in, for the sake of the preview, so check for problems before saving.
 pub fn Answers.record_in(self, edit case: Case) -> Int? {
+  claim case.details == (old case).details
+  claim every id, property in (old case).properties { case.properties.get(id) == property }
+
+  // The answers reach only the creditor whom they name, and the one who had the claim before.
+  claim every number, other in (old case).debts {
+    is_theirs = other.creditor == creditor_key(@creditor().name)
+      or @number is some(changed) and (old case).debts.get(changed)?.creditor == other.creditor
+    is_theirs
+      or case.debts.get(number) == other
+        and case.creditors.get(other.creditor) == (old case).creditors.get(other.creditor)
+  }
+
   var debt = try @debt(case.details.scheme.filed_on)
   if @is_pledged { debt.property = @pledge(edit case) }
 

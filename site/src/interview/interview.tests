@@ -199,3 +199,16 @@ test "the optional answers reach the letter" {
     expect tab.has_text(css(".sheet"), words)
   }
 }
+
+test "a claim that moves to another creditor leaves both creditors' details as they were" {
+  tab = open_tab("/claims/1/change")
+  tab.type("Creditor’s name", "Walter Pine")
+  tab.click("Save changes")
+
+  // He's an insider who owes nothing, and Dana Ruiz's offset goes to her remaining claim.
+  expect rungs(tab) == ["Deferred $21,100.00"]
+  tab.visit("/claims/5")
+  expect rungs(tab) == ["Deferred $25,000.00"]
+  tab.visit("/claims/2")
+  expect rungs(tab) == ["Offset $1,200.00", "Priority: wages $1,200.00"]
+}

@@ -52,7 +52,11 @@ pub Case is Json {
 
 pub fn Case.new(take details: Details) -> Case { Case { details } }
 
-pub fn Case.set_details(edit self, take details: Details) { @details = details }
+pub fn Case.set_details(edit self, details: Details) {
+  claim identical(self, Case { ..old self, details })
+
+  @details = details
+}
 
 pub fn Case.creditor_of(self, debt: Debt) -> read Creditor {
   @creditors.get(debt.creditor) else panic("every claim has a creditor")
@@ -72,8 +76,18 @@ pub fn Case.is_pledged(self, id: Int) -> Bool { @debts.any((_, debt) => debt.pro
 pub fn Case.record(edit self, number: Int?, creditor: Creditor, debt: Debt) -> Int {
   require debt.creditor == creditor_key(creditor.name)
   require if debt.property is some(id) { @properties.has(id) } else { true }
-  claim @debts.get(result) == debt
+  claim @debts.get(result) == debt and @creditors.get(debt.creditor) == creditor
   claim every other, kept in old @debts { some(other) == number or @debts.get(other) == kept }
+  claim every other, _ in @debts { other == result or (old @debts).has(other) }
+  claim keeps_creditors(old self, self, apart_from: debt.creditor)
+  claim keeps_estate(old self, self)
+
+  // A changed claim keeps its number, and a new one gets a number that's never been used.
+  claim if number is some(known) and (old @debts).has(known) {
+    result == known and @next_number == old @next_number
+  } else {
+    result == old @next_number
+  }
 
   given = if number is some(known) and @debts.has(known) { known } else { @next_number }
   if given == @next_number { @next_number += 1 }
@@ -84,22 +98,78 @@ pub fn Case.record(edit self, number: Int?, creditor: Creditor, debt: Debt) -> I
 }
 
 pub fn Case.remove_debt(edit self, number: Int) {
+  claim not @debts.has(number)
+  claim every other: Int {
+    other == number or @debts.get(other) == (old @debts).get(other)
+  }
+
+  claim keeps_creditors(old self, self, apart_from: none)
+  claim keeps_estate(old self, self) and @next_number == old @next_number
+
   @debts.retain((other, _) => other != number)
   @forget_idle_creditors()
 }
 
-// Gives all of a creditor's claims to `renamed`.
+// Gives all of a creditor's claims to `renamed`, which mustn't have another creditor's name.
 pub fn Case.rename_creditor(edit self, key: Str, renamed: Creditor) {
-  new_key = creditor_key(renamed.name)
-  @creditors[new_key] = renamed
-  for _, edit debt in @debts {
-    if debt.creditor == key { debt.creditor = new_key }
+  proved require creditor_key(renamed.name) == key or not @creditors.has(creditor_key(renamed.name))
+  claim @debts.keys() == (old @debts).keys()
+  claim every number, debt in old @debts {
+    if debt.creditor == key {
+      @debts.get(number) == Debt { ..debt, creditor: creditor_key(renamed.name) }
+        and @creditors.get(creditor_key(renamed.name)) == renamed
+    } else {
+      @debts.get(number) == debt
+        and @creditors.get(debt.creditor) == (old @creditors).get(debt.creditor)
+    }
   }
 
+  claim keeps_creditors(old self, self, apart_from: creditor_key(renamed.name))
+  claim keeps_estate(old self, self) and @next_number == old @next_number
+
+  new_key = creditor_key(renamed.name)
+  @creditors[new_key] = renamed
+  reassign(edit @debts, from: key, to: new_key)
   @forget_idle_creditors()
 }
 
+fn reassign(edit debts: Map<Int, Debt>, from: Str, to: Text) {
+  claim debts.keys() == (old debts).keys()
+  claim every number, debt in old debts {
+    debts.get(number) == if debt.creditor == from { Debt { ..debt, creditor: to } } else { debt }
+  }
+
+  numbers = debts.keys()
+  for at, number in numbers {
+    invariant debts.keys() == numbers
+    invariant every other, debt in old debts {
+      is_moved = debt.creditor == from and numbers[..at].has(other)
+      debts.get(other) == if is_moved { Debt { ..debt, creditor: to } } else { debt }
+    }
+
+    if debts[number].creditor == from { debts[number].creditor = to }
+  }
+}
+
+// The creditors are just those who have claims, and each is as they were, apart from one at most.
+pub spec fn keeps_creditors(before: Case, after: Case, apart_from: Text?) -> Bool {
+  every key, creditor in after.creditors {
+    (any _, debt in after.debts { debt.creditor == key })
+      and (some(key) == apart_from or before.creditors.get(key) == creditor)
+  }
+}
+
+pub spec fn keeps_estate(before: Case, after: Case) -> Bool {
+  after.details == before.details and identical(after.properties, before.properties)
+}
+
 fn Case.forget_idle_creditors(edit self) {
+  claim identical(self, Case { ..old self, creditors: @creditors })
+  claim keeps_creditors(old self, self, apart_from: none)
+  claim every _, debt in @debts {
+    @creditors.get(debt.creditor) == (old @creditors).get(debt.creditor)
+  }
+
   active = Set.of(@debts.map((_, debt) => debt.creditor))
   @creditors.retain((key, _) => active.has(key))
 }
@@ -107,6 +177,17 @@ fn Case.forget_idle_creditors(edit self) {
 // Replaces the property that has this id, or else adds one, and returns its id.
 pub fn Case.set_property(edit self, id: Int?, property: Property) -> Int {
   claim @properties.get(result) == property
+  claim if id is some(known) and (old @properties).has(known) {
+    result == known
+  } else {
+    not (old @properties).has(result)
+  }
+
+  claim every other: Int {
+    other == result or @properties.get(other) == (old @properties).get(other)
+  }
+
+  claim keeps_all_but_property(old self, self)
 
   given = if id is some(known) and @properties.has(known) { known } else { @next_property }
   if given == @next_property { @next_property += 1 }
@@ -116,5 +197,19 @@ pub fn Case.set_property(edit self, id: Int?, property: Property) -> Int {
 
 // Does nothing while a claim is secured on the property.
 pub fn Case.remove_property(edit self, id: Int) {
+  claim @properties.get(id) == if old @is_pledged(id) { (old @properties).get(id) } else { none }
+  claim every other: Int {
+    other == id or @properties.get(other) == (old @properties).get(other)
+  }
+
+  claim keeps_all_but_property(old self, self)
+
   if not @is_pledged(id) { @properties.retain((other, _) => other != id) }
+}
+
+pub spec fn keeps_all_but_property(before: Case, after: Case) -> Bool {
+  after.details == before.details
+    and identical(after.creditors, before.creditors)
+    and identical(after.debts, before.debts)
+    and after.next_number == before.next_number
 }
