@@ -47,6 +47,35 @@ pub spec fn secured_total(claims: [Ranked], property: Int) -> Int {
   claims.sum(it => if it.debt.property == some(property) { it.split.secured.units } else { 0 })
 }
 
+pub spec fn is_older(number: Int, other: Int, case: Case) -> Bool {
+  day = case.debt(number).period.first.day_number()
+  other_day = case.debt(other).period.first.day_number()
+  day < other_day or (day == other_day and number < other)
+}
+
+pub spec fn draws_after(ranked: Ranked, older: [Ranked], case: Case) -> Bool {
+  (debt, left, class) = (ranked.debt, ranked.left, ranked.debt.kind.best_class)
+  offset = case.creditor_of(debt).owes_company.units - offset_total(older, debt.creditor)
+  security = match debt.property {
+    some(id) => case.property(id).value.units - secured_total(older, id)
+    none => 0
+  }
+
+  has_rest_of_cap = match case.details.scheme.cap(class) {
+    some(cap) => left.cap is some(rest)
+      and rest.units == cap.units - priority_total(older, debt.creditor, class)
+    none => left.cap is none
+  }
+
+  left.offset.units == offset and left.security.units == security and has_rest_of_cap
+}
+
+pub spec fn follows_scheme(ranked: Ranked, case: Case) -> Bool {
+  (debt, scheme) = (ranked.debt, case.details.scheme)
+  ranked.deferral == deferral_of(debt, case.creditor_of(debt).is_insider, scheme)
+    and ranked.split == split_debt(debt, ranked.deferral, ranked.left, scheme)
+}
+
 pub fn rank(case: Case) -> List<Ranked> {
   // Every claim is ranked, once.
   claim is_permutation(result.map(it => it.number), case.debts.keys())
@@ -70,12 +99,38 @@ pub fn rank(case: Case) -> List<Ranked> {
   claim every key, it in case.creditors { offset_total(result, key) <= it.owes_company.units }
   claim every id, it in case.properties { secured_total(result, id) <= it.value.units }
 
+  // Nobody has a part that can be paid while any of their debt to the company is still to offset.
+  claim every it in result {
+    it.split.secured + it.split.unsecured() == 0
+      or offset_total(result, it.debt.creditor) == case.creditor_of(it.debt).owes_company.units
+  }
+
+  // Only a pledged debt is secured, and none of it is unsecured while its property has value left.
+  claim every it in result {
+    if it.debt.property is some(id) {
+      it.split.unsecured() == 0 or secured_total(result, id) == case.property(id).value.units
+    } else {
+      it.split.secured == 0
+    }
+  }
+
+  // The oldest debt is first, and each is split with exactly what those before it have left.
+  claim every i in 1..result.size { is_older(result[i - 1].number, result[i].number, case) }
+  claim every i in 0..result.size { draws_after(result[i], result[..i], case) }
+  claim every it in result { follows_scheme(it, case) }
+
   var tally = Tally {}
   order = oldest_first(case)
   for at, number in order {
     invariant tally.claims.map(it => it.number) == order[..at]
     invariant tally.is_within_limits(case)
     invariant every it in tally.claims { it.split.over_cap == 0 or tally.is_at_cap(it.debt, case) }
+    invariant every it in tally.claims { tally.leaves_nothing_unused(it, case) }
+    invariant every i in 0..tally.claims.size {
+      draws_after(tally.claims[i], tally.claims[..i], case)
+    }
+
+    invariant every it in tally.claims { follows_scheme(it, case) }
 
     tally.add(rank_next(number, tally, case))
   }
@@ -84,6 +139,9 @@ pub fn rank(case: Case) -> List<Ranked> {
 }
 
 fn oldest_first(case: Case) -> List<Int> {
+  claim is_permutation(result, case.debts.keys())
+  claim every i in 1..result.size { is_older(result[i - 1], result[i], case) }
+
   case.debts.keys().sorted_by(number => (case.debt(number).period.first.day_number(), number))
 }
 
@@ -148,4 +206,15 @@ spec fn Tally.is_within_limits(self, case: Case) -> Bool {
 spec fn Tally.is_at_cap(self, debt: Debt, case: Case) -> Bool {
   class = debt.kind.best_class
   case.details.scheme.cap(class) is some(cap) and @priority(debt.creditor, class) == cap
+}
+
+spec fn Tally.leaves_nothing_unused(self, ranked: Ranked, case: Case) -> Bool {
+  (debt, split) = (ranked.debt, ranked.split)
+  (split.secured + split.unsecured() == 0
+      or @offset(debt.creditor) == case.creditor_of(debt).owes_company)
+    and if debt.property is some(id) {
+      split.unsecured() == 0 or @secured(id) == case.property(id).value
+    } else {
+      split.secured == 0
+    }
 }
