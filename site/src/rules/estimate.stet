@@ -95,11 +95,25 @@ pub spec fn is_shared_fairly(tier: Tier, outcomes: [Outcome]) -> Bool {
 pub fn estimate_case(case: Case) -> Estimate {
   claim result.outcomes.map(it => it.ranked) == rank(case)
 
+  // The general fund is the money available, plus what each property's debts leave of its value.
+  claim result.fund.units == case.details.free_money.units + left_by_properties(case, rank(case))
+
+  // The creditors get all that the company has, less what's left over, and not a cent more.
+  claim result.outcomes.sum(it => it.paid()) + result.payout.left_over
+    == case.details.free_money + case.properties.values().sum(it => it.value)
+
   claims = rank(case)
 
   // What the pledged property raises beyond the debts on it is shared by everyone.
   surplus = case.properties.values().sum(it => it.value) - claims.sum(it => it.split.secured)
-  distribute(claims, case.details.free_money + surplus)
+  proof properties_add_up(case, claims)
+  estimate = distribute(claims, case.details.free_money + surplus)
+  proof payments_add_up(estimate)
+  estimate
+}
+
+pub spec fn left_by_properties(case: Case, claims: [Ranked]) -> Int {
+  case.properties.entry_list().sum(it => it.value.value.units - secured_total(claims, it.key))
 }
 
 // Returns what the same claims would get from a general fund of another size.
