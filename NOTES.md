@@ -17,6 +17,7 @@
 ## Other rules
 - The filing day counts as before the filing. A window of N days includes that day and the N before it. A claim that's received on the deadline is in time.
 - A debt's age is that of its first day, and the lower claim number wins a tie. Numbers aren't reused within a case.
+- When a period's debt doesn't divide evenly at the edge of a window or at the filing, the odd cent goes to the earlier side.
 - A dispute comes off all of a period's days evenly. An offset and security settle its oldest days first.
 - A deferred claim keeps its offset and security. The rest of an insider's claim is all deferred, even wages.
 - Within a class, shares are rounded down, oldest debt first, and the fraction is carried to the next. So two equal claims can differ by a cent. Percentages are rounded down.

@@ -1,0 +1,129 @@
+// Small cases to generate, and a slow model that walks their claims a cent at a time.
+import time { Date }
+import ./case { Case, Creditor, Details, Property }
+import ./debt { Debt }
+import ./money { Usd }
+import ./period { Period }
+import ./place { Place }
+import ./scheme { Class, Kind, Scheme }
+
+pub type Few = Int where 0 <= it <= 2
+pub type Day = Int where 0 <= it <= 9
+pub type Cents = Int where 0 <= it <= 12
+pub type Claimed = Int where 1 <= it <= 32
+pub type Pledge = Int where 0 <= it <= 1
+
+// `creditor` and `pledge` are positions in a SmallCase's `owes` and `values`.
+pub data Entry {
+  creditor: Few = 0,
+  kind: Kind,
+  first: Day,
+  more_days: Day,
+  claimed: Claimed,
+  disputed: Few = 0,
+  is_late: Bool = false,
+  pledge: Pledge? = none,
+} where disputed <= claimed
+
+pub data SmallCase { entries: List<Entry>, owes: [Cents; 3], values: [Cents; 2], money: u8 }
+
+const filing_day = 8
+const insider = 2
+
+fn on(day: Int) -> Date { Date.from_day_number(day) }
+
+// The claims are numbered from 1, in the order of the entries.
+pub fn SmallCase.case(self) -> Case {
+  scheme = Scheme {
+    filed_on: on(filing_day),
+    claims_due: on(20),
+    wage_cap: 0.07,
+    wage_days: 3,
+    deposit_cap: 0.04,
+    deposit_days: 5,
+    tax_days: 6,
+  }
+
+  var case = Case(Details { free_money: Usd.units(@money), scheme })
+  ids = @values.map(it => case.set_property(none, Property { name: "Van", value: Usd.units(it) }))
+  for entry in @entries {
+    name = "{entry.creditor}"
+    creditor = Creditor {
+      name,
+      is_insider: entry.creditor == insider,
+      owes_company: Usd.units(@owes[entry.creditor]),
+    }
+
+    _ = case.record(none, creditor, Debt {
+      creditor: name,
+      kind: entry.kind,
+      amount: Usd.units(entry.claimed),
+      disputed: Usd.units(entry.disputed),
+      period: Period { first: on(entry.first), last: on(entry.first + entry.more_days) },
+      lodged_on: on(if entry.is_late { 21 } else { 20 }),
+      property: entry.pledge.map(it => ids[it]),
+    })
+  }
+
+  case
+}
+
+// Where an unsecured cent from this day would rank if there were no caps.
+fn uncapped_class(entry: Entry, day: Int) -> Class {
+  if entry.creditor == insider { return :deferred }
+  if entry.kind == :costs and day > filing_day { return :costs }
+  if entry.is_late { return :deferred }
+  match entry.kind {
+    :wages if day >= 5 => :wages
+    :deposit if day >= 3 => :deposits
+    :tax if day >= 2 => :taxes
+    :penalty => :deferred
+    else => :ordinary
+  }
+}
+
+pub type Fate = disputed | after_filing | offset | secured | over_cap | ranks(Class)
+
+// `index` is the position of its entry.
+pub data Cent { index: Int, entry: Entry, fate: Fate }
+
+pub fn Cent.place(self) -> Place {
+  match @fate {
+    :disputed | :after_filing => :rejected
+    :offset => :offset
+    :secured => :secured
+    :over_cap => :general(:ordinary)
+    :ranks(class) => :general(class)
+  }
+}
+
+// Returns every cent that's claimed, beginning with the oldest claim's.
+pub fn SmallCase.cents(self) -> List<Cent> {
+  var cents = List<Cent>()
+  for index in List.filled_by(@entries.size, i => i).sorted_by(i => @entries[i].first) {
+    entry = @entries[index]
+    for _ in 0..entry.disputed { cents.push(Cent { index, entry, fate: :disputed }) }
+    admitted = entry.claimed - entry.disputed
+    for cent in 0..admitted {
+      // The debt grows at a steady rate, and a cent belongs to the day on which it began to grow.
+      day = entry.first + cent * (entry.more_days + 1) / admitted
+      fate = @fate_of_next(entry, day, cents)
+      cents.push(Cent { index, entry, fate })
+    }
+  }
+
+  cents
+}
+
+fn SmallCase.fate_of_next(self, entry: Entry, day: Int, earlier: [Cent]) -> Fate {
+  theirs = earlier.filter(it => it.entry.creditor == entry.creditor).map(it => it.fate)
+  secured = earlier.count(it => it.entry.pledge == entry.pledge and it.fate == :secured)
+  match uncapped_class(entry, day) {
+    _ if day > filing_day and entry.kind != :costs => :after_filing
+    _ if theirs.count(it => it == :offset) < @owes[entry.creditor] => :offset
+    _ if entry.pledge is some(pledge) and secured < @values[pledge] => :secured
+    :wages if theirs.count(it => it == :ranks(:wages)) == 7 => :over_cap
+    :deposits if theirs.count(it => it == :ranks(:deposits)) == 4 => :over_cap
+    class => :ranks(class)
+  }
+}
