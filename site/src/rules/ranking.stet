@@ -25,6 +25,9 @@ pub fn Ranked.in_class(self, class: Class) -> Usd {
     class == @debt.kind.best_class and result == @split.priority
   }
 
+  claim if class == :deferred { result == @split.deferred }
+  claim if class.is_priority and class == @debt.kind.best_class { result == @split.priority }
+
   match class {
     :ordinary => @split.over_cap + @split.ordinary
     :deferred => @split.deferred
@@ -89,10 +92,12 @@ pub fn rank(case: Case) -> List<Ranked> {
 
   // Nobody loses priority to a cap that they haven't had in full.
   claim every it in result {
-    class = it.debt.kind.best_class
-    it.split.over_cap == 0
-      or case.details.scheme.cap(class) is some(cap)
-        and priority_total(result, it.debt.creditor, class) == cap.units
+    scheme = case.details.scheme
+    it.split.over_cap == 0 or match it.debt.kind {
+      :wages => priority_total(result, it.debt.creditor, :wages) == scheme.wage_cap.units
+      :deposit => priority_total(result, it.debt.creditor, :deposits) == scheme.deposit_cap.units
+      else => false
+    }
   }
 
   // No debt to the company is offset twice, and no property secures more than it's worth.

@@ -27,6 +27,12 @@ pub fn Split.unsecured(self) -> Usd { @priority + @over_cap + @ordinary + @defer
 pub type Deferral = insider | penalty | late
 
 pub fn deferral_of(debt: Debt, is_insider: Bool, scheme: Scheme) -> Deferral? {
+  claim (result is none)
+    == not (is_insider or debt.kind == :penalty or debt.lodged_on > scheme.claims_due)
+  claim (result == some(:insider)) == is_insider
+  claim if result == some(:penalty) { debt.kind == :penalty }
+  claim if result == some(:late) { debt.lodged_on > scheme.claims_due }
+
   if is_insider { return :insider }
   if debt.kind == :penalty { return :penalty }
   if debt.lodged_on > scheme.claims_due { return :late }
@@ -56,6 +62,14 @@ pub fn split_debt(debt: Debt, deferral: Deferral?, left: Allowance, scheme: Sche
       or result.unsecured() == result.priority + result.over_cap
   }
 
+  // Exactly what arose after the filing is rejected, and what arose in the window can have
+  // priority.
+  spec since_filing = cents_from(debt, scheme.filed_on.day_number() + 1)
+  claim result.after_filing.units == if debt.kind == :costs { 0 } else { since_filing }
+  claim result.priority.units + result.over_cap.units
+    == min(result.unsecured().units, cents_in_window(debt, deferral, scheme))
+  claim if deferral is none { result.deferred == 0 } else { result.ordinary == 0 }
+
   admitted = debt.amount - debt.disputed
   after_filing = part_for_days(debt, rejected_days(debt, scheme))
   offset = min(left.offset, admitted - after_filing)
@@ -76,6 +90,25 @@ pub fn split_debt(debt: Debt, deferral: Deferral?, left: Allowance, scheme: Sche
     over_cap: qualifying - priority,
     ordinary: if deferral is none { rest } else { 0 },
     deferred: if deferral is none { 0 } else { rest },
+  }
+}
+
+// The admitted cents that arose on the day with this number or later, rounded down.
+pub spec fn cents_from(debt: Debt, day: Int) -> Int {
+  (first, last) = (debt.period.first.day_number(), debt.period.last.day_number())
+  days = max(0, last - max(first, day) + 1)
+  (debt.amount.units - debt.disputed.units) * days / (last - first + 1)
+}
+
+pub spec fn cents_in_window(debt: Debt, deferral: Deferral?, scheme: Scheme) -> Int {
+  filing = scheme.filed_on.day_number()
+  since_filing = cents_from(debt, filing + 1)
+  match (debt.kind, deferral) {
+    (:costs, none | some(:late)) => since_filing
+    (:wages, none) => cents_from(debt, filing - scheme.wage_days) - since_filing
+    (:deposit, none) => cents_from(debt, filing - scheme.deposit_days) - since_filing
+    (:tax, none) => cents_from(debt, filing - scheme.tax_days) - since_filing
+    else => 0
   }
 }
 
