@@ -127,3 +127,24 @@ fn SmallCase.fate_of_next(self, entry: Entry, day: Int, earlier: [Cent]) -> Fate
     class => :ranks(class)
   }
 }
+
+pub fn SmallCase.fund(self, cents: [Cent]) -> Int {
+  Int(@money) + @values[0] + @values[1] - cents.count(it => it.fate == :secured)
+}
+
+pub fn SmallCase.paid_to_class(self, class: Class, cents: [Cent]) -> Int {
+  ahead = cents.count(it => it.place() is :general(other) and Int(other) < Int(class))
+  (@fund(cents) - ahead).clamp(0, cents.count(it => it.place() == :general(class)))
+}
+
+pub fn SmallCase.paid_to_slice(self, index: Int, place: Place, cents: [Cent]) -> Int {
+  queue = cents.filter(it => it.place() == place)
+  start = queue.find_where(it => it.index == index) else return 0
+  size = queue.count(it => it.index == index)
+  if place == :secured { return size }
+  :general(class) = place else return 0
+
+  // Together, the claims up to any point in the queue get their share, rounded down.
+  paid = @paid_to_class(class, cents)
+  paid * (start + size) / queue.size - paid * start / queue.size
+}
