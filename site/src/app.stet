@@ -3,13 +3,19 @@ import icons { Icon }
 import router
 import widgets/dialog
 import widgets/toasts
+import ./desk
 import ./interview/interview
+import ./interview/problems { first_unanswered }
 import ./views/case_files
 import ./views/case_screen
 import ./views/overview
 import ./views/scheme_screen
 import ./views/statement
 import ./views/stationery
+
+// No screen removes a claim without asking, or saves answers that haven't passed the checks.
+claim before desk.remove_claim(_) { dialog.confirm returned true }
+claim before desk.save_claim(saved) { first_unanswered(answers: saved) returned none }
 
 pub view Layout(children: view()) {
   live section = router.segments().first() else ""

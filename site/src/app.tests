@@ -1,5 +1,6 @@
 import json
 import test_tabs { css, open_tab }
+import ./interview/steps { answer_yes, begin_claim, give_dates, save_claim }
 import ./rules/fixtures { case_with, debt_for, lodge }
 
 with test_tabs
@@ -47,4 +48,16 @@ test "a case of a thousand claims can be opened and changed" {
   tab.type("Amount claimed", "4000")
   tab.click("Save changes")
   expect tab.texts(css(".forecast dd")) == ["$4,000.00", "$4,000.00"]
+}
+
+test "neither a trial fund nor an interview's preview saves anything" {
+  tab = open_tab("/")
+  tab.type("Try another general fund", "24900")
+  begin_claim(tab, "Dana Ruiz", "Money lent", "4000")
+  give_dates(tab)
+  answer_yes(tab, "What was pledged", "Lathe")
+  tab.type("What it should sell for", "3000")
+  expect tab.stored(:unsent, "case") is none
+  save_claim(tab)
+  expect tab.stored(:unsent, "case") is not none
 }
