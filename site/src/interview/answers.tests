@@ -48,3 +48,11 @@ test "any answers can be previewed, and finished ones are saved as they were giv
   expect not answers.is_disputed or answers.disputed == debt.disputed
   expect answers.is_pledged == (debt.property is not none)
 }
+
+test "a claim can be wholly disputed, and a period can be one day long" {
+  case = sample_case()
+  answers = Answers.for_claim(case, 3)
+  disputed = Answers { ..answers, is_disputed: true, disputed: answers.amount }
+  expect first_unanswered(disputed, case) is none
+  expect first_unanswered(Answers { ..answers, last_day: answers.first_day }, case) is none
+}

@@ -212,3 +212,12 @@ test "a claim that moves to another creditor leaves both creditors' details as t
   tab.visit("/claims/2")
   expect rungs(tab) == ["Offset $1,200.00", "Priority: wages $1,200.00"]
 }
+
+test "an open interview takes another tab's change to its claim, and doesn't undo it" {
+  (one, other) = (open_tab("/claims/3/change"), open_tab("/claims/3/change"))
+  other.click("What")
+  other.type("Amount claimed", "5000")
+  other.click("Save changes")
+  one.click("Save changes")
+  expect one.address() == "/claims/3" and rungs(one) == ["Priority: wages $5,000.00"]
+}

@@ -73,3 +73,12 @@ test "a case from the first version opens, and two spellings in it share one cap
   expect tab.texts(css(".stats dd"))[..3] == ["$30,500.00", "$100.00", "$500.00"]
   expect tab.texts(css(".tiers small"))[1] == "$15,000.00 of $15,000.00"
 }
+
+test "the sample counts as someone's work once they've changed it" {
+  tab = open_tab("/case")
+  tab.type("Money available, apart from pledged property", "104900")
+  tab.click("Save and rank again")
+  choose_file(tab, case_v1)
+  tab.click("Cancel")
+  expect tab.value("Money available, apart from pledged property") == "104900.00"
+}
