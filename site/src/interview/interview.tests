@@ -106,7 +106,7 @@ test "a property can't be listed twice, and a dispute can't be larger than the c
   tab = open_tab("/")
   begin_claim(tab, "Lee Park", "Tax", "100")
   give_dates(tab)
-  answer_yes(tab, "What was pledged", "forklift")
+  answer_yes(tab, "What was pledged", each("forklift", "Fork-lift", "Delivery  truck."))
   tab.click("Next")
   expect complaint(tab).starts_with("Choose that property from the list")
   tab.click("No")

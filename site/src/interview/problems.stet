@@ -1,7 +1,6 @@
 // The interview's questions, and what can be wrong with the answer to each.
-import unicode
 import ../rules/case { Case }
-import ../rules/names { creditor_key }
+import ../rules/names { creditor_key, property_key }
 import ../words/figures { dollars }
 import ./answers { Answers }
 
@@ -56,9 +55,9 @@ fn problem_with_pledge(answers: Answers, case: Case) -> Problem? {
     return problem("property", "That property has been removed from the case. Choose another.")
   }
 
-  key = unicode.name_key(answers.property_name)
+  key = property_key(answers.property_name)
   if key.is_empty() { return problem("property-name", "Say what was pledged.") }
-  if case.properties.any((_, it) => unicode.name_key(it.name) == key) {
+  if case.properties.any((_, it) => property_key(it.name) == key) {
     return problem(
       "property",
       "Choose that property from the list, so that it isn’t counted twice.",

@@ -10,6 +10,9 @@ pub fn creditor_key(name: Str) -> Text {
   unicode.name_key(without_marks(unicode.nfkc(without_marks(name))))
 }
 
+// A second spelling of a property would add its value to the case again.
+pub fn property_key(name: Str) -> Text { creditor_key(name) }
+
 fn without_marks(name: Str) -> Text { unicode.split_where(name, is_ignored).join("") }
 
 fn is_ignored(char: Char) -> Bool {
