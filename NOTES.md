@@ -12,6 +12,9 @@
 - A priority cap covers all of one creditor's claims in that class.
 - A class gets nothing from the general fund until every higher class is paid in full.
 - No offset or property is used beyond its amount, and no slice is paid more than it's owed.
+- No creditor is paid while their offset is unused, and no pledged debt is unsecured while its property has value left.
+- The money and property all go to creditors or are left over, and each class shares in proportion.
+- Removing a claim or renaming a creditor leaves the other claims' and creditors' records as they were.
 - The slider's trial fund and an unsaved interview never change the case or a letter.
 
 ## Other rules

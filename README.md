@@ -19,20 +19,31 @@ It opens on a made-up case with 13 claims.
 
 ## The rules that it keeps
 
-These are proved for every case, of the code in site/src/rules. The proofs cover calls that return, and don't rule out a panic.
+These are proved for every case. The proofs cover calls that return, and don't rule out a panic.
 
 1. **The parts add up.** Every claim is ranked once, and its ranked, offset and rejected slices add up to it, to the cent.
 2. **Caps are per creditor.** A creditor's priority wages, across all their claims, are never more than the cap, and nor are their priority deposits. Nothing is marked as over a cap unless they've had the whole of it.
-3. **Higher classes come first.** No claim gets anything from the general fund in one class while any claim is short in a higher one.
-4. **Nothing is used twice.** A creditor's offsets never total more than they owed, and a property never secures more than it's worth.
-5. **No cent of the general fund is made or lost.** It's all paid or left over, none is left over while a class is short, and no slice is paid more than its amount.
+3. **Higher classes come first.** No claim gets anything from the general fund in one class while any claim is short in a higher one. Each class gets all that those above it leave, up to what it's owed.
+4. **Offsets and property are used fully, and only once.** A creditor's offsets never total more than they owed, and they have nothing to be paid while any of that debt is left. A property never secures more than it's worth, and no debt on it is unsecured while it has value left. The oldest debt draws first on these, and on a cap.
+5. **The dates divide a claim to the cent.** Just the disputed part and the days after the filing are rejected, and work on the case keeps those days. Just the days in a window can have priority. What's left is deferred if it's a fine, an insider's or late, and is otherwise ordinary.
+6. **No cent is made or lost.** The general fund is the money available, plus what each property's debts leave of its value. All the payments and what's left over add up to that money and property. No slice is paid more than its amount.
+7. **A class shares in proportion.** Each payment is less than a cent from its exact share.
+8. **The figures agree.** Each slice has the amount and payment of its place, and a claim's payment is the sum of its slices'. A class's figures are the sums of its claims'. The slider's estimate has the same ranked claims and the fund that it was given, and keeps rules 3 and 7.
+9. **A change to the case leaves the rest alone.** Removing a claim keeps the other claims, their creditors, the property and the details. Renaming a creditor changes only that creditor, and whose name their claims are under. Saving an interview reaches only the creditor whom it names, and the one who had the claim before.
+10. **No screen removes a claim without a yes in a dialog, or saves answers that haven't passed the interview's checks.** This trusts Stet's page runtime.
 
-These are only tested:
+The proofs stop at these, which are only tested:
 
-- **Which class a cent belongs in,** by its kind, its dates, a late or insider's claim and the order of claims, and how large the general fund is. Generated cases are compared with a slow model that places one cent at a time. A few narrower facts about these are proved, in split.stet.
-- **That a class shares in proportion.** The function that divides is proved to come within a cent of each exact share, but its use for each class is only tested.
-- **Which names are the same creditor.** Case, spacing, periods, commas, apostrophes, quotation marks, dashes and invisible characters are ignored. "D. Ruiz" and "Dana Ruiz" are two creditors with two caps, so the interview suggests known names.
-- **All that the page shows and does:** the interview, the figures, the drawings, the letter's words, saving, and two tabs at once. Page tests read these back and compare them with sums done by hand.
+- **Which names are the same creditor.** Case, spacing, periods, commas, apostrophes, quotation marks, dashes and invisible characters are ignored. Accents and the order of words count. "D. Ruiz" and "Dana Ruiz" are two creditors with two caps, so the interview suggests known names. Tests try generated spellings, and names that have to stay apart.
+- **The tables that the proofs share with the code:** the order of the classes, which class each kind of debt can reach, and which place each part is listed under. Generated cases are compared with a slow model that places one cent at a time, odd cents included.
+- **The letter and the reasons.** In generated cases, every amount and percentage, and the claims' dates, are read back and compared with that model. That also tests which claim in a class gets an odd cent. The other words are tested on examples.
+- **Reading a case that an earlier version saved.** The upgrade is proved to keep every claim and never to panic. Reading the file and joining two spellings are tested on examples.
+- **The rest of what the page shows and does:** the interview's checks, turning answers into a claim, which figure goes where, the drawings, saving, and two tabs at once. That includes the rule that a trial fund and a preview save nothing. Page tests read these back and compare them with sums done by hand.
+
+These are checked at run time:
+
+- A saved or opened case is refused if a value is out of range, or a claim has no creditor or names a missing property.
+- A sum or an index that isn't proved safe is checked, and panics rather than give a wrong figure.
 
 To check it all, run `stet prove --thorough` and then `stet test --thorough --scripts`. Some tests need Chromium.
 
@@ -40,7 +51,7 @@ To check it all, run `stet prove --thorough` and then `stet test --thorough --sc
 
 | In site/src | What's there |
 |-|-|
-| rules/ | Plain functions and their claims. Read split, ranking, payout and estimate, in that order |
+| rules/ | Plain functions and their claims. Read split, ranking, payout and estimate, in that order. The slow model is in model.tests |
 | words/ | The explanations and the letter |
 | interview/ | The answers, their problems, and the interview's screen |
 | views/ | The other screens and the drawings |
