@@ -221,3 +221,16 @@ test "an open interview takes another tab's change to its claim, and doesn't und
   one.click("Save changes")
   expect one.address() == "/claims/3" and rungs(one) == ["Priority: wages $5,000.00"]
 }
+
+test "correcting a name keeps the offset and the insider's tick, though it passes a known name" {
+  tab = open_tab("/")
+  begin_claim(tab, "Tom Okafor Jr", "Money lent", "4000")
+  give_dates(tab)
+  tab.click("Offset")
+  answer_yes(tab, "Total that they owed", "500")
+  tab.click("Who")
+  tab.click("They’re a director or an owner of the company")
+  for name in ["Tom Okafor J", "Tom Okafor ", "Tom Okafor Sr"] { tab.type("Creditor’s name", name) }
+  save_claim(tab)
+  expect rungs(tab) == ["Offset $500.00", "Deferred $3,500.00"]
+}
