@@ -1,4 +1,4 @@
-import test_tabs { css, open_tab }
+import test_tabs { BrowserTab, css, open_tab }
 import ./steps { answer_yes, begin_claim, complaint, give_dates, rungs, save_claim }
 
 with test_tabs
@@ -233,4 +233,54 @@ test "correcting a name keeps the offset and the insider's tick, though it passe
   for name in ["Tom Okafor J", "Tom Okafor ", "Tom Okafor Sr"] { tab.type("Creditor’s name", name) }
   save_claim(tab)
   expect rungs(tab) == ["Offset $500.00", "Deferred $3,500.00"]
+}
+
+table Typed | text: Str     | saved_address: Str            | saved_debt: Str? {
+  stranger  | "Lee Park"    | ""                            | none
+  dana      | "Dana Ruiz"   | "14 Alder Street\nPort Ansel" | "1200.00"
+  walter    | "walter pine" | ""                            | none
+}
+
+data Visit { name: Typed, gives_answers: Bool }
+
+// `owed` is none if the answer is No.
+data AboutCreditor { address: Text, is_insider: Bool, owed: Text? }
+
+fn shown_about_creditor(tab: BrowserTab) -> AboutCreditor {
+  tab.click("Offset")
+  owed: Text? = if tab.is_checked("Yes") { tab.value("Total that they owed") } else { none }
+  tab.click("Who")
+  AboutCreditor {
+    address: tab.value("Address for the letter (optional)"),
+    is_insider: tab.is_checked("They’re a director or an owner of the company"),
+    owed,
+  }
+}
+
+test "whatever names are typed, each shows what was last answered about it, or else what's saved" (
+  visits: [Visit; 5],
+) {
+  set_time_limit(2m)
+  tab = open_tab("/interview")
+  var answered = Map<Typed, AboutCreditor>()
+  for at, visit in visits {
+    tab.type("Creditor’s name", visit.name.text)
+    saved = AboutCreditor {
+      address: visit.name.saved_address,
+      is_insider: visit.name == :walter,
+      owed: visit.name.saved_debt.map(it => Text(it)),
+    }
+
+    expected = copy (answered.get(visit.name) else saved)
+    expect shown_about_creditor(tab) == expected
+    if not visit.gives_answers { continue }
+
+    (address, owed) = ("{at} Mill Lane", "{at + 1}.00")
+    tab.type("Address for the letter (optional)", address)
+    tab.click("They’re a director or an owner of the company")
+    tab.click("Offset")
+    answer_yes(tab, "Total that they owed", owed)
+    tab.click("Who")
+    answered[visit.name] = AboutCreditor { address, is_insider: not expected.is_insider, owed }
+  }
 }
