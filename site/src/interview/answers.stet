@@ -8,13 +8,32 @@ import ../rules/names { creditor_key }
 import ../rules/period { Period }
 import ../rules/scheme { Kind }
 
+// The answers that belong to the creditor, and so are the same for all their claims.
+pub data Particulars {
+  address: Text = "",
+  is_insider: Bool = false,
+  is_debtor: Bool = false,
+  owes_company: Amount? = none,
+}
+
+fn Particulars.of(known: Creditor?) -> Particulars {
+  creditor = known else return Particulars {}
+  Particulars {
+    address: creditor.address,
+    is_insider: creditor.is_insider,
+    is_debtor: creditor.owes_company > 0,
+    owes_company: unless_zero(creditor.owes_company),
+  }
+}
+
 // `number` is the claim that's being changed, if it isn't a new one. A pledge with no `property` is
 // of one that the case doesn't have yet. The details of a Yes are kept, unused, if it turns to No.
+// `set_aside` has what was answered under an earlier name, with none standing for a new creditor.
 pub data Answers {
   number: Int? = none,
   name: Text = "",
-  address: Text = "",
-  is_insider: Bool = false,
+  particulars: Particulars = Particulars {},
+  set_aside: Map<Creditor?, Particulars> = Map(),
   kind: Kind? = none,
   amount: Amount? = none,
   description: Text = "",
@@ -26,8 +45,6 @@ pub data Answers {
   property: Int? = none,
   property_name: Text = "",
   property_value: Amount? = none,
-  is_debtor: Bool = false,
-  owes_company: Amount? = none,
   is_disputed: Bool = false,
   disputed: Amount? = none,
   dispute_reason: Text = "",
@@ -35,9 +52,10 @@ pub data Answers {
 
 pub fn Answers.for_claim(case: Case, number: Int) -> Answers {
   debt = case.debt(number)
-  var answers = Answers {
+  Answers {
     number,
     name: case.creditor_of(debt).name,
+    particulars: Particulars.of(case.creditor_of(debt)),
     kind: debt.kind,
     amount: debt.amount,
     description: debt.description,
@@ -51,17 +69,23 @@ pub fn Answers.for_claim(case: Case, number: Int) -> Answers {
     disputed: unless_zero(debt.disputed),
     dispute_reason: debt.dispute_reason,
   }
-
-  answers.fill_from(case.creditor_of(debt))
-  answers
 }
 
-// Copies the answers that belong to the creditor, and so are the same for all their claims.
-pub fn Answers.fill_from(edit self, creditor: Creditor) {
-  @address = creditor.address
-  @is_insider = creditor.is_insider
-  @is_debtor = creditor.owes_company > 0
-  @owes_company = unless_zero(creditor.owes_company)
+// A name can pass through other creditors' as it's typed, so the particulars that it leaves behind
+// are kept until it comes back.
+pub fn Answers.set_name(edit self, name: Str, case: Case) {
+  left = @known_creditor(case)
+  @name = name
+  reached = @known_creditor(case)
+  if reached == left { return }
+  if @particulars != Particulars.of(left) { @set_aside[left] = @particulars }
+  @particulars = @set_aside.swap_remove(reached) else Particulars.of(reached)
+}
+
+// Takes in what another tab has saved.
+pub fn Answers.catch_up(edit self, before: Case, after: Case) {
+  now = @known_creditor(after)
+  if now != @known_creditor(before) { @particulars = Particulars.of(now) }
 }
 
 fn unless_zero(amount: Amount) -> Amount? {
@@ -106,9 +130,9 @@ pub fn Answers.record_in(self, edit case: Case) -> Int? {
 fn Answers.creditor(self) -> Creditor {
   Creditor {
     name: unicode.trim(@name),
-    address: unicode.trim(@address),
-    is_insider: @is_insider,
-    owes_company: if @is_debtor { @owes_company else 0 } else { 0 },
+    address: unicode.trim(@particulars.address),
+    is_insider: @particulars.is_insider,
+    owes_company: if @particulars.is_debtor { @particulars.owes_company else 0 } else { 0 },
   }
 }
 

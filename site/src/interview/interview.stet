@@ -5,7 +5,7 @@ import router
 import widgets/tabs
 import ../app { Layout }
 import ../desk
-import ../rules/case { Case, Creditor }
+import ../rules/case { Case }
 import ../rules/estimate { Estimate, Outcome, estimate_case }
 import ../views/controls { AskBeforeLeaving }
 import ../views/ladder { EmptyLadder }
@@ -39,14 +39,15 @@ view Interview(heading: Str, start: Answers) {
   var answers = start
   var question = Question.who
   var shows_problem = false
+  var last_seen = desk.case
   live problem = problem_with(@question, @answers, desk.case)
-  live known_creditor = @answers.known_creditor(desk.case)
   live next = Question.all.get(Int(@question) + 1)
 
-  task follow_creditor {
-    restart on @known_creditor
+  task follow_other_tabs {
+    restart on desk.case
 
-    @answers.fill_from(@known_creditor else Creditor { name: "" })
+    @answers.catch_up(@last_seen, desk.case)
+    @last_seen = desk.case
   }
 
   fn ask(chosen: Question) {

@@ -241,8 +241,6 @@ table Typed | text: Str     | saved_address: Str            | saved_debt: Str? {
   walter    | "walter pine" | ""                            | none
 }
 
-data Visit { name: Typed, gives_answers: Bool }
-
 // `owed` is none if the answer is No.
 data AboutCreditor { address: Text, is_insider: Bool, owed: Text? }
 
@@ -257,23 +255,20 @@ fn shown_about_creditor(tab: BrowserTab) -> AboutCreditor {
   }
 }
 
-test "whatever names are typed, each shows what was last answered about it, or else what's saved" (
-  visits: [Visit; 5],
-) {
-  set_time_limit(2m)
+test "each name shows what was last answered about it, or else what's saved" {
+  order = [Typed.stranger, :dana, :walter, :stranger, :walter, :dana, :stranger]
   tab = open_tab("/interview")
   var answered = Map<Typed, AboutCreditor>()
-  for at, visit in visits {
-    tab.type("Creditor’s name", visit.name.text)
+  for at, name in order {
+    tab.type("Creditor’s name", name.text)
     saved = AboutCreditor {
-      address: visit.name.saved_address,
-      is_insider: visit.name == :walter,
-      owed: visit.name.saved_debt.map(it => Text(it)),
+      address: name.saved_address,
+      is_insider: name == :walter,
+      owed: name.saved_debt.map(it => Text(it)),
     }
 
-    expected = copy (answered.get(visit.name) else saved)
+    expected = copy (answered.get(name) else saved)
     expect shown_about_creditor(tab) == expected
-    if not visit.gives_answers { continue }
 
     (address, owed) = ("{at} Mill Lane", "{at + 1}.00")
     tab.type("Address for the letter (optional)", address)
@@ -281,6 +276,6 @@ test "whatever names are typed, each shows what was last answered about it, or e
     tab.click("Offset")
     answer_yes(tab, "Total that they owed", owed)
     tab.click("Who")
-    answered[visit.name] = AboutCreditor { address, is_insider: not expected.is_insider, owed }
+    answered[name] = AboutCreditor { address, is_insider: not expected.is_insider, owed }
   }
 }

@@ -27,7 +27,7 @@ pub fn problem_with(question: Question, answers: Answers, case: Case) -> Problem
     :what if (answers.amount else 0) == 0 => problem("amount", "Enter the amount that’s claimed.")
     :when => problem_with_dates(answers)
     :security if answers.is_pledged => problem_with_pledge(answers, case)
-    :offset if answers.is_debtor and (answers.owes_company else 0) == 0 => {
+    :offset if answers.particulars.is_debtor and (answers.particulars.owes_company else 0) == 0 => {
       problem("owes-company", "Enter what they owed, or answer No.")
     }
     :dispute if answers.is_disputed => problem_with_dispute(answers)

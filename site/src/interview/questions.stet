@@ -37,8 +37,8 @@ view Who(edit answers: Answers) {
       text={@answers.name}
       options={@names[..min(@names.size, max_suggestions)]}
       no_options=""
-      on.input={@answers.name = value}
-      on.pick={@answers.name = value}
+      on.input={@answers.set_name(value, desk.case)}
+      on.pick={@answers.set_name(value, desk.case)}
     >
       view row(name) { {name} }
     </combobox.Combobox>
@@ -54,10 +54,10 @@ view Who(edit answers: Answers) {
     </p>
   }
   <label>
-    "Address for the letter (optional)" <textarea value={edit @answers.address}></textarea>
+    "Address for the letter (optional)" <textarea value={edit @answers.particulars.address}></textarea>
   </label>
   <label>
-    <input type="checkbox" checked={edit @answers.is_insider}/>
+    <input type="checkbox" checked={edit @answers.particulars.is_insider}/>
     "They’re a director or an owner of the company"
   </label>
 }
@@ -148,9 +148,9 @@ view Offset(edit answers: Answers) {
     "Count what they owed on {date_text(desk.case.details.scheme.filed_on)}, such as an unpaid invoice "
     "or an advance on wages. Give one total, which is offset once across all their claims."
   </p>
-  <YesOrNo label="They owe the company" is_yes={edit @answers.is_debtor}/>
-  if @answers.is_debtor {
-    <MoneyField id="owes-company" label="Total that they owed" amount={edit @answers.owes_company}/>
+  <YesOrNo label="They owe the company" is_yes={edit @answers.particulars.is_debtor}/>
+  if @answers.particulars.is_debtor {
+    <MoneyField id="owes-company" label="Total that they owed" amount={edit @answers.particulars.owes_company}/>
   }
 }
 
