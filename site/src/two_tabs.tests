@@ -1,0 +1,63 @@
+// What one tab does while another changes the case.
+import test_tabs { BrowserTab, css, open_tab }
+import ./interview/steps { answer_yes, begin_claim, complaint, give_dates, rungs, save_claim }
+import ./rules/fixtures { case_v1 }
+
+with test_tabs
+
+fn rename_dana(name: Str) {
+  other = open_tab("/claims/2/change")
+  other.type("Creditor’s name", name)
+  other.click("Save changes")
+}
+
+fn open_acme() {
+  other = open_tab("/case")
+  other.add_file("case.json", "application/json", case_v1.bytes)
+  other.type(css("input[type=file]"), "case.json")
+  expect other.texts(css("h1")) == ["Acme"]
+}
+
+test "a creditor whom another tab renames doesn't get a second cap under their old name" {
+  tab = open_tab("/")
+  begin_claim(tab, "Dana Ruiz", "Wages or holiday pay", "4000")
+  give_dates(tab)
+  rename_dana("Dana Ruiz-Lee")
+  save_claim(tab)
+  expect tab.texts(css("h1")) == ["Dana Ruiz-Lee"] and rungs(tab) == ["Ordinary $4,000.00"]
+}
+
+test "an offset that's been typed outlasts another tab's claim for the same new creditor" {
+  (tab, other) = (open_tab("/"), open_tab("/"))
+  for it in [tab, other] {
+    begin_claim(it, "Lee Park", "Money lent", "2000")
+    give_dates(it)
+  }
+
+  tab.click("Offset")
+  answer_yes(tab, "Total that they owed", "2100")
+  save_claim(other)
+  save_claim(tab)
+  expect rungs(tab) == ["Offset $100.00", "Ordinary $1,900.00"]
+}
+
+test "a pledge doesn't pass to another case's property that has the same id" {
+  tab = open_tab("/")
+  begin_claim(tab, "Lee Park", "Money lent", "4000")
+  give_dates(tab, arose: "2026-01-05", received: "2026-09-01")
+  answer_yes(tab, "Which property", "Workshop machinery ($120,000.00)")
+  tab.click("Next")
+  open_acme()
+  save_claim(tab)
+  expect complaint(tab) == "Say what was pledged."
+}
+
+test "renaming a property doesn't undo the value that another tab gave it" {
+  (tab, other) = (open_tab("/case"), open_tab("/case"))
+  for it in [tab, other] { it.click("Change Forklift") }
+  other.type("What it should sell for", "20000")
+  other.click("Save")
+  tab.type("What it is", "Red forklift")
+  tab.click("Save")
+  expect tab.is_visible("Worth $20,000.00, and secures $7,000.00")
+}
