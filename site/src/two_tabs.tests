@@ -61,3 +61,40 @@ test "renaming a property doesn't undo the value that another tab gave it" {
   tab.click("Save")
   expect tab.is_visible("Worth $20,000.00, and secures $7,000.00")
 }
+
+table Form | address: Str       | opener: Str       | save: Str {
+  salary   | "/claims/1/change" | "What"            | "Save changes"
+  lease    | "/claims/8/change" | "Security"        | "Save changes"
+  details  | "/case"            | "Download"        | "Save and rank again"
+  property | "/case"            | "Change Forklift" | "Save"
+}
+
+table Edit | form: Form | page: Str? | field: Str                          | text: Str {
+  rename   | :salary    | "Who"      | "Creditor’s name"                   | "Dana Lee"
+  respell  | :salary    | "Who"      | "Creditor’s name"                   | "DANA RUIZ"
+  move     | :salary    | "Who"      | "Creditor’s name"                   | "Tom Okafor"
+  address  | :salary    | "Who"      | "Address for the letter (optional)" | "2 Mill Lane"
+  offset   | :salary    | "Offset"   | "Total that they owed"              | "5"
+  amount   | :lease     | "What"     | "Amount claimed"                    | "5"
+  cap      | :details   | none       | "Cap on wages"                      | "5"
+  relabel  | :property  | none       | "What it is"                        | "Red forklift"
+  revalue  | :property  | none       | "What it should sell for"           | "5"
+}
+
+fn open_form(form: Form) -> BrowserTab {
+  tab = open_tab(form.address)
+  tab.click(form.opener)
+  tab
+}
+
+test "saving a form that hasn't been touched never undoes what another tab saved meanwhile" {
+  (form, change) = (each(Form.all), each(Edit.all))
+  (tab, other) = (open_form(form), open_form(change.form))
+  if change.page is some(page) { other.click(page) }
+  other.type(change.field, change.text)
+  other.click(change.form.save)
+  saved = other.stored(:unsent, "case") else panic("the other tab saved nothing")
+
+  tab.click(form.save)
+  expect tab.stored(:unsent, "case") == saved
+}
