@@ -29,7 +29,9 @@
 - Property stays in the case when nothing is secured on it, and all its value joins the fund until it's removed on the Case screen.
 - A creditor's address, insider status and debt to the company are shared by all their claims. One letter covers them all.
 - When a claim is changed, a new name renames its creditor everywhere, and another creditor's name moves just that claim to them.
+- Typing another creditor's name brings up their details. What had been answered comes back when the earlier name does.
 - If an older saved case has two creditors whose names now match, they're joined as it's read. They keep the first name and address and the larger debt to the company, and are an insider if either was.
 - Amounts are under a trillion dollars, and are typed without a dollar sign. No interest is added.
 - The browser keeps one case. Replacing it asks first, unless it's the untouched sample.
-- If another tab changes a claim, a creditor or the details that are being edited, the form takes the saved version.
+- If another tab changes a claim, a property or the details that are being edited, the form takes the saved version.
+- If another tab changes an open interview's creditor, the interview takes their new name and whichever details changed. If it renames the pledged property, the interview asks for the property again.

@@ -26,6 +26,16 @@ fn Particulars.of(known: Creditor?) -> Particulars {
   }
 }
 
+// Leaves alone whatever is the same in both, which may have been typed here.
+fn Particulars.take_changes(edit self, from: Particulars, to: Particulars) {
+  if to.address != from.address { @address = to.address }
+  if to.is_insider != from.is_insider { @is_insider = to.is_insider }
+  if to.owes_company != from.owes_company {
+    @is_debtor = to.is_debtor
+    @owes_company = to.owes_company
+  }
+}
+
 // `number` is the claim that's being changed, if it isn't a new one. A pledge with no `property` is
 // of one that the case doesn't have yet. The details of a Yes are kept, unused, if it turns to No.
 // `set_aside` has what was answered under an earlier name, with none standing for a new creditor.
@@ -84,8 +94,34 @@ pub fn Answers.set_name(edit self, name: Str, case: Case) {
 
 // Takes in what another tab has saved.
 pub fn Answers.catch_up(edit self, before: Case, after: Case) {
-  now = @known_creditor(after)
-  if now != @known_creditor(before) { @particulars = Particulars.of(now) }
+  was = @known_creditor(before)
+  if was is some(creditor) and new_name(creditor, before, after) is some(name) { @name = name }
+  if @known_creditor(after) is some(now) {
+    @particulars.take_changes(from: Particulars.of(was), to: Particulars.of(now))
+  }
+
+  // In a case that's just been opened, the same id can belong to a different property.
+  if @property is some(id) and after.properties.get(id) is some(listed) {
+    if before.properties.get(id)?.name != listed.name {
+      self = Answers { ..self, property: none, property_name: "", property_value: none }
+    }
+  }
+}
+
+// Returns what a creditor has been renamed to, if they have.
+fn new_name(creditor: Creditor, before: Case, after: Case) -> Text? {
+  if after.details.company != before.details.company { return none }
+  key = creditor_key(creditor.name)
+  for number, debt in after.debts {
+    if before.debts.get(number)?.creditor != key { continue }
+
+    // A claim that has gone to someone who was already in the case has only been moved.
+    if debt.creditor != key and before.creditors.has(debt.creditor) { continue }
+    name = after.creditor_of(debt).name
+    if name != creditor.name { return name }
+  }
+
+  none
 }
 
 fn unless_zero(amount: Amount) -> Amount? {

@@ -85,3 +85,19 @@ test "whatever names are typed, each has what was last answered about it, or els
     }
   }
 }
+
+test "answers stay with their creditor when another tab moves or removes that creditor's claim" {
+  before = sample_case()
+  var answers = Answers {}, after = copy before
+  answers.set_name("Walter Pine", before)
+  if each(true, false) {
+    after.remove_debt(5)
+  } else {
+    var moved = Answers.for_claim(after, 5)
+    moved.set_name("Tom Okafor", after)
+    _ = moved.record_in(edit after)
+  }
+
+  answers.catch_up(before, after)
+  expect answers.name == "Walter Pine" and answers.particulars.is_insider
+}

@@ -54,7 +54,8 @@ view Who(edit answers: Answers) {
     </p>
   }
   <label>
-    "Address for the letter (optional)" <textarea value={edit @answers.particulars.address}></textarea>
+    "Address for the letter (optional)"
+    <textarea value={edit @answers.particulars.address}></textarea>
   </label>
   <label>
     <input type="checkbox" checked={edit @answers.particulars.is_insider}/>
@@ -150,7 +151,11 @@ view Offset(edit answers: Answers) {
   </p>
   <YesOrNo label="They owe the company" is_yes={edit @answers.particulars.is_debtor}/>
   if @answers.particulars.is_debtor {
-    <MoneyField id="owes-company" label="Total that they owed" amount={edit @answers.particulars.owes_company}/>
+    <MoneyField
+      id="owes-company"
+      label="Total that they owed"
+      amount={edit @answers.particulars.owes_company}
+    />
   }
 }
 

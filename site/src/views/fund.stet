@@ -37,7 +37,13 @@ pub view Fund() {
     </ul>
   </section>
   if @editing is some(id) and desk.case.properties.get(id) is some(property) {
-    <PropertyDialog id={id} property={property} on.close={@editing = none}/>
+    // The key fills the dialog in again if another tab changes the property.
+    <PropertyDialog
+      key="{property.value} {property.name}"
+      id={id}
+      property={property}
+      on.close={@editing = none}
+    />
   }
 }
 
