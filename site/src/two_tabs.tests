@@ -98,3 +98,11 @@ test "saving a form that hasn't been touched never undoes what another tab saved
   tab.click(form.save)
   expect tab.stored(:unsent, "case") == saved
 }
+
+test "a yes to removing the sample's claim 1 doesn't remove another case's" {
+  tab = open_tab("/claims/1")
+  tab.click("Remove")
+  open_acme()
+  tab.click("Remove the claim")
+  expect open_tab("/").is_visible("3 claims")
+}
