@@ -87,14 +87,19 @@ fn open_form(form: Form) -> BrowserTab {
   tab
 }
 
-test "saving a form that hasn't been touched never undoes what another tab saved meanwhile" {
-  (form, change) = (each(Form.all), each(Edit.all))
-  (tab, other) = (open_form(form), open_form(change.form))
+// Makes the change in a tab of its own, and returns the case as that tab saved it.
+fn save_elsewhere(change: Edit) -> Text {
+  other = open_form(change.form)
   if change.page is some(page) { other.click(page) }
   other.type(change.field, change.text)
   other.click(change.form.save)
-  saved = other.stored(:unsent, "case") else panic("the other tab saved nothing")
+  other.stored(:unsent, "case") else panic("the other tab saved nothing")
+}
 
+test "saving a form that hasn't been touched never undoes what another tab saved meanwhile" {
+  (form, change) = (each(Form.all), each(Edit.all))
+  tab = open_form(form)
+  saved = save_elsewhere(change)
   tab.click(form.save)
   expect tab.stored(:unsent, "case") == saved
 }
@@ -105,4 +110,22 @@ test "a yes to removing the sample's claim 1 doesn't remove another case's" {
   open_acme()
   tab.click("Remove the claim")
   expect open_tab("/").is_visible("3 claims")
+}
+
+test "no yes destroys what another tab saved while the question was open" {
+  (address, ask, yes) = each(
+    ("/claims/1", "Remove", "Remove the claim"),
+    ("/case/new", "Use the sample case", "Replace the case"),
+  )
+  tab = open_tab(address)
+  rename_dana("Dana Ruiz-Lee")
+  tab.click(ask)
+  saved = save_elsewhere(each(Edit.all))
+  tab.click(yes)
+  expect tab.stored(:unsent, "case") == saved
+
+  // Asked again, with nothing new, the same yes counts.
+  tab.click(ask)
+  tab.click(yes)
+  expect tab.stored(:unsent, "case") != saved
 }
