@@ -13,8 +13,16 @@ import ./views/scheme_screen
 import ./views/statement
 import ./views/stationery
 
-// No screen removes a claim without asking, or saves answers that haven't passed the checks.
-claim before desk.remove_claim(_) { dialog.confirm returned true }
+// No screen removes a claim or replaces someone's case without a yes that still stands.
+claim before desk.remove_claim(_) {
+  dialog.confirm returned true and desk.is_agreed returned true
+}
+
+claim before desk.open_case(_) {
+  desk.is_untouched returned true or dialog.confirm returned true and desk.is_agreed returned true
+}
+
+// Nor does one save answers that haven't passed the checks.
 claim before desk.save_claim(saved) { first_unanswered(answers: saved) returned none }
 
 pub view Layout(children: view()) {

@@ -1,5 +1,7 @@
 // The case that's open. It's saved in the browser, and is only changed through this file.
 import storage
+import widgets/dialog
+import widgets/toasts
 import ./interview/answers { Answers }
 import ./rules/case { Case, Details, Property }
 import ./rules/estimate { estimate_case }
@@ -12,6 +14,19 @@ pub live case = @saved.value
 pub live estimate = estimate_case(@case)
 pub live is_unreadable = @saved.is_unreadable
 pub live is_sample = @case.details.company == sample_case().details.company
+
+pub fn is_untouched() -> Bool { @case == sample_case() }
+
+// Asks before a change that can't be undone. A yes is about the case as it was when the question
+// was put, so it doesn't count if another tab has changed the case since.
+pub fn is_agreed(question: Str, detail: Str, accept: Str) -> Bool {
+  asked_about = copy @case
+  is_sure = await dialog.confirm(question, detail: detail, accept: accept, is_destructive: true)
+  if not is_sure { return false }
+  if @case == asked_about { return true }
+  toasts.show("Another tab has changed the case, so nothing was done. Look again.", kind: :warning)
+  false
+}
 
 pub fn open_case(opened: Case) { @saved.set(opened) }
 

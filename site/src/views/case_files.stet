@@ -4,7 +4,6 @@ import icons { Icon }
 import json
 import router
 import uploads
-import widgets/dialog
 import widgets/toasts
 import ../app { Layout }
 import ../desk
@@ -71,12 +70,11 @@ action open_file(file: File) {
 }
 
 fn switch_to(case: Case) {
-  if desk.case != sample_case() {
-    is_sure = await dialog.confirm(
+  if not desk.is_untouched() {
+    is_sure = await desk.is_agreed(
       "Replace the case of {desk.case.details.company}?",
       detail: "This browser keeps one case at a time. To keep this one, cancel and download it first.",
       accept: "Replace the case",
-      is_destructive: true,
     )
     if not is_sure { return }
   }

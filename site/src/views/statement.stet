@@ -1,7 +1,6 @@
 // One claim's screen: where it ranks, why, and what it's expected to be paid.
 import icons { Icon }
 import router
-import widgets/dialog
 import ../app { Layout }
 import ../desk
 import ../rules/case { Case }
@@ -60,12 +59,7 @@ action remove(number: Int) {
     detail.add(" {desk.case.property(id).name} stays in the case, and its value goes to others.")
   }
 
-  is_sure = await dialog.confirm(
-    "Remove claim {number}?",
-    detail: detail,
-    accept: "Remove the claim",
-    is_destructive: true,
-  )
+  is_sure = await desk.is_agreed("Remove claim {number}?", detail, accept: "Remove the claim")
   if not is_sure { return }
   desk.remove_claim(number)
   router.replace("/")
