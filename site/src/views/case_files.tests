@@ -1,4 +1,4 @@
-import test_tabs { BrowserTab, css, open_tab }
+import test_tabs { BrowserTab, css, open_tab, wait }
 import ../interview/steps { begin_claim, give_dates, save_claim }
 import ../rules/fixtures { case_v1 }
 
@@ -81,4 +81,12 @@ test "the sample counts as someone's work once they've changed it" {
   choose_file(tab, case_v1)
   tab.click("Cancel")
   expect tab.value("Money available, apart from pledged property") == "104900.00"
+}
+
+test "a saved case that can't be read isn't taken for the untouched sample" {
+  tab = open_tab("/case")
+  tab.store(:unsent, "case", "damaged")
+  choose_file(tab, case_v1)
+  wait(1s)
+  expect tab.stored(:unsent, "case") == "damaged"
 }
