@@ -90,3 +90,19 @@ test "a saved case that can't be read isn't taken for the untouched sample" {
   wait(1s)
   expect tab.stored(:unsent, "case") == "damaged"
 }
+
+test "on every screen, a saved case that can't be read can be downloaded just as it was saved" {
+  text = each(
+    case_v1.first_bytes(900),
+    case_v1.replace(`{"details"`, `{"stet_version":99,"details"`),
+    case_v1.replace(`"wage_days":180`, `"wage_days":-1`),
+  )
+  tab = open_tab(each("/", "/interview", "/claims/1", "/claims/1/change", "/case", "/case/new"))
+  tab.store(:unsent, "case", text)
+
+  // A dialog is modal, so nothing behind it can save.
+  expect tab.has_text(css("dialog"), "The saved case couldn’t be read")
+  tab.press("escape")
+  tab.click("Download what was saved")
+  expect tab.downloads()[0].text() == text and tab.stored(:unsent, "case") == text
+}
