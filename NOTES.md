@@ -33,6 +33,7 @@
 - If an older saved case has two creditors whose names now match, they're joined as it's read. They keep the first name and address and the larger debt to the company, and are an insider if either was.
 - Amounts are under a trillion dollars, and are typed without a dollar sign. No interest is added.
 - The browser keeps one case. Replacing it asks first, unless it's the untouched sample.
+- While the saved case can't be read, the page only offers to download it or, after asking, discard it.
 - A yes to removing a claim or replacing the case does nothing if another tab changed the case while the question was open.
 - If another tab changes a claim, a property or the details that are being edited, the form takes the saved version.
 - If another tab changes an open interview's creditor, the interview takes their new name and whichever details changed. If it renames the pledged property, the interview asks for the property again.

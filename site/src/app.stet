@@ -12,6 +12,7 @@ import ./views/overview
 import ./views/scheme_screen
 import ./views/statement
 import ./views/stationery
+import ./views/unreadable { Unreadable }
 
 // No screen removes a claim or replaces someone's case without a yes that still stands.
 claim before desk.remove_claim(_) {
@@ -20,6 +21,10 @@ claim before desk.remove_claim(_) {
 
 claim before desk.open_case(_) {
   desk.is_untouched returned true or dialog.confirm returned true and desk.is_agreed returned true
+}
+
+claim before desk.discard_unreadable() {
+  dialog.confirm returned true and desk.is_agreed returned true
 }
 
 // Nor does one save answers that haven't passed the checks.
@@ -48,6 +53,7 @@ pub view Layout(children: view()) {
       <small class="muted wide-only">"A sample scheme, and not legal advice"</small>
     </header>
     children()
+    if desk.is_unreadable { <Unreadable/> }
     <dialog.ConfirmDialog/>
     <toasts.ToastList/>
   </div>

@@ -7,15 +7,17 @@ import ./rules/case { Case, Details, Property }
 import ./rules/estimate { estimate_case }
 import ./sample { sample_case }
 
+const slot_key = "case"
+
 // An accountant's work mustn't be lost if the browser is killed, which is what :unsent is for.
-live saved = storage.slot("case", sample_case(), area: :unsent)
+live saved = storage.slot(slot_key, sample_case(), area: :unsent)
 
 pub live case = @saved.value
 pub live estimate = estimate_case(@case)
 pub live is_unreadable = @saved.is_unreadable
 pub live is_sample = @case.details.company == sample_case().details.company
 
-pub fn is_untouched() -> Bool { @case == sample_case() }
+pub fn is_untouched() -> Bool { not @is_unreadable and @case == sample_case() }
 
 // Asks before a change that can't be undone. A yes is about the case as it was when the question
 // was put, so it doesn't count if another tab has changed the case since.
@@ -29,6 +31,13 @@ pub fn is_agreed(question: Str, detail: Str, accept: Str) -> Bool {
 }
 
 pub fn open_case(opened: Case) { @saved.set(opened) }
+
+pub fn saved_text() -> Text { Storage.get(:unsent, slot_key) else "" }
+
+// The slot already stands for the sample, so setting it to that wouldn't save anything.
+pub fn discard_unreadable() {
+  if @is_unreadable { _ = Storage.set(:unsent, slot_key, none) }
+}
 
 // Returns the claim's number.
 pub fn save_claim(answers: Answers) -> Int {

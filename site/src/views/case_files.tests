@@ -1,4 +1,4 @@
-import test_tabs { BrowserTab, css, open_tab, wait }
+import test_tabs { BrowserTab, css, open_tab }
 import ../interview/steps { begin_claim, give_dates, save_claim }
 import ../rules/fixtures { case_v1 }
 
@@ -83,14 +83,6 @@ test "the sample counts as someone's work once they've changed it" {
   expect tab.value("Money available, apart from pledged property") == "104900.00"
 }
 
-test "a saved case that can't be read isn't taken for the untouched sample" {
-  tab = open_tab("/case")
-  tab.store(:unsent, "case", "damaged")
-  choose_file(tab, case_v1)
-  wait(1s)
-  expect tab.stored(:unsent, "case") == "damaged"
-}
-
 test "on every screen, a saved case that can't be read can be downloaded just as it was saved" {
   text = each(
     case_v1.first_bytes(900),
@@ -105,4 +97,17 @@ test "on every screen, a saved case that can't be read can be downloaded just as
   tab.press("escape")
   tab.click("Download what was saved")
   expect tab.downloads()[0].text() == text and tab.stored(:unsent, "case") == text
+}
+
+test "a saved case that can't be read is discarded only after a yes, and then the page works" {
+  tab = open_tab("/")
+  tab.store(:unsent, "case", "damaged")
+  tab.click("Discard it")
+  tab.click("Cancel")
+  expect tab.stored(:unsent, "case") == "damaged"
+  tab.click("Discard it")
+  tab.click("Discard the case")
+  start_acme(tab)
+  tab.reload()
+  expect tab.texts(css("h1")) == ["Acme"] and not tab.is_visible(css("dialog"))
 }

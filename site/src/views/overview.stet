@@ -18,12 +18,7 @@ view Overview() at "/" in Layout {
       </hgroup>
       <a class="button primary" href="/interview"><Icon name={icons.plus}/>"Rank a claim"</a>
     </header>
-    if desk.is_unreadable {
-      <p class="alert danger" role="alert">
-        "The saved case couldn’t be read, so this is the sample. If you downloaded yours, you can "
-        <a href="/case">"open its file"</a>"."
-      </p>
-    } else if desk.is_sample and desk.case.debts.keys().first() is some(first) {
+    if desk.is_sample and desk.case.debts.keys().first() is some(first) {
       <p class="alert">
         "This company is made up, and can’t pay everyone. "
         <a href="/claims/{first}">"See how one claim splits"</a>
