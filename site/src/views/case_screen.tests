@@ -64,3 +64,15 @@ test "a property that's no longer pledged all joins the fund, until it's removed
   tab.click(role(:button, "Remove"))
   expect tab.texts(css(".total strong")) == ["$90,920.00"]
 }
+
+test "a property can't be renamed to another's name, or to none" {
+  tab = open_tab("/case")
+  tab.click("Change Forklift")
+  (name, message) = each(
+    ("delivery-truck", "Another property has that name, so it would be counted twice."),
+    ("...", "Say what the property is."),
+  )
+  tab.type("What it is", name)
+  tab.click("Save")
+  expect complaint(tab) == message and tab.stored(:unsent, "case") is none
+}
