@@ -2,7 +2,7 @@
 import json { Json }
 import ./debt { Debt }
 import ./money { Amount }
-import ./names { creditor_key }
+import ./names { creditor_key, property_key }
 import ./scheme { Scheme }
 
 part case_upgrade
@@ -188,6 +188,11 @@ pub fn Case.set_property(edit self, id: Int?, property: Property) -> Int {
   }
 
   claim keeps_all_but_property(old self, self)
+
+  // No property is listed twice, which would pay out its value twice.
+  claim every other, listed in @properties {
+    other == result or property_key(listed.name) != property_key(property.name)
+  }
 
   given = if id is some(known) and @properties.has(known) { known } else { @next_property }
   if given == @next_property { @next_property += 1 }
