@@ -25,7 +25,7 @@
 - A deferred claim keeps its offset and security. The rest of an insider's claim is all deferred, even wages.
 - Within a class, shares are rounded down, oldest debt first, and the fraction is carried to the next. So two equal claims can differ by a cent. Percentages are rounded down.
 - What a creditor still owes after an offset is in their letter, but isn't counted in the fund.
-- The interview refuses a new property whose name matches a listed one, by the same rule as creditors' names.
+- A property can't be added or saved under a name that matches another's, by the same rule as creditors' names. Two that already match in an older case stay until one is renamed or removed.
 - Property stays in the case when nothing is secured on it, and all its value joins the fund until it's removed on the Case screen.
 - A creditor's address, insider status and debt to the company are shared by all their claims. One letter covers them all.
 - When a claim is changed, a new name renames its creditor everywhere, and another creditor's name moves just that claim to them.

@@ -55,9 +55,9 @@ fn problem_with_pledge(answers: Answers, case: Case) -> Problem? {
     return problem("property", "That property has been removed from the case. Choose another.")
   }
 
-  key = property_key(answers.property_name)
-  if key.is_empty() { return problem("property-name", "Say what was pledged.") }
-  if case.properties.any((_, it) => property_key(it.name) == key) {
+  name = answers.property_name
+  if property_key(name).is_empty() { return problem("property-name", "Say what was pledged.") }
+  if case.lists_property(name) {
     return problem(
       "property",
       "Choose that property from the list, so that it isn’t counted twice.",

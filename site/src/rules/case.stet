@@ -174,26 +174,37 @@ fn Case.forget_idle_creditors(edit self) {
   @creditors.retain((key, _) => active.has(key))
 }
 
-// Replaces the property that has this id, or else adds one, and returns its id.
-pub fn Case.set_property(edit self, id: Int?, property: Property) -> Int {
-  claim @properties.get(result) == property
-  claim if id is some(known) and (old @properties).has(known) {
-    result == known
-  } else {
-    not (old @properties).has(result)
+// Returns whether a property has this name, leaving out the one whose id is `apart_from`.
+pub fn Case.lists_property(self, name: Str, apart_from: Int? = none) -> Bool {
+  key = property_key(name)
+  @properties.any((id, listed) => some(id) != apart_from and property_key(listed.name) == key)
+}
+
+// Replaces the property that has this id, or else adds one, and returns its id. If another property
+// has its name, it changes nothing and returns none.
+pub fn Case.set_property(edit self, id: Int?, property: Property) -> Int? {
+  claim (result is none) == old @lists_property(property.name, apart_from: id)
+  claim if result is some(given) {
+    @properties.get(given) == property
+      and if id is some(known) and (old @properties).has(known) {
+        given == known
+      } else {
+        not (old @properties).has(given)
+      }
   }
 
   claim every other: Int {
-    other == result or @properties.get(other) == (old @properties).get(other)
+    some(other) == result or @properties.get(other) == (old @properties).get(other)
   }
 
   claim keeps_all_but_property(old self, self)
 
   // No property is listed twice, which would pay out its value twice.
-  claim every other, listed in @properties {
-    other == result or property_key(listed.name) != property_key(property.name)
+  claim result is none or every other, listed in @properties {
+    some(other) == result or property_key(listed.name) != property_key(property.name)
   }
 
+  if @lists_property(property.name, apart_from: id) { return none }
   given = if id is some(known) and @properties.has(known) { known } else { @next_property }
   if given == @next_property { @next_property += 1 }
   @properties[given] = property

@@ -20,7 +20,7 @@ test "a new name reaches all of a creditor's claims, and nobody else's" {
 
 test "property can't be removed while it's pledged" {
   var case = case_with(0)
-  van = case.set_property(none, Property { name: "Van", value: 900 })
+  van = case.set_property(none, Property { name: "Van", value: 900 }) else panic("it's new")
   lodge(edit case, Debt { ..debt_for(:loan, 100), property: van })
   case.remove_property(van)
   expect case.properties.has(van)

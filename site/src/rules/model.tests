@@ -45,7 +45,11 @@ pub fn SmallCase.case(self) -> Case {
   }
 
   var case = Case(Details { free_money: Usd.units(@money), scheme })
-  ids = @values.map(it => case.set_property(none, Property { name: "Van", value: Usd.units(it) }))
+  ids = List.filled_by(@values.size, i => {
+    case.set_property(none, Property { name: "Van {i}", value: Usd.units(@values[i]) })
+      else panic("each van has its own name")
+  })
+
   for entry in @entries {
     name = "{entry.creditor}"
     creditor = Creditor {

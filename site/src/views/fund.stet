@@ -5,6 +5,7 @@ import widgets/dialog
 import ../desk
 import ../rules/case { Property }
 import ../rules/money { Amount }
+import ../rules/names { property_key }
 import ../words/figures { dollars }
 import ./controls { MoneyField }
 
@@ -47,11 +48,21 @@ pub view Fund() {
   }
 }
 
+fn problem_with_name(name: Str, id: Int) -> Text? {
+  if property_key(name).is_empty() { return "Say what the property is." }
+  if not desk.case.lists_property(name, apart_from: id) { return none }
+  "Another property has that name, so it would be counted twice."
+}
+
 view PropertyDialog(id: Int, property: Property, on.close) {
   var name = property.name
   var worth: Amount? = property.value
+  var was_refused = false
+  live problem = problem_with_name(@name, id)
 
   fn save() {
+    @was_refused = @problem is not none
+    if @was_refused { return }
     desk.set_property(id, Property { name: unicode.trim(@name), value: @worth else return })
     on.close()
   }
@@ -61,6 +72,9 @@ view PropertyDialog(id: Int, property: Property, on.close) {
       <h2>"Pledged property"</h2>
       <label>"What it is" <input required value={edit @name}/></label>
       <MoneyField required label="What it should sell for" amount={edit @worth}/>
+      if @was_refused and @problem is some(problem) {
+        <p class="alert danger" role="alert">{problem}</p>
+      }
       <footer>
         if not desk.case.is_pledged(id) {
           <button
@@ -75,7 +89,7 @@ view PropertyDialog(id: Int, property: Property, on.close) {
           </button>
         }
         <button type="button" on.click={on.close()}>"Cancel"</button>
-        <button class="primary" disabled={@name.is_blank()}>"Save"</button>
+        <button class="primary">"Save"</button>
       </footer>
     </form>
   </dialog.Dialog>
