@@ -18,6 +18,7 @@ test priority_for {
   ["Al “Bud” McKay", "Al \"Bud\" Mc Kay"]             => 15_000
   ["  Acme,  INC. ", "acme inc"]                      => 15_000
   ["José Strauß", "JOSE\u{301} STRAUSS"]              => 15_000
+  ["Ali Yılmaz", "ALİ YILMAZ", "ALI YILMAZ"]          => 15_000
 
   // Different people must each keep their own cap.
   ["Ann Lee", "Anna Lee"]                             => 30_000
