@@ -53,3 +53,14 @@ test "however a name is typed, its key is just its letters" (keystrokes: List<Ke
 
   expect creditor_key(typed.join("")) == keystrokes.map(it => it.letter.plain).join("")
 }
+
+test "every letter of every alphabet has the same key in capitals and in lower case" {
+  for code in 0..0x1f000 {
+    letter = "{Char.of(u32(code)) else continue}"
+    for other in [unicode.upper(letter), unicode.lower(letter)] {
+      if other != letter {
+        expect (letter, creditor_key(other)) == (letter, creditor_key(letter))
+      }
+    }
+  }
+}
