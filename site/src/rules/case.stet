@@ -46,8 +46,8 @@ pub type Case {
 
 pub Case is Json {
   is_saved = true
-  version = 2
-  fn upgrade(take old: CaseV1) -> Case { with_new_keys(old) }
+  version = 3
+  fn upgrade(take old: CaseV2) -> Case { with_new_keys(old) }
 }
 
 pub fn Case.new(take details: Details) -> Case { Case { details } }

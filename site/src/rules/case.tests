@@ -1,4 +1,4 @@
-import ./fixtures { case_v1, case_with, debt_for, lodge }
+import ./fixtures { case_v1, case_v2, case_with, debt_for, lodge }
 
 test "a removed claim's number isn't used again, and its creditor goes with their last claim" {
   var case = case_with(0)
@@ -50,6 +50,13 @@ test "a case from the first version is read with its two spellings joined, and r
     Creditor { name: "Ann Lee" },
   ]
   expect case.debts.map((_, debt) => debt.creditor) == ["jphart", "jphart", "annlee"]
+  expect json.try_decode<Case>(json.encode(case)) == case
+}
+
+test "a case from the second version is read with its two spellings joined, and reads back" {
+  case = json.decode<Case>(case_v2)
+  expect case.creditors.values() == [Creditor { name: "Ali Yılmaz", owes_company: 100 }]
+  expect case.debts.map((_, debt) => debt.creditor) == ["aliyilmaz", "aliyilmaz"]
   expect json.try_decode<Case>(json.encode(case)) == case
 }
 

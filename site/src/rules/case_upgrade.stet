@@ -1,4 +1,5 @@
-// Reads the cases that were saved while spacing and apostrophes still told creditors apart.
+// Reads the cases that were saved while more spellings told creditors apart: spacing and
+// apostrophes in version 1, and the Turkish capitals of i in version 2.
 part of case
 
 type CaseV1 {
@@ -17,7 +18,30 @@ type CaseV1 {
 
 pub CaseV1 is Json
 
-fn with_new_keys(saved: CaseV1) -> Case {
+type CaseV2 {
+  details: Details,
+  creditors: Map<Text, Creditor> = Map(),
+  properties: Map<Int, Property> = Map(),
+  debts: Map<Int, Debt> = Map(),
+  next_number: Int = 1,
+  next_property: Int = 1,
+}
+  claim every number, debt in @debts { number < @next_number and @creditors.has(debt.creditor) }
+  claim every _, debt in @debts {
+    if debt.property is some(id) { @properties.has(id) }
+  }
+  claim every id, _ in @properties { id < @next_property }
+
+// The old keys are carried over, since the next upgrade makes them all again.
+pub CaseV2 is Json {
+  version = 2
+  fn upgrade(take old: CaseV1) -> CaseV2 {
+    CaseV1 { details, creditors, properties, debts, next_number, next_property } = take old
+    CaseV2 { details, creditors, properties, debts, next_number, next_property }
+  }
+}
+
+fn with_new_keys(saved: CaseV2) -> Case {
   claim never panics
 
   // Nothing is lost, and each claim goes to the creditor who has its creditor's name.
@@ -54,7 +78,7 @@ fn with_new_keys(saved: CaseV1) -> Case {
   }
 }
 
-fn with_new_key(debt: Debt, saved: CaseV1) -> Debt {
+fn with_new_key(debt: Debt, saved: CaseV2) -> Debt {
   require saved.creditors.has(debt.creditor)
 
   Debt { ..debt, creditor: creditor_key(saved.creditors[debt.creditor].name) }

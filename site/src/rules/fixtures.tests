@@ -10,6 +10,9 @@ import ./scheme { Kind, Scheme }
 // The first version of the page saved this. It has "J.P. Hart" and "JP Hart" as two creditors.
 pub const case_v1: Str = embed "golden/case_v1.json"
 
+// The second version saved this. It has "Ali Yılmaz" and "ALİ YILMAZ" as two creditors.
+pub const case_v2: Str = embed "golden/case_v2.json"
+
 pub fn date(text: Str) -> Date { Date.parse(text) else panic("that isn't a date") }
 
 pub fn day(text: Str) -> Period { span(text, text) }

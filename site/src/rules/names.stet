@@ -7,7 +7,10 @@ const ignored_marks = ".,'`´‘’‚‛ʻʼʹ′\"“”„«»"
 
 pub fn creditor_key(name: Str) -> Text {
   // NFKC makes a full-width period plain, but makes ´ an accent, so marks go before it and after.
-  unicode.name_key(without_marks(unicode.nfkc(without_marks(name))))
+  key = unicode.name_key(without_marks(unicode.nfkc(without_marks(name))))
+
+  // Turkish pairs ı with I and i with İ, and other languages pair i with I, so all four are one.
+  key.replace("ı", "i").replace("i\u{307}", "i")
 }
 
 // A second spelling of a property would add its value to the case again.
