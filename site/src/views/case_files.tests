@@ -111,3 +111,21 @@ test "a saved case that can't be read is discarded only after a yes, and then th
   tab.reload()
   expect tab.texts(css("h1")) == ["Acme"] and not tab.is_visible(css("dialog"))
 }
+
+test "when an older case's creditors are joined, the page says who they were until it's told OK" {
+  tab = open_tab("/case")
+  text = case_v1
+    .replace(`"name":"J.P. Hart"`, `"name":"Anna Lee"`)
+    .replace(`"JP Hart","address":"2 Mill Lane","is_insider":false`, `"Ann Alee","is_insider":true`)
+  if each(true, false) { choose_file(tab, text) } else { tab.store(:unsent, "case", text) }
+  tab.visit("/")
+  tab.reload()
+  expect tab.texts(css(".alert li")) == [
+    "Anna Lee, with claim 1, owed the company $100.00.",
+    "Ann Alee, with claim 2, owed the company $100.00 and was a director or an owner.",
+  ]
+
+  tab.click("I’ve checked these")
+  tab.reload()
+  expect tab.count(css(".alert")) == 0 and tab.is_visible("3 claims")
+}
