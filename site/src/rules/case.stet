@@ -28,12 +28,16 @@ pub data Creditor {
 // `value` is what a sale is expected to raise, after its costs.
 pub data Property { name: Text, value: Amount }
 
+// A creditor as an older version saved them, before they were joined with one whose name matches.
+pub data Joined { creditor: Creditor, numbers: List<Int> }
+
 // `debts` has each claim under its number. Numbers are quoted in letters, so none is used twice.
 pub type Case {
   pub readonly details: Details,
   pub readonly creditors: Map<Text, Creditor> = Map(),
   pub readonly properties: Map<Int, Property> = Map(),
   pub readonly debts: Map<Int, Debt> = Map(),
+  pub readonly joined: List<Joined> = [],
   next_number: Int = 1,
   next_property: Int = 1,
 }

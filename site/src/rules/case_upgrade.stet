@@ -49,6 +49,12 @@ fn with_new_keys(saved: CaseV2) -> Case {
   claim result.next_number == saved.next_number and result.debts.size == saved.debts.size
   claim every number, debt in saved.debts { result.debts.get(number) == with_new_key(debt, saved) }
 
+  // Each creditor is just as they were, or is on the list that the accountant is shown.
+  claim every _, creditor in saved.creditors {
+    result.creditors.get(creditor_key(creditor.name)) == creditor
+      or result.joined.any(it => it.creditor == creditor)
+  }
+
   var creditors = Map<Text, Creditor>()
   for _, creditor in saved.creditors {
     key = creditor_key(creditor.name)
