@@ -30,7 +30,7 @@
 - A creditor's address, insider status and debt to the company are shared by all their claims. One letter covers them all.
 - When a claim is changed, a new name renames its creditor everywhere, and another creditor's name moves just that claim to them.
 - Typing another creditor's name brings up their details. What had been answered comes back when the earlier name does.
-- If an older saved case has two creditors whose names now match, they're joined as it's read. They keep the first name and address and the larger debt to the company, and are an insider if either was.
+- If an older saved case has two creditors whose names now match, they're joined as it's read. They keep the first name and address and the larger debt to the company, and are an insider if either was. The Claims screen lists how they were saved, until the accountant dismisses it.
 - Amounts are under a trillion dollars, and are typed without a dollar sign. No interest is added.
 - The browser keeps one case. Replacing it asks first, unless it's the untouched sample.
 - While the saved case can't be read, the page only offers to download it or, after asking, discard it.

@@ -48,6 +48,8 @@ pub fn remove_claim(number: Int) { @saved.change(it => it.remove_debt(number)) }
 
 pub fn set_details(details: Details) { @saved.change(it => it.set_details(details)) }
 
+pub fn forget_joined() { @saved.change(it => it.forget_joined()) }
+
 pub fn set_property(id: Int, property: Property) {
   _ = @saved.change(it => it.set_property(id, property))
 }

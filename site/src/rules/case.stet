@@ -62,6 +62,12 @@ pub fn Case.set_details(edit self, details: Details) {
   @details = details
 }
 
+pub fn Case.forget_joined(edit self) {
+  claim identical(self, Case { ..old self, joined: [] })
+
+  @joined = []
+}
+
 pub fn Case.creditor_of(self, debt: Debt) -> read Creditor {
   @creditors.get(debt.creditor) else panic("every claim has a creditor")
 }

@@ -79,9 +79,26 @@ fn with_new_keys(saved: CaseV2) -> Case {
     creditors,
     properties: saved.properties,
     debts,
+    joined: changed_in(creditors, saved),
     next_number: saved.next_number,
     next_property: saved.next_property,
   }
+}
+
+fn changed_in(creditors: Map<Text, Creditor>, saved: CaseV2) -> List<Joined> {
+  claim every _, creditor in saved.creditors {
+    creditors.get(creditor_key(creditor.name)) == creditor
+      or result.any(it => it.creditor == creditor)
+  }
+
+  var changed = List<Joined>()
+  for key, creditor in saved.creditors {
+    if creditors.get(creditor_key(creditor.name)) == creditor { continue }
+    numbers = saved.debts.filter((_, debt) => debt.creditor == key).keys()
+    changed.push(Joined { creditor, numbers })
+  }
+
+  changed
 }
 
 fn with_new_key(debt: Debt, saved: CaseV2) -> Debt {

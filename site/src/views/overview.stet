@@ -3,6 +3,7 @@ import icons { Icon }
 import ../app { Layout }
 import ../desk
 import ../words/figures { date_text, dollars }
+import ./joined { JoinedNotice }
 import ./line { Line }
 import ./register { Register }
 
@@ -18,6 +19,7 @@ view Overview() at "/" in Layout {
       </hgroup>
       <a class="button primary" href="/interview"><Icon name={icons.plus}/>"Rank a claim"</a>
     </header>
+    <JoinedNotice/>
     if desk.is_sample and desk.case.debts.keys().first() is some(first) {
       <p class="alert">
         "This company is made up, and can’t pay everyone. "
