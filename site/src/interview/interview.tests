@@ -279,3 +279,9 @@ test "each name shows what was last answered about it, or else what's saved" {
     answered[name] = AboutCreditor { address, is_insider: not expected.is_insider, owed }
   }
 }
+
+test "a short form of a known name still has that name suggested" {
+  tab = open_tab("/interview")
+  tab.type("Creditor’s name", "D. Ruiz")
+  expect tab.texts(css("[role=option]")) == ["Dana Ruiz"]
+}
