@@ -1,4 +1,5 @@
 import test_tabs { BrowserTab, css, open_tab }
+import ../sample { sample_case }
 import ./steps { answer_yes, begin_claim, complaint, give_dates, rungs, save_claim }
 
 with test_tabs
@@ -284,4 +285,23 @@ test "a short form of a known name still has that name suggested" {
   tab = open_tab("/interview")
   tab.type("Creditor’s name", "D. Ruiz")
   expect tab.texts(css("[role=option]")) == ["Dana Ruiz"]
+}
+
+test "every creditor is suggested first for the usual other ways of writing their name" {
+  tab = open_tab("/interview")
+  for _, creditor in sample_case().creditors {
+    words = creditor.name.words().list()
+    (first, rest) = (words[0], words[1..].join(" "))
+    others: List<Text> = [
+      "{first[..1]}. {rest}",
+      "{rest}, {first}",
+      "{first} M. {rest}",
+      "{first} {rest} Ltd".upper_ascii(),
+    ]
+
+    for typed in others {
+      tab.type("Creditor’s name", typed)
+      expect (typed, tab.texts(css("[role=option]")).first()) == (typed, some(creditor.name))
+    }
+  }
 }
