@@ -1,8 +1,7 @@
 // The fields for each of the interview's questions.
-import text_search
 import widgets/combobox
 import ../desk
-import ../rules/names { creditor_key }
+import ../rules/names { creditor_key, similar_names }
 import ../rules/scheme { Kind }
 import ../views/controls { MoneyField, YesOrNo }
 import ../words/figures { date_text, dollars }
@@ -24,9 +23,8 @@ pub view Fields(question: Question, edit answers: Answers) {
 }
 
 view Who(edit answers: Answers) {
-  live names = desk.case.creditors
-    .map((_, it) => it.name)
-    .filter(it => it != @answers.name and text_search.contains(it, @answers.name))
+  live names = similar_names(@answers.name, desk.case.creditors.map((_, it) => it.name))
+    .filter(it => it != @answers.name)
 
   <label>
     "Creditor’s name"

@@ -1,5 +1,6 @@
 // Decides which names are the same creditor, so that a second spelling can't earn a second cap.
-// Saved cases hold these keys, so a change here needs a new version of Case, with an upgrade.
+// Saved cases hold these keys, so a change to them needs a new version of Case, with an upgrade.
+import text_search
 import unicode
 
 // Periods, commas, and the marks that keyboards and word processors give for quotes or apostrophes.
@@ -23,4 +24,21 @@ fn is_ignored(char: Char) -> Bool {
     or unicode.is_default_ignorable(char)
     or unicode.category(char) == :dash_punctuation
     or ignored_marks.chars.has(char)
+}
+
+// Returns the known names that someone who types this may mean, with the likeliest first. Those
+// contain what's typed, or else share the most words with it.
+pub fn similar_names(typed: Str, known: [Text]) -> List<Text> {
+  words = words_of(typed)
+  scored = known.map(name => {
+    shared = words_of(name).count(it => words.has(it))
+    (name, if text_search.contains(name, typed) { words.size + 1 } else { shared })
+  })
+
+  scored.filter(it => it.1 > 0).sorted_by(it => -it.1).map(it => it.0)
+}
+
+// An initial is shared by too many names to count as a word.
+fn words_of(name: Str) -> List<Text> {
+  unicode.split_where(name, is_ignored).filter(it => it.char_count() > 1).map(text_search.fold)
 }
