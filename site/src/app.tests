@@ -28,6 +28,12 @@ test "every screen fits a phone, even with a long name and the largest amounts" 
   }
 }
 
+test "the bar fits a tablet" {
+  tab = open_tab("/scheme")
+  tab.resize(800, 1100)
+  expect not tab.overflows_horizontally(css("html"))
+}
+
 test "random clicking and typing never breaks the page" {
   set_time_limit(2m)
   open_tab(each("/", "/claims/7/change", "/claims/1", "/case")).run_random_steps(80)
