@@ -5,6 +5,10 @@ import ./rules/fixtures { case_with, debt_for, lodge }
 
 with test_tabs
 
+const screens: List<Text> = [
+  "/", "/claims/1", "/claims/1/change", "/claims/1/letter", "/case", "/scheme",
+]
+
 test "an unknown address leads back to the claims" {
   tab = open_tab("/nowhere")
   tab.click("See all the claims")
@@ -22,16 +26,20 @@ test "every screen fits a phone, even with a long name and the largest amounts" 
   tab.resize(390, 800)
   tab.store(:unsent, "case", json.encode(case))
   expect tab.texts(css("tbody strong")) == ["$500,000,000,749.99", "$499,999,999,250.00"]
-  for address in ["/", "/claims/1", "/claims/1/change", "/claims/1/letter", "/case", "/scheme"] {
+  for address in screens {
     tab.visit(address)
     expect (address, tab.overflows_horizontally(css("html"))) == (address, false)
   }
 }
 
-test "the bar fits a tablet" {
-  tab = open_tab("/scheme")
-  tab.resize(800, 1100)
-  expect not tab.overflows_horizontally(css("html"))
+test "every screen fits every width from a phone's up, with the page's name on one line" {
+  set_time_limit(2m)
+  tab = open_tab(each(screens))
+  for width in 360..=1200 by 40 {
+    tab.resize(width, 1100)
+    expect (width, tab.overflows_horizontally(css("html"))) == (width, false)
+    expect (width, tab.bounding_box(css(".brand")).height < 40.0) == (width, true)
+  }
 }
 
 test "random clicking and typing never breaks the page" {
