@@ -50,7 +50,7 @@ pub view Layout(children: view()) {
           <Icon name={icons.book_open}/>"Scheme"
         </a>
       </nav>
-      <small class="muted wide-only">"A sample scheme, and not legal advice"</small>
+      <small class="muted">"A sample scheme, and not legal advice"</small>
     </header>
     children()
     if desk.is_unreadable { <Unreadable/> }
