@@ -150,6 +150,13 @@ pub fn Answers.record_in(self, edit case: Case) -> Int? {
         and case.creditors.get(other.creditor) == (old case).creditors.get(other.creditor)
   }
 
+  // Even those creditors' other claims stay, and can only change whose name they're under.
+  claim every number, other in (old case).debts {
+    some(number) == @number
+      or case.debts.get(number) == other
+      or case.debts.get(number) == Debt { ..other, creditor: creditor_key(@creditor().name) }
+  }
+
   var debt = try @debt(case.details.scheme.filed_on)
   if @is_pledged { debt.property = @pledge(edit case) }
 
