@@ -5,7 +5,7 @@ import ../words/figures { dollars }
 
 pub view JoinedNotice() {
   if not desk.case.joined.is_empty() {
-    <section class="alert warning stack" aria-label="Joined creditors">
+    <div class="alert warning joined">
       <p>
         "Creditors whose names now match have been joined, and share their details and caps, so "
         "estimates may have changed. This is how an earlier version of the page had saved them:"
@@ -14,8 +14,8 @@ pub view JoinedNotice() {
         for i, joined in desk.case.joined key i { <li>{describe(joined)}</li> }
       </ul>
       <p>"If one is someone else, remove their claims and rank them again under a fuller name."</p>
-      <div><button on.click={desk.forget_joined()}>"I’ve checked these"</button></div>
-    </section>
+      <button on.click={desk.forget_joined()}>"I’ve checked these"</button>
+    </div>
   }
 }
 

@@ -1,0 +1,1 @@
+.joined > * + * { margin-top: 0.75rem; }
