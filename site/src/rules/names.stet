@@ -27,18 +27,18 @@ fn is_ignored(char: Char) -> Bool {
 }
 
 // Returns the known names that someone who types this may mean, with the likeliest first. Those
-// contain what's typed, or else share the most words with it.
+// contain what's typed, or else have the most words that begin as a typed word does.
 pub fn similar_names(typed: Str, known: [Text]) -> List<Text> {
-  words = words_of(typed)
+  whole = text_search.fold(typed)
+
+  // An initial begins too many names to count as a word.
+  words = unicode.split_where(whole, is_ignored).filter(it => it.char_count() > 1)
+  starts = words.map(it => " {it}")
   scored = known.map(name => {
-    shared = words_of(name).count(it => words.has(it))
-    (name, if text_search.contains(name, typed) { words.size + 1 } else { shared })
+    folded = " {text_search.fold(name)}"
+    shared = starts.count(it => folded.contains(it))
+    (name, if folded.contains(whole) { words.size + 1 } else { shared })
   })
 
   scored.filter(it => it.1 > 0).sorted_by(it => -it.1).map(it => it.0)
-}
-
-// An initial is shared by too many names to count as a word.
-fn words_of(name: Str) -> List<Text> {
-  unicode.split_where(name, is_ignored).filter(it => it.char_count() > 1).map(text_search.fold)
 }
