@@ -96,7 +96,10 @@ pub fn Answers.set_name(edit self, name: Str, case: Case) {
 pub fn Answers.catch_up(edit self, before: Case, after: Case) {
   was = @known_creditor(before)
   if was is some(creditor) and new_name(creditor, before, after) is some(name) { @name = name }
-  if @known_creditor(after) is some(now) {
+
+  // What's known of a creditor still holds once their last claim has gone, but not in another case.
+  now = @known_creditor(after)
+  if now is not none or after.details.company != before.details.company {
     @particulars.take_changes(from: Particulars.of(was), to: Particulars.of(now))
   }
 

@@ -1,4 +1,5 @@
 import ../rules/estimate { estimate_case }
+import ../rules/fixtures { case_with }
 import ../sample { sample_case }
 import ../words/reasons { why_ranked }
 import ./problems { first_unanswered }
@@ -100,4 +101,11 @@ test "answers stay with their creditor when another tab moves or removes that cr
 
   answers.catch_up(before, after)
   expect answers.name == "Walter Pine" and answers.particulars.is_insider
+}
+
+test "a debt to one company isn't carried into another's case that a second tab opens" {
+  var answers = Answers {}
+  answers.set_name("Dana Ruiz", sample_case())
+  answers.catch_up(sample_case(), case_with(0))
+  expect answers.name == "Dana Ruiz" and answers.particulars == Particulars {}
 }
