@@ -2,10 +2,13 @@
 
 ## Open questions
 - The brief gives no ranking scheme. The page makes one up, in US dollars, and sets it out on its Scheme screen. It adds a deferred class below the ordinary one. Should it follow a real country's law?
-- Which of a creditor's claims should an offset reduce? It takes the oldest, even one that's secured or has priority, where the creditor would do better to lose an ordinary one.
+- Which of a creditor's claims should an offset reduce? It takes the oldest, even one that's secured or has priority, where the creditor would do better to lose an ordinary one. With $5,000 each of wages, a loan and an offset, two days' change in the loan's date can take their payment from $5,000 to $500. The alternative is to reduce the lowest class first, or every claim in proportion.
 - Which of two debts on one property comes first? It's the one that arose first, since the interview doesn't ask when each pledge was made.
 - Should money be held back for a disputed part? None is, so if a dispute is later withdrawn, other creditors' estimates may fall.
-- Should two names that differ only in spacing be one creditor? They are, so that "JP Hart" and "J. P. Hart" share a cap. So are "Anna Lee" and "Ann Alee". The interview says whose name it matched, and adding a word tells them apart.
+- Should two names that differ only in spacing be one creditor? They are, so that "JP Hart" and "J. P. Hart" share a cap. So are "Anna Lee" and "Ann Alee". The interview says whose name it matched, and adding a word tells them apart. The same rule refuses a "Lathe 1.5 kW" beside a "Lathe 15 kW". The alternative is to ask whether a match is the same person.
+- Should a saved claim be able to move to a new creditor? A new name renames all its creditor's claims, so two people who were taken for one can only be parted by removing a claim and ranking it again, under a new number.
+- Should property that loses its last pledge stay in the fund? It does, and changing a claim's answers gives no warning. Pledging the forklift again as "Toyota forklift" counts it twice until the old entry is removed. The alternative is to ask.
+- Should a form keep what's been typed when another tab saves the same claim, property or details? It takes the saved version without a notice, even in fields that the other tab didn't change. The alternative is to merge them, as is done for a creditor's details.
 
 ## Rules that must always hold
 - A claim's ranked, offset and rejected parts add up to it, to the cent.
@@ -15,6 +18,8 @@
 - No creditor is paid while their offset is unused, and no pledged debt is unsecured while its property has value left.
 - The money and property all go to creditors or are left over, and each class shares in proportion.
 - Removing a claim or renaming a creditor leaves the other claims' and creditors' records as they were.
+- No change gives two properties the same name.
+- Nothing is saved over a case that couldn't be read, unless the accountant has discarded it.
 - The slider's trial fund and an unsaved interview never change the case or a letter.
 
 ## Other rules

@@ -29,16 +29,17 @@ These are proved for every case. The proofs cover calls that return, and don't r
 6. **No cent is made or lost.** The general fund is the money available, plus what each property's debts leave of its value. All the payments and what's left over add up to that money and property. No slice is paid more than its amount.
 7. **A class shares in proportion.** Each payment is less than a cent from its exact share.
 8. **The figures agree.** Each slice has the amount and payment of its place, and a claim's payment is the sum of its slices'. A class's figures are the sums of its claims'. The slider's estimate has the same ranked claims and the fund that it was given, and keeps rules 3 and 7.
-9. **A change to the case leaves the rest alone.** Removing a claim keeps the other claims, their creditors, the property and the details. Renaming a creditor changes only that creditor, and whose name their claims are under. Saving an interview reaches only the creditor whom it names, and the one who had the claim before.
-10. **No screen removes a claim without a yes in a dialog, or saves answers that haven't passed the interview's checks.** This trusts Stet's page runtime.
+9. **A change to the case leaves the rest alone.** Removing a claim keeps the other claims, their creditors, the property and the details. Renaming a creditor changes only that creditor, and whose name their claims are under. Saving an interview reaches only the creditor whom it names, and the one who had the claim before, and keeps their other claims apart from whose name they're under.
+10. **No property is added or renamed to a name that another has.** A file or an older saved case can still hold two that match.
+11. **Removing a claim, replacing the case and discarding an unreadable one each follow a yes in a dialog,** unless the case that's replaced was found to be the untouched sample. Answers are saved only after the interview's checks pass. This trusts Stet's page runtime. Telling the untouched sample, and that the yes was about this claim and this case, are only tested.
 
 The proofs stop at these, which are only tested:
 
-- **Which names are the same creditor.** Case, spacing, periods, commas, apostrophes, quotation marks, dashes and invisible characters are ignored. Accents and the order of words count. "D. Ruiz" and "Dana Ruiz" are two creditors with two caps, so the interview suggests known names. Tests try generated spellings, and names that have to stay apart.
+- **Which names are the same creditor, or the same property.** Case, spacing, periods, commas, apostrophes, quotation marks, dashes and invisible characters are ignored. Accents and the order of words count, but the dot on a Turkish i doesn't. "D. Ruiz" and "Dana Ruiz" are two creditors with two caps, so the interview suggests known names that share a word. Tests try generated spellings, every letter in both cases, and names that have to stay apart.
 - **The tables that the proofs share with the code:** the order of the classes, which class each kind of debt can reach, and which place each part is listed under. Generated cases are compared with a slow model that places one cent at a time, odd cents included.
 - **The letter and the reasons.** In generated cases, every amount and percentage, and the claims' dates, are read back and compared with that model. That also tests which claim in a class gets an odd cent. The other words are tested on examples.
-- **Reading a case that an earlier version saved.** The upgrade is proved to keep every claim and never to panic. Reading the file and joining two spellings are tested on examples.
-- **The rest of what the page shows and does:** the interview's checks, turning answers into a claim, which figure goes where, the drawings, saving, and two tabs at once. That includes the rule that a trial fund and a preview save nothing. Page tests read these back and compare them with sums done by hand.
+- **Reading a case that an earlier version saved.** Its last step, which joins names that now match, is proved to keep every claim, to list each creditor whom it changes, and never to panic. Reading the file, the step from version 1 to 2, the joined details and the notice are tested on examples.
+- **The rest of what the page shows and does:** the interview's checks, turning answers into a claim, which figure goes where, the drawings, saving, keeping answers while a name is retyped, holding the page while a saved case can't be read, and two tabs at once. That includes the rule that a trial fund and a preview save nothing. Page tests read these back and compare them with sums done by hand.
 
 These are checked at run time:
 
@@ -55,6 +56,6 @@ To check it all, run `stet prove --thorough` and then `stet test --thorough --sc
 | words/ | The explanations and the letter |
 | interview/ | The answers, their problems, and the interview's screen |
 | views/ | The other screens and the drawings |
-| desk.stet | The open case, and its saving |
+| desk.stet | The open case, its saving, and asking before it's lost |
 
 It uses Stet's look, icons, data table, tabs, combobox, dialogs, toasts and file button. It leaves out tooltips and menus, since every explanation and action has room on the page, and extra/undo, since removing a claim or replacing a case asks first. Stet has no part for charts here, so the drawings are its own.
