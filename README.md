@@ -17,7 +17,44 @@ It opens on a made-up case with 13 claims.
 
 `stet release` writes the site to site/dist. Serve it at the top of a site, with index.html for any path that isn't a file.
 
-## The rules that it keeps
+## Rules that must always hold
+
+- A claim's ranked, offset and rejected parts add up to it, to the cent.
+- A priority cap covers all of one creditor's claims in that class.
+- A class gets nothing from the general fund until every higher class is paid in full.
+- No offset or property is used beyond its amount, and no slice is paid more than it's owed.
+- No creditor is paid while their offset is unused, and no pledged debt is unsecured while its property has value left.
+- The money and property all go to creditors or are left over, and each class shares in proportion.
+- Removing a claim or renaming a creditor leaves the other claims' and creditors' records as they were.
+- No change gives two properties the same name.
+- Nothing is saved over a case that couldn't be read, unless the accountant has discarded it.
+- The slider's trial fund and an unsaved interview never change the case or a letter.
+
+## Other rules
+
+- The filing day counts as before the filing. A window of N days includes that day and the N before it. A claim that's received on the deadline is in time.
+- A debt's age is that of its first day, and the lower claim number wins a tie. Numbers aren't reused within a case.
+- When a period's debt doesn't divide evenly at the edge of a window or at the filing, the odd cent goes to the earlier side.
+- An estimate holds nothing back for a dispute, so other estimates may fall if one is withdrawn.
+- A dispute comes off all of a period's days evenly. An offset and security settle its oldest days first.
+- A deferred claim keeps its offset and security. The rest of an insider's claim is all deferred, even wages.
+- Within a class, shares are rounded down, oldest debt first, and the fraction is carried to the next. So two equal claims can differ by a cent. Percentages are rounded down.
+- What a creditor still owes after an offset is in their letter, but isn't counted in the fund.
+- A property can't be added or saved under a name that matches another's, by the same rule as creditors' names. Two that already match in an older case stay until one is renamed or removed.
+- Property stays in the case when nothing is secured on it, and all its value joins the fund until it's removed on the Case screen.
+- Names that match are one creditor, so "JP Hart" and "J. P. Hart" share a cap, and so do "Anna Lee" and "Ann Alee". The interview says whose name it matched. To tell two people apart, add a word to one name, as in "Ann Alee (driver)".
+- A creditor's address, insider status and debt to the company are shared by all their claims. One letter covers them all.
+- When a claim is changed, a new name renames its creditor everywhere, and another creditor's name moves just that claim to them.
+- Typing another creditor's name brings up their details. What had been answered comes back when the earlier name does.
+- If an older saved case has two creditors whose names now match, they're joined as it's read. They keep the first name and address and the larger debt to the company, and are an insider if either was. The Claims screen lists how they were saved, until the accountant dismisses it.
+- Amounts are under a trillion dollars, and are typed without a dollar sign. No interest is added.
+- The browser keeps one case. Replacing it asks first, unless it's the untouched sample.
+- While the saved case can't be read, the page only offers to download it or, after asking, discard it.
+- A yes to removing a claim or replacing the case does nothing if another tab changed the case while the question was open.
+- If another tab changes a claim, a property or the details that are being edited, the form takes the saved version.
+- If another tab changes an open interview's creditor, the interview takes their new name and whichever details changed. If it renames the pledged property, the interview asks for the property again.
+
+## What's proved and what's tested
 
 These are proved for every case. The proofs cover calls that return, and don't rule out a panic.
 
