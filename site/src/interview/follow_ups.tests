@@ -1,8 +1,24 @@
 // What saving a changed claim asks, when the change could reach beyond that claim.
+import json
 import test_tabs { BrowserTab, css, open_tab }
+import ../rules/case { Case }
+import ../rules/debt { Debt }
+import ../rules/fixtures { debt_for, lodge }
+import ../sample { sample_case }
+import ../words/figures { dollars }
 import ./steps { answer_yes }
 
 with test_tabs
+
+fn saved_case(tab: BrowserTab) -> Case {
+  json.decode<Case>(tab.stored(:unsent, "case") else return sample_case())
+}
+
+fn open_interview(case: Case, number: Int) -> BrowserTab {
+  tab = open_tab("/claims/{number}/change")
+  tab.store(:unsent, "case", json.encode(case))
+  tab
+}
 
 fn pledge_new_forklift(tab: BrowserTab) {
   tab.click("Security")
@@ -17,4 +33,34 @@ test "pledging the forklift again under a new name doesn't count it twice withou
   tab.click("Save changes")
   expect open_tab("/case").texts(css(".total strong")) == ["$93,420.00"]
   expect tab.has_text(css("dialog"), "Forklift, worth $9,500.00")
+}
+
+type NewPledge = nothing | unlisted | listed(Int)
+
+test "however a pledge is changed, the page asks first just when a property would lose its last" {
+  // Claims 7 and 14 share the truck, claim 8 has the forklift alone, and claim 3 has no pledge.
+  var case = sample_case()
+  lodge(edit case, Debt { ..debt_for(:loan, 100), property: case.debt(7).property })
+  number = each(3, 7, 8)
+  pledge = each(NewPledge.nothing, :unlisted, :listed(1), :listed(2), :listed(3))
+
+  tab = open_interview(case, number)
+  tab.click("Security")
+  match pledge {
+    :nothing => tab.click("No")
+    :unlisted => pledge_new_forklift(tab)
+    :listed(id) => {
+      listed = case.property(id)
+      answer_yes(tab, "Which property", "{listed.name} ({dollars(listed.value)})")
+    }
+  }
+
+  tab.click("Save changes")
+  saved = saved_case(tab)
+  expect saved.properties.all((id, _) => saved.is_pledged(id))
+  if number == 8 and pledge != :listed(3) {
+    expect tab.has_text(css("dialog"), "Forklift, worth $9,500.00") and saved == case
+  } else {
+    expect tab.address() == "/claims/{number}"
+  }
 }
