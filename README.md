@@ -26,7 +26,7 @@ It opens on a made-up case with 13 claims.
 - No creditor is paid while their offset is unused, and no pledged debt is unsecured while its property has value left.
 - The money and property all go to creditors or are left over, and each class shares in proportion.
 - Removing a claim or renaming a creditor leaves the other claims' and creditors' records as they were.
-- No change gives two properties the same name.
+- No change gives two properties the same name, and changing a claim never leaves a property with no pledge unasked.
 - Nothing is saved over a case that couldn't be read, unless the accountant has discarded it.
 - The slider's trial fund and an unsaved interview never change the case or a letter.
 
@@ -41,7 +41,8 @@ It opens on a made-up case with 13 claims.
 - Within a class, shares are rounded down, oldest debt first, and the fraction is carried to the next. So two equal claims can differ by a cent. Percentages are rounded down.
 - What a creditor still owes after an offset is in their letter, but isn't counted in the fund.
 - A property can't be added or saved under a name that matches another's, by the same rule as creditors' names. Two that already match in an older case stay until one is renamed or removed.
-- Property stays in the case when nothing is secured on it, and all its value joins the fund until it's removed on the Case screen.
+- When changing a claim would leave a property with no pledge, saving names it and its value, and asks whether to keep it in the fund or remove it from the case. Canceling saves nothing, and keeps the answers. The preview counts it as kept.
+- Property that's kept, or whose claim is removed, adds all its value to the fund until it's removed on the Case screen.
 - Names that match are one creditor, so "JP Hart" and "J. P. Hart" share a cap, and so do "Anna Lee" and "Ann Alee". The interview says whose name it matched. To tell two people apart, add a word to one name, as in "Ann Alee (driver)".
 - A creditor's address, insider status and debt to the company are shared by all their claims. One letter covers them all.
 - When a claim is changed, a new name renames its creditor everywhere, and another creditor's name moves just that claim to them.
@@ -50,7 +51,7 @@ It opens on a made-up case with 13 claims.
 - Amounts are under a trillion dollars, and are typed without a dollar sign. No interest is added.
 - The browser keeps one case. Replacing it asks first, unless it's the untouched sample.
 - While the saved case can't be read, the page only offers to download it or, after asking, discard it.
-- A yes to removing a claim or replacing the case does nothing if another tab changed the case while the question was open.
+- A yes to removing a claim or replacing the case does nothing if another tab changed the case while the question was open. A question that saving a claim asks is withdrawn then.
 - If another tab changes a claim, a property or the details that are being edited, the form takes the saved version.
 - If another tab changes an open interview's creditor, the interview takes their new name and whichever details changed. If it renames the pledged property, the interview asks for the property again.
 

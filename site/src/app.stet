@@ -4,6 +4,7 @@ import router
 import widgets/dialog
 import widgets/toasts
 import ./desk
+import ./interview/answers { follow_up }
 import ./interview/interview
 import ./interview/problems { first_unanswered }
 import ./views/case_files
@@ -27,8 +28,9 @@ claim before desk.discard_unreadable() {
   dialog.confirm returned true and desk.is_agreed returned true
 }
 
-// Nor does one save answers that haven't passed the checks.
+// Nor does one save answers that haven't passed the checks, or that leave a follow-up unasked.
 claim before desk.save_claim(saved) { first_unanswered(answers: saved) returned none }
+claim before desk.save_claim(saved) { follow_up(answers: saved) returned none }
 
 pub view Layout(children: view()) {
   live section = router.segments().first() else ""

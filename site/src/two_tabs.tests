@@ -129,3 +129,14 @@ test "no yes destroys what another tab saved while the question was open" {
   tab.click(yes)
   expect tab.stored(:unsent, "case") != saved
 }
+
+test "the question about a property is put again if another tab changes the case meanwhile" {
+  tab = open_form(:lease)
+  tab.click("No")
+  tab.click("Save changes")
+  saved = save_elsewhere(:revalue)
+  expect not tab.is_visible(css("dialog")) and tab.stored(:unsent, "case") == saved
+  expect tab.is_visible("Another tab has changed the case, so nothing was saved. Look again.")
+  tab.click("Save changes")
+  expect tab.has_text(css("dialog"), "Forklift, worth $5.00")
+}

@@ -36,9 +36,13 @@ fn Particulars.take_changes(edit self, from: Particulars, to: Particulars) {
   }
 }
 
+// What becomes of a property that loses its last pledge.
+pub type Leftover = kept | removed
+
 // `number` is the claim that's being changed, if it isn't a new one. A pledge with no `property` is
 // of one that the case doesn't have yet. The details of a Yes are kept, unused, if it turns to No.
 // `set_aside` has what was answered under an earlier name, with none standing for a new creditor.
+// `leftover` answers a follow-up, which is only asked as the claim is saved.
 pub data Answers {
   number: Int? = none,
   name: Text = "",
@@ -58,6 +62,7 @@ pub data Answers {
   is_disputed: Bool = false,
   disputed: Amount? = none,
   dispute_reason: Text = "",
+  leftover: Leftover? = none,
 }
 
 pub fn Answers.for_claim(case: Case, number: Int) -> Answers {
@@ -138,11 +143,44 @@ pub fn Answers.known_creditor(self, case: Case) -> Creditor? {
   case.creditor_of(try case.debts.get(try @number))
 }
 
+pub type FollowUp = leftover(Property)
+
+// Returns what still has to be asked before these answers are saved.
+pub fn follow_up(answers: Answers, case: Case) -> FollowUp? {
+  if answers.leftover is none and answers.released_property(case) is some(id) {
+    return :leftover(case.property(id))
+  }
+
+  none
+}
+
+// Returns the property whose last pledge these answers take away.
+fn Answers.released_property(self, case: Case) -> Int? {
+  number = try @number
+  id = try (try case.debts.get(number)).property
+  if @is_pledged and @property == id { return none }
+  if case.debts.any((other, debt) => other != number and debt.property == id) { return none }
+  id
+}
+
 // Puts the claim in the case and returns its number, or none if it has no kind or amount. Any other
 // gap gets a harmless stand-in, for the sake of the preview, so check for problems before saving.
 pub fn Answers.record_in(self, edit case: Case) -> Int? {
   claim case.details == (old case).details
-  claim every id, property in (old case).properties { case.properties.get(id) == property }
+
+  // A property only goes if it loses its last pledge here, and the accountant chose to remove it.
+  claim every id, property in (old case).properties {
+    if @leftover == :removed and (old case).is_pledged(id) and not case.is_pledged(id) {
+      not case.properties.has(id)
+    } else {
+      case.properties.get(id) == property
+    }
+  }
+
+  // With nothing left to ask, none loses its last pledge without the accountant's choice.
+  claim if follow_up(self, old case) is none and @leftover is none {
+    every id, _ in (old case).properties { case.is_pledged(id) or not (old case).is_pledged(id) }
+  }
 
   // The answers reach only the creditor whom they name, and the one who had the claim before.
   claim every number, other in (old case).debts {
@@ -161,6 +199,7 @@ pub fn Answers.record_in(self, edit case: Case) -> Int? {
   }
 
   var debt = try @debt(case.details.scheme.filed_on)
+  released = @released_property(case)
   if @is_pledged { debt.property = @pledge(edit case) }
 
   var creditor = @creditor()
@@ -170,7 +209,9 @@ pub fn Answers.record_in(self, edit case: Case) -> Int? {
     if is_own { case.rename_creditor(key, creditor) } else { creditor.name = known.name }
   }
 
-  case.record(@number, creditor, debt)
+  recorded = case.record(@number, creditor, debt)
+  if @leftover == :removed and released is some(id) { case.remove_property(id) }
+  recorded
 }
 
 fn Answers.creditor(self) -> Creditor {

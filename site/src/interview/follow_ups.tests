@@ -6,7 +6,7 @@ import ../rules/debt { Debt }
 import ../rules/fixtures { debt_for, lodge }
 import ../sample { sample_case }
 import ../words/figures { dollars }
-import ./steps { answer_yes }
+import ./steps { answer_yes, save_claim }
 
 with test_tabs
 
@@ -33,6 +33,52 @@ test "pledging the forklift again under a new name doesn't count it twice withou
   tab.click("Save changes")
   expect open_tab("/case").texts(css(".total strong")) == ["$93,420.00"]
   expect tab.has_text(css("dialog"), "Forklift, worth $9,500.00")
+}
+
+fn fund(tab: BrowserTab) -> Text {
+  tab.visit("/case")
+  tab.texts(css(".total strong"))[0]
+}
+
+fn paid(tab: BrowserTab, number: Int) -> Text {
+  tab.visit("/claims/{number}")
+  tab.texts(css(".forecast dd"))[1]
+}
+
+test "the old forklift is removed or kept, as the accountant chooses" {
+  (choice, expected) = each(
+    ("Remove it from the case", ("$93,420.00", "$30,600.00")),
+    ("Keep it in the fund", ("$102,920.00", "$34,269.53")),
+  )
+  tab = open_tab("/claims/8/change")
+  pledge_new_forklift(tab)
+  expect tab.is_visible("Saving will ask a question, and your answer may change this.")
+  if each(true, false) { tab.click("Save changes") } else { save_claim(tab) }
+  tab.click(choice)
+  expect tab.address() == "/claims/8"
+  expect fund(tab) == expected.0 and paid(tab, 7) == expected.1
+}
+
+test "a property is removed or kept when its claim turns out to have no pledge" {
+  (choice, expected) = each(
+    ("Keep it in the fund", ("$100,420.00", "$2,767.86")),
+    ("Remove it from the case", ("$90,920.00", "$2,104.19")),
+  )
+  tab = open_tab("/claims/8/change")
+  tab.click("Security")
+  tab.click("No")
+  tab.click("Save changes")
+  tab.click(choice)
+  expect fund(tab) == expected.0 and paid(tab, 8) == expected.1
+}
+
+test "canceling the question about a property saves nothing, and keeps the answers" {
+  tab = open_tab("/claims/8/change")
+  pledge_new_forklift(tab)
+  tab.click("Save changes")
+  if each(true, false) { tab.click("Cancel") } else { tab.press("escape") }
+  expect tab.stored(:unsent, "case") is none and not tab.is_visible(css("dialog"))
+  expect tab.value("What was pledged") == "Toyota forklift"
 }
 
 type NewPledge = nothing | unlisted | listed(Int)

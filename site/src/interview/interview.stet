@@ -3,6 +3,7 @@ import icons { Icon }
 import json
 import router
 import widgets/tabs
+import widgets/toasts
 import ../app { Layout }
 import ../desk
 import ../rules/case { Case }
@@ -10,7 +11,8 @@ import ../rules/estimate { Estimate, Outcome, estimate_case }
 import ../views/controls { AskBeforeLeaving }
 import ../views/ladder { EmptyLadder }
 import ../views/statement { Forecast, NoSuchClaim, Reasons }
-import ./answers { Answers }
+import ./answers { Answers, follow_up }
+import ./follow_ups { AskFollowUp }
 import ./problems { Question, first_unanswered, problem_with }
 import ./questions { Fields }
 
@@ -40,6 +42,9 @@ view Interview(heading: Str, start: Answers) {
   var question = Question.who
   var shows_problem = false
   var last_seen = desk.case
+
+  // The answers that wait for a follow-up. They're a copy, so that canceling forgets any choice.
+  var pending: Answers? = none
   live problem = problem_with(@question, @answers, desk.case)
   live next = Question.all.get(Int(@question) + 1)
 
@@ -48,6 +53,13 @@ view Interview(heading: Str, start: Answers) {
 
     @answers.catch_up(@last_seen, desk.case)
     @last_seen = desk.case
+    if @pending is not none {
+      @pending = none
+      toasts.show(
+        "Another tab has changed the case, so nothing was saved. Look again.",
+        kind: :warning,
+      )
+    }
   }
 
   fn ask(chosen: Question) {
@@ -65,24 +77,29 @@ view Interview(heading: Str, start: Answers) {
     if @problem is some(problem) { Window.focus(problem.field) }
   }
 
-  fn save() {
-    if first_unanswered(@answers, desk.case) is some(unanswered) {
+  fn save(given: Answers) {
+    @pending = none
+    if first_unanswered(given, desk.case) is some(unanswered) {
       ask(unanswered)
       return point_out_problem()
     }
 
-    router.replace("/claims/{desk.save_claim(@answers)}")
+    if follow_up(given, desk.case) is none {
+      router.replace("/claims/{desk.save_claim(given)}")
+    } else {
+      @pending = given
+    }
   }
 
   fn go_on() {
     if @problem is not none { return point_out_problem() }
-    if @next is some(next) { step_to(next) } else { save() }
+    if @next is some(next) { step_to(next) } else { save(@answers) }
   }
 
   <AskBeforeLeaving has_changes={@answers != start}/>
   <header>
     <h1>{heading}</h1>
-    if start.number is not none { <button on.click={save()}>"Save changes"</button> }
+    if start.number is not none { <button on.click={save(@answers)}>"Save changes"</button> }
   </header>
   <div class="halves">
     <div class="stack">
@@ -118,6 +135,9 @@ view Interview(heading: Str, start: Answers) {
     </div>
     <Preview answers={@answers}/>
   </div>
+  if @pending is some(given) and follow_up(given, desk.case) is some(asked) {
+    <AskFollowUp asked={asked} answers={given} on.answer={save(value)} on.cancel={@pending = none}/>
+  }
 }
 
 view Preview(answers: Answers) {
@@ -128,6 +148,9 @@ view Preview(answers: Answers) {
       <Forecast outcome={trial.outcome}/>
       if problem_with(:when, answers, desk.case) is not none {
         <p class="alert warning">"The dates aren’t all in yet, and may change this."</p>
+      }
+      if follow_up(answers, desk.case) is not none {
+        <p class="alert warning">"Saving will ask a question, and your answer may change this."</p>
       }
       <Reasons outcome={trial.outcome} case={trial.case} estimate={trial.estimate}/>
     } else {

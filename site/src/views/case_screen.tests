@@ -58,6 +58,7 @@ test "a property that's no longer pledged all joins the fund, until it's removed
   tab.click("Security")
   tab.click("No")
   tab.click("Save changes")
+  tab.click("Keep it in the fund")
   tab.click("Case")
   expect tab.texts(css(".total strong")) == ["$100,420.00"]
   tab.click("Change Forklift")
