@@ -110,3 +110,20 @@ test "however a pledge is changed, the page asks first just when a property woul
     expect tab.address() == "/claims/{number}"
   }
 }
+
+fn save_under(tab: BrowserTab, number: Int, name: Str) {
+  tab.visit("/claims/{number}/change")
+  tab.type("Creditor’s name", name)
+  tab.click("Save changes")
+}
+
+fn names(case: Case, numbers: [Int]) -> List<Text> {
+  numbers.map(it => case.creditor_of(case.debt(it)).name)
+}
+
+test "taking a claim back from the wrong creditor doesn't take their own claims with it" {
+  tab = open_tab("/")
+  save_under(tab, 3, "Dana Ruiz")
+  save_under(tab, 3, "Tom Okafor")
+  expect names(saved_case(tab), [1, 2]) == ["Dana Ruiz", "Dana Ruiz"]
+}
