@@ -6,6 +6,7 @@ import ../rules/debt { Debt }
 import ../rules/fixtures { debt_for, lodge }
 import ../sample { sample_case }
 import ../words/figures { dollars }
+import ./answers { Answers }
 import ./steps { answer_yes, save_claim }
 
 with test_tabs
@@ -126,4 +127,21 @@ test "taking a claim back from the wrong creditor doesn't take their own claims 
   save_under(tab, 3, "Dana Ruiz")
   save_under(tab, 3, "Tom Okafor")
   expect names(saved_case(tab), [1, 2]) == ["Dana Ruiz", "Dana Ruiz"]
+}
+
+test "whatever name a claim gets, no other claim changes hands unless the page has asked" {
+  // Dana has claims 1 and 2, Tom has just claim 3, and the revenue office has 9 and 10.
+  (case, number) = (sample_case(), each(1, 2, 3, 10))
+  name = each("Lee Park", "Dana Ruiz-Lee", "Dana Ruiz", "walter pine")
+  tab = open_tab("/")
+  save_under(tab, number, name)
+
+  saved = saved_case(tab)
+  for other in case.debts.keys().filter(it => it != number) {
+    expect Answers.for_claim(saved, other) == Answers.for_claim(case, other)
+  }
+
+  is_asked = number != 3 and name is "Lee Park" | "Dana Ruiz-Lee"
+  expect tab.is_visible(css("dialog")) == is_asked
+  if is_asked { expect saved == case } else { expect tab.address() == "/claims/{number}" }
 }
