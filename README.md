@@ -26,6 +26,7 @@ It opens on a made-up case with 13 claims.
 - No creditor is paid while their offset is unused, and no pledged debt is unsecured while its property has value left.
 - The money and property all go to creditors or are left over, and each class shares in proportion.
 - Removing a claim or renaming a creditor leaves the other claims' and creditors' records as they were.
+- Moving a claim changes no other claim's answers.
 - No change gives two properties the same name, and changing a claim never leaves a property with no pledge unasked.
 - Nothing is saved over a case that couldn't be read, unless the accountant has discarded it.
 - The slider's trial fund and an unsaved interview never change the case or a letter.
@@ -45,7 +46,9 @@ It opens on a made-up case with 13 claims.
 - Property that's kept, or whose claim is removed, adds all its value to the fund until it's removed on the Case screen.
 - Names that match are one creditor, so "JP Hart" and "J. P. Hart" share a cap, and so do "Anna Lee" and "Ann Alee". The interview says whose name it matched. To tell two people apart, add a word to one name, as in "Ann Alee (driver)".
 - A creditor's address, insider status and debt to the company are shared by all their claims. One letter covers them all.
-- When a claim is changed, a new name renames its creditor everywhere, and another creditor's name moves just that claim to them.
+- When a claim is changed, another creditor's name moves just that claim to them, and another spelling of its own creditor's name respells it everywhere.
+- A name that the case doesn't know renames a creditor who has just that claim. If they have others, saving asks whether to correct the name on all of them, or move this claim alone to a new creditor. Canceling saves nothing, and keeps the answers. The preview counts it as a correction.
+- A claim that moves alone keeps its number, and its old creditor stays as they were. The new one gets an address, insider status or debt to the company only where the interview's answer differs from the old creditor's.
 - Typing another creditor's name brings up their details. What had been answered comes back when the earlier name does.
 - If an older saved case has two creditors whose names now match, they're joined as it's read. They keep the first name and address and the larger debt to the company, and are an insider if either was. The Claims screen lists how they were saved, until the accountant dismisses it.
 - Amounts are under a trillion dollars, and are typed without a dollar sign. No interest is added.

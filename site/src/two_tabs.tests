@@ -5,10 +5,11 @@ import ./rules/fixtures { case_v1 }
 
 with test_tabs
 
-fn rename_dana(name: Str) {
+fn rename_dana(name: Str, choice: Str = "Correct the name on all") {
   other = open_tab("/claims/2/change")
   other.type("Creditor’s name", name)
   other.click("Save changes")
+  other.click(choice)
 }
 
 fn open_acme() {
@@ -25,6 +26,15 @@ test "a creditor whom another tab renames doesn't get a second cap under their o
   rename_dana("Dana Ruiz-Lee")
   save_claim(tab)
   expect tab.texts(css("h1")) == ["Dana Ruiz-Lee"] and rungs(tab) == ["Ordinary $4,000.00"]
+}
+
+test "an interview stays with its creditor when another tab moves one of their claims alone" {
+  tab = open_tab("/")
+  begin_claim(tab, "Dana Ruiz", "Wages or holiday pay", "4000")
+  give_dates(tab)
+  rename_dana("Lee Park", choice: "Move this claim alone")
+  save_claim(tab)
+  expect tab.texts(css("h1")) == ["Dana Ruiz"] and rungs(tab) == ["Ordinary $4,000.00"]
 }
 
 test "an offset that's been typed outlasts another tab's claim for the same new creditor" {
@@ -93,6 +103,7 @@ fn save_elsewhere(change: Edit) -> Text {
   if change.page is some(page) { other.click(page) }
   other.type(change.field, change.text)
   other.click(change.form.save)
+  if other.is_visible("Correct the name on all") { other.click("Correct the name on all") }
   other.stored(:unsent, "case") else panic("the other tab saved nothing")
 }
 

@@ -36,13 +36,16 @@ fn Particulars.take_changes(edit self, from: Particulars, to: Particulars) {
   }
 }
 
+// What an unknown name means, on the claim of a creditor who has others.
+pub type Renaming = correction | move_alone
+
 // What becomes of a property that loses its last pledge.
 pub type Leftover = kept | removed
 
 // `number` is the claim that's being changed, if it isn't a new one. A pledge with no `property` is
 // of one that the case doesn't have yet. The details of a Yes are kept, unused, if it turns to No.
 // `set_aside` has what was answered under an earlier name, with none standing for a new creditor.
-// `leftover` answers a follow-up, which is only asked as the claim is saved.
+// `renaming` and `leftover` answer the follow-ups, which are only asked as the claim is saved.
 pub data Answers {
   number: Int? = none,
   name: Text = "",
@@ -62,6 +65,7 @@ pub data Answers {
   is_disputed: Bool = false,
   disputed: Amount? = none,
   dispute_reason: Text = "",
+  renaming: Renaming? = none,
   leftover: Leftover? = none,
 }
 
@@ -123,8 +127,9 @@ fn new_name(creditor: Creditor, before: Case, after: Case) -> Text? {
   for number, debt in after.debts {
     if before.debts.get(number)?.creditor != key { continue }
 
-    // A claim that has gone to someone who was already in the case has only been moved.
-    if debt.creditor != key and before.creditors.has(debt.creditor) { continue }
+    // A claim has only been moved if its creditor is still there, or its new one already was.
+    is_moved = after.creditors.has(key) or before.creditors.has(debt.creditor)
+    if debt.creditor != key and is_moved { continue }
     name = after.creditor_of(debt).name
     if name != creditor.name { return name }
   }
@@ -137,21 +142,34 @@ fn unless_zero(amount: Amount) -> Amount? {
 }
 
 // Returns the creditor in the case whom these answers are about. When a claim is being changed, a
-// name that the case doesn't know is a correction of the old one.
+// name that the case doesn't know stands for the old one until the claim is saved.
 pub fn Answers.known_creditor(self, case: Case) -> Creditor? {
   if case.creditors.get(creditor_key(@creditor().name)) is some(named) { return named }
   case.creditor_of(try case.debts.get(try @number))
 }
 
-pub type FollowUp = leftover(Property)
+pub type FollowUp = renaming(Creditor) | leftover(Property)
 
 // Returns what still has to be asked before these answers are saved.
 pub fn follow_up(answers: Answers, case: Case) -> FollowUp? {
+  if answers.renaming is none and answers.creditor_in_doubt(case) is some(creditor) {
+    return :renaming(creditor)
+  }
+
   if answers.leftover is none and answers.released_property(case) is some(id) {
     return :leftover(case.property(id))
   }
 
   none
+}
+
+// Returns the claim's creditor, if they have other claims and the case doesn't know the new name.
+pub fn Answers.creditor_in_doubt(self, case: Case) -> Creditor? {
+  number = try @number
+  debt = try case.debts.get(number)
+  if case.creditors.has(creditor_key(@creditor().name)) { return none }
+  has_others = case.debts.any((other, it) => other != number and it.creditor == debt.creditor)
+  if has_others { case.creditor_of(debt) } else { none }
 }
 
 // Returns the property whose last pledge these answers take away.
@@ -198,12 +216,36 @@ pub fn Answers.record_in(self, edit case: Case) -> Int? {
       or case.debts.get(number) == Debt { ..other, creditor: creditor_key(@creditor().name) }
   }
 
+  // With nothing left to ask, only a correction puts another claim under a different creditor.
+  claim if follow_up(self, old case) is none and @renaming != :correction {
+    every number, other in (old case).debts {
+      some(number) == @number or case.debts.get(number) == other
+    }
+  }
+
+  // A claim that moves alone keeps its number, and leaves every other claim's creditor as they
+  // were.
+  claim if result is some(moved) and @renaming == :move_alone {
+    if @creditor_in_doubt(old case) is some(left) {
+      @number == moved
+        and case.debts.get(moved)?.creditor == creditor_key(@creditor().name)
+        and case.creditors.get(creditor_key(@creditor().name)) == parted_from(left, @creditor())
+        and every number, other in (old case).debts {
+          number == moved
+            or case.debts.get(number) == other
+              and case.creditors.get(other.creditor) == (old case).creditors.get(other.creditor)
+        }
+    }
+  }
+
   var debt = try @debt(case.details.scheme.filed_on)
   released = @released_property(case)
   if @is_pledged { debt.property = @pledge(edit case) }
 
   var creditor = @creditor()
-  if @known_creditor(case) is some(known) {
+  if @renaming == :move_alone and @creditor_in_doubt(case) is some(left) {
+    creditor = parted_from(left, creditor)
+  } else if @known_creditor(case) is some(known) {
     key = creditor_key(known.name)
     is_own = @number is some(number) and case.debts.get(number)?.creditor == key
     if is_own { case.rename_creditor(key, creditor) } else { creditor.name = known.name }
@@ -212,6 +254,20 @@ pub fn Answers.record_in(self, edit case: Case) -> Int? {
   recorded = case.record(@number, creditor, debt)
   if @leftover == :removed and released is some(id) { case.remove_property(id) }
   recorded
+}
+
+// The interview began with the old creditor's details, so only those that differ are the new one's.
+fn parted_from(left: Creditor, answered: Creditor) -> Creditor {
+  Creditor {
+    name: answered.name,
+    address: if answered.address == unicode.trim(left.address) { "" } else { answered.address },
+    is_insider: answered.is_insider and not left.is_insider,
+    owes_company: if answered.owes_company == left.owes_company {
+      0
+    } else {
+      answered.owes_company
+    },
+  }
 }
 
 fn Answers.creditor(self) -> Creditor {

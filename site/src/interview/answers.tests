@@ -1,5 +1,6 @@
 import ../rules/estimate { estimate_case }
-import ../rules/fixtures { case_with }
+import ../rules/fixtures { case_with, debt_for }
+import ../rules/money { Usd }
 import ../sample { sample_case }
 import ../words/reasons { why_ranked }
 import ./problems { first_unanswered }
@@ -15,8 +16,36 @@ test "saving a claim's own answers changes nothing" {
 
 test "a corrected name keeps a creditor's claims together" {
   var case = sample_case()
-  _ = Answers { ..Answers.for_claim(case, 1), name: "Dana Ruiz-Lee" }.record_in(edit case)
+  answers = Answers { ..Answers.for_claim(case, 1), name: "Dana Ruiz-Lee", renaming: :correction }
+  _ = answers.record_in(edit case)
   expect case.creditor_of(case.debt(2)).name == "Dana Ruiz-Lee"
+}
+
+test "a claim that moves alone takes just the details that were changed, and leaves the rest" {
+  (is_insider, flips_insider) = (each(false, true), each(false, true))
+  (address, new_address) = each(("Here\n", ""), ("Here ", ""), ("There", "There"), ("", ""))
+  (is_debtor, owed, new_debt) = each((true, 5, 0), (true, 7, 7), (false, 5, 0), (false, 7, 0))
+  ann = Creditor { name: "ann", address: "Here\n", is_insider, owes_company: 5 }
+  var case = case_with(0)
+  for _ in 0..2 { _ = case.record(none, ann, debt_for(:loan, 100)) }
+
+  var answers = Answers { ..Answers.for_claim(case, 1), renaming: :move_alone }
+  answers.set_name("Bo", case)
+  answers.particulars = Particulars {
+    address,
+    is_insider: is_insider != flips_insider,
+    is_debtor,
+    owes_company: Usd.units(owed * 100),
+  }
+
+  expect answers.record_in(edit case) == 1
+  expect case.creditor_of(case.debt(2)) == ann
+  expect case.creditor_of(case.debt(1)) == Creditor {
+    name: "Bo",
+    address: new_address,
+    is_insider: flips_insider and not is_insider,
+    owes_company: Usd.units(new_debt * 100),
+  }
 }
 
 test "another creditor's name moves just that claim to them" {
@@ -76,7 +105,7 @@ test "whatever names are typed, each has what was last answered about it, or els
   for (name, given) in visits {
     answers.set_name(name.text, case)
 
-    // While a claim is being changed, an unknown name is a correction of its creditor's.
+    // While a claim is being changed, an unknown name stands for its creditor's.
     whose = if name.claim_number is none and not is_new { some(1) } else { name.claim_number }
     saved = whose.map(it => Answers.for_claim(case, it).particulars) else Particulars {}
     expect answers.particulars == (answered.get(whose) else saved)

@@ -1,12 +1,31 @@
 // The questions that saving a changed claim asks, when the change could reach beyond that claim.
+import unicode
 import widgets/dialog
-import ../rules/case { Property }
 import ../words/figures { dollars }
 import ./answers { Answers, FollowUp }
 
 // `on.answer` sends the answers back with the accountant's choice added.
 pub view AskFollowUp(asked: FollowUp, answers: Answers, on.answer: Answers, on.cancel) {
   match asked {
+    :renaming(creditor) => {
+      name = unicode.trim(answers.name)
+      <Ask heading="Is {name} the same creditor as {creditor.name}?" on.cancel={on.cancel()}>
+        <p>"{creditor.name} has other claims. Correcting the name changes it on all of them."</p>
+        <p>
+          "Moving this claim alone makes {name} a new creditor, and leaves {creditor.name} as they "
+          "were. The address, insider status and debt to the company don’t go with it, apart from "
+          "any that you’ve changed in this interview."
+        </p>
+        view choices() {
+          <button on.click={on.answer(Answers { ..answers, renaming: :correction })}>
+            "Correct the name on all"
+          </button>
+          <button on.click={on.answer(Answers { ..answers, renaming: :move_alone })}>
+            "Move this claim alone"
+          </button>
+        }
+      </Ask>
+    }
     :leftover(property) => {
       <Ask heading="Keep {property.name} in the fund?" on.cancel={on.cancel()}>
         <p>"With this change, {property.name}, worth {dollars(property.value)}, has no pledge."</p>

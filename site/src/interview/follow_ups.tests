@@ -1,13 +1,14 @@
 // What saving a changed claim asks, when the change could reach beyond that claim.
 import json
-import test_tabs { BrowserTab, css, open_tab }
+import test_tabs { BrowserTab, css, open_tab, wait }
 import ../rules/case { Case }
 import ../rules/debt { Debt }
+import ../rules/estimate { estimate_case }
 import ../rules/fixtures { debt_for, lodge }
 import ../sample { sample_case }
 import ../words/figures { dollars }
 import ./answers { Answers }
-import ./steps { answer_yes, save_claim }
+import ./steps { answer_yes, rungs, save_claim }
 
 with test_tabs
 
@@ -127,6 +128,51 @@ test "taking a claim back from the wrong creditor doesn't take their own claims 
   save_under(tab, 3, "Dana Ruiz")
   save_under(tab, 3, "Tom Okafor")
   expect names(saved_case(tab), [1, 2]) == ["Dana Ruiz", "Dana Ruiz"]
+  tab.click("Move this claim alone")
+  expect tab.address() == "/claims/3" and rungs(tab) == ["Priority: wages $6,800.00"]
+  expect saved_case(tab) == sample_case()
+}
+
+test "a corrected name reaches all of a creditor's claims, and changes no figure" {
+  tab = open_tab("/")
+  save_under(tab, 2, "Dana Ruiz-Lee")
+  tab.click("Correct the name on all")
+  save_under(tab, 3, "Thomas Okafor")
+  saved = saved_case(tab)
+  expect names(saved, [1, 2, 3]) == ["Dana Ruiz-Lee", "Dana Ruiz-Lee", "Thomas Okafor"]
+  expect estimate_case(saved).outcomes.map(it => it.slices())
+    == estimate_case(sample_case()).outcomes.map(it => it.slices())
+}
+
+test "another spelling of the same name asks nothing" {
+  tab = open_tab("/")
+  save_under(tab, 2, "DANA RUIZ")
+  expect names(saved_case(tab), [1, 2]) == ["DANA RUIZ", "DANA RUIZ"]
+}
+
+test "one save can ask both questions, and canceling either forgets the choices but not the answers" {
+  var case = sample_case()
+  lodge(edit case, debt_for(:trade, 100, creditor: "Lakeside Leasing"))
+  tab = open_interview(case, 8)
+  pledge_new_forklift(tab)
+  tab.click("Who")
+  tab.type("Creditor’s name", "Lee Park")
+  expect tab.has_text(css("form .alert"), "Saving will ask whether to correct the name on all")
+  tab.click("Save changes")
+  if each(true, false) { tab.click("Correct the name on all") }
+  tab.click("Cancel")
+  expect saved_case(tab) == case and tab.value("Creditor’s name") == "Lee Park"
+
+  // The second half of a double click mustn't answer the next question.
+  tab.click("Save changes")
+  tab.double_click("Move this claim alone")
+  expect saved_case(tab) == case
+  wait(1s)
+  tab.click("Remove it from the case")
+  saved = saved_case(tab)
+  expect names(saved, [8, 14]) == ["Lee Park", "Lakeside Leasing"]
+  expect saved.properties.values().map(it => it.name)
+    == ["Workshop machinery", "Delivery truck", "Toyota forklift"]
 }
 
 test "whatever name a claim gets, no other claim changes hands unless the page has asked" {

@@ -46,6 +46,9 @@ view Who(edit answers: Answers) {
       if creditor_key(known.name) == creditor_key(@answers.name) {
         "{known.name} is already in this case. "
         "All their claims share these details, and the priority caps."
+      } else if @answers.creditor_in_doubt(desk.case) is not none {
+        "{known.name} has other claims. Saving will ask whether to correct the name on all of "
+        "them, or move this claim alone to a new creditor."
       } else {
         "This corrects the name on every claim by {known.name}."
       }
