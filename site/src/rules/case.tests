@@ -1,4 +1,5 @@
-import ./fixtures { case_v1, case_v2, case_with, debt_for, lodge }
+import ../sample { sample_case }
+import ./fixtures { case_v1, case_v2, case_v3, case_with, debt_for, lodge }
 
 test "a removed claim's number isn't used again, and its creditor goes with their last claim" {
   var case = case_with(0)
@@ -58,6 +59,12 @@ test "a case from the second version is read with its two spellings joined, and 
   expect case.creditors.values() == [Creditor { name: "Ali Yılmaz", owes_company: 100 }]
   expect case.debts.map((_, debt) => debt.creditor) == ["aliyilmaz", "aliyilmaz"]
   expect json.try_decode<Case>(json.encode(case)) == case
+}
+
+test "a case that was saved before pledges had dates is read with them blank" {
+  case = json.decode<Case>(case_v3)
+  expect case == sample_case()
+  expect case.debts.all((_, debt) => debt.pledge_day() == debt.period.first)
 }
 
 test "joined creditors keep the first name and address, the larger debt, and insider status" {

@@ -16,6 +16,7 @@ pub data Debt {
   period: Period,
   lodged_on: Date,
   property: Int? = none,
+  pledged_on: Date? = none,
 } where amount > 0 and disputed <= amount
 
 Debt is Json
@@ -23,3 +24,6 @@ Debt is Json
 pub fn Debt.title(self) -> Text {
   if @description.is_blank() { @kind.title } else { @description }
 }
+
+// The day that sets its pledge's place among the others, and nothing else.
+pub fn Debt.pledge_day(self) -> Date { @pledged_on else @period.first }

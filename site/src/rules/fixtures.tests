@@ -13,6 +13,9 @@ pub const case_v1: Str = embed "golden/case_v1.json"
 // The second version saved this. It has "Ali Yılmaz" and "ALİ YILMAZ" as two creditors.
 pub const case_v2: Str = embed "golden/case_v2.json"
 
+// The third version saved the sample like this, before a pledge could have a date.
+pub const case_v3: Str = embed "golden/case_v3.json"
+
 pub fn date(text: Str) -> Date { Date.parse(text) else panic("that isn't a date") }
 
 pub fn day(text: Str) -> Period { span(text, text) }

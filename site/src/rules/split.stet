@@ -39,6 +39,14 @@ pub fn deferral_of(debt: Debt, is_insider: Bool, scheme: Scheme) -> Deferral? {
   none
 }
 
+pub fn unrejected_part(debt: Debt, scheme: Scheme) -> Amount {
+  spec since_filing = cents_from(debt, scheme.filed_on.day_number() + 1)
+  claim result.units
+    == debt.amount.units - debt.disputed.units - if debt.kind == :costs { 0 } else { since_filing }
+
+  debt.amount - debt.disputed - part_for_days(debt, rejected_days(debt, scheme))
+}
+
 pub fn split_debt(debt: Debt, deferral: Deferral?, left: Allowance, scheme: Scheme) -> Split {
   claim result.rejected() + result.offset + result.secured + result.unsecured() == debt.amount
   claim result.disputed == debt.disputed
