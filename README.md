@@ -24,20 +24,27 @@ It opens on a made-up case with 13 claims.
 - A class gets nothing from the general fund until every higher class is paid in full.
 - No offset or property is used beyond its amount, and no slice is paid more than it's owed.
 - No creditor is paid while their offset is unused, and no pledged debt is unsecured while its property has value left.
+- No offset comes off a part while the same creditor has a part left in a lower class. Secured parts count as highest.
+- No pledge is secured while an earlier one on that property has a part waiting in line.
 - The money and property all go to creditors or are left over, and each class shares in proportion.
 - Removing a claim or renaming a creditor leaves the other claims' and creditors' records as they were.
 - Moving a claim changes no other claim's answers.
 - No change gives two properties the same name, and changing a claim never leaves a property with no pledge unasked.
+- Every case that an earlier version saved still opens.
 - Nothing is saved over a case that couldn't be read, unless the accountant has discarded it.
 - The slider's trial fund and an unsaved interview never change the case or a letter.
 
 ## Other rules
 
 - The filing day counts as before the filing. A window of N days includes that day and the N before it. A claim that's received on the deadline is in time.
+- After rejections, a case is ranked in three steps:
+  1. All the pledges are taken in order, earliest first, and the lower claim number wins a tie. Each is secured for the least of the claim's unrejected part, the value left in its property, and its creditor's balance. That's all their unrejected claims, less their whole debt to the company and what their earlier pledges secured, and is never below zero.
+  2. The rest of each claim goes in its classes. The oldest debt draws first on a cap.
+  3. The offset comes off the creditor's parts in this order: deferred, ordinary, taxes, deposits, wages, costs. Within a class, the oldest debt goes first.
 - A debt's age is that of its first day, and the lower claim number wins a tie. Numbers aren't reused within a case.
 - When a period's debt doesn't divide evenly at the edge of a window or at the filing, the odd cent goes to the earlier side.
 - An estimate holds nothing back for a dispute, so other estimates may fall if one is withdrawn.
-- A dispute comes off all of a period's days evenly. An offset and security settle its oldest days first.
+- A dispute comes off all of a period's days evenly. Security settles its oldest days first, and so does an offset within one class.
 - A deferred claim keeps its offset and security. The rest of an insider's claim is all deferred, even wages.
 - Within a class, shares are rounded down, oldest debt first, and the fraction is carried to the next. So two equal claims can differ by a cent. Percentages are rounded down.
 - What a creditor still owes after an offset is in their letter, but isn't counted in the fund.

@@ -65,9 +65,10 @@ test "any answers can be previewed, and finished ones are saved as they were giv
     return
   }
 
-  outcome = estimate_case(case).outcome(number) else panic("the claim wasn't ranked")
+  estimate = estimate_case(case)
+  outcome = estimate.outcome(number) else panic("the claim wasn't ranked")
   for slice in outcome.slices() {
-    expect not why_ranked(outcome.ranked, slice.place, case).is_empty()
+    expect not why_ranked(outcome.ranked, slice.place, case, estimate).is_empty()
   }
 
   if not is_finished { return }

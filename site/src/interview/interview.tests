@@ -128,8 +128,9 @@ test "two tabs interview the same new creditor at once, and both claims share on
   answer_yes(one, "Total that they owed", "100")
   save_claim(one)
   save_claim(other)
-  expect rungs(one) == ["Offset $100.00", "Priority: customer deposits $1,900.00"]
-  expect rungs(other) == ["Priority: customer deposits $1,100.00", "Ordinary $900.00"]
+  expect rungs(one) == ["Priority: customer deposits $2,000.00"]
+  expect rungs(other)
+    == ["Offset $100.00", "Priority: customer deposits $1,000.00", "Ordinary $900.00"]
 }
 
 test "a changed claim replaces the old one, and doesn't compete with it" {

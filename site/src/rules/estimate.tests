@@ -1,6 +1,12 @@
-// Compares whole cases with the slow model.
+// Compares whole cases with the slow model, and with sums done by hand.
+import ../sample { sample_case }
+import ./case { Creditor }
+import ./debt { Debt }
+import ./fixtures { date, day, debt_for, lodge }
+import ./money { Amount }
 import ./model { Cents, Entry, SmallCase }
 import ./scheme { Kind }
+import ./split { Split }
 
 // Returns each claim's number of cents at each place.
 fn estimated(small: SmallCase) -> List<List<Int>> {
@@ -43,4 +49,42 @@ test "an odd cent falls where the model puts it, at every edge of a window and a
       }
     }
   }
+}
+
+fn new_debt(kind: Kind, amount: Amount, creditor: Str, arose: Str) -> Debt {
+  Debt { ..debt_for(kind, amount, creditor), period: day(arose), lodged_on: date("2026-11-16") }
+}
+
+fn outcome_of(case: Case, number: Int) -> Outcome {
+  estimate_case(case).outcome(number) else panic("a claim is missing")
+}
+
+test "a worker's loan is offset and not their wages, whichever is older" {
+  var case = sample_case()
+  loan = new_debt(:loan, 5_000, "Tom Okafor", arose: each("2026-08-02", "2026-07-31"))
+  lodge(edit case, loan, owes_company: 5_000)
+  expect outcome_of(case, 14).ranked.split == Split { offset: 5_000 }
+  expect outcome_of(case, 3).paid() == 6_800
+}
+
+test "a penalty is offset before an older tax" {
+  var case = sample_case()
+  _ = case.record(
+    9,
+    Creditor { name: "State Revenue Office", owes_company: 5_000 },
+    copy case.debt(9),
+  )
+  expect outcome_of(case, 10).ranked.split == Split { offset: 3_300 }
+  expect outcome_of(case, 9).ranked.split == Split { offset: 1_700, priority: 20_300 }
+}
+
+test "a pledge is offset last, and the value that it doesn't need secures the next" {
+  var case = sample_case()
+  lodge(edit case, new_debt(:trade, 1_000, "Lakeside Leasing", "2026-09-01"), owes_company: 3_000)
+  forklift = case.debt(8).property
+  lodge(edit case, Debt { ..new_debt(:loan, 6_000, "Lee Park", "2026-09-01"), property: forklift })
+  expect outcome_of(case, 14).ranked.split == Split { offset: 1_000 }
+  expect outcome_of(case, 8).ranked.split == Split { offset: 2_000, secured: 5_000 }
+  expect outcome_of(case, 15).ranked.split == Split { secured: 4_500, ordinary: 1_500 }
+  expect outcome_of(case, 15).paid() == 4_977.09 and estimate_case(case).fund == 90_920
 }

@@ -23,6 +23,7 @@ pub data Entry {
   disputed: Few = 0,
   is_late: Bool = false,
   pledge: Pledge? = none,
+  pledged_on: Day? = none,
 } where disputed <= claimed
 
 pub data SmallCase { entries: List<Entry>, owes: [Cents; 3], values: [Cents; 2], money: u8 }
@@ -66,6 +67,7 @@ pub fn SmallCase.case(self) -> Case {
       period: Period { first: on(entry.first), last: on(entry.first + entry.more_days) },
       lodged_on: on(if entry.is_late { 21 } else { 20 }),
       property: entry.pledge.map(it => ids[it]),
+      pledged_on: entry.pledged_on.map(it => on(it)),
     })
   }
 
@@ -86,7 +88,7 @@ fn uncapped_class(entry: Entry, day: Int) -> Class {
   }
 }
 
-pub type Fate = disputed | after_filing | offset | secured | over_cap | ranks(Class)
+pub type Fate = disputed | after_filing | offset(from: Class) | secured | over_cap | ranks(Class)
 
 // `index` is the position of its entry.
 pub data Cent { index: Int, entry: Entry, fate: Fate }
@@ -94,41 +96,74 @@ pub data Cent { index: Int, entry: Entry, fate: Fate }
 pub fn Cent.place(self) -> Place {
   match @fate {
     :disputed | :after_filing => :rejected
-    :offset => :offset
+    :offset(_) => :offset
     :secured => :secured
     :over_cap => :general(:ordinary)
     :ranks(class) => :general(class)
   }
 }
 
-// Returns every cent that's claimed, beginning with the oldest claim's.
+// Returns every cent that's claimed, beginning with the oldest claim's first day.
 pub fn SmallCase.cents(self) -> List<Cent> {
   var cents = List<Cent>()
-  for index in List.filled_by(@entries.size, i => i).sorted_by(i => @entries[i].first) {
+  for index in @indexes().sorted_by(i => @entries[i].first) {
     entry = @entries[index]
     for _ in 0..entry.disputed { cents.push(Cent { index, entry, fate: :disputed }) }
     admitted = entry.claimed - entry.disputed
     for cent in 0..admitted {
       // The debt grows at a steady rate, and a cent belongs to the day on which it began to grow.
       day = entry.first + cent * (entry.more_days + 1) / admitted
-      fate = @fate_of_next(entry, day, cents)
+      is_too_new = day > filing_day and entry.kind != :costs
+      fate: Fate = if is_too_new { :after_filing } else { :ranks(uncapped_class(entry, day)) }
       cents.push(Cent { index, entry, fate })
     }
   }
 
+  @secure(edit cents)
+  apply_caps(edit cents)
+  @take_offsets(edit cents)
   cents
 }
 
-fn SmallCase.fate_of_next(self, entry: Entry, day: Int, earlier: [Cent]) -> Fate {
-  theirs = earlier.filter(it => it.entry.creditor == entry.creditor).map(it => it.fate)
-  secured = earlier.count(it => it.entry.pledge == entry.pledge and it.fate == :secured)
-  match uncapped_class(entry, day) {
-    _ if day > filing_day and entry.kind != :costs => :after_filing
-    _ if theirs.count(it => it == :offset) < @owes[entry.creditor] => :offset
-    _ if entry.pledge is some(pledge) and secured < @values[pledge] => :secured
-    :wages if theirs.count(it => it == :ranks(:wages)) == 7 => :over_cap
-    :deposits if theirs.count(it => it == :ranks(:deposits)) == 4 => :over_cap
-    class => :ranks(class)
+fn SmallCase.indexes(self) -> List<Int> { List.filled_by(@entries.size, i => i) }
+
+// Returns the positions of the entries that have a pledge, beginning with the earliest.
+pub fn SmallCase.pledges(self) -> List<Int> {
+  pledged = @indexes().filter(i => @entries[i].pledge is not none)
+  pledged.sorted_by(i => @entries[i].pledged_on else @entries[i].first)
+}
+
+fn SmallCase.secure(self, edit cents: List<Cent>) {
+  for index in @pledges() {
+    entry = @entries[index]
+    value = @values[entry.pledge else panic("it has a pledge")]
+    for at in 0..cents.size {
+      if cents[at].index != index or cents[at].fate is not :ranks(_) { continue }
+      used = cents.count(it => it.entry.pledge == entry.pledge and it.fate == :secured)
+      in_line = cents.count(it => it.entry.creditor == entry.creditor and it.fate is :ranks(_))
+      if used < value and in_line > @owes[entry.creditor] { cents[at].fate = :secured }
+    }
+  }
+}
+
+fn apply_caps(edit cents: List<Cent>) {
+  for at in 0..cents.size {
+    (creditor, fate) = (cents[at].entry.creditor, copy cents[at].fate)
+    had = cents[..at].count(it => it.entry.creditor == creditor and it.fate == fate)
+    if (fate == :ranks(:wages) and had == 7) or (fate == :ranks(:deposits) and had == 4) {
+      cents[at].fate = :over_cap
+    }
+  }
+}
+
+fn SmallCase.take_offsets(self, edit cents: List<Cent>) {
+  var owed = copy @owes
+  for class in [Class.deferred, :ordinary, :taxes, :deposits, :wages, :costs] {
+    for edit cent in cents {
+      if cent.place() != :general(class) or owed[cent.entry.creditor] == 0 { continue }
+      owed[cent.entry.creditor] -= 1
+      cent.fate = :offset(class)
+    }
   }
 }
 

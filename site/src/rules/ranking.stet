@@ -1,22 +1,42 @@
-// Ranks all the claims in a case. A creditor's offset and caps, and a property's value, are shared
-// among several claims, and the oldest debt draws on them first.
+// Ranks all the claims in a case, in three steps. The pledges are secured in their own order, the
+// rest goes into classes with the oldest debt drawing first on a cap, and then offsets are taken.
 import ./case { Case }
 import ./debt { Debt }
-import ./money { Usd }
+import ./money { Amount, Usd }
+import ./pledges { Cover, is_pledged_earlier, secure }
 import ./scheme { Class }
 import ./split { Allowance, Deferral, Split, deferral_of, split_debt }
 
-// `left` is what the older claims had left for this one.
+part ranking_offsets
+
+// `cover` is what the earlier pledges had left for this claim, and `left` adds what the older
+// claims had left of its cap.
 pub type Ranked {
   pub readonly number: Int,
   pub readonly debt: Debt,
   pub readonly deferral: Deferral?,
+  pub readonly cover: Cover,
   pub readonly left: Allowance,
+  pub readonly before_offset: Split,
   pub readonly split: Split,
 }
   // The rejected, offset and ranked parts add up to the claim.
   claim @split.rejected() + @split.offset + @split.secured + @split.unsecured() == @debt.amount
-  claim @debt.kind.best_class.is_priority or @split.priority == 0
+  claim @debt.kind.best_class.is_priority or @before_offset.priority == 0
+  claim is_offset_from(@split, @before_offset)
+
+// The offset is just what has come off the parts in line, and takes a class's oldest days first.
+pub spec fn is_offset_from(after: Split, before: Split) -> Bool {
+  after.disputed == before.disputed
+    and after.after_filing == before.after_filing
+    and after.secured == before.secured
+    and after.priority <= before.priority
+    and after.over_cap <= before.over_cap
+    and after.ordinary <= before.ordinary
+    and after.deferred <= before.deferred
+    and after.offset == before.unsecured() - after.unsecured()
+    and (after.over_cap == before.over_cap or after.ordinary == 0)
+}
 
 // How much of the claim ranks in a class.
 pub fn Ranked.in_class(self, class: Class) -> Usd {
@@ -28,10 +48,21 @@ pub fn Ranked.in_class(self, class: Class) -> Usd {
   claim if class == :deferred { result == @split.deferred }
   claim if class.is_priority and class == @debt.kind.best_class { result == @split.priority }
 
+  part_in(class, @split, @debt)
+}
+
+// How much the offset has taken from the claim in a class.
+pub fn Ranked.offset_in(self, class: Class) -> Usd {
+  claim result >= 0
+
+  part_in(class, @before_offset, @debt) - @in_class(class)
+}
+
+fn part_in(class: Class, split: Split, debt: Debt) -> Usd {
   match class {
-    :ordinary => @split.over_cap + @split.ordinary
-    :deferred => @split.deferred
-    else => if class == @debt.kind.best_class { @split.priority } else { 0 }
+    :ordinary => split.over_cap + split.ordinary
+    :deferred => split.deferred
+    else => if class == debt.kind.best_class { split.priority } else { 0 }
   }
 }
 
@@ -39,6 +70,14 @@ pub spec fn priority_total(claims: [Ranked], creditor: Text, class: Class) -> In
   claims.sum(it => {
     is_counted = it.debt.creditor == creditor and it.debt.kind.best_class == class
     if is_counted { it.split.priority.units } else { 0 }
+  })
+}
+
+// How much of a cap these claims have drawn, which an offset doesn't give back.
+pub spec fn cap_total(claims: [Ranked], creditor: Text, class: Class) -> Int {
+  claims.sum(it => {
+    is_counted = it.debt.creditor == creditor and it.debt.kind.best_class == class
+    if is_counted { it.before_offset.priority.units } else { 0 }
   })
 }
 
@@ -58,25 +97,39 @@ pub spec fn is_older(number: Int, other: Int, case: Case) -> Bool {
 
 pub spec fn draws_after(ranked: Ranked, older: [Ranked], case: Case) -> Bool {
   (debt, left, class) = (ranked.debt, ranked.left, ranked.debt.kind.best_class)
-  offset = case.creditor_of(debt).owes_company.units - offset_total(older, debt.creditor)
-  security = match debt.property {
-    some(id) => case.property(id).value.units - secured_total(older, id)
-    none => 0
-  }
-
-  has_rest_of_cap = match case.details.scheme.cap(class) {
-    some(cap) => left.cap is some(rest)
-      and rest.units == cap.units - priority_total(older, debt.creditor, class)
+  match case.details.scheme.cap(class) {
+    some(cap) =>
+      left.cap is some(rest) and rest.units == cap.units - cap_total(older, debt.creditor, class)
     none => left.cap is none
   }
-
-  left.offset.units == offset and left.security.units == security and has_rest_of_cap
 }
 
 pub spec fn follows_scheme(ranked: Ranked, case: Case) -> Bool {
   (debt, scheme) = (ranked.debt, case.details.scheme)
   ranked.deferral == deferral_of(debt, case.creditor_of(debt).is_insider, scheme)
-    and ranked.split == split_debt(debt, ranked.deferral, ranked.left, scheme)
+    and ranked.cover.number == ranked.number
+    and ranked.left.security == ranked.cover.secured()
+    and ranked.before_offset == split_debt(debt, ranked.deferral, ranked.left, scheme)
+}
+
+// An offset comes off a part only once its creditor has nothing left in a lower class, or in the
+// same class of a claim that's listed before it.
+pub spec fn offsets_in_order(claims: [Ranked]) -> Bool {
+  every i in 0..claims.size {
+    every j in 0..claims.size {
+      claims[i].debt.creditor != claims[j].debt.creditor
+        or offsets_after(claims[i], claims[j], is_other_first: j < i)
+    }
+  }
+}
+
+spec fn offsets_after(one: Ranked, other: Ranked, is_other_first: Bool) -> Bool {
+  every class: Class {
+    every ahead: Class {
+      is_ahead = ahead.rank() > class.rank() or (ahead == class and is_other_first)
+      if is_ahead and one.offset_in(class) > 0 { other.in_class(ahead) == 0 }
+    }
+  }
 }
 
 pub fn rank(case: Case) -> List<Ranked> {
@@ -119,107 +172,73 @@ pub fn rank(case: Case) -> List<Ranked> {
     }
   }
 
-  // The oldest debt is first, and each is split with exactly what those before it have left.
+  // No pledge is secured while an earlier one on that property has a part waiting in line.
+  claim every earlier in result {
+    every later in result {
+      if earlier.debt.property == later.debt.property
+          and is_pledged_earlier(earlier.number, later.number, case) {
+        later.split.secured == 0 or earlier.split.unsecured() == 0
+      }
+    }
+  }
+
+  // An offset costs a claim some of its security only if its creditor has nothing left in line.
+  claim every it in result {
+    it.split.secured == min(it.cover.unrejected, it.cover.value_left) or every other in result {
+      other.debt.creditor != it.debt.creditor or other.split.unsecured() == 0
+    }
+  }
+
+  // Each claim has the security that the order of the pledges gives it.
+  claim is_permutation(result.map(it => it.cover), secure(case))
+  claim every it in result { it.split.secured == it.cover.secured() }
+
+  // The oldest debt is first, and each is split with exactly the cap that those before it have
+  // left.
   claim every i in 1..result.size { is_older(result[i - 1].number, result[i].number, case) }
   claim every i in 0..result.size { draws_after(result[i], result[..i], case) }
   claim every it in result { follows_scheme(it, case) }
+  claim offsets_in_order(result)
 
+  var claims = put_in_classes(oldest_first(secure(case), case), case)
+  take_offsets(edit claims, case)
+  claims
+}
+
+fn oldest_first(covers: [Cover], case: Case) -> List<Cover> {
+  covers.sorted_by(it => (case.debt(it.number).period.first.day_number(), it.number))
+}
+
+fn put_in_classes(covers: [Cover], case: Case) -> List<Ranked> {
   var tally = Tally {}
-  order = oldest_first(case)
-  for at, number in order {
-    invariant tally.claims.map(it => it.number) == order[..at]
-    invariant tally.is_within_limits(case)
-    invariant every it in tally.claims { it.split.over_cap == 0 or tally.is_at_cap(it.debt, case) }
-    invariant every it in tally.claims { tally.leaves_nothing_unused(it, case) }
-    invariant every i in 0..tally.claims.size {
-      draws_after(tally.claims[i], tally.claims[..i], case)
-    }
-
-    invariant every it in tally.claims { follows_scheme(it, case) }
-
-    tally.add(rank_next(number, tally, case))
-  }
-
+  for cover in covers { tally.add(rank_next(cover, tally, case)) }
   tally.claims
 }
 
-fn oldest_first(case: Case) -> List<Int> {
-  claim is_permutation(result, case.debts.keys())
-  claim every i in 1..result.size { is_older(result[i - 1], result[i], case) }
-
-  case.debts.keys().sorted_by(number => (case.debt(number).period.first.day_number(), number))
-}
-
-fn rank_next(number: Int, older: Tally, case: Case) -> Ranked {
-  debt = case.debt(number)
-  scheme = case.details.scheme
+fn rank_next(cover: Cover, older: Tally, case: Case) -> Ranked {
+  (debt, scheme) = (case.debt(cover.number), case.details.scheme)
   deferral = deferral_of(debt, case.creditor_of(debt).is_insider, scheme)
-  left = older.allowance_for(debt, case)
-  Ranked { number, debt, deferral, left, split: split_debt(debt, deferral, left, scheme) }
+  class = debt.kind.best_class
+  var left = Allowance { security: cover.secured() }
+  if scheme.cap(class) is some(cap) { left.cap = cap - older.priority(debt.creditor, class) }
+  split = split_debt(debt, deferral, left, scheme)
+  Ranked { number: cover.number, debt, deferral, cover, left, before_offset: split, split }
 }
 
-// The claims that have been ranked so far, with running totals of what they've drawn.
-type Tally {
-  claims: List<Ranked> = [],
-  offsets: Map<Text, Usd> = Map(),
-  securities: Map<Int, Usd> = Map(),
-  priorities: Map<(Text, Class), Usd> = Map(),
-}
-  claim every creditor: Text { @offset(creditor).units == offset_total(@claims, creditor) }
-  claim every property: Int { @secured(property).units == secured_total(@claims, property) }
+// The claims that have been put in classes so far, with running totals of the caps they've drawn.
+type Tally { claims: List<Ranked> = [], priorities: Map<(Text, Class), Usd> = Map() }
   claim every creditor: Text {
     every class: Class {
-      @priority(creditor, class).units == priority_total(@claims, creditor, class)
+      @priority(creditor, class).units == cap_total(@claims, creditor, class)
     }
   }
-
-fn Tally.offset(self, creditor: Text) -> Usd { @offsets.get(creditor) else 0 }
-
-fn Tally.secured(self, property: Int) -> Usd { @securities.get(property) else 0 }
 
 fn Tally.priority(self, creditor: Text, class: Class) -> Usd {
   @priorities.get((creditor, class)) else 0
 }
 
 fn Tally.add(edit self, ranked: Ranked) {
-  (debt, split) = (ranked.debt, ranked.split)
-  @offsets.get_or_insert(debt.creditor, 0) += split.offset
-  if debt.property is some(id) { @securities.get_or_insert(id, 0) += split.secured }
-  @priorities.get_or_insert((debt.creditor, debt.kind.best_class), 0) += split.priority
+  key = (ranked.debt.creditor, ranked.debt.kind.best_class)
+  @priorities.get_or_insert(key, 0) += ranked.before_offset.priority
   @claims.push(ranked)
-}
-
-fn Tally.allowance_for(self, debt: Debt, case: Case) -> Allowance {
-  class = debt.kind.best_class
-  var left = Allowance { offset: case.creditor_of(debt).owes_company - @offset(debt.creditor) }
-  if debt.property is some(id) { left.security = case.property(id).value - @secured(id) }
-  if case.details.scheme.cap(class) is some(cap) {
-    left.cap = cap - @priority(debt.creditor, class)
-  }
-
-  left
-}
-
-spec fn Tally.is_within_limits(self, case: Case) -> Bool {
-  scheme = case.details.scheme
-  (every key: Text { @priority(key, :wages) <= scheme.wage_cap })
-    and (every key: Text { @priority(key, :deposits) <= scheme.deposit_cap })
-    and (every key, creditor in case.creditors { @offset(key) <= creditor.owes_company })
-    and (every id, property in case.properties { @secured(id) <= property.value })
-}
-
-spec fn Tally.is_at_cap(self, debt: Debt, case: Case) -> Bool {
-  class = debt.kind.best_class
-  case.details.scheme.cap(class) is some(cap) and @priority(debt.creditor, class) == cap
-}
-
-spec fn Tally.leaves_nothing_unused(self, ranked: Ranked, case: Case) -> Bool {
-  (debt, split) = (ranked.debt, ranked.split)
-  (split.secured + split.unsecured() == 0
-      or @offset(debt.creditor) == case.creditor_of(debt).owes_company)
-    and if debt.property is some(id) {
-      split.unsecured() == 0 or @secured(id) == case.property(id).value
-    } else {
-      split.secured == 0
-    }
 }

@@ -1,11 +1,11 @@
-// Splits one claim. Rejections come off first, then the offset, the security and the priority, and
-// whatever is left is ordinary or deferred.
+// Splits one claim. Rejections come off first, then the security and the priority, and whatever is
+// left is ordinary or deferred. The offset is taken later, across all of a creditor's claims.
 import ./debt { Debt }
 import ./money { Amount, Usd, fraction_of }
 import ./scheme { Class, Scheme }
 
-// What's left for a claim, after older claims have drawn on the same things.
-pub data Allowance { offset: Amount = 0, security: Amount = 0, cap: Amount? = none }
+// What's left for a claim, after other claims have drawn on the same things.
+pub data Allowance { security: Amount = 0, cap: Amount? = none }
 
 // `over_cap` would have had priority but for the cap. It ranks with `ordinary`.
 pub data Split {
@@ -50,7 +50,7 @@ pub fn unrejected_part(debt: Debt, scheme: Scheme) -> Amount {
 pub fn split_debt(debt: Debt, deferral: Deferral?, left: Allowance, scheme: Scheme) -> Split {
   claim result.rejected() + result.offset + result.secured + result.unsecured() == debt.amount
   claim result.disputed == debt.disputed
-  claim result.offset == min(left.offset, debt.amount - result.rejected())
+  claim result.offset == 0 and result.rejected() == debt.amount - unrejected_part(debt, scheme)
   claim result.secured == min(left.security, result.secured + result.unsecured())
   claim if left.cap is some(cap) {
     result.priority == min(cap, result.priority + result.over_cap)
@@ -78,21 +78,18 @@ pub fn split_debt(debt: Debt, deferral: Deferral?, left: Allowance, scheme: Sche
     == min(result.unsecured().units, cents_in_window(debt, deferral, scheme))
   claim if deferral is none { result.deferred == 0 } else { result.ordinary == 0 }
 
-  admitted = debt.amount - debt.disputed
-  after_filing = part_for_days(debt, rejected_days(debt, scheme))
-  offset = min(left.offset, admitted - after_filing)
-  secured = min(left.security, admitted - after_filing - offset)
-  unsecured = admitted - after_filing - offset - secured
+  unrejected = unrejected_part(debt, scheme)
+  secured = min(left.security, unrejected)
+  unsecured = unrejected - secured
 
-  // The offset and the security settle the oldest days first, which leaves those in the window.
+  // The security settles the oldest days first, which leaves those in the window.
   qualifying = min(unsecured, part_in_window(debt, deferral, scheme))
   priority = min(qualifying, left.cap else qualifying)
   rest = unsecured - qualifying
 
   Split {
     disputed: debt.disputed,
-    after_filing,
-    offset,
+    after_filing: debt.amount - debt.disputed - unrejected,
     secured,
     priority,
     over_cap: qualifying - priority,

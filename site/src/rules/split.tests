@@ -4,22 +4,16 @@ fn split_of(debt: Debt, left: Allowance = Allowance {}, is_insider: Bool = false
   split_debt(debt, deferral_of(debt, is_insider, june_scheme()), left, june_scheme())
 }
 
-test "a dispute, an offset, security and a cap each take their part in turn" {
+test "a dispute, security and a cap each take their part in turn" {
   debt = Debt { ..debt_for(:wages, 30_000), disputed: 1_000 }
-  expect split_of(debt, Allowance { offset: 2_000, security: 4_000, cap: 15_000 })
-    == Split { disputed: 1_000, offset: 2_000, secured: 4_000, priority: 15_000, over_cap: 8_000 }
-}
-
-test "an offset larger than the claim takes only what was admitted" {
-  debt = Debt { ..debt_for(:trade, 500), disputed: 100 }
-  expect split_of(debt, Allowance { offset: 900, security: 50 })
-    == Split { disputed: 100, offset: 400 }
+  expect split_of(debt, Allowance { security: 4_000, cap: 15_000 })
+    == Split { disputed: 1_000, secured: 4_000, priority: 15_000, over_cap: 10_000 }
 }
 
 test "wages that straddle the start of the window are divided by days" {
   debt = Debt { ..debt_for(:wages, 100), period: span("2025-12-30", "2026-01-01") }
   expect split_of(debt) == Split { priority: 33.33, ordinary: 66.67 }
-  expect split_of(debt, Allowance { offset: 70 }) == Split { offset: 70, priority: 30 }
+  expect split_of(debt, Allowance { security: 70 }) == Split { secured: 70, priority: 30 }
 }
 
 test "rent for the days after the filing is rejected" {
@@ -27,12 +21,12 @@ test "rent for the days after the filing is rejected" {
   expect split_of(debt) == Split { after_filing: 600, ordinary: 400 }
 }
 
-test "a claim is late from the day after the deadline, and keeps its offset and security" {
-  left = Allowance { offset: 10, security: 20 }
+test "a claim is late from the day after the deadline, and keeps its security" {
+  left = Allowance { security: 20 }
   in_time = Debt { ..debt_for(:tax, 100), lodged_on: date("2026-09-30") }
   late = Debt { ..in_time, lodged_on: date("2026-10-01") }
-  expect split_of(in_time, left) == Split { offset: 10, secured: 20, priority: 70 }
-  expect split_of(late, left) == Split { offset: 10, secured: 20, deferred: 70 }
+  expect split_of(in_time, left) == Split { secured: 20, priority: 80 }
+  expect split_of(late, left) == Split { secured: 20, deferred: 80 }
 }
 
 test "work on the case is never late, but work from before the filing can be" {

@@ -70,7 +70,7 @@ view OtherClaims(outcome: Outcome) {
 
   if theirs.size > 1 {
     <nav class="row siblings" aria-label="This creditor’s claims">
-      <span class="muted">"These claims share any offset and caps, oldest first:"</span>
+      <span class="muted">"These claims share any offset and caps:"</span>
       for it in theirs key it.number {
         <a
           class="button small"
@@ -106,7 +106,7 @@ pub view Reasons(outcome: Outcome, case: Case, estimate: Estimate) {
           <Marker place={slice.place}/>
           <h2>{slice.place.title()}</h2>
           <strong>{dollars(slice.amount)}</strong>
-          <p>{why_ranked(outcome.ranked, slice.place, case)}</p>
+          <p>{why_ranked(outcome.ranked, slice.place, case, estimate)}</p>
           if why_paid(slice, estimate) is some(payment) { <p class="muted">{payment}</p> }
         </li>
       }

@@ -63,7 +63,7 @@ fn claim_blocks(outcome: Outcome, case: Case, estimate: Estimate) -> List<Block>
 
   for slice in outcome.slices() {
     var figures = dollars(slice.amount)
-    var why = why_ranked(outcome.ranked, slice.place, case, who: "You")
+    var why = why_ranked(outcome.ranked, slice.place, case, estimate, who: "You")
     if why_paid(slice, estimate) is some(payment) {
       figures.add(", estimated to pay {dollars(slice.paid)}")
       why.add(" {payment}")

@@ -60,7 +60,7 @@ fn if_any(cents: Int, phrase: Str) -> List<Text> {
 fn Model.letter_to(self, who: Int) -> List<Text> {
   theirs = @cents.filter(it => it.entry.creditor == who)
   indexes = Set.of(theirs.map(it => it.index)).keys()
-  offset = theirs.count(it => it.fate == :offset)
+  offset = theirs.count(it => it.fate is :offset(_))
   payable = theirs.count(it => it.place() is :secured | :general(_))
   paid = indexes.sum(index => places.sum(place => @small.paid_to_slice(index, place, @cents)))
 
@@ -96,26 +96,19 @@ fn Model.claim_at(self, index: Int) -> List<Text> {
 fn Model.reasons(self, index: Int, place: Place) -> List<Text> {
   entry = @small.entries[index]
   own = @cents.filter(it => it.index == index)
-  earlier = @cents[..@cents.find_where(it => it.index == index) else panic("no claim is empty")]
-  used = earlier.count(it => {
-    is_shared = if place == :secured {
-      it.entry.pledge == entry.pledge
-    } else {
-      it.entry.creditor == entry.creditor
-    }
-
-    is_shared and it.place() == place
-  })
+  theirs = @cents.filter(it => it.entry.creditor == entry.creditor)
 
   var phrases = List<Text>()
+  if place is :general(_) and entry.pledge is not none {
+    phrases.push("The pledged property doesn’t stretch to this part.")
+    if not own.any(it => it.fate == :secured) { phrases += @pledge_order(index) }
+  }
+
   match place {
-    :offset => {
-      phrases.push("You owed the company {usd(@small.owes[entry.creditor])} on the filing date")
-      phrases += if_any(used, "Earlier claims had used # of the offset")
-    }
+    :offset => phrases += @offset_reasons(index)
     :secured => {
       phrases.push("worth {usd(@small.values[entry.pledge else panic("it has a pledge")])}.")
-      phrases += if_any(used, "Earlier claims had used # of its value")
+      phrases += @pledge_order(index)
     }
     :general(:ordinary) if entry.kind is :trade | :loan | :other => phrases.push("has no priority")
     :general(:ordinary) => {
@@ -127,11 +120,15 @@ fn Model.reasons(self, index: Int, place: Place) -> List<Text> {
     :general(:deferred) if entry.creditor == 2 => phrases.push("A director’s or an owner’s claim")
     :general(:deferred) if entry.kind == :penalty => phrases.push("A fine or penalty waits")
     :general(:deferred) => phrases.push("received on {day(21)}, after the deadline of {day(20)}")
-    :general(_) => {
+    :general(class) => {
       phrases.push("arose in the window that opens on {opening(entry.kind)}")
       phrases += if_any(cap(entry.kind), "up to # for each creditor")
       if cap(entry.kind) > 0 {
-        phrases += if_any(used, "Earlier claims had used # of that cap")
+        earlier =
+          theirs[..theirs.find_where(it => it.index == index) else panic("no claim is empty")]
+        used = earlier.count(it => it.fate == :ranks(class) or it.fate == :offset(class))
+        when = if @small.owes[entry.creditor] > 0 { ", before the offset" } else { "" }
+        phrases += if_any(used, "Earlier claims had used # of that cap{when}.")
       }
     }
     :rejected => {
@@ -142,6 +139,51 @@ fn Model.reasons(self, index: Int, place: Place) -> List<Text> {
   }
 
   phrases
+}
+
+fn Model.offset_reasons(self, index: Int) -> List<Text> {
+  entry = @small.entries[index]
+  owed = @small.owes[entry.creditor]
+  theirs = @cents.filter(it => it.entry.creditor == entry.creditor and it.place() != :rejected)
+  own = theirs.filter(it => it.index == index)
+
+  var phrases: List<Text> = ["You owed the company {usd(owed)} on the filing date"]
+  for class in reverse Class.all {
+    phrases += if_any(own.count(it => it.fate == :offset(class)), "# from class {Int(class) + 1}")
+  }
+
+  elsewhere = theirs.count(it => it.index != index and it.fate is :offset(_))
+  phrases += if_any(elsewhere, "Other claims take # of the offset")
+
+  // If the property could have secured more of the claim, the balance is what stopped it.
+  pledge = entry.pledge else return phrases
+  secured = own.count(it => it.fate == :secured)
+  if secured < own.size and @secured_earlier(index) + secured < @small.values[pledge] {
+    phrases.push("which leaves {usd(secured)} for this one")
+  }
+
+  phrases
+}
+
+fn Model.pledge_order(self, index: Int) -> List<Text> {
+  entry = @small.entries[index]
+  dated: Text = match entry.pledged_on {
+    some(number) => "This one was made on {day(number)}."
+    none => "This one counts from the debt’s first day, {day(entry.first)}."
+  }
+
+  phrases: List<Text> = [dated]
+  phrases + if_any(@secured_earlier(index), "Earlier pledges had used # of its value")
+}
+
+// Counts the cents that earlier pledges have secured on this entry's property.
+fn Model.secured_earlier(self, index: Int) -> Int {
+  pledges = @small.pledges()
+  earlier = pledges[..pledges.find(index) else panic("it has a pledge")]
+  @cents.count(it => {
+    is_shared = it.entry.pledge == @small.entries[index].pledge
+    it.fate == :secured and is_shared and earlier.has(it.index)
+  })
 }
 
 table opening(kind: Kind) -> Str {

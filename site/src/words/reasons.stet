@@ -1,21 +1,26 @@
 // Says why each slice ranks where it does. The page and the letter use the same sentences.
-import ../rules/case { Case }
+import ../rules/case { Case, Property }
 import ../rules/estimate { Estimate, Slice }
-import ../rules/money { Usd }
 import ../rules/place { Place }
 import ../rules/ranking { Ranked }
 import ../rules/scheme { Class, Scheme }
 import ./figures { date_text, dollars, percent }
 
 // Explains a place at which the claim has a slice. `who` is what to call the creditor.
-pub fn why_ranked(ranked: Ranked, place: Place, case: Case, who: Str = "The creditor") -> Text {
+pub fn why_ranked(
+  ranked: Ranked,
+  place: Place,
+  case: Case,
+  estimate: Estimate,
+  who: Str = "The creditor",
+) -> Text {
   scheme = case.details.scheme
   sentences: List<Text> = match place {
-    :offset => why_offset(ranked, case, who)
+    :offset => why_offset(ranked, case, estimate, who)
     :secured => why_secured(ranked, case)
-    :general(:ordinary) => why_unsecured(ranked) + why_ordinary(ranked, scheme)
-    :general(:deferred) => why_unsecured(ranked) + [why_deferred(ranked, scheme)]
-    :general(class) => why_unsecured(ranked) + why_priority(ranked, class, scheme)
+    :general(:ordinary) => why_unsecured(ranked, case) + why_ordinary(ranked, scheme)
+    :general(:deferred) => why_unsecured(ranked, case) + [why_deferred(ranked, scheme)]
+    :general(class) => why_unsecured(ranked, case) + why_priority(ranked, class, case)
     :rejected => why_rejected(ranked, scheme)
   }
 
@@ -45,14 +50,34 @@ pub fn window_text(class: Class, scheme: Scheme) -> Text {
   "the window that opens on {date_text(start)} ({earlier})"
 }
 
-fn why_offset(ranked: Ranked, case: Case, who: Str) -> List<Text> {
+fn why_offset(ranked: Ranked, case: Case, estimate: Estimate, who: Str) -> List<Text> {
   creditor = case.creditor_of(ranked.debt)
-  sentences: List<Text> = [
+  classes = Class.all.reversed().filter(it => ranked.offset_in(it) > 0)
+  taken = classes.map(it => {
+    "{dollars(ranked.offset_in(it))} from class {it.rank()} ({it.title.lower_ascii()})"
+  })
+
+  var sentences: List<Text> = [
     "{who} owed the company {dollars(creditor.owes_company)} on the filing date.",
     "The debts cancel out, so this much is settled without a payment.",
+    "An offset takes the lowest class first, and the oldest debt within a class.",
+    "Here it takes {taken.join(", then ")}.",
   ]
 
-  sentences + already_used(creditor.owes_company - ranked.left.offset, "the offset")
+  total = estimate.outcomes_for(ranked.debt.creditor).sum(it => it.amount_at(:offset))
+  if total > ranked.split.offset {
+    sentences.push("Other claims take {dollars(total - ranked.split.offset)} of the offset.")
+  }
+
+  cover = ranked.cover
+  if cover.balance < min(cover.unrejected, cover.value_left) {
+    sentences.push(
+      "A pledge secures no more than its creditor is owed after the offset and their earlier "
+        + "pledges, which leaves {dollars(cover.balance)} for this one."
+    )
+  }
+
+  sentences
 }
 
 fn why_secured(ranked: Ranked, case: Case) -> List<Text> {
@@ -61,22 +86,49 @@ fn why_secured(ranked: Ranked, case: Case) -> List<Text> {
     "The company pledged property for this debt: {property.name}, worth {dollars(property.value)}.",
   ]
 
-  sentences + already_used(property.value - ranked.left.security, "its value")
+  sentences + pledge_order(ranked, property)
 }
 
-fn why_unsecured(ranked: Ranked) -> List<Text> {
-  if ranked.debt.property is none {
-    []
+fn why_unsecured(ranked: Ranked, case: Case) -> List<Text> {
+  property = case.property(ranked.debt.property else return [])
+  sentences: List<Text> = ["The pledged property doesn’t stretch to this part."]
+
+  // With no secured slice, nothing else would say who came first.
+  if ranked.split.secured > 0 { sentences } else { sentences + pledge_order(ranked, property) }
+}
+
+fn pledge_order(ranked: Ranked, property: Property) -> List<Text> {
+  day = date_text(ranked.debt.pledge_day())
+  dated = if ranked.debt.pledged_on is none {
+    "counts from the debt’s first day, {day}"
   } else {
-    ["The pledged property doesn’t stretch to this part."]
+    "was made on {day}"
   }
+
+  var sentences: List<Text> = [
+    "Pledges draw on it by date, and then by claim number. This one {dated}.",
+  ]
+
+  used = property.value - ranked.cover.value_left
+  if used > 0 {
+    sentences.push("Earlier pledges had used {dollars(used)} of its value.")
+  }
+
+  sentences
 }
 
-fn why_priority(ranked: Ranked, class: Class, scheme: Scheme) -> List<Text> {
+fn why_priority(ranked: Ranked, class: Class, case: Case) -> List<Text> {
+  scheme = case.details.scheme
   rule = "{class.title} have priority if they arose in {window_text(class, scheme)}"
   cap = scheme.cap(class) else return ["{rule}."]
-  sentences: List<Text> = ["{rule}, up to {dollars(cap)} for each creditor."]
-  sentences + already_used(cap - (ranked.left.cap else cap), "that cap")
+  var sentences: List<Text> = ["{rule}, up to {dollars(cap)} for each creditor."]
+  used = cap - (ranked.left.cap else cap)
+  if used > 0 {
+    when = if case.creditor_of(ranked.debt).owes_company > 0 { ", before the offset" } else { "" }
+    sentences.push("Earlier claims had used {dollars(used)} of that cap{when}.")
+  }
+
+  sentences
 }
 
 fn why_ordinary(ranked: Ranked, scheme: Scheme) -> List<Text> {
@@ -122,8 +174,4 @@ fn why_rejected(ranked: Ranked, scheme: Scheme) -> List<Text> {
   }
 
   sentences
-}
-
-fn already_used(amount: Usd, what: Str) -> List<Text> {
-  if amount == 0 { [] } else { ["Earlier claims had used {dollars(amount)} of {what}."] }
 }

@@ -1,11 +1,12 @@
 import ../rules/case { Property }
 import ../rules/debt { Debt }
+import ../rules/estimate { estimate_case }
 import ../rules/fixtures { case_with, debt_for, lodge }
-import ../rules/ranking { rank }
 import ../sample { sample_case }
 
 fn reason(case: Case, number: Int, place: Place) -> Text {
-  why_ranked(rank(case).first_where(it => it.number == number) else panic("no claim"), place, case)
+  estimate = estimate_case(case)
+  why_ranked((estimate.outcome(number) else panic("no claim")).ranked, place, case, estimate)
 }
 
 test "each way of missing priority is named, with its figures" {
@@ -23,7 +24,7 @@ test "each way of missing priority is named, with its figures" {
   expect reason(sample_case(), number, place).contains(words)
 }
 
-test "a claim is told what earlier ones had used" {
+test "a claim is told what others had used" {
   var offset = case_with(0), capped = case_with(0), secured = case_with(0)
   van = secured.set_property(none, Property { name: "Van", value: 900 })
   for _ in 0..2 {
@@ -32,10 +33,22 @@ test "a claim is told what earlier ones had used" {
     lodge(edit secured, Debt { ..debt_for(:loan, 500), property: van })
   }
 
-  expect not reason(offset, 1, :offset).contains("Earlier claims")
-  expect reason(offset, 2, :offset).ends_with("Earlier claims had used $100.00 of the offset.")
+  expect reason(offset, 1, :offset).ends_with("Other claims take $30.00 of the offset.")
+  expect reason(offset, 2, :offset).ends_with("Other claims take $100.00 of the offset.")
   expect reason(capped, 2, :general(:deposits)).ends_with("had used $2,000.00 of that cap.")
   expect reason(capped, 2, :general(:deposits)).contains("up to $3,000.00 for each creditor.")
   expect reason(secured, 2, :secured).contains("Van, worth $900.00.")
   expect reason(secured, 2, :secured).ends_with("had used $500.00 of its value.")
+}
+
+test "an offset names each class that it takes from, and a cap is counted before it" {
+  var case = case_with(0)
+  for _ in 0..2 {
+    lodge(edit case, debt_for(:wages, 10_000), owes_company: 8_000)
+  }
+
+  expect reason(case, 1, :offset).contains("Here it takes $3,000.00 from class 2 (wages).")
+  expect reason(case, 2, :offset).contains("Here it takes $5,000.00 from class 5 (ordinary).")
+  expect reason(case, 2, :general(:wages))
+    .ends_with("Earlier claims had used $10,000.00 of that cap, before the offset.")
 }
