@@ -82,3 +82,4 @@ form > p { margin: 0; }
 
 /* A dialog stays centered, though the layout that it's drawn in sets its children's margins. */
 dialog { margin: auto; }
+.follow-up { width: 35rem; overflow-wrap: anywhere; }

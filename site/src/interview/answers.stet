@@ -62,6 +62,7 @@ pub data Answers {
   property: Int? = none,
   property_name: Text = "",
   property_value: Amount? = none,
+  pledged_on: Date? = none,
   is_disputed: Bool = false,
   disputed: Amount? = none,
   dispute_reason: Text = "",
@@ -84,6 +85,7 @@ pub fn Answers.for_claim(case: Case, number: Int) -> Answers {
     lodged_on: debt.lodged_on,
     is_pledged: debt.property is not none,
     property: debt.property,
+    pledged_on: debt.pledged_on,
     is_disputed: debt.disputed > 0,
     disputed: unless_zero(debt.disputed),
     dispute_reason: debt.dispute_reason,
@@ -294,6 +296,7 @@ fn Answers.debt(self, filed_on: Date) -> Debt? {
     dispute_reason: if @is_disputed { unicode.trim(@dispute_reason) } else { "" },
     period: Period { first, last },
     lodged_on: @lodged_on else filed_on,
+    pledged_on: if @is_pledged { @pledged_on } else { none },
   }
 }
 

@@ -78,6 +78,7 @@ test "any answers can be previewed, and finished ones are saved as they were giv
   expect not answers.built_up or answers.last_day == debt.period.last
   expect not answers.is_disputed or answers.disputed == debt.disputed
   expect answers.is_pledged == (debt.property is not none)
+  expect debt.pledged_on == if answers.is_pledged { answers.pledged_on } else { none }
 }
 
 test "a claim can be wholly disputed, and a period can be one day long" {

@@ -47,7 +47,7 @@ pub view AskFollowUp(asked: FollowUp, answers: Answers, on.answer: Answers, on.c
 }
 
 view Ask(heading: Str, children: view(), choices: view(), on.cancel) {
-  <dialog.AlertDialog aria-label={heading} on.close={on.cancel()}>
+  <dialog.AlertDialog class="follow-up" aria-label={heading} on.close={on.cancel()}>
     <h2>{heading}</h2>
     children()
     <footer>

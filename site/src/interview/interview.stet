@@ -79,6 +79,7 @@ view Interview(heading: Str, start: Answers) {
 
   fn save(given: Answers) {
     @pending = none
+    if points_out_partial_date() { return }
     if first_unanswered(given, desk.case) is some(unanswered) {
       ask(unanswered)
       return point_out_problem()
@@ -108,7 +109,7 @@ view Interview(heading: Str, start: Answers) {
         aria-label="Questions"
         items={Question.all}
         selected={@question}
-        on.select={ask(value)}
+        on.select={if not points_out_partial_date() { ask(value) }}
       >
         view label(it) { {it.label} }
       </tabs.Tabs>
@@ -124,7 +125,12 @@ view Interview(heading: Str, start: Answers) {
           }
           <footer>
             if Question.all.get(Int(@question) - 1) is some(previous) {
-              <button type="button" on.click={step_to(previous)}>"Back"</button>
+              <button
+                type="button"
+                on.click={if not points_out_partial_date() { step_to(previous) }}
+              >
+                "Back"
+              </button>
             }
             <button class="primary end">
               if @next is none { "Save the claim" } else { "Next" <Icon name={icons.arrow_right}/> }
@@ -138,6 +144,15 @@ view Interview(heading: Str, start: Answers) {
   if @pending is some(given) and follow_up(given, desk.case) is some(asked) {
     <AskFollowUp asked={asked} answers={given} on.answer={save(value)} on.cancel={@pending = none}/>
   }
+}
+
+// A half-typed date reads as a blank one, which would give the pledge another place in the order.
+// Only the form's own button checks for that by itself.
+fn points_out_partial_date() -> Bool {
+  if Window.find("#pledged-on:invalid", "id").is_empty() { return false }
+  toasts.show("Enter the date of the pledge in full, or leave it blank.", kind: :warning)
+  Window.focus("pledged-on")
+  true
 }
 
 view Preview(answers: Answers) {

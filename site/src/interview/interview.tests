@@ -60,6 +60,47 @@ test "a second debt on a property gets only what the first leaves" {
   expect rungs(tab) == ["Secured $2,500.00", "Ordinary $1,500.00"]
 }
 
+test "an old debt that was pledged lately waits behind the bank, until its date is cleared" {
+  tab = open_tab("/")
+  begin_claim(tab, "Lee Park", "Money lent", "50000")
+  give_dates(tab, arose: "2023-01-01", received: "2026-11-16")
+  answer_yes(tab, "Which property", "Workshop machinery ($120,000.00)")
+  tab.type("Date of the pledge (optional)", "2026-06-01")
+  save_claim(tab)
+  tab.reload()
+  expect rungs(tab) == ["Ordinary $50,000.00"] and tab.texts(css(".forecast dd"))[1] == "$11,389.66"
+  expect tab.has_text(css(".reasons"), "made on Jun 1, 2026. Earlier pledges had used $120,000.00")
+  tab.visit("/claims/6")
+  expect rungs(tab)[0] == "Secured $120,000.00"
+    and tab.texts(css(".forecast dd"))[1] == "$126,833.80"
+
+  tab.visit("/claims/14/change")
+  tab.click("Security")
+  expect tab.value("Date of the pledge (optional)") == "2026-06-01"
+  tab.type("Date of the pledge (optional)", "")
+  tab.click("Save changes")
+  expect rungs(tab) == ["Secured $50,000.00"]
+  tab.visit("/claims/6")
+  expect tab.texts(css(".forecast dd"))[1] == "$88,223.46"
+}
+
+test "a pledge's date only sets its order, even before the debt or after the filing" {
+  tab = open_tab("/claims/8/change")
+  tab.click("Security")
+  tab.type("Date of the pledge (optional)", each("1990-01-01", "2099-01-01"))
+  tab.click("Save changes")
+  expect tab.address() == "/claims/8" and rungs(tab) == ["Secured $7,000.00"]
+}
+
+test "a half-typed date for a pledge isn't taken for a blank one" {
+  tab = open_tab("/claims/8/change")
+  tab.click("Security")
+  tab.type("Date of the pledge (optional)", "0026-06-01")
+  tab.click(each("Save changes", "Dispute", "Back", "Next"))
+  expect tab.stored(:unsent, "case") is none
+  expect tab.is_focused("Date of the pledge (optional)")
+}
+
 test "a Yes that's changed to No leaves no trace" {
   tab = open_tab("/")
   begin_claim(tab, "Lee Park", "Money lent", "4000")

@@ -117,7 +117,7 @@ view When(edit answers: Answers) {
 
 view Security(edit answers: Answers) {
   <p class="muted">
-    "A debt is secured as far as the property’s value goes, after any older debts on it."
+    "A debt is secured as far as the property’s value goes, after any earlier pledges of it."
   </p>
   <YesOrNo label="Property was pledged" is_yes={edit @answers.is_pledged}/>
   if @answers.is_pledged {
@@ -142,13 +142,26 @@ view Security(edit answers: Answers) {
         />
       </div>
     }
+    <label>
+      "Date of the pledge (optional)"
+      <input
+        type="date"
+        id="pledged-on"
+        aria-describedby="pledge-hint"
+        value={edit @answers.pledged_on}
+      />
+    </label>
+    <p class="muted" id="pledge-hint">
+      "This only sets the order of the pledges. Left blank, it’s the debt’s first day."
+    </p>
   }
 }
 
 view Offset(edit answers: Answers) {
   <p class="muted">
     "Count what they owed on {date_text(desk.case.details.scheme.filed_on)}, such as an unpaid invoice "
-    "or an advance on wages. Give one total, which is offset once across all their claims."
+    "or an advance on wages. Give one total, which is offset once across all their claims, from "
+    "the lowest class up."
   </p>
   <YesOrNo label="They owe the company" is_yes={edit @answers.particulars.is_debtor}/>
   if @answers.particulars.is_debtor {

@@ -20,15 +20,16 @@ view SchemeScreen() at "/scheme" in Layout {
     </header>
     <div class="halves">
       <section class="card stack">
-        <h2>"First, these come off each claim"</h2>
-        <Rules places={[:rejected, :offset, :secured]}/>
+        <h2>"These come off each claim"</h2>
+        <Rules places={[:rejected, :secured, :offset]}/>
         <p class="muted">
-          "When several claims share an offset, a property or a cap, the oldest debt draws on it "
-          "first. A debt that built up over a period is divided evenly among its days."
+          "When several claims share a cap, the oldest debt draws on it first. In every order, the "
+          "lower claim number goes first in a tie. A debt that built up over a period is divided evenly "
+          "among its days."
         </p>
       </section>
       <section class="card stack">
-        <h2>"Then the rest waits in line"</h2>
+        <h2>"The rest waits in line"</h2>
         <Rules places={Class.all.map(class => Place.general(class))}/>
         <p class="muted">
           "A class gets nothing from the general fund until those above it are paid in full. "
@@ -54,8 +55,18 @@ fn rule_for(place: Place, scheme: Scheme) -> Text {
       "Whatever is disputed, and any debt from after the filing on {date_text(scheme.filed_on)}, "
         + "unless it’s for work on the case."
     }
-    :offset => "As much as the creditor owed the company on the filing date."
-    :secured => "As much as the pledged property is worth. This is paid from its sale."
+    :secured => {
+      "The earliest pledge draws first, and one with no date counts from its debt’s first day. "
+        + "Each is secured for the least of the claim’s unrejected part, the value left in its "
+        + "property, and its creditor’s balance. That’s all their unrejected claims, less their "
+        + "debt to the company and what their earlier pledges secured. This is paid from the sale."
+    }
+    :offset => {
+      order = Class.all.reversed().map(it => it.title.lower_ascii()).join(", ")
+      "As much as the creditor owed the company on the filing date. It’s taken once the rest of "
+        + "their claims is in its classes, lowest class first: {order}. Within a class, the oldest "
+        + "debt goes first."
+    }
     :general(:ordinary) =>
       "Debts with no priority, and any part that’s over a cap or before a window."
     :general(:deferred) => {

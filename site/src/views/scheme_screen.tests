@@ -12,3 +12,13 @@ test "the scheme is set out with the case's own limits" with test_tabs {
       + "up to $800.00 for each creditor across all their claims.",
   ]
 }
+
+test "the scheme gives the order of the pledges and of an offset" with test_tabs {
+  tab = open_tab("/scheme")
+  expect tab.texts(css("dt"))[..3] == ["Rejected", "Secured", "Offset"]
+  expect tab.has_text(css(".tone-secured + dd"), "The earliest pledge draws first")
+  expect tab.has_text(
+    css(".tone-offset + dd"),
+    "lowest class first: deferred, ordinary, taxes, customer deposits, wages, costs of the case.",
+  )
+}
