@@ -254,6 +254,7 @@ pub fn Answers.record_in(self, edit case: Case) -> Int? {
   }
 
   recorded = case.record(@number, creditor, debt)
+  proof only_released_is_unpledged(self, old case, case, recorded)
   if @leftover == :removed and released is some(id) { case.remove_property(id) }
   recorded
 }
@@ -307,4 +308,23 @@ fn Answers.pledge(self, edit case: Case) -> Int? {
 
   name = if @property_name.is_blank() { "not yet named" } else { unicode.trim(@property_name) }
   case.set_property(none, Property { name, value: try @property_value })
+}
+
+proof fn only_released_is_unpledged(answers: Answers, before: Case, after: Case, recorded: Int) {
+  require answers.number == recorded
+    or not before.debts.has(recorded)
+      and every number, _ in before.debts { answers.number != number }
+  require every number, debt in before.debts {
+    number == recorded or after.debts.get(number) is some(kept) and kept.property == debt.property
+  }
+
+  require every number, _ in after.debts { number == recorded or before.debts.has(number) }
+  require after.debts.get(recorded) is some(debt) and every id, _ in before.properties {
+    (debt.property == id) == (answers.is_pledged and answers.property == id)
+  }
+
+  claim every id: Int {
+    (before.is_pledged(id) and not after.is_pledged(id))
+      == (answers.released_property(before) == id)
+  }
 }

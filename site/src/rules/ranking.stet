@@ -3,10 +3,11 @@
 import ./case { Case }
 import ./debt { Debt }
 import ./money { Amount, Usd }
-import ./pledges { Cover, is_pledged_earlier, secure }
+import ./pledges { Cover, are_within_limits, is_pledged_earlier, secure }
 import ./scheme { Class }
 import ./split { Allowance, Deferral, Split, deferral_of, split_debt }
 
+part ranking_lemmas
 part ranking_offsets
 
 // `cover` is what the earlier pledges had left for this claim, and `left` adds what the older
@@ -106,7 +107,8 @@ pub spec fn draws_after(ranked: Ranked, older: [Ranked], case: Case) -> Bool {
 
 pub spec fn follows_scheme(ranked: Ranked, case: Case) -> Bool {
   (debt, scheme) = (ranked.debt, case.details.scheme)
-  ranked.deferral == deferral_of(debt, case.creditor_of(debt).is_insider, scheme)
+  case.debts.get(ranked.number) == debt
+    and ranked.deferral == deferral_of(debt, case.creditor_of(debt).is_insider, scheme)
     and ranked.cover.number == ranked.number
     and ranked.left.security == ranked.cover.secured()
     and ranked.before_offset == split_debt(debt, ranked.deferral, ranked.left, scheme)
@@ -200,19 +202,75 @@ pub fn rank(case: Case) -> List<Ranked> {
   claim every it in result { follows_scheme(it, case) }
   claim offsets_in_order(result)
 
-  var claims = put_in_classes(oldest_first(secure(case), case), case)
+  covers = oldest_first(secure(case), case)
+  proof limits_in_any_order(secure(case), covers, case)
+  var claims = put_in_classes(covers, case)
+  spec before = claims
   take_offsets(edit claims, case)
+  proof offsets_keep_classes(before, claims, case)
+  prove claims.map(it => it.cover) == covers
+  proof caps_outlast_offsets(claims, case)
+  proof pledges_outlast_offsets(claims, case)
   claims
 }
 
 fn oldest_first(covers: [Cover], case: Case) -> List<Cover> {
-  covers.sorted_by(it => (case.debt(it.number).period.first.day_number(), it.number))
+  proved require is_permutation(covers.map(it => it.number), case.debts.keys())
+  claim is_permutation(result, covers)
+  claim is_permutation(result.map(it => it.number), case.debts.keys())
+  claim every i in 1..result.size { is_older(result[i - 1].number, result[i].number, case) }
+
+  sorted = covers.sorted_by(it => (case.debt(it.number).period.first.day_number(), it.number))
+  spec numbers = sorted.map(it => it.number)
+  prove is_permutation(numbers, case.debts.keys())
+  prove every i in 1..numbers.size { numbers[i - 1] != numbers[i] }
+  sorted
 }
 
 fn put_in_classes(covers: [Cover], case: Case) -> List<Ranked> {
+  claim result.map(it => it.cover) == covers
+  claim every it in result { it.split == it.before_offset }
+  claim is_in_classes(result, case)
+
   var tally = Tally {}
-  for cover in covers { tally.add(rank_next(cover, tally, case)) }
+  for at, cover in covers {
+    invariant tally.claims.map(it => it.cover) == covers[..at]
+    invariant every it in tally.claims { it.split == it.before_offset }
+    invariant every it in tally.claims { follows_scheme(it, case) }
+    invariant every i in 0..tally.claims.size {
+      draws_after(tally.claims[i], tally.claims[..i], case)
+    }
+
+    invariant is_within_caps(tally.claims, case)
+    invariant every it in tally.claims { is_over_full_cap(it, tally.claims, case) }
+
+    tally.add(rank_next(cover, tally, case))
+  }
+
   tally.claims
+}
+
+// What the second step leaves true, which is all about the parts before the offset.
+spec fn is_in_classes(claims: [Ranked], case: Case) -> Bool {
+  (every it in claims {
+    follows_scheme(it, case) and is_over_full_cap(it, claims, case)
+  })
+    and (every i in 0..claims.size { draws_after(claims[i], claims[..i], case) })
+    and is_within_caps(claims, case)
+}
+
+spec fn is_within_caps(claims: [Ranked], case: Case) -> Bool {
+  every creditor: Text {
+    cap_total(claims, creditor, :wages) <= case.details.scheme.wage_cap.units
+      and cap_total(claims, creditor, :deposits) <= case.details.scheme.deposit_cap.units
+  }
+}
+
+spec fn is_over_full_cap(ranked: Ranked, claims: [Ranked], case: Case) -> Bool {
+  class = ranked.debt.kind.best_class
+  ranked.before_offset.over_cap == 0
+    or case.details.scheme.cap(class) is some(cap)
+      and cap_total(claims, ranked.debt.creditor, class) == cap.units
 }
 
 fn rank_next(cover: Cover, older: Tally, case: Case) -> Ranked {

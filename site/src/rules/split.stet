@@ -40,9 +40,7 @@ pub fn deferral_of(debt: Debt, is_insider: Bool, scheme: Scheme) -> Deferral? {
 }
 
 pub fn unrejected_part(debt: Debt, scheme: Scheme) -> Amount {
-  spec since_filing = cents_from(debt, scheme.filed_on.day_number() + 1)
-  claim result.units
-    == debt.amount.units - debt.disputed.units - if debt.kind == :costs { 0 } else { since_filing }
+  claim result.units == unrejected_cents(debt, scheme)
 
   debt.amount - debt.disputed - part_for_days(debt, rejected_days(debt, scheme))
 }
@@ -103,6 +101,11 @@ pub spec fn cents_from(debt: Debt, day: Int) -> Int {
   (first, last) = (debt.period.first.day_number(), debt.period.last.day_number())
   days = max(0, last - max(first, day) + 1)
   (debt.amount.units - debt.disputed.units) * days / (last - first + 1)
+}
+
+pub spec fn unrejected_cents(debt: Debt, scheme: Scheme) -> Int {
+  since_filing = cents_from(debt, scheme.filed_on.day_number() + 1)
+  debt.amount.units - debt.disputed.units - if debt.kind == :costs { 0 } else { since_filing }
 }
 
 pub spec fn cents_in_window(debt: Debt, deferral: Deferral?, scheme: Scheme) -> Int {
