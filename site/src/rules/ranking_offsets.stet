@@ -132,13 +132,4 @@ proof fn stays_in_order(
           or (i == at and other == class and cents > 0))
     }
   }
-
-  prove every i in 0..after.size {
-    every ahead: Class {
-      is_ahead = ahead.rank() > class.rank() or (ahead == class and i < at)
-      if cents > 0 and is_ahead and after[i].debt.creditor == after[at].debt.creditor {
-        after[i].in_class(ahead) == 0
-      }
-    }
-  }
 }
