@@ -28,7 +28,7 @@ It opens on a made-up case with 13 claims.
 - No pledge is secured while an earlier one on that property has a part waiting in line.
 - The money and property all go to creditors or are left over, and each class shares in proportion.
 - Removing a claim or renaming a creditor leaves the other claims' and creditors' records as they were.
-- Moving a claim changes no other claim's answers.
+- Moving a claim changes no other claim's answers. Details that the accountant edits for a creditor who's already in the case still reach all that creditor's claims.
 - No change gives two properties the same name, and changing a claim never leaves a property with no pledge unasked.
 - Every case that an earlier version saved still opens.
 - Nothing is saved over a case that couldn't be read, unless the accountant has discarded it.
@@ -71,24 +71,26 @@ It opens on a made-up case with 13 claims.
 These are proved for every case. The proofs cover calls that return, and don't rule out a panic.
 
 1. **The parts add up.** Every claim is ranked once, and its ranked, offset and rejected slices add up to it, to the cent.
-2. **Caps are per creditor.** A creditor's priority wages, across all their claims, are never more than the cap, and nor are their priority deposits. Nothing is marked as over a cap unless they've had the whole of it.
+2. **Caps are per creditor.** A creditor's priority wages, across all their claims, are never more than the cap, and nor are their priority deposits. Nothing is marked as over a cap unless they've had the whole of it. The oldest debt draws first on a cap.
 3. **Higher classes come first.** No claim gets anything from the general fund in one class while any claim is short in a higher one. Each class gets all that those above it leave, up to what it's owed.
-4. **Offsets and property are used fully, and only once.** A creditor's offsets never total more than they owed, and they have nothing to be paid while any of that debt is left. A property never secures more than it's worth, and no debt on it is unsecured while it has value left. The oldest debt draws first on these, and on a cap.
-5. **The dates divide a claim to the cent.** Just the disputed part and the days after the filing are rejected, and work on the case keeps those days. Just the days in a window can have priority. What's left is deferred if it's a fine, an insider's or late, and is otherwise ordinary.
-6. **No cent is made or lost.** The general fund is the money available, plus what each property's debts leave of its value. All the payments and what's left over add up to that money and property. No slice is paid more than its amount.
-7. **A class shares in proportion.** Each payment is less than a cent from its exact share.
-8. **The figures agree.** Each slice has the amount and payment of its place, and a claim's payment is the sum of its slices'. A class's figures are the sums of its claims'. The slider's estimate has the same ranked claims and the fund that it was given, and keeps rules 3 and 7.
-9. **A change to the case leaves the rest alone.** Removing a claim keeps the other claims, their creditors, the property and the details. Renaming a creditor changes only that creditor, and whose name their claims are under. Saving an interview reaches only the creditor whom it names, and the one who had the claim before, and keeps their other claims apart from whose name they're under.
-10. **No property is added or renamed to a name that another has.** A file or an older saved case can still hold two that match.
-11. **Removing a claim, replacing the case and discarding an unreadable one each follow a yes in a dialog,** unless the case that's replaced was found to be the untouched sample. Answers are saved only after the interview's checks pass. This trusts Stet's page runtime. Telling the untouched sample, and that the yes was about this claim and this case, are only tested.
+4. **Offsets and property are used fully, and only once.** A creditor's offsets never total more than they owed, and they have nothing to be paid while any of that debt is left. A property never secures more than it's worth, and no debt on it is unsecured while it has value left.
+5. **The earliest pledge draws first.** Each is secured for the least of its claim's unrejected part, the value that earlier pledges left, and its creditor's balance. No pledge is secured while an earlier one on that property has a part waiting in line.
+6. **An offset takes the lowest class first,** and the oldest debt within a class. None comes off a part while its creditor has a part left in a lower class, and it only costs them security if they have nothing left in line.
+7. **The dates divide a claim to the cent.** Just the disputed part and the days after the filing are rejected, and work on the case keeps those days. Just the days in a window can have priority. What's left is deferred if it's a fine, an insider's or late, and is otherwise ordinary.
+8. **No cent is made or lost.** The general fund is the money available, plus what each property's debts leave of its value. All the payments and what's left over add up to that money and property. No slice is paid more than its amount.
+9. **A class shares in proportion.** Each payment is less than a cent from its exact share.
+10. **The figures agree.** Each slice has the amount and payment of its place, and a claim's payment is the sum of its slices'. A class's figures are the sums of its claims'. The slider's estimate has the same ranked claims and the fund that it was given, and keeps rules 3 and 9.
+11. **A change to the case leaves the rest alone.** Removing a claim keeps the other claims, their creditors, the property and the details. Renaming a creditor changes only that creditor, and whose name their claims are under. Saving an interview reaches only the creditor whom it names, and the one who had the claim before, and keeps their other claims apart from whose name they're under. Those only go to a new name if the accountant chose to correct it. A claim that moves alone to a new creditor keeps its number, and leaves every other claim and its creditor as they were. A property only loses its last pledge with a choice to keep or remove it, and is removed just when that was the choice.
+12. **No property is added or renamed to a name that another has.** A file or an older saved case can still hold two that match.
+13. **Removing a claim, replacing the case and discarding an unreadable one each follow a yes in a dialog,** unless the case that's replaced was found to be the untouched sample. Answers are saved only after the interview's checks pass, with no question left to ask. This trusts Stet's page runtime. Telling the untouched sample, and that the yes was about this claim and this case, are only tested.
 
 The proofs stop at these, which are only tested:
 
 - **Which names are the same creditor, or the same property.** Case, spacing, periods, commas, apostrophes, quotation marks, dashes and invisible characters are ignored. Accents and the order of words count, but the dot on a Turkish i doesn't. "D. Ruiz" and "Dana Ruiz" are two creditors with two caps, so the interview suggests known names that share a word. Tests try generated spellings, every letter in both cases, and names that have to stay apart.
-- **The tables that the proofs share with the code:** the order of the classes, which class each kind of debt can reach, and which place each part is listed under. Generated cases are compared with a slow model that places one cent at a time, odd cents included.
+- **The tables that the proofs share with the code:** the order of the classes, for payments and for offsets, which class each kind of debt can reach, and which place each part is listed under. Generated cases are compared with a slow model that places one cent at a time, odd cents included.
 - **The letter and the reasons.** In generated cases, every amount and percentage, and the claims' dates, are read back and compared with that model. That also tests which claim in a class gets an odd cent. The other words are tested on examples.
-- **Reading a case that an earlier version saved.** Its last step, which joins names that now match, is proved to keep every claim, to list each creditor whom it changes, and never to panic. Reading the file, the step from version 1 to 2, the joined details and the notice are tested on examples.
-- **The rest of what the page shows and does:** the interview's checks, turning answers into a claim, which figure goes where, the drawings, saving, keeping answers while a name is retyped, holding the page while a saved case can't be read, and two tabs at once. That includes the rule that a trial fund and a preview save nothing. Page tests read these back and compare them with sums done by hand.
+- **Reading a case that an earlier version saved.** Its last step, which joins names that now match, is proved to keep every claim, to list each creditor whom it changes, and never to panic. Reading the file, the step from version 1 to 2, the joined details and the notice are tested on examples, with a file from each version.
+- **The rest of what the page shows and does:** the interview's checks, turning answers into a claim, which details a new creditor gets in a move, that a move to a known creditor leaves the old one's details, that each button of a question gives its choice, which figure goes where, the drawings, saving, keeping answers while a name is retyped, holding the page while a saved case can't be read, and two tabs at once. That includes the rule that a trial fund and a preview save nothing. Page tests read these back and compare them with sums done by hand.
 
 These are checked at run time:
 
@@ -101,9 +103,9 @@ To check it all, run `stet prove --thorough` and then `stet test --thorough --sc
 
 | In site/src | What's there |
 |-|-|
-| rules/ | Plain functions and their claims. Read split, ranking, payout and estimate, in that order. The slow model is in model.tests |
+| rules/ | Plain functions and their claims. Read split, pledges, ranking, payout and estimate, in that order. The slow model is in model.tests |
 | words/ | The explanations and the letter |
-| interview/ | The answers, their problems, and the interview's screen |
+| interview/ | The answers, their problems, the interview's screen, and the questions that saving asks |
 | views/ | The other screens and the drawings |
 | desk.stet | The open case, its saving, and asking before it's lost |
 
