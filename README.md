@@ -32,7 +32,11 @@ It opens on a made-up case with 13 claims.
 - No change gives two properties the same name, and changing a claim never leaves a property with no pledge unasked.
 - Every case that an earlier version saved still opens.
 - Nothing is saved over a case that couldn't be read, unless the accountant has discarded it.
-- The slider's trial fund and an unsaved interview never change the case or a letter.
+- The slider's trial fund, an unsaved interview and a round's preview never change the case or a letter.
+- A round's payments, reserve and remainder add up to its amount, and no payment takes a creditor beyond their estimate from the general fund.
+- A round pays nothing in a class until every higher class is paid, and reserved for, in full.
+- Only undoing a round, or replacing the whole case, alters a recorded round or the total paid.
+- An older version of the page never drops a case's rounds.
 
 ## Other rules
 
@@ -65,6 +69,26 @@ It opens on a made-up case with 13 claims.
 - A yes to removing a claim or replacing the case does nothing if another tab changed the case while the question was open. A question that saving a claim asks is withdrawn then.
 - If another tab changes a claim, a property or the details that are being edited, the form takes the saved version.
 - If another tab changes an open interview's creditor, the interview takes their new name and whichever details changed. If it renames the pledged property, the interview asks for the property again.
+
+## Rounds of payments
+
+- Rounds pay out the general fund. Secured parts are paid from sales, outside any round. "Money available" includes what's been paid out.
+- A dispute is open until it's marked final. That changes no estimate.
+- A round has a date and an amount, which includes anything that earlier rounds held back. Its limit is the general fund as it would be with every open dispute withdrawn, less all that's been paid, and never below zero.
+- A round reaches a line, which is a class and a rate in steps of 0.0001%.
+  1. A creditor's due is all their parts in higher classes, plus that rate of their parts in the line's class. Each claim's part is rounded down to the cent by itself.
+  2. They're paid their due, less all that they've had on any claim. Nothing is taken back.
+  3. Whatever more they'd be paid with every open dispute withdrawn is held for them, as the reserve. Each round works it out afresh.
+  4. The line is the furthest whose payments and reserve, before rounding, fit in the amount. The remainder stays in hand.
+- So a round that exactly finishes one class reaches the next class that needs money, at 0%, and one that finishes them all reaches deferred at 100%.
+- A round is refused if it's over the limit, pays nobody, or is dated before the filing or the last round. It can be on either of those days, or in the future.
+- Confirming records just what was previewed. A preview is withdrawn if its date or amount is edited, or the case changes in any tab.
+- Rounds are numbered from 1. Only the latest can be undone, after asking, and its number is then used again.
+- A schedule lists everyone whom that round paid or held money for, with their name, claim numbers and total as they were then.
+- Payments belong to the creditor. They follow a corrected name, stay when one of several claims is moved or removed, and go with the last claim to another creditor. So does what a round held for them.
+- A paid creditor's last claim can't be removed, but it can be disputed in full. Someone who has only had money held can be removed, and stays on the schedule.
+- A creditor is overpaid by whatever they've had beyond their estimate from the general fund. While anyone is, the Payments screen names them, and every letter says that what's to come may depend on getting money back. No letter names them to others.
+- A case is saved in a form that older versions of the page refuse to read, whether or not it has rounds. Older cases open with no rounds, and with every dispute open.
 
 ## What's proved and what's tested
 
