@@ -66,6 +66,7 @@ pub data Answers {
   is_disputed: Bool = false,
   disputed: Amount? = none,
   dispute_reason: Text = "",
+  is_dispute_final: Bool = false,
   renaming: Renaming? = none,
   leftover: Leftover? = none,
 }
@@ -89,6 +90,7 @@ pub fn Answers.for_claim(case: Case, number: Int) -> Answers {
     is_disputed: debt.disputed > 0,
     disputed: unless_zero(debt.disputed),
     dispute_reason: debt.dispute_reason,
+    is_dispute_final: debt.is_dispute_final,
   }
 }
 
@@ -295,6 +297,7 @@ fn Answers.debt(self, filed_on: Date) -> Debt? {
     amount,
     disputed: if @is_disputed { min(amount, @disputed else 0) } else { 0 },
     dispute_reason: if @is_disputed { unicode.trim(@dispute_reason) } else { "" },
+    is_dispute_final: @is_disputed and @is_dispute_final,
     period: Period { first, last },
     lodged_on: @lodged_on else filed_on,
     pledged_on: if @is_pledged { @pledged_on } else { none },

@@ -77,6 +77,7 @@ test "any answers can be previewed, and finished ones are saved as they were giv
   expect answers.first_day == debt.period.first and answers.lodged_on == debt.lodged_on
   expect not answers.built_up or answers.last_day == debt.period.last
   expect not answers.is_disputed or answers.disputed == debt.disputed
+  expect debt.is_dispute_final == (answers.is_disputed and answers.is_dispute_final)
   expect answers.is_pledged == (debt.property is not none)
   expect debt.pledged_on == if answers.is_pledged { answers.pledged_on } else { none }
 }

@@ -347,3 +347,23 @@ test "every creditor is suggested first for the usual other ways of writing thei
     }
   }
 }
+
+test "a dispute is open until it's marked final, which the letter says and no estimate shows" {
+  tab = open_tab("/claims/7/letter")
+  expect tab.has_text(css(".sheet"), "arose on Jun 12, 2026. Its dispute is open.")
+  tab.visit("/claims/7/change")
+  tab.click("Dispute")
+  tab.click("The dispute is final")
+  tab.click("Save changes")
+  expect tab.texts(css(".forecast dd")) == ["$64,000.00", "$30,600.00"]
+  tab.click("Draft the letter")
+  expect tab.has_text(css(".sheet"), "arose on Jun 12, 2026. Its dispute is final.")
+
+  tab.visit("/claims/7/change")
+  tab.click("Dispute")
+  expect tab.is_checked("The dispute is final")
+  tab.click("No")
+  tab.click("Save changes")
+  tab.click("Draft the letter")
+  expect not tab.has_text(css(".sheet"), "Its dispute")
+}

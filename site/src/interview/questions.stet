@@ -181,5 +181,16 @@ view Dispute(edit answers: Answers) {
   if @answers.is_disputed {
     <MoneyField id="disputed" label="Amount in dispute" amount={edit @answers.disputed}/>
     <label>"Reason for the letter (optional)" <input value={edit @answers.dispute_reason}/></label>
+    <label>
+      <input
+        type="checkbox"
+        aria-describedby="final-hint"
+        checked={edit @answers.is_dispute_final}
+      />
+      "The dispute is final"
+    </label>
+    <p class="muted" id="final-hint">
+      "Until it’s final, each round of payments holds a reserve in case it’s withdrawn."
+    </p>
   }
 }

@@ -67,6 +67,11 @@ test "a case that was saved before pledges had dates is read with them blank" {
   expect case.debts.all((_, debt) => debt.pledge_day() == debt.period.first)
 }
 
+test "a dispute that was saved before any could be final is open" {
+  debt = copy json.decode<Case>(case_v3).debt(7)
+  expect debt.disputed == 4_000 and not debt.is_dispute_final
+}
+
 test "joined creditors keep the first name and address, the larger debt, and insider status" {
   one = Creditor { name: "J.P.", address: "Here", owes_company: 5 }
   other = Creditor { name: "JP", address: "There", is_insider: true, owes_company: 7 }

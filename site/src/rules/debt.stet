@@ -13,6 +13,7 @@ pub data Debt {
   amount: Amount,
   disputed: Amount = 0,
   dispute_reason: Text = "",
+  is_dispute_final: Bool = false,
   period: Period,
   lodged_on: Date,
   property: Int? = none,

@@ -56,9 +56,16 @@ fn summary(outcomes: [Outcome]) -> Text {
 
 fn claim_blocks(outcome: Outcome, case: Case, estimate: Estimate) -> List<Block> {
   debt = outcome.ranked.debt
+  var opening = "This claim is for {dollars(debt.amount)}, and arose {period_text(debt.period)}."
+  if debt.disputed > 0 {
+    opening.add(
+      if debt.is_dispute_final { " Its dispute is final." } else { " Its dispute is open." }
+    )
+  }
+
   var blocks: List<Block> = [
     :heading("Claim {outcome.ranked.number}: {debt.title()}"),
-    :paragraph("This claim is for {dollars(debt.amount)}, and arose {period_text(debt.period)}."),
+    :paragraph(opening),
   ]
 
   for slice in outcome.slices() {
