@@ -1,8 +1,9 @@
-// A failed company's case: its creditors, its pledged property and the claims against it.
+// A failed company's case: its creditors, its pledged property, the claims and what's been paid.
 import json { Json }
 import ./debt { Debt }
 import ./money { Amount }
 import ./names { creditor_key, property_key }
+import ./round { Round, handed_over, paid_to }
 import ./scheme { Scheme }
 
 part case_upgrade
@@ -32,12 +33,14 @@ pub data Property { name: Text, value: Amount }
 pub data Joined { creditor: Creditor, numbers: List<Int> }
 
 // `debts` has each claim under its number. Numbers are quoted in letters, so none is used twice.
+// A round's number is its place in `rounds`, counting from 1.
 pub type Case {
   pub readonly details: Details,
   pub readonly creditors: Map<Text, Creditor> = Map(),
   pub readonly properties: Map<Int, Property> = Map(),
   pub readonly debts: Map<Int, Debt> = Map(),
   pub readonly joined: List<Joined> = [],
+  pub readonly rounds: List<Round> = [],
   next_number: Int = 1,
   next_property: Int = 1,
 }
@@ -47,11 +50,25 @@ pub type Case {
   }
   claim every id, _ in @properties { id < @next_property }
   claim every key, creditor in @creditors { key == creditor_key(creditor.name) }
+  claim are_accounted_for(@rounds, @debts)
 
+// An older page refuses a version that it doesn't know, where it would drop a field.
 pub Case is Json {
   is_saved = true
-  version = 3
-  fn upgrade(take old: CaseV2) -> Case { with_new_keys(old) }
+  version = 4
+  fn upgrade(take old: CaseV3) -> Case { with_no_rounds(old) }
+}
+
+// Every cent that's been paid belongs to a creditor who has a claim.
+pub fn are_accounted_for(rounds: [Round], debts: Map<Int, Debt>) -> Bool {
+  claimants = Set.of(debts.map((_, debt) => debt.creditor))
+  rounds.all(round => {
+    round.payments.all(it => if it.payee is some(key) {
+      claimants.has(key)
+    } else {
+      it.amount == 0
+    })
+  })
 }
 
 pub fn Case.new(take details: Details) -> Case { Case { details } }
@@ -82,6 +99,28 @@ pub fn Case.property(self, id: Int) -> read Property {
 
 pub fn Case.is_pledged(self, id: Int) -> Bool { @debts.any((_, debt) => debt.property == some(id)) }
 
+// Returns the key of the creditor who has this claim, if they have no other.
+fn Case.sole_claimant(self, number: Int) -> Text? {
+  key = (try @debts.get(number)).creditor
+  if @debts.any((other, debt) => other != number and debt.creditor == key) { none } else { key }
+}
+
+pub fn Case.is_last_of_paid(self, number: Int) -> Bool {
+  @sole_claimant(number) is some(key) and paid_to(@rounds, key) > 0
+}
+
+pub fn Case.add_round(edit self, round: Round) {
+  require are_accounted_for([round], @debts)
+  claim identical(self, Case { ..old self, rounds: old @rounds + [round] })
+
+  @rounds.push(round)
+}
+
+// Does nothing unless this is the number of the latest round.
+pub fn Case.undo_round(edit self, number: Int) {
+  if number == @rounds.size { _ = @rounds.pop() }
+}
+
 // Replaces the claim that has this number, or else adds one, and returns its number.
 pub fn Case.record(edit self, number: Int?, creditor: Creditor, debt: Debt) -> Int {
   require debt.creditor == creditor_key(creditor.name)
@@ -101,21 +140,33 @@ pub fn Case.record(edit self, number: Int?, creditor: Creditor, debt: Debt) -> I
 
   given = if number is some(known) and @debts.has(known) { known } else { @next_number }
   if given == @next_number { @next_number += 1 }
+  if @sole_claimant(given) is some(left) and left != debt.creditor {
+    @rounds = handed_over(@rounds, from: left, to: debt.creditor)
+  }
+
   @creditors[debt.creditor] = creditor
   @debts[given] = debt
   @forget_idle_creditors()
   given
 }
 
+// Does nothing if it's a paid creditor's last claim.
 pub fn Case.remove_debt(edit self, number: Int) {
-  claim not @debts.has(number)
+  claim if old @is_last_of_paid(number) {
+    identical(self, old self)
+  } else {
+    not @debts.has(number)
+  }
+
   claim every other: Int {
     other == number or @debts.get(other) == (old @debts).get(other)
   }
 
-  claim keeps_creditors(old self, self, apart_from: none)
+  claim old @is_last_of_paid(number) or keeps_creditors(old self, self, apart_from: none)
   claim keeps_estate(old self, self) and @next_number == old @next_number
 
+  if @is_last_of_paid(number) { return }
+  if @sole_claimant(number) is some(left) { @rounds = handed_over(@rounds, from: left, to: none) }
   @debts.retain((other, _) => other != number)
   @forget_idle_creditors()
 }
@@ -140,6 +191,7 @@ pub fn Case.rename_creditor(edit self, key: Str, renamed: Creditor) {
   new_key = creditor_key(renamed.name)
   @creditors[new_key] = renamed
   reassign(edit @debts, from: key, to: new_key)
+  if new_key != key { @rounds = handed_over(@rounds, from: key, to: new_key) }
   @forget_idle_creditors()
 }
 

@@ -1,5 +1,6 @@
 import ../sample { sample_case }
-import ./fixtures { case_v1, case_v2, case_v3, case_with, debt_for, lodge }
+import ./fixtures { case_v1, case_v2, case_v3, case_with, date, debt_for, lodge }
+import ./round { Line, Payment, total_paid }
 
 test "a removed claim's number isn't used again, and its creditor goes with their last claim" {
   var case = case_with(0)
@@ -77,4 +78,85 @@ test "joined creditors keep the first name and address, the larger debt, and ins
   other = Creditor { name: "JP", address: "There", is_insider: true, owes_company: 7 }
   expect merged(one, other) == Creditor { ..one, is_insider: true, owes_company: 7 }
   expect merged(other, one) == other
+}
+
+// Ann has claims 1 and 2, and is paid $5. Bo has claim 3, and is paid $7. Cy only has $9 held.
+fn paid_case() -> Case {
+  var case = case_with(100)
+  for creditor in ["ann", "ann", "bo", "cy"] { lodge(edit case, debt_for(:loan, 100, creditor)) }
+  case.add_round(Round {
+    date: date("2026-08-01"),
+    amount: 22,
+    line: Line { class: :ordinary, rate: 50_000 },
+    payments: [
+      Payment { payee: "ann", name: "ann", numbers: [1, 2], amount: 5, total: 5, reserve: 0 },
+      Payment { payee: "bo", name: "bo", numbers: [3], amount: 7, total: 7, reserve: 0 },
+      Payment { payee: "cy", name: "cy", numbers: [4], amount: 0, total: 0, reserve: 9 },
+    ],
+  })
+
+  case
+}
+
+fn move(edit case: Case, number: Int, name: Str) {
+  _ = case.record(number, Creditor { name }, debt_for(:loan, 100, name))
+}
+
+fn payees(case: Case) -> List<Text> { case.rounds[0].payments.map(it => it.payee else "nobody") }
+
+test "payments follow a new name, and the schedule keeps the old one" {
+  var case = paid_case()
+  case.rename_creditor("ann", Creditor { name: "Anne" })
+  expect payees(case) == ["anne", "bo", "cy"] and case.rounds[0].payments[0].name == "ann"
+}
+
+test "payments stay while a creditor has a claim, and go with the last one" {
+  var case = paid_case()
+  move(edit case, 1, "bo")
+  expect payees(case) == ["ann", "bo", "cy"]
+  move(edit case, 2, "bo")
+  move(edit case, 4, "di")
+  expect payees(case) == ["bo", "bo", "di"] and paid_to(case.rounds, "bo") == 12
+}
+
+test "a paid creditor's last claim stays until their round is undone" {
+  var case = paid_case()
+  for number in 1..=3 { case.remove_debt(number) }
+  expect case.debts.keys() == [2, 3, 4] and total_paid(case.rounds) == 12
+  case.undo_round(1)
+  case.remove_debt(3)
+  expect case.debts.keys() == [2, 4] and case.rounds.is_empty()
+}
+
+test "what was held for someone who's removed doesn't pass to a newcomer with their name" {
+  var case = paid_case()
+  case.remove_debt(4)
+  lodge(edit case, debt_for(:loan, 100, "cy"))
+  expect case.rounds[0].held_for("cy") == 0 and case.rounds[0].reserve() == 9
+}
+
+test "only the latest round is undone" {
+  var case = paid_case()
+  case.add_round(copy case.rounds[0])
+  for number in [0, 1, 3] { case.undo_round(number) }
+  expect case.rounds.size == 2
+  case.undo_round(2)
+  expect case == paid_case()
+}
+
+test "rounds read back from JSON, unless they don't add up or a payment is nobody's" {
+  text = json.encode(paid_case())
+  expect json.try_decode<Case>(text) == paid_case()
+  (good, bad) = each(
+    (`"amount":22.00`, `"amount":20.99`),
+    (`"payee":"bo"`, `"payee":"di"`),
+    (`"payee":"bo"`, `"payee":null`),
+    (`"rate":50000`, `"rate":1000001`),
+  )
+  expect json.try_decode<Case>(text.replace(good, bad)) is none
+}
+
+test "an older case has no rounds, and is saved again as a version that older pages refuse" {
+  case = json.decode<Case>(each(case_v1, case_v2, case_v3))
+  expect case.rounds.is_empty() and json.encode(case).starts_with(`{"stet_version":4,`)
 }

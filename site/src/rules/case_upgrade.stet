@@ -1,5 +1,5 @@
 // Reads the cases that were saved while more spellings told creditors apart: spacing and
-// apostrophes in version 1, and the Turkish capitals of i in version 2.
+// apostrophes in version 1, and the Turkish capitals of i in version 2. Version 3 had no rounds.
 part of case
 
 type CaseV1 {
@@ -41,7 +41,36 @@ pub CaseV2 is Json {
   }
 }
 
-fn with_new_keys(saved: CaseV2) -> Case {
+type CaseV3 {
+  details: Details,
+  creditors: Map<Text, Creditor> = Map(),
+  properties: Map<Int, Property> = Map(),
+  debts: Map<Int, Debt> = Map(),
+  joined: List<Joined> = [],
+  next_number: Int = 1,
+  next_property: Int = 1,
+}
+  claim every number, debt in @debts { number < @next_number and @creditors.has(debt.creditor) }
+  claim every _, debt in @debts {
+    if debt.property is some(id) { @properties.has(id) }
+  }
+  claim every id, _ in @properties { id < @next_property }
+  claim every key, creditor in @creditors { key == creditor_key(creditor.name) }
+
+pub CaseV3 is Json {
+  version = 3
+  fn upgrade(take old: CaseV2) -> CaseV3 { with_new_keys(old) }
+}
+
+fn with_no_rounds(saved: CaseV3) -> Case {
+  claim never panics
+  claim identical(result.debts, saved.debts) and result.rounds.is_empty()
+
+  CaseV3 { details, creditors, properties, debts, joined, next_number, next_property } = saved
+  Case { details, creditors, properties, debts, joined, next_number, next_property }
+}
+
+fn with_new_keys(saved: CaseV2) -> CaseV3 {
   claim never panics
 
   // Nothing is lost, and each claim goes to the creditor who has its creditor's name.
@@ -74,7 +103,7 @@ fn with_new_keys(saved: CaseV2) -> Case {
     debts[number] = with_new_key(debt, saved)
   }
 
-  Case {
+  CaseV3 {
     details: saved.details,
     creditors,
     properties: saved.properties,

@@ -14,6 +14,8 @@ pub table Class | title: Str          | is_priority: Bool {
   deferred      | "Deferred"          | false
 }
 
+Class is Json
+
 // The classes are numbered from 1 wherever people see them.
 pub fn Class.rank(self) -> Int { Int(self) + 1 }
 
