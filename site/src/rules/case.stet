@@ -3,7 +3,7 @@ import json { Json }
 import ./debt { Debt }
 import ./money { Amount }
 import ./names { creditor_key, property_key }
-import ./round { Round, handed_over, paid_to }
+import ./ledger { Round, handed_over, paid_to }
 import ./scheme { Scheme }
 
 part case_upgrade
@@ -98,6 +98,16 @@ pub fn Case.property(self, id: Int) -> read Property {
 }
 
 pub fn Case.is_pledged(self, id: Int) -> Bool { @debts.any((_, debt) => debt.property == some(id)) }
+
+// Returns the case to rank for a round's limit and reserve. It has no rounds of its own.
+pub fn Case.with_disputes_withdrawn(self) -> Case {
+  var debts = copy @debts
+  for _, edit debt in debts {
+    if not debt.is_dispute_final { debt.disputed = 0 }
+  }
+
+  Case { ..self, debts, rounds: [] }
+}
 
 // Returns the key of the creditor who has this claim, if they have no other.
 fn Case.sole_claimant(self, number: Int) -> Text? {

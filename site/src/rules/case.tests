@@ -1,6 +1,6 @@
 import ../sample { sample_case }
 import ./fixtures { case_v1, case_v2, case_v3, case_with, date, debt_for, lodge }
-import ./round { Line, Payment, total_paid }
+import ./ledger { Line, Payment, total_paid }
 
 test "a removed claim's number isn't used again, and its creditor goes with their last claim" {
   var case = case_with(0)

@@ -1,10 +1,13 @@
 // Values that the tests of the rules share.
 import time { Date }
+import ../sample { sample_case }
 import ./case { Case, Creditor, Details }
 import ./debt { Debt }
 import ./money { Amount }
 import ./names { creditor_key }
 import ./period { Period }
+import ./proposal { propose }
+import ./ledger { Round }
 import ./scheme { Kind, Scheme }
 
 // The first version of the page saved this. It has "J.P. Hart" and "JP Hart" as two creditors.
@@ -44,4 +47,17 @@ pub fn lodge(edit case: Case, debt: Debt, owes_company: Amount = 0) {
     Creditor { name, owes_company },
     Debt { ..debt, creditor: creditor_key(name) },
   )
+}
+
+pub fn pay(edit case: Case, on: Str, amount: Amount) -> Round {
+  proposal = propose(case, date(on), amount) catch _ { panic("the round was refused") }
+  _ = proposal.record_in(edit case)
+  proposal.round
+}
+
+// The sample, after a first round of $80,000.
+pub fn paid_sample() -> Case {
+  var case = sample_case()
+  _ = pay(edit case, "2027-01-15", 80_000)
+  case
 }

@@ -5,6 +5,7 @@ import ./debt { Debt }
 import ./money { Usd }
 import ./period { Period }
 import ./place { Place }
+import ./ledger { Line }
 import ./scheme { Class, Kind, Scheme }
 
 pub type Few = Int where 0 <= it <= 2
@@ -21,6 +22,7 @@ pub data Entry {
   more_days: Day,
   claimed: Claimed,
   disputed: Few = 0,
+  is_final: Bool = false,
   is_late: Bool = false,
   pledge: Pledge? = none,
   pledged_on: Day? = none,
@@ -64,6 +66,7 @@ pub fn SmallCase.case(self) -> Case {
       kind: entry.kind,
       amount: Usd.units(entry.claimed),
       disputed: Usd.units(entry.disputed),
+      is_dispute_final: entry.is_final,
       period: Period { first: on(entry.first), last: on(entry.first + entry.more_days) },
       lodged_on: on(if entry.is_late { 21 } else { 20 }),
       property: entry.pledge.map(it => ids[it]),
@@ -186,4 +189,60 @@ pub fn SmallCase.paid_to_slice(self, index: Int, place: Place, cents: [Cent]) ->
   // Together, the claims up to any point in the queue get their share, rounded down.
   paid = @paid_to_class(class, cents)
   paid * (start + size) / queue.size - paid * start / queue.size
+}
+
+// What a creditor is estimated to get from the general fund.
+pub fn SmallCase.estimate_for(self, who: Int) -> Int {
+  cents = @cents()
+  @indexes().filter(i => @entries[i].creditor == who).sum(index => {
+    Class.all.sum(class => @paid_to_slice(index, :general(class), cents))
+  })
+}
+
+// The next round of a small case, whose creditors have had these cents already.
+pub data SmallRound { had: [Int; 3], limit: Int, cents: List<Cent>, withdrawn_cents: List<Cent> }
+
+const million = 1_000_000
+
+pub fn SmallRound.new(small: SmallCase, had: [Int; 3]) -> SmallRound {
+  entries = small.entries.map(it => if it.is_final { it } else { Entry { ..it, disputed: 0 } })
+  withdrawn = SmallCase { ..small, entries }
+  limit = max(0, withdrawn.fund(withdrawn.cents()) - had.sum())
+  SmallRound { had, limit, cents: small.cents(), withdrawn_cents: withdrawn.cents() }
+}
+
+// In millionths of a cent. Each cent above the line counts whole, and each on it at its rate.
+fn due(cents: [Cent], who: Int, line: Line, is_rounded: Bool) -> Int {
+  var claims = Map<Int, Int>()
+  for cent in cents {
+    :general(class) = cent.place() else continue
+    if cent.entry.creditor != who or Int(class) > Int(line.class) { continue }
+    claims.get_or_insert(cent.index, 0) += if class == line.class { line.rate } else { million }
+  }
+
+  claims.values().sum(it => if is_rounded { it - it % million } else { it })
+}
+
+fn SmallRound.shares(self, who: Int, line: Line, is_rounded: Bool) -> (Int, Int) {
+  had = @had[who] * million
+  payment = max(0, due(@cents, who, line, is_rounded) - had)
+  payment_if_withdrawn = max(0, due(@withdrawn_cents, who, line, is_rounded) - had)
+  (payment, max(0, payment_if_withdrawn - payment))
+}
+
+pub fn SmallRound.payment_and_reserve(self, who: Int, line: Line) -> (Int, Int) {
+  (payment, reserve) = @shares(who, line, is_rounded: true)
+  (payment / million, reserve / million)
+}
+
+fn SmallRound.fits(self, line: Line, amount: Int) -> Bool {
+  [0, 1, 2].map(who => @shares(who, line, is_rounded: false)).sum(it => it.0 + it.1)
+    <= amount * million
+}
+
+// There are too many lines to walk, so this tries the next step and the start of each later class.
+pub fn SmallRound.is_furthest(self, line: Line, amount: Int) -> Bool {
+  var further = Class.all[Int(line.class) + 1..].map(class => Line { class, rate: 0 })
+  if line.rate < million { further.push(Line { ..line, rate: line.rate + 1 }) }
+  @fits(line, amount) and not further.any(it => @fits(it, amount))
 }

@@ -50,6 +50,18 @@ pub fn total_paid(rounds: [Round]) -> Usd { rounds.sum(it => it.paid()) }
 
 pub fn paid_to(rounds: [Round], creditor: Str) -> Usd { rounds.sum(it => it.paid_to(creditor)) }
 
+// Returns `paid_to` for everyone at once. Anyone who's missing has had nothing.
+pub fn paid_to_each(rounds: [Round]) -> Map<Text, Usd> {
+  var totals = Map<Text, Usd>()
+  for round in rounds {
+    for it in round.payments {
+      if it.payee is some(creditor) { totals.get_or_insert(creditor, 0) += it.amount }
+    }
+  }
+
+  totals
+}
+
 // Returns the same rounds, with whatever belonged to one creditor belonging to another.
 pub fn handed_over(rounds: [Round], from: Text, to: Text?) -> List<Round> {
   rounds.map(round => Round {
