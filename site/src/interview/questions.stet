@@ -46,6 +46,12 @@ view Who(edit answers: Answers) {
       if creditor_key(known.name) == creditor_key(@answers.name) {
         "{known.name} is already in this case. "
         "All their claims share these details, and the priority caps."
+        if @answers.number is some(number) and desk.case.is_last_of_paid(number) {
+          left = desk.case.creditor_of(desk.case.debt(number))
+          if left != known {
+            " {left.name} has no other claim, so their payments go with this one."
+          }
+        }
       } else if @answers.creditor_in_doubt(desk.case) is not none {
         "{known.name} has other claims. Saving will ask whether to correct the name on all of "
         "them, or move this claim alone to a new creditor."

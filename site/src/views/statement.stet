@@ -1,10 +1,12 @@
 // One claim's screen: where it ranks, why, and what it's expected to be paid.
 import icons { Icon }
 import router
+import widgets/toasts
 import ../app { Layout }
 import ../desk
 import ../rules/case { Case }
 import ../rules/estimate { Estimate, Outcome }
+import ../rules/standing { standing_of }
 import ../words/figures { dollars, percent, period_text }
 import ../words/reasons { why_paid, why_ranked }
 import ./drawing { tone }
@@ -20,6 +22,7 @@ view Statement(number: Int) at "/claims/{number}" in Layout {
         <Forecast outcome={outcome}/>
         <Reasons outcome={outcome} case={desk.case} estimate={desk.estimate}/>
       </div>
+      <PaidSoFar creditor={outcome.ranked.debt.creditor}/>
     } else {
       <NoSuchClaim number={number}/>
     }
@@ -54,6 +57,15 @@ view Heading(outcome: Outcome) {
 action remove(number: Int) {
   skip if running
 
+  if desk.case.is_last_of_paid(number) {
+    toasts.show(
+      "This creditor has been paid, so their last claim can’t be removed. It can be disputed in "
+        + "full instead.",
+      kind: :error,
+    )
+    return
+  }
+
   var detail = "The other claims will be ranked again without it. This can’t be undone."
   if desk.case.debt(number).property is some(id) {
     detail.add(" {desk.case.property(id).name} stays in the case, and its value goes to others.")
@@ -82,6 +94,26 @@ view OtherClaims(outcome: Outcome) {
       }
     </nav>
   }
+}
+
+view PaidSoFar(creditor: Str) {
+  standing = standing_of(creditor, desk.case, desk.estimate)
+
+  <section class="stack standing">
+    <hgroup>
+      <h2>"Payments from the general fund"</h2>
+      <p>"These cover all this creditor’s claims, apart from any secured parts."</p>
+    </hgroup>
+    <dl class="stats">
+      <div><dt>"Estimated in all"</dt><dd>{dollars(standing.estimate)}</dd></div>
+      <div><dt>"Paid so far"</dt><dd>{dollars(standing.paid)}</dd></div>
+      if standing.overpaid() > 0 {
+        <div><dt>"Overpaid by"</dt><dd class="danger">{dollars(standing.overpaid())}</dd></div>
+      } else {
+        <div><dt>"Still to come"</dt><dd>{dollars(standing.to_come())}</dd></div>
+      }
+    </dl>
+  </section>
 }
 
 pub view Forecast(outcome: Outcome) {

@@ -1,4 +1,6 @@
+import json
 import test_tabs { css, open_tab }
+import ../rules/fixtures { paid_sample }
 
 with test_tabs
 
@@ -56,4 +58,43 @@ test "removing a secured claim says that its property stays" {
   expect tab.has_text(css("dialog"), "Forklift stays in the case")
   tab.click("Remove the claim")
   expect tab.has_text(css(".line"), "The general fund of $100,420.00")
+}
+
+test "a claim's screen has what its creditor has been paid, leaving out the security" {
+  tab = open_tab("/claims/7")
+  expect tab.texts(css(".standing dd")) == ["$12,600.00", "$0.00", "$12,600.00"]
+  tab.store(:unsent, "case", json.encode(paid_sample()))
+  expect tab.texts(css(".standing dd")) == ["$12,600.00", "$7,111.08", "$5,488.92"]
+  expect tab.is_visible("Still to come")
+}
+
+test "a paid creditor's last claim can't be removed, and takes their payments when it moves" {
+  tab = open_tab("/claims/3")
+  saved = json.encode(paid_sample())
+  tab.store(:unsent, "case", saved)
+  tab.click("Remove")
+  expect tab.has_text(css("body"), "last claim can’t be removed. It can be disputed in full")
+  expect not tab.is_visible(css("dialog")) and tab.stored(:unsent, "case") == saved
+
+  tab.click("Change answers")
+  tab.type("Creditor’s name", "Thomas Okafor")
+  tab.click("Save changes")
+  expect tab.texts(css(".standing dd")) == ["$6,800.00", "$6,800.00", "$0.00"]
+
+  tab.click("Change answers")
+  expect not tab.has_text(css("form"), "their payments go with this one")
+  tab.type("Creditor’s name", "Dana Ruiz")
+  expect tab.has_text(css("form"), "Thomas Okafor has no other claim, so their payments go with")
+  tab.click("Save changes")
+  expect tab.texts(css(".standing dd")) == ["$20,558.22", "$23,241.96", "$2,683.74"]
+  expect tab.is_visible("Overpaid by") and not tab.is_visible("Still to come")
+}
+
+test "payments stay with a creditor when one of their claims is removed" {
+  tab = open_tab("/claims/1")
+  tab.store(:unsent, "case", json.encode(paid_sample()))
+  tab.click("Remove")
+  tab.click("Remove the claim")
+  tab.visit("/claims/2")
+  expect tab.texts(css(".standing dd")) == ["$1,200.00", "$16,441.96", "$15,241.96"]
 }

@@ -5,8 +5,12 @@ with test_tabs
 test "the letter covers each slice of both of a creditor's claims, and nobody else's" {
   tab = open_tab("/claims/2")
   tab.click("Draft the letter")
-  expect tab.texts(css(".sheet h2"))
-    == ["Claim 1: Unpaid salary", "Claim 2: Holiday pay", "What happens next"]
+  expect tab.texts(css(".sheet h2")) == [
+    "Claim 1: Unpaid salary",
+    "Claim 2: Holiday pay",
+    "Payments from the general fund",
+    "What happens next",
+  ]
   expect tab.texts(css(".slice h3")) == ["Offset", "Priority: wages", "Ordinary", "Ordinary"]
   expect tab.texts(css(".slice strong")) == [
     "$1,200.00",

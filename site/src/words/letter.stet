@@ -4,6 +4,7 @@ import ../rules/case { Case, Creditor }
 import ../rules/estimate { Estimate, Outcome }
 import ../rules/names { creditor_key }
 import ../rules/scheme { Class }
+import ../rules/standing { standing_of, standings }
 import ./figures { date_text, dollars, period_text }
 import ./reasons { why_paid, why_ranked }
 
@@ -35,7 +36,7 @@ pub fn draft_letter(
     blocks.push(:paragraph("After any offset, you still owe the company {dollars(still_owed)}."))
   }
 
-  blocks + closing_blocks(details.accountant, estimate)
+  blocks + payment_blocks(creditor, case, estimate) + closing_blocks(details.accountant, estimate)
 }
 
 fn summary(outcomes: [Outcome]) -> Text {
@@ -77,6 +78,58 @@ fn claim_blocks(outcome: Outcome, case: Case, estimate: Estimate) -> List<Block>
     }
 
     blocks.push(:slice(slice.place.title(), figures, why))
+  }
+
+  blocks
+}
+
+fn payment_blocks(creditor: Creditor, case: Case, estimate: Estimate) -> List<Block> {
+  key = creditor_key(creditor.name)
+  standing = standing_of(key, case, estimate)
+  balance = if standing.overpaid() > 0 {
+    "you have been overpaid by {dollars(standing.overpaid())}"
+  } else {
+    "{dollars(standing.to_come())} is still to come"
+  }
+
+  var blocks: List<Block> = [
+    :heading("Payments from the general fund"),
+    :paragraph(
+      "I estimate your share of the general fund at {dollars(standing.estimate)} in all. "
+        + "You have been paid {dollars(standing.paid)} from it, so {balance}."
+    ),
+  ]
+
+  var lines = List<Text>()
+  for index, round in case.rounds {
+    for payment in round.payments {
+      if payment.payee != key or payment.amount == 0 { continue }
+      to = if payment.name == creditor.name { "" } else { ", paid to {payment.name}" }
+      lines.push("Round {index + 1}, {date_text(round.date)}: {dollars(payment.amount)}{to}")
+    }
+  }
+
+  if not lines.is_empty() { blocks.push(:paragraph(lines.join("\n"))) }
+  if case.rounds.last() is some(latest) {
+    held = latest.held_for(key)
+    blocks.push(
+      :paragraph(
+        if held == 0 {
+          "The latest round held nothing for you."
+        } else {
+          "The latest round held {dollars(held)} for you, in case disputes that were open are withdrawn."
+        }
+      )
+    )
+  }
+
+  if standings(case, estimate).any(it => it.overpaid() > 0) {
+    blocks.push(
+      :paragraph(
+        "There has been an overpayment in this case, so what is still to come may depend on getting "
+          + "money back."
+      )
+    )
   }
 
   blocks

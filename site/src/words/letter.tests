@@ -1,6 +1,7 @@
+import ../interview/answers { Answers }
 import ../rules/debt { Debt }
 import ../rules/estimate { estimate_case }
-import ../rules/fixtures { case_with, date, debt_for, lodge }
+import ../rules/fixtures { case_with, date, debt_for, lodge, paid_sample, pay }
 import ../rules/model { Cent, Cents, Entry, SmallCase }
 import ../rules/place { Place, places }
 import ../rules/scheme { Kind }
@@ -18,6 +19,44 @@ test "a creditor who owes more than they can claim is told the balance" {
   expect text.contains("* Offset — $90.00\n  You owed the company $130.00 on the filing date.")
   expect text.contains("you still owe the company $40.00.")
   expect text.ends_with("Yours sincerely,\n\nBea Count\nCase accountant\n")
+}
+
+fn letter_for(number: Int, case: Case) -> Text {
+  creditor = case.creditor_of(case.debt(number))
+  plain_text(draft_letter(creditor, case, estimate_case(case), date("2027-03-01")))
+}
+
+test "a letter gives each payment, the latest reserve, the dispute and what's still to come" {
+  var case = paid_sample()
+  first = letter_for(7, case)
+  expect first.contains("Its dispute is open.") and not first.contains("getting money back")
+  expect first.contains(
+    "at $12,600.00 in all. You have been paid $7,111.08 from it, so $5,488.92 is still to come.\n\n"
+      + "Round 1, Jan 15, 2027: $7,111.08\n\nThe latest round held $790.12 for you"
+  )
+
+  _ = Answers { ..Answers.for_claim(case, 7), is_dispute_final: true }.record_in(edit case)
+  _ = pay(edit case, "2027-02-15", 14_210.22)
+  expect letter_for(7, case).contains(
+    "paid $12,600.00 from it, so $0.00 is still to come.\n\nRound 1, Jan 15, 2027: $7,111.08\n"
+      + "Round 2, Feb 15, 2027: $5,488.92\n\nThe latest round held nothing for you."
+  )
+}
+
+test "while a creditor is overpaid, every letter warns of it, and only theirs says who" {
+  var case = paid_sample()
+  var answers = Answers.for_claim(case, 3)
+  answers.set_name("Dana Ruiz", case)
+  _ = answers.record_in(edit case)
+  expect letter_for(1, case).contains(
+    "paid $23,241.96 from it, so you have been overpaid by $2,683.74.\n\n"
+      + "Round 1, Jan 15, 2027: $16,441.96\nRound 1, Jan 15, 2027: $6,800.00, paid to Tom Okafor\n"
+  )
+
+  number = each(1..=13)
+  letter = letter_for(number, case)
+  expect letter.contains("what is still to come may depend on getting money back.")
+  expect letter.contains("Dana") == (number <= 3)
 }
 
 test "every figure in every letter is the slow model's, and there are no others" (
@@ -71,6 +110,10 @@ fn Model.letter_to(self, who: Int) -> List<Text> {
   phrases.push("you will be paid {usd(paid)}.")
   for index in indexes { phrases += @claim_at(index) }
   phrases += if_any(@small.owes[who] - offset, "you still owe the company #.")
+  share = usd(@small.estimate_for(who))
+  phrases.push(
+    "general fund at {share} in all. You have been paid $0.00 from it, so {share} is still"
+  )
   phrases.push("The general fund of {usd(@small.fund(@cents))} will be paid")
   phrases
 }
@@ -80,6 +123,10 @@ fn Model.claim_at(self, index: Int) -> List<Text> {
   (first, last) = (day(entry.first), day(entry.first + entry.more_days))
   period = if first == last { "on {first}" } else { "from {first} to {last}" }
   var phrases: List<Text> = ["Claim {index + 1}:", "for {usd(entry.claimed)}, and arose {period}."]
+  if entry.disputed > 0 {
+    phrases.push("dispute is {if entry.is_final { "final" } else { "open" }}")
+  }
+
   for place in places {
     amount = @cents.count(it => it.index == index and it.place() == place)
     if amount == 0 { continue }
