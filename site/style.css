@@ -14,7 +14,8 @@ body { font-variant-numeric: tabular-nums; }
 h1 { font-size: clamp(1.75rem, 5vw, 2.4rem); font-weight: 500; overflow-wrap: anywhere; }
 h2 { font: 500 1.45rem var(--font-heading); }
 .brand { font: 600 1.15rem var(--font-heading); }
-@media (width < 64rem) { .shell > header > small { display: none; } }
+@media (width < 72rem) { .shell > header > small { display: none; } }
+@media (48rem <= width < 56rem) { .shell > header nav svg { display: none; } }
 .stats dd { font: 500 clamp(1.3rem, 2.3vw, 1.85rem) var(--font-heading); overflow-wrap: anywhere; }
 .alert { display: block; max-width: none; }
 .alert, hgroup { overflow-wrap: anywhere; }

@@ -10,6 +10,7 @@ import ./interview/problems { first_unanswered }
 import ./views/case_files
 import ./views/case_screen
 import ./views/overview
+import ./views/payments
 import ./views/scheme_screen
 import ./views/statement
 import ./views/stationery
@@ -44,6 +45,9 @@ pub view Layout(children: view()) {
         </a>
         <a href="/interview" aria-current={if @section == "interview" { "page" }}>
           <Icon name={icons.messages_square}/>"Interview"
+        </a>
+        <a href="/payments" aria-current={if @section == "payments" { "page" }}>
+          <Icon name={icons.banknote}/>"Payments"
         </a>
         <a href="/case" aria-current={if @section == "case" { "page" }}>
           <Icon name={icons.briefcase}/>"Case"

@@ -6,7 +6,7 @@ import ./rules/fixtures { case_with, debt_for, lodge }
 with test_tabs
 
 const screens: List<Text> = [
-  "/", "/claims/1", "/claims/1/change", "/claims/1/letter", "/case", "/scheme",
+  "/", "/claims/1", "/claims/1/change", "/claims/1/letter", "/payments", "/case", "/scheme",
 ]
 
 test "an unknown address leads back to the claims" {
@@ -44,7 +44,7 @@ test "every screen fits every width from a phone's up, with the page's name on o
 
 test "random clicking and typing never breaks the page" {
   set_time_limit(2m)
-  open_tab(each("/", "/claims/7/change", "/claims/1", "/case")).run_random_steps(80)
+  open_tab(each("/", "/claims/7/change", "/claims/1", "/payments", "/case")).run_random_steps(80)
 }
 
 test "a case of a thousand claims can be opened and changed" {

@@ -5,6 +5,7 @@ import widgets/toasts
 import ./interview/answers { Answers }
 import ./rules/case { Case, Details, Property }
 import ./rules/estimate { estimate_case }
+import ./rules/proposal { Proposal }
 import ./sample { sample_case }
 
 const slot_key = "case"
@@ -55,3 +56,6 @@ pub fn set_property(id: Int, property: Property) {
 }
 
 pub fn remove_property(id: Int) { @saved.change(it => it.remove_property(id)) }
+
+// Returns false, and records nothing, if the newest saved case isn't the one that was previewed.
+pub fn record_round(proposal: Proposal) -> Bool { @saved.change(it => proposal.record_in(edit it)) }

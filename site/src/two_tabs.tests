@@ -2,6 +2,7 @@
 import test_tabs { BrowserTab, css, open_tab }
 import ./interview/steps { answer_yes, begin_claim, complaint, give_dates, rungs, save_claim }
 import ./rules/fixtures { case_v1 }
+import ./views/round_steps { preview_round }
 
 with test_tabs
 
@@ -150,4 +151,20 @@ test "the question about a property is put again if another tab changes the case
   expect tab.is_visible("Another tab has changed the case, so nothing was saved. Look again.")
   tab.click("Save changes")
   expect tab.has_text(css("dialog"), "Forklift, worth $5.00")
+}
+
+test "a preview is withdrawn if another tab changes the case, or records a round first" {
+  tab = open_tab("/payments")
+  preview_round(tab, "2027-01-15", "80000")
+  expect tab.is_visible("Confirm round 1")
+  if each(true, false) {
+    _ = save_elsewhere(:cap)
+  } else {
+    other = open_tab("/payments")
+    preview_round(other, "2027-01-15", "80000")
+    other.click("Confirm round 1")
+  }
+
+  expect tab.count(css(".schedule")) == 0 and not tab.has_text(css("main"), "Confirm round")
+  expect tab.is_visible("The case has changed, so no round was recorded. Preview it again.")
 }

@@ -1,6 +1,5 @@
-import json
 import test_tabs { css, open_tab }
-import ../rules/fixtures { paid_sample }
+import ./round_steps { open_paid }
 
 with test_tabs
 
@@ -61,17 +60,15 @@ test "removing a secured claim says that its property stays" {
 }
 
 test "a claim's screen has what its creditor has been paid, leaving out the security" {
-  tab = open_tab("/claims/7")
-  expect tab.texts(css(".standing dd")) == ["$12,600.00", "$0.00", "$12,600.00"]
-  tab.store(:unsent, "case", json.encode(paid_sample()))
+  expect open_tab("/claims/7").texts(css(".standing dd")) == ["$12,600.00", "$0.00", "$12,600.00"]
+  tab = open_paid("/claims/7")
   expect tab.texts(css(".standing dd")) == ["$12,600.00", "$7,111.08", "$5,488.92"]
   expect tab.is_visible("Still to come")
 }
 
 test "a paid creditor's last claim can't be removed, and takes their payments when it moves" {
-  tab = open_tab("/claims/3")
-  saved = json.encode(paid_sample())
-  tab.store(:unsent, "case", saved)
+  tab = open_paid("/claims/3")
+  saved = tab.stored(:unsent, "case")
   tab.click("Remove")
   expect tab.has_text(css("body"), "last claim can’t be removed. It can be disputed in full")
   expect not tab.is_visible(css("dialog")) and tab.stored(:unsent, "case") == saved
@@ -91,8 +88,7 @@ test "a paid creditor's last claim can't be removed, and takes their payments wh
 }
 
 test "payments stay with a creditor when one of their claims is removed" {
-  tab = open_tab("/claims/1")
-  tab.store(:unsent, "case", json.encode(paid_sample()))
+  tab = open_paid("/claims/1")
   tab.click("Remove")
   tab.click("Remove the claim")
   tab.visit("/claims/2")

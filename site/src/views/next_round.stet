@@ -1,0 +1,75 @@
+// Asks for a round's date and amount, previews it, and records it.
+import time { Date }
+import widgets/toasts
+import ../desk
+import ../rules/money { Amount }
+import ../rules/proposal { Proposal, propose }
+import ../words/figures { date_text }
+import ../words/rounds { why_refused }
+import ./controls { MoneyField }
+import ./schedule { Schedule }
+
+pub view NextRound() {
+  var date: Date? = none
+  var amount: Amount? = none
+  var preview: Proposal? = none
+  var refusal: Text? = none
+  live number = desk.case.rounds.size + 1
+
+  task follow_fields {
+    restart on @date, @amount
+
+    @preview = none
+    @refusal = none
+  }
+
+  task follow_case {
+    restart on desk.case
+
+    @refusal = none
+    if @preview is not none { withdraw() }
+  }
+
+  fn withdraw() {
+    @preview = none
+    toasts.show("The case has changed, so no round was recorded. Preview it again.", kind: :warning)
+  }
+
+  fn show_preview() {
+    (some(day), some(money)) = (@date, @amount) else return
+    @preview = propose(desk.case, day, money) catch refused {
+      @refusal = why_refused(refused)
+      return
+    }
+
+    Window.focus("preview")
+  }
+
+  fn confirm(shown: Proposal) {
+    if not desk.record_round(shown) { return withdraw() }
+    (@preview, @date, @amount) = (none, none, none)
+  }
+
+  <section class="card stack next-round">
+    <h2>"Round {@number}"</h2>
+    <form on.submit={show_preview()}>
+      <div class="pair">
+        <label>"Date of the round" <input required type="date" value={edit @date}/></label>
+        <MoneyField required label="Amount to share" amount={edit @amount}/>
+      </div>
+      <p class="muted">
+        "Give all the money to share now, including anything that earlier rounds held back."
+      </p>
+      if @refusal is some(reason) { <p class="alert danger" role="alert">{reason}</p> }
+      <footer><button class.primary={@preview is none}>"Preview the round"</button></footer>
+    </form>
+    if @preview is some(shown) {
+      <h3 id="preview" tabindex="-1">"Preview for {date_text(shown.round.date)}"</h3>
+      <Schedule round={shown.round}/>
+      <div class="row">
+        <button class="end" on.click={@preview = none}>"Cancel"</button>
+        <button class="primary" on.click={confirm(shown)}>"Confirm round {@number}"</button>
+      </div>
+    }
+  </section>
+}

@@ -1,0 +1,78 @@
+import test_tabs { css, open_tab }
+import ../interview/steps { complaint }
+import ./round_steps { open_paid, preview_round, table_rows }
+
+with test_tabs
+
+test "a preview has the line, the totals and each payment, and saves nothing" {
+  tab = open_tab("/")
+  tab.click("Payments")
+  expect tab.texts(css(".totals dd")) == ["$93,420.00", "$0.00", "$93,420.00"]
+  preview_round(tab, "2027-01-15", "30,000")
+  expect tab.texts(css(".reach")) == ["wages at 73.3944%"]
+  expect tab.texts(css(".schedule dd")) == ["$30,000.00", "$29,999.97", "$0.00", "$0.03"]
+  expect table_rows(tab, ".schedule") == [
+    "Dana Ruiz | 1, 2 | $11,009.16 | $11,009.16 | $0.00",
+    "Marsh & Bell | 12 | $14,000.00 | $14,000.00 | $0.00",
+    "Tom Okafor | 3 | $4,990.81 | $4,990.81 | $0.00",
+  ]
+
+  tab.click("Cancel")
+  expect tab.count(css(".schedule")) == 0 and tab.stored(:unsent, "case") is none
+}
+
+test "a confirmed round is saved, and lowers the limit and what's to come" {
+  tab = open_tab("/payments")
+  preview_round(tab, "2027-01-15", "80000")
+  expect tab.texts(css(".schedule dd")) == ["$80,000.00", "$79,209.78", "$790.12", "$0.10"]
+  tab.double_click("Confirm round 1")
+  tab.visit("/payments")
+  tab.reload()
+  expect tab.texts(css(".totals dd")) == ["$93,420.00", "$79,209.78", "$14,210.22"]
+  expect tab.texts(css(".next-round h2")) == ["Round 2"] and tab.count(css(".overpaid")) == 0
+  rows = table_rows(tab, ".creditors")
+  expect rows.size == 11 and rows.has("Northwood Timber | $12,600.00 | $7,111.08 | $5,488.92 | —")
+  expect rows.has("Lakeside Leasing | $0.00 | $0.00 | $0.00 | —")
+}
+
+test "a round is refused with its reason" {
+  (date, amount, reason) = each(
+    ("2027-02-15", "14210.23", "That’s over the limit of $14,210.22."),
+    (
+      "2027-02-15",
+      "500",
+      "That round would pay nobody, since $500.00 would be held for open disputes.",
+    ),
+    (
+      "2027-02-15",
+      "0",
+      "That round would pay nobody. It’s too small, or nobody has anything to come.",
+    ),
+    ("2027-01-14", "900", "A round can’t be dated before the last one, on Jan 15, 2027."),
+    ("2026-09-29", "900", "A round can’t be dated before the filing on Sep 30, 2026."),
+  )
+  tab = open_paid("/payments")
+  preview_round(tab, date, amount)
+  expect complaint(tab) == reason and tab.count(css(".schedule")) == 0
+  preview_round(tab, "2027-02-15", "900")
+  expect complaint(tab) == "" and tab.count(css(".schedule")) == 1
+}
+
+test "editing the date or the amount withdraws the preview" {
+  tab = open_tab("/payments")
+  preview_round(tab, "2027-01-15", "80000")
+  expect tab.is_visible("Confirm round 1")
+  (field, text) = each(("Date of the round", "2027-01-16"), ("Amount to share", "8000"))
+  tab.type(field, text)
+  expect not tab.is_visible("Confirm round 1")
+}
+
+test "the screen names whoever is overpaid" {
+  tab = open_paid("/claims/3/change")
+  tab.type("Creditor’s name", "Dana Ruiz")
+  tab.click("Save changes")
+  tab.click("Payments")
+  expect tab.texts(css(".overpaid li")) == ["Dana Ruiz is overpaid by $2,683.74."]
+  expect table_rows(tab, ".creditors")
+    .has("Dana Ruiz | $20,558.22 | $23,241.96 | $0.00 | $2,683.74")
+}

@@ -1,0 +1,24 @@
+// The steps that the page tests take through a round.
+import json
+import test_tabs { BrowserTab, css, open_tab }
+import ../rules/fixtures { paid_sample }
+
+// Opens the sample, after a first round of $80,000.
+pub fn open_paid(address: Str) -> BrowserTab {
+  tab = open_tab(address)
+  tab.store(:unsent, "case", json.encode(paid_sample()))
+  tab
+}
+
+pub fn preview_round(tab: BrowserTab, date: Str, amount: Str) {
+  tab.type("Date of the round", date)
+  tab.type("Amount to share", amount)
+  tab.click("Preview the round")
+}
+
+// Returns each row of a table with five columns, as one text.
+pub fn table_rows(tab: BrowserTab, within: Str) -> List<Text> {
+  var rows = List<Text>()
+  for cells in tab.texts(css("{within} tbody td")).chunks(5) { rows.push(cells.join(" | ")) }
+  rows
+}

@@ -1,0 +1,29 @@
+// The words for a round of payments.
+import ../rules/ledger { Line, Payment }
+import ../rules/proposal { Refusal }
+import ./figures { date_text, dollars }
+
+pub fn line_text(line: Line) -> Text {
+  (whole, steps) = (line.rate / 10_000, line.rate % 10_000)
+  rate = if steps == 0 { "{whole}%" } else { "{whole}.{steps.zero_pad(4)}%" }
+  "{line.class.title.lower_ascii()} at {rate}"
+}
+
+expect line_text(Line { class: :ordinary, rate: 197_530 }) == "ordinary at 19.7530%"
+expect line_text(Line { class: :ordinary, rate: 350_000 }) == "ordinary at 35%"
+expect line_text(Line { class: :costs, rate: 1 }) == "costs of the case at 0.0001%"
+
+pub fn numbers_text(payment: Payment) -> Text { payment.numbers.map(it => "{it}").join(", ") }
+
+pub fn why_refused(refusal: Refusal) -> Text {
+  match refusal {
+    :before_filing(day) => "A round can’t be dated before the filing on {date_text(day)}."
+    :before_last_round(day) => "A round can’t be dated before the last one, on {date_text(day)}."
+    :over_limit(limit) => "That’s over the limit of {dollars(limit)}."
+    :pays_nobody(reserve) if reserve > 0 => {
+      "That round would pay nobody, since {dollars(reserve)} would be held for open disputes."
+    }
+    :pays_nobody(_) =>
+      "That round would pay nobody. It’s too small, or nobody has anything to come."
+  }
+}
