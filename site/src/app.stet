@@ -16,8 +16,13 @@ import ./views/statement
 import ./views/stationery
 import ./views/unreadable { Unreadable }
 
-// No screen removes a claim or replaces someone's case without a yes that still stands.
+// No screen removes a claim, undoes a round or replaces someone's case without a yes that still
+// stands.
 claim before desk.remove_claim(_) {
+  dialog.confirm returned true and desk.is_agreed returned true
+}
+
+claim before desk.undo_round(_) {
   dialog.confirm returned true and desk.is_agreed returned true
 }
 

@@ -1,7 +1,7 @@
 import json
 import test_tabs { css, open_tab }
 import ./interview/steps { answer_yes, begin_claim, give_dates, save_claim }
-import ./rules/fixtures { case_with, debt_for, lodge }
+import ./rules/fixtures { case_with, debt_for, lodge, pay }
 
 with test_tabs
 
@@ -22,11 +22,12 @@ test "every screen fits a phone, even with a long name and the largest amounts" 
     lodge(edit case, debt_for(:deposit, 999_999_999_999.99, creditor: "w".repeat(60)))
   }
 
+  _ = pay(edit case, "2027-01-15", 999_999_999_999.99)
   tab = open_tab("/")
   tab.resize(390, 800)
   tab.store(:unsent, "case", json.encode(case))
   expect tab.texts(css("tbody strong")) == ["$500,000,000,749.99", "$499,999,999,250.00"]
-  for address in screens {
+  for address in screens + ["/payments/1"] {
     tab.visit(address)
     expect (address, tab.overflows_horizontally(css("html"))) == (address, false)
   }

@@ -59,3 +59,5 @@ pub fn remove_property(id: Int) { @saved.change(it => it.remove_property(id)) }
 
 // Returns false, and records nothing, if the newest saved case isn't the one that was previewed.
 pub fn record_round(proposal: Proposal) -> Bool { @saved.change(it => proposal.record_in(edit it)) }
+
+pub fn undo_round(number: Int) { @saved.change(it => it.undo_round(number)) }

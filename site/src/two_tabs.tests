@@ -2,7 +2,7 @@
 import test_tabs { BrowserTab, css, open_tab }
 import ./interview/steps { answer_yes, begin_claim, complaint, give_dates, rungs, save_claim }
 import ./rules/fixtures { case_v1 }
-import ./views/round_steps { preview_round }
+import ./views/round_steps { open_paid, preview_round }
 
 with test_tabs
 
@@ -167,4 +167,25 @@ test "a preview is withdrawn if another tab changes the case, or records a round
 
   expect tab.count(css(".schedule")) == 0 and not tab.has_text(css("main"), "Confirm round")
   expect tab.is_visible("The case has changed, so no round was recorded. Preview it again.")
+}
+
+test "a yes to undoing a round doesn't undo the one that another tab put in its place" {
+  (tab, other) = (open_paid("/payments"), open_tab("/payments"))
+  for it in [tab, other] { it.click("Undo round 1") }
+  other.click("Undo the round")
+  preview_round(other, "2027-01-15", "30000")
+  other.click("Confirm round 1")
+  tab.click("Undo the round")
+  expect tab.texts(css(".totals dd"))[1] == "$29,999.97"
+}
+
+test "an interview that was open before a round doesn't lose it" {
+  tab = open_form(:salary)
+  tab.type("Amount claimed", "21000")
+  other = open_tab("/payments")
+  preview_round(other, "2027-01-15", "80000")
+  other.click("Confirm round 1")
+  tab.click("Save changes")
+  expect tab.texts(css(".forecast dd"))[0] == "$21,000.00"
+  expect tab.texts(css(".standing dd"))[1] == "$16,441.96"
 }

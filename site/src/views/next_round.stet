@@ -1,4 +1,5 @@
 // Asks for a round's date and amount, previews it, and records it.
+import router
 import time { Date }
 import widgets/toasts
 import ../desk
@@ -47,7 +48,8 @@ pub view NextRound() {
 
   fn confirm(shown: Proposal) {
     if not desk.record_round(shown) { return withdraw() }
-    (@preview, @date, @amount) = (none, none, none)
+    @preview = none
+    router.push("/payments/{shown.case.rounds.size + 1}")
   }
 
   <section class="card stack next-round">

@@ -9,6 +9,7 @@ import ../rules/proposal { round_limit }
 import ../rules/standing { Standing, standings }
 import ../words/figures { dollars }
 import ./next_round { NextRound }
+import ./round_screen { PastRounds }
 
 view PaymentsScreen() at "/payments" in Layout {
   live limit = round_limit(desk.case)
@@ -41,6 +42,7 @@ view PaymentsScreen() at "/payments" in Layout {
       <div><dt>"Limit for the next round"</dt><dd>{dollars(@limit)}</dd></div>
     </dl>
     <NextRound/>
+    <PastRounds/>
     <Creditors rows={@rows}/>
   </main>
 }

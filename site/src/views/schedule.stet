@@ -1,6 +1,6 @@
 // A round's schedule: its line, its totals, and each creditor's payment and reserve.
 import fields
-import extra/data_table { column }
+import extra/data_table { Query, column }
 import ../rules/ledger { Payment, Round }
 import ../rules/money { Usd }
 import ../words/figures { dollars }
@@ -14,7 +14,9 @@ fn row_for(payment: Payment) -> Row {
   Row { creditor: name, claims: numbers_text(payment), payment: amount, total, reserve }
 }
 
-pub view Schedule(round: Round) {
+// One that's to be printed is whole, since only the rows that are drawn reach the paper.
+pub view Schedule(round: Round, is_whole: Bool = false) {
+  var query = Query {}
   live rows = round.payments.map(it => row_for(it))
   live columns = [
     column("creditor", "Creditor", cell_class: "wrap"),
@@ -23,7 +25,14 @@ pub view Schedule(round: Round) {
     column("total", "Total paid so far"),
     column("reserve", "Reserve"),
   ]
-  live table = data_table.table(@rows, row => row.creditor, @columns, default_sort: "creditor")
+  live table = data_table.table(
+    @rows,
+    row => row.creditor,
+    @columns,
+    if is_whole { Query { ..@query, page_size: @rows.size } } else { @query },
+    default_sort: "creditor",
+    on.query: @query = value,
+  )
 
   <div class="stack schedule">
     <p>"This round reaches " <strong class="reach">{line_text(round.line)}</strong> "."</p>

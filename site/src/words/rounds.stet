@@ -1,5 +1,6 @@
 // The words for a round of payments.
-import ../rules/ledger { Line, Payment }
+import csv
+import ../rules/ledger { Line, Payment, Round }
 import ../rules/proposal { Refusal }
 import ./figures { date_text, dollars }
 
@@ -14,6 +15,17 @@ expect line_text(Line { class: :ordinary, rate: 350_000 }) == "ordinary at 35%"
 expect line_text(Line { class: :costs, rate: 1 }) == "costs of the case at 0.0001%"
 
 pub fn numbers_text(payment: Payment) -> Text { payment.numbers.map(it => "{it}").join(", ") }
+
+pub fn schedule_csv(round: Round) -> Text {
+  var sheet = csv.Writer.for_people(',', [:words])
+  sheet.write_row(["Creditor", "Claims", "Payment", "Total paid so far", "Reserve"])
+  for it in round.payments {
+    sheet.write_row([it.name, numbers_text(it), "{it.amount}", "{it.total}", "{it.reserve}"])
+  }
+
+  // Excel needs this mark to read the names as UTF-8.
+  "\u{feff}{sheet.take_text()}"
+}
 
 pub fn why_refused(refusal: Refusal) -> Text {
   match refusal {

@@ -1,0 +1,1 @@
+@media print { .tools { display: none; } }
