@@ -2,6 +2,7 @@ import json
 import test_tabs { css, open_tab }
 import ./interview/steps { answer_yes, begin_claim, give_dates, save_claim }
 import ./rules/fixtures { case_with, debt_for, lodge, pay }
+import ./views/round_steps { preview_round }
 
 with test_tabs
 
@@ -63,6 +64,22 @@ test "a case of a thousand claims can be opened and changed" {
   tab.type("Amount claimed", "4000")
   tab.click("Save changes")
   expect tab.texts(css(".forecast dd")) == ["$4,000.00", "$4,000.00"]
+}
+
+test "a case of a thousand claims can be paid in rounds" {
+  set_time_limit(2m)
+  var case = case_with(8_000_000)
+  for i in 0..1000 {
+    lodge(edit case, debt_for(:wages, 10_000, creditor: "worker {i % 500}"))
+  }
+
+  _ = pay(edit case, "2027-01-15", 3_000_000)
+  tab = open_tab("/payments")
+  tab.store(:unsent, "case", json.encode(case))
+  preview_round(tab, "2027-02-15", "4750000")
+  expect tab.texts(css(".reach")) == ["ordinary at 10%"]
+  tab.click("Confirm round 2")
+  expect tab.texts(css(".schedule tbody strong")) == List.filled(500, Text("$9,500.00"))
 }
 
 test "neither a trial fund nor an interview's preview saves anything" {

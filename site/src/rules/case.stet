@@ -8,7 +8,8 @@ import ./scheme { Scheme }
 
 part case_upgrade
 
-// `free_money` is what's in hand for creditors, apart from any pledged property.
+// `free_money` is what there is for creditors, apart from pledged property. It includes what's
+// paid.
 pub data Details {
   company: Text = "",
   accountant: Text = "",

@@ -77,3 +77,7 @@ test "a property can't be renamed to another's name, or to none" {
   tab.click("Save")
   expect complaint(tab) == message and tab.stored(:unsent, "case") is none
 }
+
+test "the money available is said to include what's been paid out" {
+  expect open_tab("/case").has_text(css("form"), "Money available includes what’s been paid out")
+}

@@ -89,8 +89,12 @@ pub view DetailsForm(start: Entries, button: Str, on.save: Details) {
     <MoneyField
       required
       label="Money available, apart from pledged property"
+      aria-describedby="money-hint"
       amount={edit @entries.free_money}
     />
+    <p class="muted" id="money-hint">
+      "Money available includes what’s been paid out in rounds, so don’t lower it after one."
+    </p>
     <h2>"Priority limits"</h2>
     <div class="pair">
       <DaysField label="Window for wages" days={edit @entries.wage_days}/>

@@ -37,7 +37,39 @@ view SchemeScreen() at "/scheme" in Layout {
         </p>
       </section>
     </div>
+    <Rounds/>
   </main>
+}
+
+view Rounds() {
+  <section class="card stack rounds">
+    <h2>"The general fund is paid in rounds"</h2>
+    <p>
+      "A round has a date and an amount, which includes anything that earlier rounds held back. Its "
+      "limit is the general fund as it would be with every open dispute withdrawn, less all that’s "
+      "been paid. A dispute is open until it’s marked final. Secured parts are paid from sales, "
+      "outside any round."
+    </p>
+    <ol>
+      <li>"A round reaches a line: a class, and a rate in steps of 0.0001%."</li>
+      <li>
+        "A creditor’s due is all their parts in higher classes, plus that rate of their parts in the "
+        "line’s class, each rounded down to the cent."
+      </li>
+      <li>
+        "They’re paid their due, less everything that they’ve had before, on any claim. Nothing is "
+        "taken back from someone who has had more."
+      </li>
+      <li>
+        "Whatever more they’d be paid if every open dispute were withdrawn is held for them, as the "
+        "reserve. Each round works it out afresh."
+      </li>
+      <li>
+        "The line is the furthest one whose payments and reserve, before rounding, fit in the "
+        "amount. What’s left is the remainder, and stays in hand."
+      </li>
+    </ol>
+  </section>
 }
 
 view Rules(places: [Place]) {

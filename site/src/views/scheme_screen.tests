@@ -22,3 +22,9 @@ test "the scheme gives the order of the pledges and of an offset" with test_tabs
     "lowest class first: deferred, ordinary, taxes, customer deposits, wages, costs of the case.",
   )
 }
+
+test "the scheme explains rounds" with test_tabs {
+  tab = open_tab("/scheme")
+  expect tab.has_text(css(".rounds"), "as it would be with every open dispute withdrawn")
+  expect tab.count(css(".rounds li")) == 5
+}

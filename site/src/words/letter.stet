@@ -2,6 +2,7 @@
 import time { Date }
 import ../rules/case { Case, Creditor }
 import ../rules/estimate { Estimate, Outcome }
+import ../rules/ledger { paid_to }
 import ../rules/names { creditor_key }
 import ../rules/scheme { Class }
 import ../rules/standing { standing_of, standings }
@@ -19,13 +20,18 @@ pub fn draft_letter(
   details = case.details
   outcomes = estimate.outcomes_for(creditor_key(creditor.name))
   claims = if outcomes.size == 1 { "claim" } else { "claims" }
+  var overview = summary(outcomes)
+  if paid_to(case.rounds, creditor_key(creditor.name)) > 0 {
+    overview.add(" That is a total, and what you have had already counts toward it.")
+  }
+
   var blocks: List<Block> = [
     :paragraph(date_text(today)),
     :paragraph("{creditor.name}\n{creditor.address}".trim()),
     :paragraph("Dear {creditor.name},"),
     :paragraph(
       "{details.company} filed for insolvency on {date_text(details.scheme.filed_on)}. "
-        + "I have now reviewed your {claims}. {summary(outcomes)}"
+        + "I have now reviewed your {claims}. {overview}"
     ),
   ]
 

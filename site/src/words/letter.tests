@@ -29,6 +29,8 @@ fn letter_for(number: Int, case: Case) -> Text {
 test "a letter gives each payment, the latest reserve, the dispute and what's still to come" {
   var case = paid_sample()
   first = letter_for(7, case)
+  expect first.contains("you will be paid $30,600.00. That is a total, and what you have had")
+  expect not letter_for(5, case).contains("That is a total")
   expect first.contains("Its dispute is open.") and not first.contains("getting money back")
   expect first.contains(
     "at $12,600.00 in all. You have been paid $7,111.08 from it, so $5,488.92 is still to come.\n\n"
