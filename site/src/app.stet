@@ -7,6 +7,8 @@ import ./desk
 import ./interview/answers { follow_up }
 import ./interview/interview
 import ./interview/problems { first_unanswered }
+import ./rules/case { Case }
+import ./rules/proposal { Proposal }
 import ./views/case_files
 import ./views/case_screen
 import ./views/overview
@@ -34,7 +36,11 @@ claim before desk.discard_unreadable() {
   dialog.confirm returned true and desk.is_agreed returned true
 }
 
-// Nor does one save answers that haven't passed the checks, or that leave a follow-up unasked.
+// Nothing else adds a round or takes one away.
+claim never uses Case.add_round except [Proposal.record_in]
+claim never uses Case.undo_round except [desk.undo_round]
+
+// No screen saves answers that haven't passed the checks, or that leave a follow-up unasked.
 claim before desk.save_claim(saved) { first_unanswered(answers: saved) returned none }
 claim before desk.save_claim(saved) { follow_up(answers: saved) returned none }
 

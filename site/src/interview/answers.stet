@@ -3,6 +3,7 @@ import time { Date }
 import unicode
 import ../rules/case { Case, Creditor, Property }
 import ../rules/debt { Debt }
+import ../rules/ledger { keeps_record }
 import ../rules/money { Amount }
 import ../rules/names { creditor_key }
 import ../rules/period { Period }
@@ -189,6 +190,7 @@ fn Answers.released_property(self, case: Case) -> Int? {
 // gap gets a harmless stand-in, for the sake of the preview, so check for problems before saving.
 pub fn Answers.record_in(self, edit case: Case) -> Int? {
   claim case.details == (old case).details
+  claim keeps_record((old case).rounds, case.rounds)
 
   // A property only goes if it loses its last pledge here, and the accountant chose to remove it.
   claim every id, property in (old case).properties {

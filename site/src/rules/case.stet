@@ -3,9 +3,12 @@ import json { Json }
 import ./debt { Debt }
 import ./money { Amount }
 import ./names { creditor_key, property_key }
-import ./ledger { Round, handed_over, paid_to }
+import ./ledger {
+  Round, cents_paid, changes_payees, handed_over, hands_over, keeps_record, paid_to,
+}
 import ./scheme { Scheme }
 
+part case_lemmas
 part case_upgrade
 
 // `free_money` is what there is for creditors, apart from pledged property. It includes what's
@@ -52,6 +55,7 @@ pub type Case {
   claim every id, _ in @properties { id < @next_property }
   claim every key, creditor in @creditors { key == creditor_key(creditor.name) }
   claim are_accounted_for(@rounds, @debts)
+  claim every method except [add_round, undo_round] { keeps_record(old @rounds, @rounds) }
 
 // An older page refuses a version that it doesn't know, where it would drop a field.
 pub Case is Json {
@@ -102,9 +106,23 @@ pub fn Case.is_pledged(self, id: Int) -> Bool { @debts.any((_, debt) => debt.pro
 
 // Returns the case to rank for a round's limit and reserve. It has no rounds of its own.
 pub fn Case.with_disputes_withdrawn(self) -> Case {
+  claim keeps_estate(self, result) and identical(result.creditors, @creditors)
+  claim result.debts.keys() == @debts.keys()
+  claim every number, debt in @debts {
+    result.debts.get(number)
+      == if debt.is_dispute_final { debt } else { Debt { ..debt, disputed: 0 } }
+  }
+
   var debts = copy @debts
-  for _, edit debt in debts {
-    if not debt.is_dispute_final { debt.disputed = 0 }
+  numbers = @debts.keys()
+  for at, number in numbers {
+    invariant debts.keys() == numbers
+    invariant every other, debt in @debts {
+      is_withdrawn = not debt.is_dispute_final and numbers[..at].has(other)
+      debts.get(other) == if is_withdrawn { Debt { ..debt, disputed: 0 } } else { debt }
+    }
+
+    if not debts[number].is_dispute_final { debts[number].disputed = 0 }
   }
 
   Case { ..self, debts, rounds: [] }
@@ -121,7 +139,7 @@ pub fn Case.is_last_of_paid(self, number: Int) -> Bool {
 }
 
 pub fn Case.add_round(edit self, round: Round) {
-  require are_accounted_for([round], @debts)
+  proved require every it in round.payments { it.payee is some(key) and has_claim(@debts, key) }
   claim identical(self, Case { ..old self, rounds: old @rounds + [round] })
 
   @rounds.push(round)
@@ -129,6 +147,10 @@ pub fn Case.add_round(edit self, round: Round) {
 
 // Does nothing unless this is the number of the latest round.
 pub fn Case.undo_round(edit self, number: Int) {
+  claim identical(self, Case { ..old self, rounds: @rounds })
+  claim @rounds
+    == if 0 < number == old @rounds.size { (old @rounds)[..number - 1] } else { old @rounds }
+
   if number == @rounds.size { _ = @rounds.pop() }
 }
 
@@ -142,6 +164,13 @@ pub fn Case.record(edit self, number: Int?, creditor: Creditor, debt: Debt) -> I
   claim keeps_creditors(old self, self, apart_from: debt.creditor)
   claim keeps_estate(old self, self)
 
+  // Payments only go to another creditor with the last claim, and then they all do.
+  claim if (old @debts).get(result) is some(was) and not @creditors.has(was.creditor) {
+    hands_over(old @rounds, @rounds, from: was.creditor, to: debt.creditor)
+  } else {
+    identical(@rounds, old @rounds)
+  }
+
   // A changed claim keeps its number, and a new one gets a number that's never been used.
   claim if number is some(known) and (old @debts).has(known) {
     result == known and @next_number == old @next_number
@@ -151,34 +180,45 @@ pub fn Case.record(edit self, number: Int?, creditor: Creditor, debt: Debt) -> I
 
   given = if number is some(known) and @debts.has(known) { known } else { @next_number }
   if given == @next_number { @next_number += 1 }
-  if @sole_claimant(given) is some(left) and left != debt.creditor {
-    @rounds = handed_over(@rounds, from: left, to: debt.creditor)
-  }
-
+  sole = @sole_claimant(given)
   @creditors[debt.creditor] = creditor
   @debts[given] = debt
+  if sole is some(left) and left != debt.creditor {
+    @rounds = handed_over(@rounds, from: left, to: debt.creditor)
+    proof stays_accounted_for(old @rounds, @rounds, left, debt.creditor, old @debts, @debts)
+  } else {
+    proof still_accounted_for(@rounds, old @debts, @debts)
+  }
+
   @forget_idle_creditors()
   given
 }
 
 // Does nothing if it's a paid creditor's last claim.
 pub fn Case.remove_debt(edit self, number: Int) {
-  claim if old @is_last_of_paid(number) {
-    identical(self, old self)
-  } else {
-    not @debts.has(number)
-  }
+  spec is_refused = (old @debts).get(number) is some(debt)
+    and cents_paid(old @rounds, debt.creditor) > 0
+    and every other, it in old @debts { other == number or it.creditor != debt.creditor }
 
+  claim if is_refused { identical(self, old self) } else { not @debts.has(number) }
   claim every other: Int {
     other == number or @debts.get(other) == (old @debts).get(other)
   }
 
-  claim old @is_last_of_paid(number) or keeps_creditors(old self, self, apart_from: none)
+  claim is_refused or keeps_creditors(old self, self, apart_from: none)
   claim keeps_estate(old self, self) and @next_number == old @next_number
+  claim every key: Text { cents_paid(@rounds, key) == cents_paid(old @rounds, key) }
 
   if @is_last_of_paid(number) { return }
-  if @sole_claimant(number) is some(left) { @rounds = handed_over(@rounds, from: left, to: none) }
+  sole = @sole_claimant(number)
   @debts.retain((other, _) => other != number)
+  if sole is some(left) {
+    @rounds = handed_over(@rounds, from: left, to: none)
+    proof stays_accounted_for(old @rounds, @rounds, left, none, old @debts, @debts)
+  } else {
+    proof still_accounted_for(@rounds, old @debts, @debts)
+  }
+
   @forget_idle_creditors()
 }
 
@@ -198,11 +238,20 @@ pub fn Case.rename_creditor(edit self, key: Str, renamed: Creditor) {
 
   claim keeps_creditors(old self, self, apart_from: creditor_key(renamed.name))
   claim keeps_estate(old self, self) and @next_number == old @next_number
+  claim hands_over(old @rounds, @rounds, from: key, to: creditor_key(renamed.name))
 
   new_key = creditor_key(renamed.name)
   @creditors[new_key] = renamed
   reassign(edit @debts, from: key, to: new_key)
   if new_key != key { @rounds = handed_over(@rounds, from: key, to: new_key) }
+  proof stays_accounted_for(
+    old @rounds,
+    @rounds,
+    key,
+    creditor_key(renamed.name),
+    old @debts,
+    @debts,
+  )
   @forget_idle_creditors()
 }
 

@@ -39,22 +39,45 @@ pub fn Round.remainder(self) -> Usd {
 }
 
 pub fn Round.paid_to(self, creditor: Str) -> Usd {
+  claim result.units == cents_in(@payments, creditor)
+
   @payments.sum(it => if it.payee == some(creditor) { it.amount } else { 0 })
 }
 
 pub fn Round.held_for(self, creditor: Str) -> Usd {
+  claim result.units == cents_held(@payments, creditor)
+
   @payments.sum(it => if it.payee == some(creditor) { it.reserve } else { 0 })
 }
 
-pub fn total_paid(rounds: [Round]) -> Usd { rounds.sum(it => it.paid()) }
+pub fn total_paid(rounds: [Round]) -> Usd {
+  claim result.units == cents_in_all(rounds)
 
-pub fn paid_to(rounds: [Round], creditor: Str) -> Usd { rounds.sum(it => it.paid_to(creditor)) }
+  rounds.sum(it => it.paid())
+}
+
+pub fn paid_to(rounds: [Round], creditor: Str) -> Usd {
+  claim result.units == cents_paid(rounds, creditor)
+
+  rounds.sum(it => it.paid_to(creditor))
+}
 
 // Returns `paid_to` for everyone at once. Anyone who's missing has had nothing.
 pub fn paid_to_each(rounds: [Round]) -> Map<Text, Usd> {
+  claim every key: Text { (result.get(key) else 0).units == cents_paid(rounds, key) }
+
   var totals = Map<Text, Usd>()
-  for round in rounds {
-    for it in round.payments {
+  for at, round in rounds {
+    invariant every key: Text {
+      (totals.get(key) else 0).units == cents_paid(rounds[..at], key)
+    }
+
+    for row, it in round.payments {
+      invariant every key: Text {
+        (totals.get(key) else 0).units
+          == cents_paid(rounds[..at], key) + cents_in(round.payments[..row], key)
+      }
+
       if it.payee is some(creditor) { totals.get_or_insert(creditor, 0) += it.amount }
     }
   }
@@ -64,12 +87,79 @@ pub fn paid_to_each(rounds: [Round]) -> Map<Text, Usd> {
 
 // Returns the same rounds, with whatever belonged to one creditor belonging to another.
 pub fn handed_over(rounds: [Round], from: Text, to: Text?) -> List<Round> {
-  rounds.map(round => Round {
-    ..round,
-    payments: round.payments.map(it => if it.payee == from {
-      Payment { ..it, payee: to }
-    } else {
-      it
-    }),
-  })
+  claim keeps_record(rounds, result) and hands_over(rounds, result, from, to)
+  claim changes_payees(rounds, result, from, to)
+
+  var changed = List<Round>()
+  for at, round in rounds {
+    invariant keeps_record(rounds[..at], changed) and hands_over(rounds[..at], changed, from, to)
+
+    changed.push(round.handed_over(from, to))
+  }
+
+  changed
+}
+
+fn Round.handed_over(self, from: Text, to: Text?) -> Round {
+  claim is_same_record(self, result)
+  claim result.payments.sum(it => it.amount.units) == @payments.sum(it => it.amount.units)
+  claim every key: Text {
+    cents_in(result.payments, key)
+      == (if key == from { 0 } else { cents_in(@payments, key) })
+        + if some(key) == to { cents_in(@payments, from) } else { 0 }
+  }
+
+  Round {
+    ..self,
+    payments: @payments.map(it => if it.payee == from { Payment { ..it, payee: to } } else { it }),
+  }
+}
+
+pub spec fn cents_in(payments: [Payment], creditor: Text) -> Int {
+  payments.sum(it => if it.payee == some(creditor) { it.amount.units } else { 0 })
+}
+
+pub spec fn cents_held(payments: [Payment], creditor: Text) -> Int {
+  payments.sum(it => if it.payee == some(creditor) { it.reserve.units } else { 0 })
+}
+
+pub spec fn cents_paid(rounds: [Round], creditor: Text) -> Int {
+  rounds.sum(it => cents_in(it.payments, creditor))
+}
+
+pub spec fn cents_in_all(rounds: [Round]) -> Int {
+  rounds.sum(round => round.payments.sum(it => it.amount.units))
+}
+
+// The rounds are as they were recorded, apart from whom their payments now belong to.
+pub spec fn keeps_record(before: [Round], after: [Round]) -> Bool {
+  after.size == before.size
+    and cents_in_all(after) == cents_in_all(before)
+    and every i in 0..before.size { is_same_record(before[i], after[i]) }
+}
+
+spec fn is_same_record(before: Round, after: Round) -> Bool {
+  (after.date, after.amount, after.line) == (before.date, before.amount, before.line)
+    and after.payments.size == before.payments.size
+    and every i in 0..before.payments.size {
+      after.payments[i] == Payment { ..before.payments[i], payee: after.payments[i].payee }
+    }
+}
+
+// Each payment or reserve that belonged to `from` belongs to `to`, and no other has moved.
+pub spec fn changes_payees(before: [Round], after: [Round], from: Text, to: Text?) -> Bool {
+  after.size == before.size and every i in 0..before.size {
+    after[i].payments.size == before[i].payments.size and every j in 0..before[i].payments.size {
+      was = before[i].payments[j]
+      after[i].payments[j] == if was.payee == from { Payment { ..was, payee: to } } else { was }
+    }
+  }
+}
+
+// All that `from` had been paid now counts as paid to `to`, and nobody else's total has changed.
+pub spec fn hands_over(before: [Round], after: [Round], from: Text, to: Text?) -> Bool {
+  every key: Text {
+    kept = if key == from { 0 } else { cents_paid(before, key) }
+    cents_paid(after, key) == kept + if some(key) == to { cents_paid(before, from) } else { 0 }
+  }
 }

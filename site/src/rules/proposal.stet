@@ -1,13 +1,29 @@
 // Works out the next round of payments, or says why there can't be one.
 import time { Date }
-import ./case { Case }
-import ./dues { Stake, furthest_line, stakes_in }
-import ./estimate { estimate_case }
+import ./case { Case, has_claim }
+import ./dues {
+  Stake, cents_above, cents_due, cents_to_hold, cents_to_pay, claims_of, furthest_line,
+  is_affordable, is_beyond, is_stake_in, stakes_in, unrounded_cost, unrounded_due,
+}
+import ./estimate { Estimate, Outcome, estimate_case }
 import ./money { Amount, Usd }
-import ./ledger { Line, Payment, Round, total_paid }
+import ./ranking { Ranked, rank }
+import ./scheme { Class }
+import ./standing { cents_from_fund, estimate_for }
+import ./withdrawal { general_fund, withdrawal_adds_nothing }
+import ./ledger { Line, Payment, Round, cents_held, cents_in, cents_in_all, cents_paid, total_paid }
+
+part proposal_lemmas
 
 // The most that the next round can share.
 pub fn round_limit(case: Case) -> Usd {
+  claim result.units
+    == max(0, general_fund(case.with_disputes_withdrawn()) - cents_in_all(case.rounds))
+  claim if result > 0 and estimate_case(case) returns estimate {
+    result.units + cents_in_all(case.rounds) <= estimate.fund.units
+  }
+
+  proof withdrawal_adds_nothing(case)
   max(0, estimate_case(case.with_disputes_withdrawn()).fund - total_paid(case.rounds))
 }
 
@@ -19,8 +35,27 @@ pub type Refusal =
 
 // A round that hasn't been recorded, with the case that it was worked out for.
 pub type Proposal { pub readonly case: Case, pub readonly round: Round }
+  claim every it in @round.payments { it.payee is some(key) and has_claim(@case.debts, key) }
 
 pub fn propose(case: Case, date: Date, amount: Amount) -> Proposal fails Refusal {
+  spec is_in_time = date >= case.details.scheme.filed_on
+    and if case.rounds.last() is some(last) { date >= last.date }
+  spec line = furthest_line(stakes_in(case), amount)
+  spec pays_someone = any stake in stakes_in(case) { cents_to_pay(stake, line) > 0 }
+
+  claim succeeds == (is_in_time and amount <= round_limit(case) and pays_someone)
+  claim if succeeds {
+    identical(result.case, case)
+      and (result.round.date, result.round.amount, result.round.line) == (date, amount, line)
+      and follows_line(result.round.payments, stakes_in(case), line)
+  }
+
+  claim if succeeds and estimate_case(case) returns estimate {
+    keeps_to_estimates(result.round.payments, case, estimate)
+  }
+
+  claim if succeeds { pays_in_turn(result.round.payments, stakes_in(case)) }
+
   filed_on = case.details.scheme.filed_on
   if date < filed_on { fail Refusal.before_filing(filed_on) }
   if case.rounds.last() is some(last) and date < last.date {
@@ -35,14 +70,96 @@ pub fn propose(case: Case, date: Date, amount: Amount) -> Proposal fails Refusal
   Proposal { case, round }
 }
 
+// Each creditor has just the payment and the reserve that the line gives them.
+pub spec fn follows_line(payments: [Payment], stakes: [Stake], line: Line) -> Bool {
+  every stake in stakes {
+    cents_in(payments, stake.creditor) == cents_to_pay(stake, line)
+      and cents_held(payments, stake.creditor) == cents_to_hold(stake, line)
+  }
+}
+
+// No payment takes a creditor beyond their estimate from the general fund.
+pub spec fn keeps_to_estimates(payments: [Payment], case: Case, estimate: Estimate) -> Bool {
+  every key, _ in case.creditors {
+    payment = cents_in(payments, key)
+    payment == 0 or cents_paid(case.rounds, key) + payment <= estimate_for(key, estimate)
+  }
+}
+
+// Nothing is paid in a class until every higher class is paid, and reserved for, in full. A payment
+// reaches a class if it takes its creditor past all that they have in higher ones.
+pub spec fn pays_in_turn(payments: [Payment], stakes: [Stake]) -> Bool {
+  every class: Class {
+    every one in stakes {
+      payment = cents_in(payments, one.creditor)
+      if payment > 0 and one.had.units + payment > all_above(one.claims, class) {
+        every other in stakes { is_covered_above(class, other, payments) }
+      }
+    }
+  }
+}
+
+spec fn is_covered_above(class: Class, stake: Stake, payments: [Payment]) -> Bool {
+  paid = stake.had.units + cents_in(payments, stake.creditor)
+  paid >= all_above(stake.claims, class)
+    and paid + cents_held(payments, stake.creditor) >= all_above(stake.if_withdrawn, class)
+}
+
+spec fn all_above(claims: [Ranked], class: Class) -> Int {
+  claims.sum(it => cents_above(it, class))
+}
+
 fn share_out(case: Case, date: Date, amount: Amount) -> Round {
+  claim result.date == date and result.amount == amount
+  claim result.line == furthest_line(stakes_in(case), amount)
+  claim follows_line(result.payments, stakes_in(case), result.line)
+  claim pays_in_turn(result.payments, stakes_in(case))
+  spec needed = amount.units + cents_in_all(case.rounds)
+  claim if estimate_case(case) returns estimate and needed <= estimate.fund.units {
+    keeps_to_estimates(result.payments, case, estimate)
+  }
+
+  claim every it in result.payments { it.payee is some(key) and has_claim(case.debts, key) }
+  claim (result.payments.sum(it => it.amount.units) > 0)
+    == any stake in stakes_in(case) { cents_to_pay(stake, result.line) > 0 }
+
   stakes = stakes_in(case)
   line = furthest_line(stakes, amount)
-  payments = stakes.map(it => payment_for(it, line, case)).filter(it => it.amount + it.reserve > 0)
+  var payments = List<Payment>()
+  for at, stake in stakes {
+    invariant follows_line(payments, stakes[..at], line)
+    invariant every it in payments { it.payee is some(key) and has_claim(case.debts, key) }
+    invariant every it in stakes[at..] {
+      cents_in(payments, it.creditor) == 0 and cents_held(payments, it.creditor) == 0
+    }
+
+    invariant payments.sum(it => it.amount.units) == stakes[..at].sum(it => cents_to_pay(it, line))
+    invariant payments.sum(it => it.reserve.units)
+      == stakes[..at].sum(it => cents_to_hold(it, line))
+
+    prove every i in 0..stakes.size { i == at or stakes[i].creditor != stake.creditor }
+    proof payee_has_claim(stake, case, line)
+    payment = payment_for(stake, line, case)
+    if payment.amount + payment.reserve > 0 { payments.push(payment) }
+  }
+
+  proof rounding_costs_no_more(stakes, line)
+  prove payments.sum(it => it.amount.units + it.reserve.units) <= amount.units
+  proof line_keeps_turns(payments, stakes, line)
+  prove if estimate_case(case) returns estimate and needed <= estimate.fund.units {
+    keeps_to_estimates(payments, case, estimate)
+  } by {
+    stays_within_estimates(payments, case, estimate_case(case), stakes, line, amount)
+  }
+
   Round { date, amount, line, payments }
 }
 
 fn payment_for(stake: Stake, line: Line, case: Case) -> Payment {
+  claim result.payee == stake.creditor and result.total == stake.had + result.amount
+  claim result.amount.units == cents_to_pay(stake, line)
+    and result.reserve.units == cents_to_hold(stake, line)
+
   amount = stake.payment(line)
   Payment {
     payee: stake.creditor,
@@ -56,6 +173,9 @@ fn payment_for(stake: Stake, line: Line, case: Case) -> Payment {
 
 // Returns false, and records nothing, if the case has changed since this was worked out.
 pub fn Proposal.record_in(self, edit case: Case) -> Bool {
+  claim result == (old case == @case)
+  claim if result { case.rounds == (old case).rounds + [@round] } else { identical(case, old case) }
+
   if case != @case { return false }
   case.add_round(@round)
   true
