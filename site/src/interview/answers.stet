@@ -257,6 +257,10 @@ pub fn Answers.record_in(self, edit case: Case) -> Int? {
     if is_own { case.rename_creditor(key, creditor) } else { creditor.name = known.name }
   }
 
+  prove every id, _ in (old case).properties {
+    (debt.property == id) == (@is_pledged and @property == id)
+  }
+
   recorded = case.record(@number, creditor, debt)
   proof only_released_is_unpledged(self, old case, case, recorded)
   if @leftover == :removed and released is some(id) { case.remove_property(id) }

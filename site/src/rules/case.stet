@@ -1,11 +1,11 @@
 // A failed company's case: its creditors, its pledged property, the claims and what's been paid.
 import json { Json }
 import ./debt { Debt }
-import ./money { Amount }
-import ./names { creditor_key, property_key }
 import ./ledger {
   Round, cents_paid, changes_payees, handed_over, hands_over, keeps_record, paid_to,
 }
+import ./money { Amount }
+import ./names { creditor_key, property_key }
 import ./scheme { Scheme }
 
 part case_lemmas

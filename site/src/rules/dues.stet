@@ -1,8 +1,8 @@
 // What each creditor is due at a line, and how far an amount reaches.
 import ./case { Case }
+import ./ledger { Line, cents_paid, full_rate, paid_to_each }
 import ./money { Amount, Usd, fraction_of }
 import ./ranking { Ranked, rank }
-import ./ledger { Line, cents_paid, full_rate, paid_to_each }
 import ./scheme { Class }
 
 part dues_spec
@@ -94,7 +94,6 @@ pub fn furthest_line(stakes: [Stake], amount: Amount) -> Line {
 
   var reached = 0, too_far = full_rate + 1
   while too_far - reached > 1 {
-    invariant 0 <= reached < too_far <= full_rate + 1
     invariant is_affordable(stakes, Line { class, rate: reached }, amount)
     invariant too_far > full_rate
       or not is_affordable(stakes, Line { class, rate: too_far }, amount)

@@ -3,11 +3,11 @@ import time { Date }
 import ../sample { sample_case }
 import ./case { Case, Creditor, Details }
 import ./debt { Debt }
+import ./ledger { Round }
 import ./money { Amount }
 import ./names { creditor_key }
 import ./period { Period }
 import ./proposal { propose }
-import ./ledger { Round }
 import ./scheme { Kind, Scheme }
 
 // The first version of the page saved this. It has "J.P. Hart" and "JP Hart" as two creditors.

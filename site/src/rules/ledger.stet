@@ -68,10 +68,6 @@ pub fn paid_to_each(rounds: [Round]) -> Map<Text, Usd> {
 
   var totals = Map<Text, Usd>()
   for at, round in rounds {
-    invariant every key: Text {
-      (totals.get(key) else 0).units == cents_paid(rounds[..at], key)
-    }
-
     for row, it in round.payments {
       invariant every key: Text {
         (totals.get(key) else 0).units

@@ -2,10 +2,10 @@
 import time { Date }
 import ./case { Case, Creditor, Details, Property }
 import ./debt { Debt }
+import ./ledger { Line }
 import ./money { Usd }
 import ./period { Period }
 import ./place { Place }
-import ./ledger { Line }
 import ./scheme { Class, Kind, Scheme }
 
 pub type Few = Int where 0 <= it <= 2

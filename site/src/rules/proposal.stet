@@ -3,15 +3,15 @@ import time { Date }
 import ./case { Case, has_claim }
 import ./dues {
   Stake, cents_above, cents_due, cents_to_hold, cents_to_pay, claims_of, furthest_line,
-  is_affordable, is_beyond, is_stake_in, stakes_in, unrounded_cost, unrounded_due,
+  is_affordable, is_stake_in, stakes_in, unrounded_cost, unrounded_due,
 }
 import ./estimate { Estimate, Outcome, estimate_case }
+import ./ledger { Line, Payment, Round, cents_held, cents_in, cents_in_all, cents_paid, total_paid }
 import ./money { Amount, Usd }
 import ./ranking { Ranked, rank }
 import ./scheme { Class }
 import ./standing { cents_from_fund, estimate_for }
 import ./withdrawal { general_fund, withdrawal_adds_nothing }
-import ./ledger { Line, Payment, Round, cents_held, cents_in, cents_in_all, cents_paid, total_paid }
 
 part proposal_lemmas
 
@@ -67,6 +67,13 @@ pub fn propose(case: Case, date: Date, amount: Amount) -> Proposal fails Refusal
 
   round = share_out(case, date, amount)
   if round.paid() == 0 { fail Refusal.pays_nobody(round.reserve()) }
+
+  // Someone is paid, so the limit isn't zero, and the round is within the estimated fund.
+  prove 0 < round.payments.sum(it => it.amount.units) <= amount.units
+  prove if estimate_case(case) returns estimate {
+    amount.units + cents_in_all(case.rounds) <= estimate.fund.units
+  }
+
   Proposal { case, round }
 }
 

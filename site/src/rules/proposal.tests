@@ -4,8 +4,8 @@ import ../sample { sample_case }
 import ./case { Details }
 import ./debt { Debt }
 import ./fixtures { case_with, date, day, debt_for, lodge, paid_sample, pay, span }
-import ./model { Cents, Entry, SmallCase, SmallRound }
 import ./ledger { full_rate, paid_to }
+import ./model { Cents, Entry, SmallCase, SmallRound }
 import ./scheme { Class, Kind }
 
 fn second_round(case: Case, amount: Amount) -> Round {

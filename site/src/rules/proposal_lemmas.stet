@@ -14,7 +14,6 @@ proof fn rounding_costs_no_more(stakes: [Stake], line: Line) {
     (cents_to_pay(it, line) + cents_to_hold(it, line)) * 1_000_000 <= unrounded_cost(it, line)
   } by {
     due_rounds_down(it.claims, line)
-    due_rounds_down(it.if_withdrawn, line)
   }
 }
 
@@ -97,14 +96,9 @@ proof fn dues_fit(stakes: [Stake], keys: [Text], claims: [Ranked], rounds: [Roun
   all_paid_is_had(rounds, keys)
   dues_add_up(claims, keys, line)
   prove stakes.sum(it => it.had.units) == keys.sum(key => cents_paid(rounds, key))
-  prove every it in stakes {
-    unrounded_due(it.claims, line) == unrounded_due(claims_of(it.creditor, claims), line)
-  }
 
   prove stakes.sum(it => unrounded_due(it.claims, line))
     == keys.sum(key => unrounded_due(claims_of(key, claims), line))
-  prove stakes.sum(it => unrounded_due(it.claims, line))
-    <= stakes.sum(it => unrounded_cost(it, line)) + stakes.sum(it => it.had.units) * 1_000_000
 }
 
 proof fn dues_are_within(estimate: Estimate, claims: [Ranked], line: Line) {
@@ -196,8 +190,6 @@ proof fn share_reaches_rate(payment: Int, part: Int, paid: Int, owed: Int, rate:
   claim part * rate / 1_000_000 <= payment
 
   prove part * (owed * rate) <= part * (paid * 1_000_000)
-  prove part * rate * owed < (payment + 1) * 1_000_000 * owed
-  prove part * rate < (payment + 1) * 1_000_000
 }
 
 proof fn fund_reaches_line(estimate: Estimate, line: Line) {

@@ -121,7 +121,6 @@ proof fn pledges_match(covers: [Cover], later: [Cover], case: Case, after: Case)
     and every it in later { is_of_case(it, after) }
   claim are_matched(covers, later)
 
-  prove every i in 0..covers.size { covers[i].number == later[i].number }
   prove every i in 0..covers.size { covers[i].unrejected <= later[i].unrejected } by {
     withdrawal_rejects_no_more(case.debts[covers[i].number], case.details.scheme)
   }
@@ -160,12 +159,6 @@ proof fn balances_follow_claims(covers: [Cover], later: [Cover], case: Case, aft
     claimed_by(covers, key) == unrejected_total(case.debts.keys(), key, case)
   } by {
     covers_add_up(covers, key, case)
-  }
-
-  prove every key: Text {
-    claimed_by(later, key) == unrejected_total(after.debts.keys(), key, after)
-  } by {
-    covers_add_up(later, key, after)
   }
 }
 
@@ -209,6 +202,8 @@ proof fn secures_no_less(covers: [Cover], later: [Cover], case: Case, after: Cas
       and draws_after(was, covers[..at], case)
       and draws_after(now, later[..at], after)
     prove secured_for(covers[..at], key) >= 0
+
+    // This pledge finds no more value and no less balance, so it leaves no more value.
     prove now.value_left <= was.value_left
     prove was.balance == 0 or now.balance >= was.balance
     prove now.value_left.units - now.secured().units <= was.value_left.units - was.secured().units
