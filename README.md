@@ -1,6 +1,6 @@
 # Where This Claim Ranks
 
-When a company fails, a case accountant has to decide where each creditor stands in line. This page asks six questions about a claim, splits it into secured, priority and ordinary parts, estimates what each will be paid, and drafts the letter that explains why.
+When a company fails, a case accountant has to decide where each creditor stands in line. This page asks six questions about a claim, splits it into secured, priority and ordinary parts, estimates what each will be paid, and drafts the letter that explains why. It then works out the real payments in rounds, with a reserve for open disputes.
 
 It runs in the browser with no server, and the case stays on your device. Its ranking scheme is a sample, and is the law of no country. It's written in Stet, whose pages are experimental, and has only been tried in Chromium.
 
@@ -12,8 +12,9 @@ It opens on a made-up case with 13 claims.
 
 - **Interview** ranks a new claim. The claim flows into its places in line as you answer.
 - **Claims** shows where the money runs out. Drag the marker to try another fund. Open a claim to see the reason for each slice, change its answers, or print, copy or download its letter.
+- **Payments** previews and records a round, and shows what each creditor has had and has to come. Open a round to print or download its schedule.
 - **Case** has the dates, money, pledged property, caps and windows. Start your own case there, or download and open one as a file.
-- **Scheme** sets out the ranking rules.
+- **Scheme** sets out the rules for ranking and for rounds.
 
 `stet release` writes the site to site/dist. Serve it at the top of a site, with index.html for any path that isn't a file.
 
@@ -48,7 +49,7 @@ It opens on a made-up case with 13 claims.
 - A pledge's date is optional, and blank means the debt's first day. It only sets the order, so it can be before the debt or after the filing. A half-typed one is pointed out, and isn't saved as blank.
 - A debt's age is that of its first day, and the lower claim number wins a tie. Numbers aren't reused within a case.
 - When a period's debt doesn't divide evenly at the edge of a window or at the filing, the odd cent goes to the earlier side.
-- An estimate holds nothing back for a dispute, so other estimates may fall if one is withdrawn.
+- An estimate holds nothing back for a dispute, so other estimates may fall if one is withdrawn. Only a round does.
 - A dispute comes off all of a period's days evenly. Security settles its oldest days first, and so does an offset within one class.
 - A deferred claim keeps its offset and security. The rest of an insider's claim is all deferred, even wages.
 - Within a class, shares are rounded down, oldest debt first, and the fraction is carried to the next. So two equal claims can differ by a cent. Percentages are rounded down.
@@ -66,7 +67,7 @@ It opens on a made-up case with 13 claims.
 - Amounts are under a trillion dollars, and are typed without a dollar sign. No interest is added.
 - The browser keeps one case. Replacing it asks first, unless it's the untouched sample.
 - While the saved case can't be read, the page only offers to download it or, after asking, discard it.
-- A yes to removing a claim or replacing the case does nothing if another tab changed the case while the question was open. A question that saving a claim asks is withdrawn then.
+- A yes to removing a claim, undoing a round or replacing the case does nothing if another tab changed the case while the question was open. A question that saving a claim asks is withdrawn then.
 - If another tab changes a claim, a property or the details that are being edited, the form takes the saved version.
 - If another tab changes an open interview's creditor, the interview takes their new name and whichever details changed. If it renames the pledged property, the interview asks for the property again.
 
@@ -89,6 +90,7 @@ It opens on a made-up case with 13 claims.
 - A paid creditor's last claim can't be removed, but it can be disputed in full. Someone who has only had money held can be removed, and stays on the schedule.
 - A creditor is overpaid by whatever they've had beyond their estimate from the general fund. While anyone is, the Payments screen names them, and every letter says that what's to come may depend on getting money back. No letter names them to others.
 - A case is saved in a form that older versions of the page refuse to read, whether or not it has rounds. Older cases open with no rounds, and with every dispute open.
+- The browser holds about 5 MB, which is some 18 rounds that each pay 2,000 creditors. If a save fails, the page says so, and the case can still be downloaded.
 
 ## What's proved and what's tested
 
@@ -106,19 +108,27 @@ These are proved for every case. The proofs cover calls that return, and don't r
 10. **The figures agree.** Each slice has the amount and payment of its place, and a claim's payment is the sum of its slices'. A class's figures are the sums of its claims'. The slider's estimate has the same ranked claims and the fund that it was given, and keeps rules 3 and 9.
 11. **A change to the case leaves the rest alone.** Removing a claim keeps the other claims, their creditors, the property and the details. Renaming a creditor changes only that creditor, and whose name their claims are under. Saving an interview reaches only the creditor whom it names, and the one who had the claim before, and keeps their other claims apart from whose name they're under. Those only go to a new name if the accountant chose to correct it. A claim that moves alone to a new creditor keeps its number, and leaves every other claim and its creditor as they were. A property only loses its last pledge with a choice to keep or remove it, and is removed just when that was the choice.
 12. **No property is added or renamed to a name that another has.** A file or an older saved case can still hold two that match.
-13. **Removing a claim, replacing the case and discarding an unreadable one each follow a yes in a dialog,** unless the case that's replaced was found to be the untouched sample. Answers are saved only after the interview's checks pass, with no question left to ask. This trusts Stet's page runtime. Telling the untouched sample, and that the yes was about this claim and this case, are only tested.
+13. **Removing a claim, undoing a round, replacing the case and discarding an unreadable one each follow a yes in a dialog,** unless the case that's replaced was found to be the untouched sample. Answers are saved only after the interview's checks pass, with no question left to ask. This trusts Stet's page runtime. Telling the untouched sample, and that the yes was about this claim or round and this case, are only tested.
+14. **A round follows its five steps.** Each creditor has just the payment and reserve that the line gives them. The line fits in the amount, and no further one does. The payments, reserve and remainder add up to the amount, and the remainder isn't negative.
+15. **A round is refused just when** it's over the limit, pays nobody, or is dated before the filing or the last round. It's recorded just when the case is still the one that it was worked out for.
+16. **No payment takes a creditor beyond their estimate from the general fund,** as it stands when the round is worked out. That rests on a proof that withdrawing disputes never adds to the fund. A later change to the case can still leave them overpaid.
+17. **A round keeps the order of the classes.** If a payment takes anyone past what they have above a class, then everyone has been paid all that they have above it, and the reserve covers whatever more they'd have there with the open disputes withdrawn.
+18. **The record stays.** Apart from adding a round or undoing the latest, no change to a case alters a round's date, amount, line or schedule, or the total paid. Every cent that's been paid belongs to a creditor who has a claim. A creditor's total follows their new name, and goes to another creditor just when their last claim does. Removing a claim changes nobody's total, and is refused just when it's a paid creditor's last.
+19. **What's to come, or overpaid,** is the difference between a creditor's estimate from the general fund and all that they've been paid.
 
 The proofs stop at these, which are only tested:
 
 - **Which names are the same creditor, or the same property.** Case, spacing, periods, commas, apostrophes, quotation marks, dashes and invisible characters are ignored. Accents and the order of words count, but the dot on a Turkish i doesn't. "D. Ruiz" and "Dana Ruiz" are two creditors with two caps, so the interview suggests known names that share a word. Tests try generated spellings, every letter in both cases, and names that have to stay apart.
 - **The tables that the proofs share with the code:** the order of the classes, for payments and for offsets, which class each kind of debt can reach, and which place each part is listed under. Generated cases are compared with a slow model that places one cent at a time, odd cents included.
 - **The letter and the reasons.** In generated cases, every amount and percentage, and the claims' dates, are read back and compared with that model. That also tests which claim in a class gets an odd cent. The other words are tested on examples.
-- **Reading a case that an earlier version saved.** Its last step, which joins names that now match, is proved to keep every claim, to list each creditor whom it changes, and never to panic. Reading the file, the step from version 1 to 2, the joined details and the notice are tested on examples, with a file from each version.
+- **The words and files of a round:** the names, claim numbers and running totals on a schedule, its CSV and printout, which reason a refusal gives, and the payments in a letter. So is the interview's part in moving payments, and that a reserve moves with them. The ticket's cases are tests, and generated runs of three rounds, with the case changed before each, are compared with the slow model.
+- **That an older page leaves rounds alone.** Tests check that a case is saved as version 4, and that a page holds still on a version that it doesn't know. The last build was also tried by hand. Builds from before that hold was added only warn, and move the case to the storage key "case.unread" if they save.
+- **Reading a case that an earlier version saved.** The step that joins names that now match is proved to keep every claim, to list each creditor whom it changes, and never to panic. The step to version 4 is proved to keep the claims, and never to panic. Reading the file, the step from version 1 to 2, the joined details and the notice are tested on examples, with a file from each version.
 - **The rest of what the page shows and does:** the interview's checks, turning answers into a claim, which details a new creditor gets in a move, that a move to a known creditor leaves the old one's details, that each button of a question gives its choice, which figure goes where, the drawings, saving, keeping answers while a name is retyped, holding the page while a saved case can't be read, and two tabs at once. That includes the rule that a trial fund and a preview save nothing. Page tests read these back and compare them with sums done by hand.
 
 These are checked at run time:
 
-- A saved or opened case is refused if a value is out of range, or a claim has no creditor or names a missing property.
+- A saved or opened case is refused if a value is out of range, a claim has no creditor or names a missing property, a round shares more than its amount, or a payment belongs to nobody.
 - A sum or an index that isn't proved safe is checked, and panics rather than give a wrong figure.
 
 To check it all, run `stet prove --thorough` and then `stet test --thorough --scripts`. Some tests need Chromium.
@@ -127,10 +137,10 @@ To check it all, run `stet prove --thorough` and then `stet test --thorough --sc
 
 | In site/src | What's there |
 |-|-|
-| rules/ | Plain functions and their claims. Read split, pledges, ranking, payout and estimate, in that order. The slow model is in model.tests |
-| words/ | The explanations and the letter |
+| rules/ | Plain functions and their claims. Read split, pledges, ranking, payout and estimate, in that order, and then ledger, dues, proposal and standing for the rounds. The slow model is in model.tests |
+| words/ | The explanations, the letter and a schedule's CSV |
 | interview/ | The answers, their problems, the interview's screen, and the questions that saving asks |
 | views/ | The other screens and the drawings |
 | desk.stet | The open case, its saving, and asking before it's lost |
 
-It uses Stet's look, icons, data table, tabs, combobox, dialogs, toasts and file button. It leaves out tooltips and menus, since every explanation and action has room on the page, and extra/undo, since removing a claim or replacing a case asks first. Stet has no part for charts here, so the drawings are its own.
+It uses Stet's look, icons, data table, tabs, combobox, dialogs, toasts and file button. It leaves out tooltips and menus, since every explanation and action has room on the page, and extra/undo, since removing a claim or replacing a case asks first, and undoing a round is a saved change that asks too. Stet has no part for charts here, so the drawings are its own.
