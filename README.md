@@ -36,8 +36,11 @@ It opens on a made-up case with 13 claims.
 - The slider's trial fund, an unsaved interview and a round's preview never change the case or a letter.
 - A round's payments, reserve and remainder add up to its amount, and no payment takes a creditor beyond their estimate from the general fund.
 - A round pays nothing in a class until every higher class is paid, and reserved for, in full.
+- Only a payment under the round's least payment waits, and it waits whole.
+- A least payment never makes anyone's payment in that round larger.
+- Money that waits is never counted as paid.
 - Only undoing a round, or replacing the whole case, alters a recorded round or the total paid.
-- An older version of the page never drops a case's rounds.
+- An older version of the page never drops a case's rounds, or what they left waiting.
 
 ## Other rules
 
@@ -83,14 +86,25 @@ It opens on a made-up case with 13 claims.
   4. The line is the furthest whose payments and reserve, before rounding, fit in the amount. The remainder stays in hand.
 - So a round that exactly finishes one class reaches the next class that needs money, at 0%, and one that finishes them all reaches deferred at 100%.
 - A round is refused if it's over the limit, pays nobody, or is dated before the filing or the last round. It can be on either of those days, or in the future.
-- Confirming records just what was previewed. A preview is withdrawn if its date or amount is edited, or the case changes in any tab.
+- Confirming records just what was previewed. A preview is withdrawn if its date, amount or least payment is edited, or the case changes in any tab.
 - Rounds are numbered from 1. Only the latest can be undone, after asking, and its number is then used again.
-- A schedule lists everyone whom that round paid or held money for, with their name, claim numbers and total as they were then.
-- Payments belong to the creditor. They follow a corrected name, stay when one of several claims is moved or removed, and go with the last claim to another creditor. So does what a round held for them.
-- A paid creditor's last claim can't be removed, but it can be disputed in full. Someone who has only had money held can be removed, and stays on the schedule.
+- A schedule lists everyone whom that round paid, held money for or left waiting, with their name, claim numbers and total as they were then.
+- Payments belong to the creditor. They follow a corrected name, stay when one of several claims is moved or removed, and go with the last claim to another creditor. So does what a round held or left waiting for them.
+- A paid creditor's last claim can't be removed, but it can be disputed in full. Someone who has only had money held, or only waited, can be removed, and stays on the schedule.
 - A creditor is overpaid by whatever they've had beyond their estimate from the general fund. While anyone is, the Payments screen names them, and every letter says that what's to come may depend on getting money back. No letter names them to others.
-- A case is saved in a form that older versions of the page refuse to read, whether or not it has rounds. Older cases open with no rounds, and with every dispute open.
+- A case is saved in a form that older versions of the page refuse to read, whether or not it has rounds. Cases from before there were rounds open with none, and with every dispute open.
 - The browser holds about 5 MB, which is some 18 rounds that each pay 2,000 creditors. If a save fails, the page says so, and the case can still be downloaded.
+
+### The least payment
+
+- A round can have a least payment. Blank or $0 means none, as in every round from before there was one, and then the schedule and CSV don't mention waiting.
+- The field starts blank for each round, even when it's another tab or an undo that changes the round's number.
+- The limit, the line, and each payment and reserve are worked out as without it. Then a creditor's whole payment, across all their claims, waits if it's under the least payment. One that equals it is paid.
+- Money that waits stays in hand as part of the remainder, and is still to come for its creditor. Nobody else shares it, and a later round works their payment out afresh.
+- A round is refused if every payment would wait.
+- It's also refused if it would pay in one class while someone who waits is left short in a higher one, since higher classes must always be paid, and reserved for, in full first. So a small wage can wait while other wages are paid, but not while an ordinary debt is. The refusal names whoever has the smallest such payment.
+- A round with a least payment shows it, how much of the remainder is waiting, and a last column, "Waiting", even if nobody waits. The CSV has that column too.
+- A letter says what the latest round left waiting, and why, in place of saying that nothing was held. If a moved claim has brought several waiting payments together, it gives each, since their sum may not be under the least payment.
 
 ## What's proved and what's tested
 
