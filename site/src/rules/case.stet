@@ -60,8 +60,8 @@ pub type Case {
 // An older page refuses a version that it doesn't know, where it would drop a field.
 pub Case is Json {
   is_saved = true
-  version = 4
-  fn upgrade(take old: CaseV3) -> Case { with_no_rounds(old) }
+  version = 5
+  fn upgrade(take old: CaseV4) -> Case { with_same_rounds(old) }
 }
 
 // Every cent that's been paid belongs to a creditor who has a claim.

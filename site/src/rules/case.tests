@@ -1,5 +1,5 @@
 import ../sample { sample_case }
-import ./fixtures { case_v1, case_v2, case_v3, case_with, date, debt_for, lodge }
+import ./fixtures { case_v1, case_v2, case_v3, case_v4, case_with, date, debt_for, lodge }
 import ./ledger { Line, Payment, total_paid }
 
 test "a removed claim's number isn't used again, and its creditor goes with their last claim" {
@@ -158,5 +158,57 @@ test "rounds read back from JSON, unless they don't add up or a payment is nobod
 
 test "an older case has no rounds, and is saved again as a version that older pages refuse" {
   case = json.decode<Case>(each(case_v1, case_v2, case_v3))
-  expect case.rounds.is_empty() and json.encode(case).starts_with(`{"stet_version":4,`)
+  expect case.rounds.is_empty() and json.encode(case).starts_with(`{"stet_version":5,`)
+}
+
+test "a round from version 4 has no least payment, and is saved again as a version that it refuses" {
+  case = json.decode<Case>(case_v4)
+  expect case == paid_case() and case.rounds[0].least_payment == 0
+  expect json.encode(case).starts_with(`{"stet_version":5,`)
+}
+
+// A round with a least payment of $5 has paid Ann $6. Bo's $3 and Cy's $4 wait.
+fn waiting_case() -> Case {
+  var case = paid_case()
+  row = Payment { payee: none, name: "", numbers: [], amount: 0, total: 0, reserve: 0 }
+  case.add_round(Round {
+    date: date("2026-09-01"),
+    amount: 13,
+    line: Line { class: :ordinary, rate: 80_000 },
+    payments: [
+      Payment { ..row, payee: "ann", name: "ann", numbers: [1, 2], amount: 6, total: 11 },
+      Payment { ..row, payee: "bo", name: "bo", numbers: [3], total: 7, waiting: 3 },
+      Payment { ..row, payee: "cy", name: "cy", numbers: [4], waiting: 4 },
+    ],
+    least_payment: 5,
+  })
+
+  case
+}
+
+test "what waits follows a new name and a last claim, and isn't counted as paid" {
+  var case = waiting_case()
+  case.rename_creditor("bo", Creditor { name: "Bob" })
+  expect case.rounds[1].waiting_for("bob") == [3] and case.rounds[1].waiting_for("bo") == []
+  move(edit case, 4, "bob")
+  expect case.rounds[1].waiting_for("bob") == [3, 4] and case.rounds[1].waiting_for("ann") == []
+  expect paid_to(case.rounds, "bob") == 7 and total_paid(case.rounds) == 18
+}
+
+test "what waited for someone who's removed doesn't pass to a newcomer with their name" {
+  var case = waiting_case()
+  case.remove_debt(4)
+  lodge(edit case, debt_for(:loan, 100, "cy"))
+  expect case.rounds[1].waiting_for("cy") == [] and case.rounds[1].waiting() == 7
+}
+
+test "what waits reads back from JSON, unless it's over the remainder, too large or partly paid" {
+  text = json.encode(waiting_case())
+  expect json.try_decode<Case>(text) == waiting_case()
+  (good, bad) = each(
+    (`"amount":13.00`, `"amount":12.99`),
+    (`"least_payment":5.00`, `"least_payment":4.00`),
+    (`"amount":6.00`, `"amount":5.00,"waiting":1.00`),
+  )
+  expect json.try_decode<Case>(text.replace(good, bad)) is none
 }

@@ -1,5 +1,6 @@
 // Reads the cases that were saved while more spellings told creditors apart: spacing and
-// apostrophes in version 1, and the Turkish capitals of i in version 2. Version 3 had no rounds.
+// apostrophes in version 1, and the Turkish capitals of i in version 2. Version 3 had no rounds,
+// and version 4's had no least payment.
 part of case
 
 type CaseV1 {
@@ -62,12 +63,45 @@ pub CaseV3 is Json {
   fn upgrade(take old: CaseV2) -> CaseV3 { with_new_keys(old) }
 }
 
-fn with_no_rounds(saved: CaseV3) -> Case {
+type CaseV4 {
+  details: Details,
+  creditors: Map<Text, Creditor> = Map(),
+  properties: Map<Int, Property> = Map(),
+  debts: Map<Int, Debt> = Map(),
+  joined: List<Joined> = [],
+  rounds: List<Round> = [],
+  next_number: Int = 1,
+  next_property: Int = 1,
+}
+  claim every number, debt in @debts { number < @next_number and @creditors.has(debt.creditor) }
+  claim every _, debt in @debts {
+    if debt.property is some(id) { @properties.has(id) }
+  }
+  claim every id, _ in @properties { id < @next_property }
+  claim every key, creditor in @creditors { key == creditor_key(creditor.name) }
+  claim are_accounted_for(@rounds, @debts)
+
+pub CaseV4 is Json {
+  version = 4
+  fn upgrade(take old: CaseV3) -> CaseV4 { with_no_rounds(old) }
+}
+
+// Only the version changes, so that an older page can't drop what a round left waiting.
+fn with_same_rounds(saved: CaseV4) -> Case {
+  claim never panics
+  claim identical(result.debts, saved.debts) and identical(result.rounds, saved.rounds)
+
+  CaseV4 { details, creditors, properties, debts, joined, rounds, next_number, next_property } =
+    saved
+  Case { details, creditors, properties, debts, joined, rounds, next_number, next_property }
+}
+
+fn with_no_rounds(saved: CaseV3) -> CaseV4 {
   claim never panics
   claim identical(result.debts, saved.debts) and result.rounds.is_empty()
 
   CaseV3 { details, creditors, properties, debts, joined, next_number, next_property } = saved
-  Case { details, creditors, properties, debts, joined, next_number, next_property }
+  CaseV4 { details, creditors, properties, debts, joined, next_number, next_property }
 }
 
 fn with_new_keys(saved: CaseV2) -> CaseV3 {

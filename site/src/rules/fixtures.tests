@@ -19,6 +19,9 @@ pub const case_v2: Str = embed "golden/case_v2.json"
 // The third version saved the sample like this, before a pledge could have a date.
 pub const case_v3: Str = embed "golden/case_v3.json"
 
+// The fourth version saved this, with a round from before there was a least payment.
+pub const case_v4: Str = embed "golden/case_v4.json"
+
 pub fn date(text: Str) -> Date { Date.parse(text) else panic("that isn't a date") }
 
 pub fn day(text: Str) -> Period { span(text, text) }

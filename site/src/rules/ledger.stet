@@ -13,7 +13,8 @@ pub data Line { class: Class, rate: Rate }
 
 // One row of a schedule. `total` is all that they had been paid, with this payment. `payee` is the
 // key of the creditor whom it belongs to today, and is the only thing in a round that can change.
-// It's none once someone who only had money held has left the case.
+// It's none once someone who was never paid has left the case. `waiting` is a payment that was put
+// off for being under the round's least payment.
 pub data Payment {
   payee: Text?,
   name: Text,
@@ -21,10 +22,23 @@ pub data Payment {
   amount: Amount,
   total: Usd,
   reserve: Amount,
+  waiting: Amount = 0,
 }
 
-pub data Round { date: Date, amount: Amount, line: Line, payments: List<Payment> }
-  where payments.sum(it => i128(it.amount.units) + it.reserve.units) <= amount.units
+// Most rows have nothing waiting, and the browser has little room.
+Payment is Json { omits_defaults = true }
+
+// A `least_payment` of zero is the same as having none.
+pub data Round {
+  date: Date,
+  amount: Amount,
+  line: Line,
+  payments: List<Payment>,
+  least_payment: Amount = 0,
+}
+  where payments.sum(it => i128(it.amount.units) + it.reserve.units + it.waiting.units)
+      <= amount.units
+    and payments.all(it => it.waiting == 0 or (it.waiting < least_payment and it.amount == 0))
 
 Round is Json
 
@@ -32,8 +46,11 @@ pub fn Round.paid(self) -> Usd { @payments.sum(it => it.amount) }
 
 pub fn Round.reserve(self) -> Usd { @payments.sum(it => it.reserve) }
 
+pub fn Round.waiting(self) -> Usd { @payments.sum(it => it.waiting) }
+
+// Money that waits is part of this.
 pub fn Round.remainder(self) -> Usd {
-  claim result >= 0 and @paid() + @reserve() + result == @amount
+  claim result >= @waiting() >= 0 and @paid() + @reserve() + result == @amount
 
   @amount - @paid() - @reserve()
 }
@@ -48,6 +65,14 @@ pub fn Round.held_for(self, creditor: Str) -> Usd {
   claim result.units == cents_held(@payments, creditor)
 
   @payments.sum(it => if it.payee == some(creditor) { it.reserve } else { 0 })
+}
+
+// There can be several, if claims have moved since the round.
+pub fn Round.waiting_for(self, creditor: Str) -> List<Usd> {
+  claim result.sum(it => it.units) == cents_waiting(@payments, creditor)
+  claim every it in result { 0 < it < @least_payment }
+
+  @payments.filter(it => it.payee == some(creditor) and it.waiting > 0).map(it => it.waiting)
 }
 
 pub fn total_paid(rounds: [Round]) -> Usd {
@@ -119,6 +144,10 @@ pub spec fn cents_held(payments: [Payment], creditor: Text) -> Int {
   payments.sum(it => if it.payee == some(creditor) { it.reserve.units } else { 0 })
 }
 
+pub spec fn cents_waiting(payments: [Payment], creditor: Text) -> Int {
+  payments.sum(it => if it.payee == some(creditor) { it.waiting.units } else { 0 })
+}
+
 pub spec fn cents_paid(rounds: [Round], creditor: Text) -> Int {
   rounds.sum(it => cents_in(it.payments, creditor))
 }
@@ -136,13 +165,14 @@ pub spec fn keeps_record(before: [Round], after: [Round]) -> Bool {
 
 spec fn is_same_record(before: Round, after: Round) -> Bool {
   (after.date, after.amount, after.line) == (before.date, before.amount, before.line)
+    and after.least_payment == before.least_payment
     and after.payments.size == before.payments.size
     and every i in 0..before.payments.size {
       after.payments[i] == Payment { ..before.payments[i], payee: after.payments[i].payee }
     }
 }
 
-// Each payment or reserve that belonged to `from` belongs to `to`, and no other has moved.
+// Each row of a schedule that belonged to `from` belongs to `to`, and no other has moved.
 pub spec fn changes_payees(before: [Round], after: [Round], from: Text, to: Text?) -> Bool {
   after.size == before.size and every i in 0..before.size {
     after[i].payments.size == before[i].payments.size and every j in 0..before[i].payments.size {
