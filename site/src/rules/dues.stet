@@ -70,6 +70,36 @@ pub fn Stake.reserve(self, line: Line) -> Usd {
   max(0, due(@if_withdrawn, line) - @had - @payment(line))
 }
 
+// Returns their payment as what's paid now and what waits, one of which is zero.
+pub fn Stake.paid_and_waiting(self, line: Line, least_payment: Amount) -> (Usd, Usd) {
+  claim result.0.units == cents_to_send(self, line, least_payment)
+    and result.1.units == cents_to_wait(self, line, least_payment)
+
+  payment = @payment(line)
+  if payment < least_payment { (0, payment) } else { (payment, 0) }
+}
+
+// Returns those whose waiting would leave them short in one class, while a lower one is paid.
+pub fn passed_over(stakes: [Stake], line: Line, least_payment: Amount) -> List<Stake> {
+  reached = Class.all.filter(class => stakes.any(it => it.is_paid_in(class, line, least_payment)))
+  stakes.filter(it => {
+    it.paid_and_waiting(line, least_payment).1 > 0
+      and reached.any(class => it.is_short_above(class, line))
+  })
+}
+
+// Returns whether they're paid past all that they have in higher classes.
+fn Stake.is_paid_in(self, class: Class, line: Line, least_payment: Amount) -> Bool {
+  (paid, _) = @paid_and_waiting(line, least_payment)
+  paid > 0 and @had + paid > @claims.sum(it => above(it, class))
+}
+
+// Returns whether, with no payment, a higher class of theirs isn't paid and reserved for in full.
+fn Stake.is_short_above(self, class: Class, line: Line) -> Bool {
+  @had < @claims.sum(it => above(it, class))
+    or @had + @reserve(line) < @if_withdrawn.sum(it => above(it, class))
+}
+
 // Their payment and reserve together, before rounding.
 fn Stake.cost(self, line: Line) -> i128 {
   claim result == unrounded_cost(self, line)

@@ -31,6 +31,14 @@ pub spec fn cents_to_hold(stake: Stake, line: Line) -> Int {
   max(0, if_withdrawn - cents_to_pay(stake, line))
 }
 
+pub spec fn cents_to_send(stake: Stake, line: Line, least_payment: Amount) -> Int {
+  if cents_to_pay(stake, line) >= least_payment.units { cents_to_pay(stake, line) } else { 0 }
+}
+
+pub spec fn cents_to_wait(stake: Stake, line: Line, least_payment: Amount) -> Int {
+  cents_to_pay(stake, line) - cents_to_send(stake, line, least_payment)
+}
+
 // This and the next are in millionths of a cent.
 pub spec fn unrounded_due(claims: [Ranked], line: Line) -> Int {
   claims.sum(

@@ -52,8 +52,8 @@ pub fn lodge(edit case: Case, debt: Debt, owes_company: Amount = 0) {
   )
 }
 
-pub fn pay(edit case: Case, on: Str, amount: Amount) -> Round {
-  proposal = propose(case, date(on), amount) catch _ { panic("the round was refused") }
+pub fn pay(edit case: Case, on: Str, amount: Amount, least_payment: Amount = 0) -> Round {
+  proposal = propose(case, date(on), amount, least_payment) catch _ { panic("the round was refused") }
   _ = proposal.record_in(edit case)
   proposal.round
 }
@@ -62,5 +62,12 @@ pub fn pay(edit case: Case, on: Str, amount: Amount) -> Round {
 pub fn paid_sample() -> Case {
   var case = sample_case()
   _ = pay(edit case, "2027-01-15", 80_000)
+  case
+}
+
+// The same, after a second of $1,000. Dana's $15.76 and Priya's $3.24 are under its least of $25.
+pub fn waiting_sample() -> Case {
+  var case = paid_sample()
+  _ = pay(edit case, "2027-02-15", 1_000, least_payment: 25)
   case
 }

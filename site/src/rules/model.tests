@@ -235,6 +235,35 @@ pub fn SmallRound.payment_and_reserve(self, who: Int, line: Line) -> (Int, Int) 
   (payment / million, reserve / million)
 }
 
+// Returns what's paid, what's held and what waits.
+pub fn SmallRound.row(self, who: Int, line: Line, least: Int) -> (Int, Int, Int) {
+  (payment, reserve) = @payment_and_reserve(who, line)
+  if payment < least { (0, reserve, payment) } else { (payment, reserve, 0) }
+}
+
+// Lists the class of each cent that a creditor has in line, highest first.
+fn queue(cents: [Cent], who: Int) -> List<Int> {
+  theirs = cents.filter(it => it.entry.creditor == who)
+  theirs.filter_map(it => if it.place() is :general(class) { Int(class) } else { none }).sorted()
+}
+
+// No cent is paid while one in a higher class is left unpaid, or with no reserve.
+pub fn SmallRound.is_in_turn(self, line: Line, least: Int) -> Bool {
+  var paid_in = List<Int>(), short_in = List<Int>()
+  for who, had in @had {
+    (paid, held, _) = @row(who, line, least)
+    for at, class in queue(@cents, who) {
+      if at >= had + paid { short_in.push(class) } else if at >= had { paid_in.push(class) }
+    }
+
+    for at, class in queue(@withdrawn_cents, who) {
+      if at >= had + paid + held { short_in.push(class) }
+    }
+  }
+
+  paid_in.all(paid => short_in.all(short => paid <= short))
+}
+
 fn SmallRound.fits(self, line: Line, amount: Int) -> Bool {
   [0, 1, 2].map(who => @shares(who, line, is_rounded: false)).sum(it => it.0 + it.1)
     <= amount * million

@@ -2,11 +2,14 @@
 import time { Date }
 import ./case { Case, has_claim }
 import ./dues {
-  Stake, cents_above, cents_due, cents_to_hold, cents_to_pay, claims_of, furthest_line,
-  is_affordable, is_stake_in, stakes_in, unrounded_cost, unrounded_due,
+  Stake, cents_above, cents_due, cents_to_hold, cents_to_pay, cents_to_send, cents_to_wait,
+  claims_of, furthest_line, is_affordable, is_stake_in, passed_over, stakes_in, unrounded_cost,
+  unrounded_due,
 }
 import ./estimate { Estimate, Outcome, estimate_case }
-import ./ledger { Line, Payment, Round, cents_held, cents_in, cents_in_all, cents_paid, total_paid }
+import ./ledger {
+  Line, Payment, Round, cents_held, cents_in, cents_in_all, cents_paid, cents_waiting, total_paid,
+}
 import ./money { Amount, Usd }
 import ./ranking { Ranked, rank }
 import ./scheme { Class }
@@ -32,22 +35,27 @@ pub type Refusal =
   | before_last_round(Date)
   | over_limit(Usd)
   | pays_nobody(reserve: Usd)
+  | all_would_wait(largest: Usd)
+  | out_of_turn(name: Text, waiting: Usd)
 
 // A round that hasn't been recorded, with the case that it was worked out for.
 pub type Proposal { pub readonly case: Case, pub readonly round: Round }
   claim every it in @round.payments { it.payee is some(key) and has_claim(@case.debts, key) }
 
-pub fn propose(case: Case, date: Date, amount: Amount) -> Proposal fails Refusal {
+pub fn propose(case: Case, date: Date, amount: Amount, least_payment: Amount = 0) -> Proposal
+    fails Refusal {
   spec is_in_time = date >= case.details.scheme.filed_on
     and if case.rounds.last() is some(last) { date >= last.date }
   spec line = furthest_line(stakes_in(case), amount)
-  spec pays_someone = any stake in stakes_in(case) { cents_to_pay(stake, line) > 0 }
+  spec pays_someone = any stake in stakes_in(case) { cents_to_send(stake, line, least_payment) > 0 }
+  spec is_in_turn = least_payment == 0 or would_pay_in_turn(stakes_in(case), line, least_payment)
 
-  claim succeeds == (is_in_time and amount <= round_limit(case) and pays_someone)
+  claim succeeds == (is_in_time and amount <= round_limit(case) and pays_someone and is_in_turn)
   claim if succeeds {
     identical(result.case, case)
       and (result.round.date, result.round.amount, result.round.line) == (date, amount, line)
-      and follows_line(result.round.payments, stakes_in(case), line)
+      and result.round.least_payment == least_payment
+      and follows_line(result.round.payments, stakes_in(case), line, least_payment)
   }
 
   claim if succeeds and estimate_case(case) returns estimate {
@@ -65,8 +73,15 @@ pub fn propose(case: Case, date: Date, amount: Amount) -> Proposal fails Refusal
   limit = round_limit(case)
   if amount > limit { fail Refusal.over_limit(limit) }
 
-  round = share_out(case, date, amount)
-  if round.paid() == 0 { fail Refusal.pays_nobody(round.reserve()) }
+  round = share_out(case, date, amount, least_payment)
+  if round.paid() == 0 {
+    largest = round.payments.map(it => it.waiting).max() else 0
+    fail if largest > 0 {
+      Refusal.all_would_wait(largest)
+    } else {
+      Refusal.pays_nobody(round.reserve())
+    }
+  }
 
   // Someone is paid, so the limit isn't zero, and the round is within the estimated fund.
   prove 0 < round.payments.sum(it => it.amount.units) <= amount.units
@@ -77,10 +92,17 @@ pub fn propose(case: Case, date: Date, amount: Amount) -> Proposal fails Refusal
   Proposal { case, round }
 }
 
-// Each creditor has just the payment and the reserve that the line gives them.
-pub spec fn follows_line(payments: [Payment], stakes: [Stake], line: Line) -> Bool {
+// Each creditor has just the payment and the reserve that the line gives them, and the payment
+// waits just if it's under the least payment.
+pub spec fn follows_line(
+  payments: [Payment],
+  stakes: [Stake],
+  line: Line,
+  least_payment: Amount,
+) -> Bool {
   every stake in stakes {
-    cents_in(payments, stake.creditor) == cents_to_pay(stake, line)
+    cents_in(payments, stake.creditor) == cents_to_send(stake, line, least_payment)
+      and cents_waiting(payments, stake.creditor) == cents_to_wait(stake, line, least_payment)
       and cents_held(payments, stake.creditor) == cents_to_hold(stake, line)
   }
 }
@@ -112,62 +134,111 @@ spec fn is_covered_above(class: Class, stake: Stake, payments: [Payment]) -> Boo
     and paid + cents_held(payments, stake.creditor) >= all_above(stake.if_withdrawn, class)
 }
 
+// The same, of a round that's yet to be made.
+spec fn would_pay_in_turn(stakes: [Stake], line: Line, least_payment: Amount) -> Bool {
+  every class: Class {
+    every one in stakes {
+      payment = cents_to_send(one, line, least_payment)
+      if payment > 0 and one.had.units + payment > all_above(one.claims, class) {
+        every other in stakes { would_be_covered_above(class, other, line, least_payment) }
+      }
+    }
+  }
+}
+
+spec fn would_be_covered_above(
+  class: Class,
+  stake: Stake,
+  line: Line,
+  least_payment: Amount,
+) -> Bool {
+  paid = stake.had.units + cents_to_send(stake, line, least_payment)
+  paid >= all_above(stake.claims, class)
+    and paid + cents_to_hold(stake, line) >= all_above(stake.if_withdrawn, class)
+}
+
 spec fn all_above(claims: [Ranked], class: Class) -> Int {
   claims.sum(it => cents_above(it, class))
 }
 
-fn share_out(case: Case, date: Date, amount: Amount) -> Round {
-  claim result.date == date and result.amount == amount
-  claim result.line == furthest_line(stakes_in(case), amount)
-  claim follows_line(result.payments, stakes_in(case), result.line)
-  claim pays_in_turn(result.payments, stakes_in(case))
+fn share_out(case: Case, date: Date, amount: Amount, least_payment: Amount) -> Round fails Refusal {
+  spec furthest = furthest_line(stakes_in(case), amount)
+  claim succeeds
+    == (least_payment == 0 or would_pay_in_turn(stakes_in(case), furthest, least_payment))
+  claim if succeeds {
+    (result.date, result.amount, result.line, result.least_payment)
+      == (date, amount, furthest, least_payment)
+  }
+
+  claim if succeeds {
+    follows_line(result.payments, stakes_in(case), furthest, least_payment)
+  }
+
+  claim if succeeds { pays_in_turn(result.payments, stakes_in(case)) }
   spec needed = amount.units + cents_in_all(case.rounds)
-  claim if estimate_case(case) returns estimate and needed <= estimate.fund.units {
+  claim if succeeds and estimate_case(case) returns estimate and needed <= estimate.fund.units {
     keeps_to_estimates(result.payments, case, estimate)
   }
 
-  claim every it in result.payments { it.payee is some(key) and has_claim(case.debts, key) }
-  claim (result.payments.sum(it => it.amount.units) > 0)
-    == any stake in stakes_in(case) { cents_to_pay(stake, result.line) > 0 }
+  claim if succeeds {
+    every it in result.payments { it.payee is some(key) and has_claim(case.debts, key) }
+  }
+
+  claim if succeeds {
+    (result.payments.sum(it => it.amount.units) > 0)
+      == any stake in stakes_in(case) { cents_to_send(stake, furthest, least_payment) > 0 }
+  }
 
   stakes = stakes_in(case)
   line = furthest_line(stakes, amount)
+  skipped =
+    passed_over(stakes, line, least_payment).map(it => payment_for(it, line, least_payment, case))
+  if skipped.min_by(it => it.waiting) is some(smallest) {
+    fail Refusal.out_of_turn(smallest.name, smallest.waiting)
+  }
+
   var payments = List<Payment>()
   for at, stake in stakes {
-    invariant follows_line(payments, stakes[..at], line)
+    invariant follows_line(payments, stakes[..at], line, least_payment)
     invariant every it in payments { it.payee is some(key) and has_claim(case.debts, key) }
     invariant every it in stakes[at..] {
-      cents_in(payments, it.creditor) == 0 and cents_held(payments, it.creditor) == 0
+      cents_in(payments, it.creditor) == 0
+        and cents_held(payments, it.creditor) == 0
+        and cents_waiting(payments, it.creditor) == 0
     }
 
-    invariant payments.sum(it => it.amount.units) == stakes[..at].sum(it => cents_to_pay(it, line))
+    invariant payments.sum(it => it.amount.units)
+      == stakes[..at].sum(it => cents_to_send(it, line, least_payment))
+    invariant payments.sum(it => it.waiting.units)
+      == stakes[..at].sum(it => cents_to_wait(it, line, least_payment))
     invariant payments.sum(it => it.reserve.units)
       == stakes[..at].sum(it => cents_to_hold(it, line))
 
     prove every i in 0..stakes.size { i == at or stakes[i].creditor != stake.creditor }
     proof payee_has_claim(stake, case, line)
-    payment = payment_for(stake, line, case)
-    if payment.amount + payment.reserve > 0 { payments.push(payment) }
+    payment = payment_for(stake, line, least_payment, case)
+    if payment.amount + payment.reserve + payment.waiting > 0 { payments.push(payment) }
   }
 
   proof rounding_costs_no_more(stakes, line)
-  prove payments.sum(it => it.amount.units + it.reserve.units) <= amount.units
-  proof line_keeps_turns(payments, stakes, line)
+  prove payments.sum(it => it.amount.units + it.reserve.units + it.waiting.units) <= amount.units
+  proof line_keeps_turns(payments, stakes, line, least_payment)
   prove if estimate_case(case) returns estimate and needed <= estimate.fund.units {
     keeps_to_estimates(payments, case, estimate)
   } by {
-    stays_within_estimates(payments, case, estimate_case(case), stakes, line, amount)
+    stays_within_estimates(payments, case, estimate_case(case), stakes, line, amount, least_payment)
   }
 
-  Round { date, amount, line, payments }
+  Round { date, amount, line, payments, least_payment }
 }
 
-fn payment_for(stake: Stake, line: Line, case: Case) -> Payment {
+fn payment_for(stake: Stake, line: Line, least_payment: Amount, case: Case) -> Payment {
   claim result.payee == stake.creditor and result.total == stake.had + result.amount
-  claim result.amount.units == cents_to_pay(stake, line)
+  claim result.amount.units == cents_to_send(stake, line, least_payment)
+    and result.waiting.units == cents_to_wait(stake, line, least_payment)
     and result.reserve.units == cents_to_hold(stake, line)
 
-  amount = stake.payment(line)
+  (amount, waiting) = stake.paid_and_waiting(line, least_payment)
   Payment {
     payee: stake.creditor,
     name: case.creditors[stake.creditor].name,
@@ -175,6 +246,7 @@ fn payment_for(stake: Stake, line: Line, case: Case) -> Payment {
     amount,
     total: stake.had + amount,
     reserve: stake.reserve(line),
+    waiting,
   }
 }
 

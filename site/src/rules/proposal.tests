@@ -3,17 +3,22 @@ import ../interview/answers { Answers }
 import ../sample { sample_case }
 import ./case { Details }
 import ./debt { Debt }
-import ./fixtures { case_with, date, day, debt_for, lodge, paid_sample, pay, span }
+import ./fixtures { case_with, date, day, debt_for, lodge, paid_sample, pay, span, waiting_sample }
 import ./ledger { full_rate, paid_to }
 import ./model { Cents, Entry, SmallCase, SmallRound }
 import ./scheme { Class, Kind }
+import ./standing { standing_of }
 
-fn second_round(case: Case, amount: Amount) -> Round {
-  propose(case, date("2027-02-15"), amount).round
+fn second_round(case: Case, amount: Amount, least_payment: Amount = 0) -> Round {
+  propose(case, date("2027-02-15"), amount, least_payment).round
 }
 
 fn rows(round: Round) -> List<Text> {
   round.payments.map(it => "{it.name} {it.amount}, holding {it.reserve}")
+}
+
+fn waiting(round: Round) -> List<Text> {
+  round.payments.filter(it => it.waiting > 0).map(it => "{it.name} {it.waiting}")
 }
 
 fn new_debt(kind: Kind, amount: Amount, creditor: Str) -> Debt {
@@ -165,12 +170,102 @@ test "a round isn't recorded in a case that has changed, or recorded twice" {
   expect not proposal.record_in(edit case) and case == before
 }
 
+test "a least payment that nobody is under changes nothing else in a round" {
+  round = propose(sample_case(), date("2027-01-15"), 80_000, least_payment: 25).round
+  expect round == Round { ..paid_sample().rounds[0], least_payment: 25 }
+}
+
+test "payments under the least payment wait in the remainder, and are still to come" {
+  case = waiting_sample()
+  round = case.rounds[1]
+  expect round.line == Line { class: :ordinary, rate: 199_689 }
+  expect rows(round) == [
+    "Dana Ruiz 0.00, holding 0.00",
+    "Priya Nair 0.00, holding 0.00",
+    "First Coastal Bank 64.77, holding 0.00",
+    "Northwood Timber 77.72, holding 798.76",
+    "Quayside Properties 39.72, holding 0.00",
+  ]
+
+  expect waiting(round) == ["Dana Ruiz 15.76", "Priya Nair 3.24"]
+  expect (round.paid(), round.waiting(), round.remainder()) == (182.21, 19, 19.03)
+  expect round_limit(case) == 14_028.01
+  priya = standing_of("priyanair", case, estimate_case(case))
+  expect (priya.paid, priya.to_come()) == (3_296.29, 228.71)
+}
+
+test "a later round works out a payment that waited afresh" {
+  round = propose(waiting_sample(), date("2027-03-01"), 1_000, least_payment: 25).round
+  expect round.line == Line { class: :ordinary, rate: 201_563 }
+  expect (round.paid(), round.reserve(), round.remainder()) == (187.60, 806.26, 6.14)
+  expect round.paid_to("danaruiz") == 29.44 and waiting(round) == ["Priya Nair 6.05"]
+
+  plain = propose(waiting_sample(), date("2027-03-01"), 1_000).round
+  expect plain.line == round.line and plain.paid_to("priyanair") == 6.05
+  expect (plain.paid(), plain.waiting(), plain.remainder()) == (193.65, 0, 0.09)
+}
+
+test "a creditor's whole payment counts, and is paid if it equals the least payment" {
+  round = second_round(paid_sample(), 1_000, least_payment: 15.76)
+  expect round.paid_to("danaruiz") == 15.76 and round.paid() == 197.97
+  expect waiting(round) == ["Priya Nair 3.24"]
+  expect waiting(second_round(paid_sample(), 1_000, least_payment: 15.77))
+    == ["Dana Ruiz 15.76", "Priya Nair 3.24"]
+}
+
+test "a round is refused if every payment would wait, but not if one is paid" {
+  expect second_round(paid_sample(), 1_000, least_payment: 100) fails Refusal.all_would_wait(77.72)
+  expect second_round(paid_sample(), 500, least_payment: 100) fails Refusal.pays_nobody(500)
+  round = second_round(paid_sample(), 1_000, least_payment: 70)
+  expect round.paid_to("northwoodtimber") == 77.72 and round.paid() == 77.72
+  expect (round.reserve(), round.waiting(), round.remainder()) == (798.76, 123.49, 123.52)
+}
+
+test "wages can wait while other wages are paid, and someone who only waited can be removed" {
+  var case = sample_case()
+  round = pay(edit case, "2027-01-15", 14_050, least_payment: 25)
+  expect round.line == Line { class: :wages, rate: 2_293 } and round.remainder() == 15.61
+  expect (round.paid_to("marsh&bell"), round.paid_to("danaruiz")) == (14_000, 34.39)
+  case.remove_debt(3)
+  expect not case.debts.has(3) and waiting(case.rounds[0]) == ["Tom Okafor 15.59"]
+}
+
+test "a round is refused if it would pay a lower class while a higher one waits" {
+  var case = sample_case()
+  lodge(edit case, new_debt(:wages, 20, "Lee Park"))
+  lodge(edit case, new_debt(:deposit, 10, "Kim Cho"))
+  expect second_round(case, 80_000, least_payment: 25) fails Refusal.out_of_turn("Kim Cho", 10)
+  expect second_round(case, 80_000, least_payment: 20) fails Refusal.out_of_turn("Kim Cho", 10)
+  expect second_round(case, 80_000, least_payment: 10).waiting() == 0
+}
+
+test "a higher class can wait if the line is in a lower one, so long as that waits too" {
+  var case = case_with(500)
+  lodge(edit case, debt_for(:wages, 100, "ann"))
+  lodge(edit case, debt_for(:wages, 10, "bo"))
+  lodge(edit case, debt_for(:loan, 100, "cy"))
+  round = second_round(case, 134.99, least_payment: 25)
+  expect round.line.class == :ordinary and waiting(round) == ["bo 10.00", "cy 24.99"]
+  expect second_round(case, 135, least_payment: 25) fails Refusal.out_of_turn("bo", 10)
+
+  // One cent of Ann's payment would be for her loan.
+  lodge(edit case, debt_for(:loan, 100, "ann"))
+  expect second_round(case, 110.02, least_payment: 25) fails Refusal.out_of_turn("bo", 10)
+}
+
 // Before each round, the case changes in every way, apart from who its creditors are.
-data Step { entries: [Entry; 6], owes: [Cents; 3], values: [Cents; 2], money: u8, share: u8 }
+data Step {
+  entries: [Entry; 6],
+  owes: [Cents; 3],
+  values: [Cents; 2],
+  money: u8,
+  share: u8,
+  least: Cents,
+}
 
 test "each round is the slow model's, and takes nobody beyond their estimate" (steps: [Step; 3]) {
   var rounds = List<Round>(), had = [0; 3]
-  for Step { entries, owes, values, money, share } in steps {
+  for Step { entries, owes, values, money, share, least } in steps {
     spread =
       List.filled_by(6, i => if i < 3 { Entry { ..entries[i], creditor: i } } else { entries[i] })
     small = SmallCase { entries: spread, owes, values, money }
@@ -180,11 +275,23 @@ test "each round is the slow model's, and takes nobody beyond their estimate" (s
     model = SmallRound(small, had)
     expect round_limit(case).units == model.limit
     amount = model.limit - Int(share) % (model.limit + 1)
-    round = share_out(case, date("2027-01-15"), Usd.units(amount))
-    expect model.is_furthest(round.line, amount)
+    plain = share_out(case, date("2027-01-15"), Usd.units(amount), 0)
+    expect model.is_furthest(plain.line, amount)
+
+    // If the least payment is refused, the accountant goes on without one.
+    var is_refused = false
+    round = share_out(case, plain.date, plain.amount, Usd.units(least)) catch _ {
+      is_refused = true
+      copy plain
+    }
+
+    expect round.line == plain.line and is_refused == not model.is_in_turn(plain.line, least)
     for who in 0..3 {
       (paid, held) = (round.paid_to("{who}").units, round.held_for("{who}").units)
-      expect (paid, held) == model.payment_and_reserve(who, round.line)
+      expect (paid, held, round.waiting_for("{who}").sum().units)
+        == model.row(who, round.line, if is_refused { 0 } else { least })
+      expect (plain.paid_to("{who}").units, plain.held_for("{who}").units)
+        == model.payment_and_reserve(who, round.line)
       had[who] += paid
       expect paid == 0 or had[who] <= small.estimate_for(who)
     }

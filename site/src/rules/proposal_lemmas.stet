@@ -35,8 +35,8 @@ proof fn due_is_between_classes(claims: [Ranked], line: Line, class: Class) {
   }
 }
 
-proof fn line_keeps_turns(payments: [Payment], stakes: [Stake], line: Line) {
-  require follows_line(payments, stakes, line)
+proof fn line_keeps_turns(payments: [Payment], stakes: [Stake], line: Line, least_payment: Amount) {
+  require follows_line(payments, stakes, line, least_payment)
   claim pays_in_turn(payments, stakes)
 
   prove every class: Class {
@@ -61,10 +61,12 @@ proof fn stays_within_estimates(
   stakes: [Stake],
   line: Line,
   amount: Amount,
+  least_payment: Amount,
 ) {
   require stakes.map(it => it.creditor) == case.creditors.keys()
   require every it in stakes { is_stake_in(it, case) }
-  require follows_line(payments, stakes, line) and is_affordable(stakes, line, amount)
+  require follows_line(payments, stakes, line, least_payment)
+    and is_affordable(stakes, line, amount)
   require estimate.outcomes.map(it => it.ranked) == rank(case)
   require amount.units + cents_in_all(case.rounds) <= estimate.fund.units
   claim keeps_to_estimates(payments, case, estimate)

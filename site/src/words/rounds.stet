@@ -37,5 +37,13 @@ pub fn why_refused(refusal: Refusal) -> Text {
     }
     :pays_nobody(_) =>
       "That round would pay nobody. It’s too small, or nobody has anything to come."
+    :all_would_wait(largest) => {
+      "That round would pay nobody, since every payment is under the least payment and would wait. "
+        + "The largest is {dollars(largest)}."
+    }
+    :out_of_turn(name, waiting) => {
+      "That round would pay a lower class while {dollars(waiting)} waits for {name}, who’d be left "
+        + "short in a higher one. Higher classes come first, so lower the least payment or leave it blank."
+    }
   }
 }
