@@ -169,6 +169,19 @@ test "a preview is withdrawn if another tab changes the case, or records a round
   expect tab.is_visible("The case has changed, so no round was recorded. Preview it again.")
 }
 
+test "a least payment doesn't pass to the next round when another tab records this one" {
+  (tab, other) = (open_tab("/payments"), open_tab("/payments"))
+  for it in [tab, other] {
+    preview_round(it, "2027-01-15", "80000", least_payment: "25")
+  }
+
+  other.click("Confirm round 1")
+  expect tab.is_visible("The case has changed, so no round was recorded. Preview it again.")
+  expect tab.value("Least payment") == ""
+  preview_round(tab, "2027-02-15", "1000")
+  expect tab.texts(css(".schedule dd"))[1] == "$201.21"
+}
+
 test "a yes to undoing a round doesn't undo the one that another tab put in its place" {
   (tab, other) = (open_paid("/payments"), open_tab("/payments"))
   for it in [tab, other] { it.click("Undo round 1") }

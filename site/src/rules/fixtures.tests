@@ -53,7 +53,10 @@ pub fn lodge(edit case: Case, debt: Debt, owes_company: Amount = 0) {
 }
 
 pub fn pay(edit case: Case, on: Str, amount: Amount, least_payment: Amount = 0) -> Round {
-  proposal = propose(case, date(on), amount, least_payment) catch _ { panic("the round was refused") }
+  proposal = propose(case, date(on), amount, least_payment) catch _ {
+    panic("the round was refused")
+  }
+
   _ = proposal.record_in(edit case)
   proposal.round
 }

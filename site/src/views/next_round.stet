@@ -1,4 +1,4 @@
-// Asks for a round's date and amount, previews it, and records it.
+// Asks for a round's date, amount and least payment, previews it, and records it.
 import router
 import time { Date }
 import widgets/toasts
@@ -13,6 +13,7 @@ import ./schedule { Schedule }
 pub view NextRound() {
   var date: Date? = none
   var amount: Amount? = none
+  var least_payment: Amount? = none
   var preview: Proposal? = none
   var refusal: Text? = none
   live number = desk.case.rounds.size + 1
@@ -20,8 +21,13 @@ pub view NextRound() {
   task follow_fields {
     restart on @date, @amount
 
-    @preview = none
-    @refusal = none
+    forget_preview()
+  }
+
+  task start_blank {
+    restart on @number
+
+    @least_payment = none
   }
 
   task follow_case {
@@ -31,6 +37,11 @@ pub view NextRound() {
     if @preview is not none { withdraw() }
   }
 
+  fn forget_preview() {
+    @preview = none
+    @refusal = none
+  }
+
   fn withdraw() {
     @preview = none
     toasts.show("The case has changed, so no round was recorded. Preview it again.", kind: :warning)
@@ -38,7 +49,7 @@ pub view NextRound() {
 
   fn show_preview() {
     (some(day), some(money)) = (@date, @amount) else return
-    @preview = propose(desk.case, day, money) catch refused {
+    @preview = propose(desk.case, day, money, @least_payment else 0) catch refused {
       @refusal = why_refused(refused)
       return
     }
@@ -61,6 +72,19 @@ pub view NextRound() {
       </div>
       <p class="muted">
         "Give all the money to share now, including anything that earlier rounds held back."
+      </p>
+      <div class="pair">
+        // Text that isn't an amount leaves the var blank, so it's the typing that's followed.
+        <MoneyField
+          key={@number}
+          label="Least payment"
+          aria-describedby="least-hint"
+          amount={edit @least_payment}
+          on.input={forget_preview()}
+        />
+      </div>
+      <p class="muted" id="least-hint">
+        "Optional. A creditor’s payment that’s under this waits for a later round."
       </p>
       if @refusal is some(reason) { <p class="alert danger" role="alert">{reason}</p> }
       <footer><button class.primary={@preview is none}>"Preview the round"</button></footer>

@@ -1,5 +1,7 @@
+import json
 import test_tabs { css, open_tab }
 import ../interview/steps { complaint }
+import ../rules/fixtures { case_with, debt_for, lodge }
 import ./round_steps { open_paid, preview_round, table_rows }
 
 with test_tabs
@@ -75,4 +77,72 @@ test "the screen names whoever is overpaid" {
   expect tab.texts(css(".overpaid li")) == ["Dana Ruiz is overpaid by $2,683.74."]
   expect table_rows(tab, ".creditors")
     .has("Dana Ruiz | $20,558.22 | $23,241.96 | $0.00 | $2,683.74")
+}
+
+test "a preview gives the least payment though nothing waits, and the next round starts blank" {
+  tab = open_tab("/payments")
+  expect tab.value("Least payment") == ""
+  preview_round(tab, "2027-01-15", "80000", least_payment: "25")
+  expect tab.texts(css(".schedule dd")) == ["$80,000.00", "$79,209.78", "$790.12", "$0.10"]
+  expect tab.texts(css(".waiting strong")) == ["$25.00", "$0.00"]
+  tab.click("Confirm round 1")
+  tab.click("All the rounds")
+  expect tab.texts(css(".next-round h2")) == ["Round 2"] and tab.value("Least payment") == ""
+}
+
+test "with a least payment of blank or $0, a preview doesn't mention waiting" {
+  tab = open_paid("/payments")
+  preview_round(tab, "2027-02-15", "1000", least_payment: "25")
+  expect tab.has_text(css(".schedule"), "Waiting") and tab.count(css(".waiting")) == 1
+  preview_round(tab, "2027-02-15", "1000", least_payment: each("", "0"))
+  expect not tab.has_text(css(".schedule"), "Waiting") and tab.count(css(".waiting")) == 0
+  expect table_rows(tab, ".schedule").has("Priya Nair | 4 | $3.24 | $3,299.53 | $0.00")
+}
+
+test "editing the least payment withdraws the preview, and the next one uses the new sum" {
+  tab = open_paid("/payments")
+  preview_round(tab, "2027-02-15", "1000", least_payment: "15.76")
+  expect tab.texts(css(".schedule dd"))[1] == "$197.97"
+  expect tab.texts(css(".waiting strong")) == ["$15.76", "$3.24"]
+  tab.type("Least payment", "15.77")
+  expect not tab.is_visible("Confirm round 2")
+  tab.click("Preview the round")
+  expect tab.texts(css(".waiting strong")) == ["$15.77", "$19.00"]
+}
+
+test "a least payment that isn't an amount withdraws the preview, and isn't taken as blank" {
+  tab = open_paid("/payments")
+  preview_round(tab, "2027-02-15", "1000")
+  expect tab.is_visible("Confirm round 2")
+  tab.type("Least payment", each("$25", "-25", "25.001"))
+  expect not tab.is_visible("Confirm round 2")
+  tab.click("Preview the round")
+  expect not tab.is_visible("Confirm round 2")
+}
+
+test "a round in which every payment would wait is refused with its reason" {
+  tab = open_paid("/payments")
+  preview_round(tab, "2027-02-15", "1000", least_payment: "100")
+  expect tab.count(css(".schedule")) == 0
+    and complaint(tab)
+      == "That round would pay nobody, since every payment is under the least payment and would "
+        + "wait. The largest is $77.72."
+  tab.type("Least payment", "70")
+  expect complaint(tab) == ""
+  tab.click("Preview the round")
+  expect tab.texts(css(".schedule dd")) == ["$1,000.00", "$77.72", "$798.76", "$123.52"]
+  expect tab.texts(css(".waiting strong")) == ["$70.00", "$123.49"]
+}
+
+test "a round that would pay a lower class while a higher one waits is refused with its reason" {
+  var case = case_with(500)
+  lodge(edit case, debt_for(:wages, 10, "Bo"))
+  lodge(edit case, debt_for(:loan, 100, "Cy"))
+  tab = open_tab("/payments")
+  tab.store(:unsent, "case", json.encode(case))
+  preview_round(tab, "2027-01-15", "60", least_payment: "25")
+  expect tab.count(css(".schedule")) == 0
+    and complaint(tab)
+      == "That round would pay a lower class while $10.00 waits for Bo, who’d be left short in a "
+        + "higher one. Higher classes come first, so lower the least payment or leave it blank."
 }

@@ -109,3 +109,57 @@ test "rounds are downloaded with the case" {
   other.visit("/payments/1")
   expect table_rows(other, ".schedule") == first_schedule
 }
+
+test "a schedule and its CSV list those who wait, after a reload and a new name" {
+  tab = open_paid("/payments")
+  preview_round(tab, "2027-02-15", "1000", least_payment: "25")
+  previewed = tab.texts(css(".schedule"))
+  tab.click("Confirm round 2")
+  tab.visit("/claims/4/change")
+  tab.type("Creditor’s name", "Priya Rao")
+  tab.click("Save changes")
+  tab.visit("/payments/2")
+  tab.reload()
+  expect tab.texts(css(".schedule")) == previewed
+  expect tab.texts(css(".schedule dd")) == ["$1,000.00", "$182.21", "$798.76", "$19.03"]
+  expect tab.texts(css(".waiting"))
+    == ["The least payment is $25.00. Of the remainder, $19.00 is waiting for a later round."]
+  expect tab.texts(css(".schedule th")).last() == "Waiting"
+  expect table_rows(tab, ".schedule", columns: 6) == [
+    "Dana Ruiz | 1, 2 | $0.00 | $16,441.96 | $0.00 | $15.76",
+    "First Coastal Bank | 6 | $64.77 | $5,990.67 | $0.00 | $0.00",
+    "Northwood Timber | 7 | $77.72 | $7,188.80 | $798.76 | $0.00",
+    "Priya Nair | 4 | $0.00 | $3,296.29 | $0.00 | $3.24",
+    "Quayside Properties | 11 | $39.72 | $3,674.27 | $0.00 | $0.00",
+  ]
+
+  tab.click("Download as CSV")
+  expect csv.rows(tab.downloads()[0].text(), ',').map(it => it.join(" | ")) == [
+    "Creditor | Claims | Payment | Total paid so far | Reserve | Waiting",
+    "Dana Ruiz | 1, 2 | 0.00 | 16441.96 | 0.00 | 15.76",
+    "Priya Nair | 4 | 0.00 | 3296.29 | 0.00 | 3.24",
+    "First Coastal Bank | 6 | 64.77 | 5990.67 | 0.00 | 0.00",
+    "Northwood Timber | 7 | 77.72 | 7188.80 | 798.76 | 0.00",
+    "Quayside Properties | 11 | 39.72 | 3674.27 | 0.00 | 0.00",
+  ]
+
+  tab.click("All the rounds")
+  expect tab.texts(css(".totals dd")) == ["$93,420.00", "$79,391.99", "$14,028.01"]
+  expect table_rows(tab, ".creditors").has("Priya Rao | $3,525.00 | $3,296.29 | $228.71 | —")
+}
+
+test "someone who has only waited can be removed, and stays on the schedule" {
+  tab = open_tab("/payments")
+  preview_round(tab, "2027-01-15", "14050", least_payment: "25")
+  tab.click("Confirm round 1")
+  tab.visit("/claims/3")
+  tab.click("Remove")
+  tab.click("Remove the claim")
+  expect tab.is_visible("12 claims")
+  tab.visit("/payments/1")
+  expect table_rows(tab, ".schedule", columns: 6) == [
+    "Dana Ruiz | 1, 2 | $34.39 | $34.39 | $0.00 | $0.00",
+    "Marsh & Bell | 12 | $14,000.00 | $14,000.00 | $0.00 | $0.00",
+    "Tom Okafor | 3 | $0.00 | $0.00 | $0.00 | $15.59",
+  ]
+}

@@ -10,15 +10,16 @@ pub fn open_paid(address: Str) -> BrowserTab {
   tab
 }
 
-pub fn preview_round(tab: BrowserTab, date: Str, amount: Str) {
+pub fn preview_round(tab: BrowserTab, date: Str, amount: Str, least_payment: Str? = none) {
   tab.type("Date of the round", date)
   tab.type("Amount to share", amount)
+  if least_payment is some(text) { tab.type("Least payment", text) }
   tab.click("Preview the round")
 }
 
-// Returns each row of a table with five columns, as one text.
-pub fn table_rows(tab: BrowserTab, within: Str) -> List<Text> {
+// Returns each row of a table as one text.
+pub fn table_rows(tab: BrowserTab, within: Str, columns: Size = 5) -> List<Text> {
   var rows = List<Text>()
-  for cells in tab.texts(css("{within} tbody td")).chunks(5) { rows.push(cells.join(" | ")) }
+  for cells in tab.texts(css("{within} tbody td")).chunks(columns) { rows.push(cells.join(" | ")) }
   rows
 }

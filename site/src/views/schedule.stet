@@ -1,4 +1,4 @@
-// A round's schedule: its line, its totals, and each creditor's payment and reserve.
+// A round's schedule: its line, its totals, and what each creditor is paid, has held or waits for.
 import fields
 import extra/data_table { Query, column }
 import ../rules/ledger { Payment, Round }
@@ -6,12 +6,12 @@ import ../rules/money { Usd }
 import ../words/figures { dollars }
 import ../words/rounds { line_text, numbers_text }
 
-pub data Row { creditor: Text, claims: Text, payment: Usd, total: Usd, reserve: Usd }
+pub data Row { creditor: Text, claims: Text, payment: Usd, total: Usd, reserve: Usd, waiting: Usd }
 pub Row is fields.Fields
 
 fn row_for(payment: Payment) -> Row {
-  Payment { name, amount, total, reserve, .. } = payment
-  Row { creditor: name, claims: numbers_text(payment), payment: amount, total, reserve }
+  Payment { name, amount, total, reserve, waiting, .. } = payment
+  Row { creditor: name, claims: numbers_text(payment), payment: amount, total, reserve, waiting }
 }
 
 // One that's to be printed is whole, since only the rows that are drawn reach the paper.
@@ -24,7 +24,8 @@ pub view Schedule(round: Round, is_whole: Bool = false) {
     column("payment", "Payment"),
     column("total", "Total paid so far"),
     column("reserve", "Reserve"),
-  ]
+    column("waiting", "Waiting"),
+  ].filter(it => it.field != "waiting" or round.least_payment > 0)
   live table = data_table.table(
     @rows,
     row => row.creditor,
@@ -42,6 +43,14 @@ pub view Schedule(round: Round, is_whole: Bool = false) {
       <div><dt>"Reserve"</dt><dd>{dollars(round.reserve())}</dd></div>
       <div><dt>"Remainder"</dt><dd>{dollars(round.remainder())}</dd></div>
     </dl>
+    if round.least_payment > 0 {
+      <p class="waiting">
+        "The least payment is "
+        <strong>{dollars(round.least_payment)}</strong>
+        ". Of the remainder, "
+        <strong>{dollars(round.waiting())}</strong> " is waiting for a later round."
+      </p>
+    }
     <data_table.Table table={@table} label="Schedule">
       view cell(row, field) {
         match field {
@@ -49,7 +58,8 @@ pub view Schedule(round: Round, is_whole: Bool = false) {
           "claims" => "{row.claims}"
           "payment" => <strong>{dollars(row.payment)}</strong>
           "total" => "{dollars(row.total)}"
-          else => "{dollars(row.reserve)}"
+          "reserve" => "{dollars(row.reserve)}"
+          else => "{dollars(row.waiting)}"
         }
       }
     </data_table.Table>

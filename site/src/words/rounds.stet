@@ -18,9 +18,13 @@ pub fn numbers_text(payment: Payment) -> Text { payment.numbers.map(it => "{it}"
 
 pub fn schedule_csv(round: Round) -> Text {
   var sheet = csv.Writer.for_people(',', [:words])
-  sheet.write_row(["Creditor", "Claims", "Payment", "Total paid so far", "Reserve"])
+  var headings: List<Text> = ["Creditor", "Claims", "Payment", "Total paid so far", "Reserve"]
+  if round.least_payment > 0 { headings.push("Waiting") }
+  sheet.write_row(headings)
   for it in round.payments {
-    sheet.write_row([it.name, numbers_text(it), "{it.amount}", "{it.total}", "{it.reserve}"])
+    var cells: List<Text> = [it.name, numbers_text(it), "{it.amount}", "{it.total}", "{it.reserve}"]
+    if round.least_payment > 0 { cells.push("{it.waiting}") }
+    sheet.write_row(cells)
   }
 
   // Excel needs this mark to read the names as UTF-8.
