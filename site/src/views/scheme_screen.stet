@@ -69,6 +69,16 @@ view Rounds() {
         "amount. What’s left is the remainder, and stays in hand."
       </li>
     </ol>
+    <p>
+      "A round can have a least payment. It’s worked out in the same way, and then a creditor’s whole "
+      "payment, across all their claims, waits if it’s under that sum. Money that waits stays in the "
+      "remainder, isn’t shared among the others, and is still to come. A later round works that "
+      "creditor’s payment out afresh."
+    </p>
+    <p>
+      "A round is refused if every payment would wait, or if it would pay a lower class while someone "
+      "who waits is left short in a higher one."
+    </p>
   </section>
 }
 

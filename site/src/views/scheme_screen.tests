@@ -28,3 +28,9 @@ test "the scheme explains rounds" with test_tabs {
   expect tab.has_text(css(".rounds"), "as it would be with every open dispute withdrawn")
   expect tab.count(css(".rounds li")) == 5
 }
+
+test "the scheme explains the least payment" with test_tabs {
+  tab = open_tab("/scheme")
+  expect tab.has_text(css(".rounds"), "across all their claims, waits if it’s under that sum.")
+  expect tab.has_text(css(".rounds"), "A round is refused if every payment would wait, or if")
+}

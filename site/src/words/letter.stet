@@ -2,7 +2,7 @@
 import time { Date }
 import ../rules/case { Case, Creditor }
 import ../rules/estimate { Estimate, Outcome }
-import ../rules/ledger { paid_to }
+import ../rules/ledger { Round, paid_to }
 import ../rules/names { creditor_key }
 import ../rules/scheme { Class }
 import ../rules/standing { standing_of, standings }
@@ -116,18 +116,7 @@ fn payment_blocks(creditor: Creditor, case: Case, estimate: Estimate) -> List<Bl
   }
 
   if not lines.is_empty() { blocks.push(:paragraph(lines.join("\n"))) }
-  if case.rounds.last() is some(latest) {
-    held = latest.held_for(key)
-    blocks.push(
-      :paragraph(
-        if held == 0 {
-          "The latest round held nothing for you."
-        } else {
-          "The latest round held {dollars(held)} for you, in case disputes that were open are withdrawn."
-        }
-      )
-    )
-  }
+  if case.rounds.last() is some(latest) { blocks.push(:paragraph(kept_back(latest, key))) }
 
   if standings(case, estimate).any(it => it.overpaid() > 0) {
     blocks.push(
@@ -139,6 +128,31 @@ fn payment_blocks(creditor: Creditor, case: Case, estimate: Estimate) -> List<Bl
   }
 
   blocks
+}
+
+// Says what the latest round held for a creditor, and what it left waiting.
+fn kept_back(latest: Round, creditor: Str) -> Text {
+  (held, waiting) = (latest.held_for(creditor), latest.waiting_for(creditor))
+  if held == 0 and waiting.is_empty() { return "The latest round held nothing for you." }
+
+  var sentences = List<Text>()
+  if held > 0 {
+    sentences.push(
+      "The latest round held {dollars(held)} for you, in case disputes that were open are withdrawn."
+    )
+  }
+
+  if not waiting.is_empty() {
+    // Payments that a moved claim has brought together may add up to more than the least payment.
+    parts = waiting.map(it => dollars(it)).join(" and ")
+    what: Text = if waiting.size == 1 { "it’s" } else { "it’s made up of {parts}, each" }
+    sentences.push(
+      "From the latest round, {dollars(waiting.sum())} is waiting because {what} under the least "
+        + "payment of {dollars(latest.least_payment)}. A later round will work out your payment afresh."
+    )
+  }
+
+  sentences.join(" ")
 }
 
 fn closing_blocks(accountant: Str, estimate: Estimate) -> List<Block> {

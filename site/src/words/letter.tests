@@ -1,7 +1,7 @@
 import ../interview/answers { Answers }
 import ../rules/debt { Debt }
 import ../rules/estimate { estimate_case }
-import ../rules/fixtures { case_with, date, debt_for, lodge, paid_sample, pay }
+import ../rules/fixtures { case_with, date, debt_for, lodge, paid_sample, pay, waiting_sample }
 import ../rules/model { Cent, Cents, Entry, SmallCase }
 import ../rules/place { Place, places }
 import ../rules/scheme { Kind }
@@ -59,6 +59,55 @@ test "while a creditor is overpaid, every letter warns of it, and only theirs sa
   letter = letter_for(number, case)
   expect letter.contains("what is still to come may depend on getting money back.")
   expect letter.contains("Dana") == (number <= 3)
+}
+
+fn rename(edit case: Case, number: Int, name: Str) {
+  var answers = Answers.for_claim(case, number)
+  answers.set_name(name, case)
+  _ = answers.record_in(edit case)
+}
+
+test "a letter says what's waiting and why, under a new name too, and doesn't count it as paid" {
+  var case = waiting_sample()
+  (name, paid_as) = each(("Priya Nair", ""), ("Priya Rao", ", paid to Priya Nair"))
+  rename(edit case, 4, name)
+  expect letter_for(4, case).contains(
+    "You have been paid $3,296.29 from it, so $228.71 is still to come.\n\n"
+      + "Round 1, Jan 15, 2027: $3,296.29{paid_as}\n\n"
+      + "From the latest round, $3.24 is waiting because it’s under the least payment of $25.00. "
+      + "A later round will work out your payment afresh.\n\nWhat happens next"
+  )
+  expect not letter_for(6, case).contains("is waiting")
+}
+
+test "a letter gives only what the latest round left waiting" {
+  var case = waiting_sample()
+  _ = pay(edit case, "2027-03-01", 1_000, least_payment: 25)
+  expect letter_for(4, case).contains("$6.05 is waiting")
+  expect not letter_for(4, case).contains("$3.24")
+    and not letter_for(1, case).contains("is waiting")
+  case.undo_round(3)
+  expect letter_for(1, case).contains("$15.76 is waiting")
+}
+
+test "a letter gives both a reserve and what's waiting" {
+  var case = paid_sample()
+  lodge(edit case, debt_for(:loan, 10_000, "Lee Park"))
+  _ = pay(edit case, "2027-02-15", 5_000, least_payment: 1_000)
+  expect letter_for(7, case).contains(
+    "held $873.50 for you, in case disputes that were open are withdrawn. From the latest round, "
+      + "$750.38 is waiting because it’s under the least payment of $1,000.00."
+  )
+}
+
+test "after a move, a letter doesn't say that the sum of two waiting payments is under the least" {
+  var case = paid_sample()
+  _ = pay(edit case, "2027-02-15", 1_000, least_payment: 16)
+  rename(edit case, 4, "Dana Ruiz")
+  expect letter_for(4, case).contains(
+    "$19.00 is waiting because it’s made up of $15.76 and $3.24, each under the least payment of "
+      + "$16.00."
+  )
 }
 
 test "every figure in every letter is the slow model's, and there are no others" (
