@@ -81,21 +81,34 @@ pub fn Stake.paid_and_waiting(self, line: Line, least_payment: Amount) -> (Usd, 
 
 // Returns those whose waiting would leave them short in one class, while a lower one is paid.
 pub fn passed_over(stakes: [Stake], line: Line, least_payment: Amount) -> List<Stake> {
+  claim result.is_empty() == would_pay_in_turn(stakes, line, least_payment)
+  claim every it in result { cents_to_wait(it, line, least_payment) > 0 }
+
+  proof line_keeps_turns(stakes, line, least_payment)
   reached = Class.all.filter(class => stakes.any(it => it.is_paid_in(class, line, least_payment)))
-  stakes.filter(it => {
-    it.paid_and_waiting(line, least_payment).1 > 0
-      and reached.any(class => it.is_short_above(class, line))
-  })
+  prove every class: Class {
+    reached.has(class) == any it in stakes { would_reach(class, it, line, least_payment) }
+  }
+
+  stakes.filter(it => reached.any(class => it.is_left_short_above(class, line, least_payment)))
 }
 
 // Returns whether they're paid past all that they have in higher classes.
 fn Stake.is_paid_in(self, class: Class, line: Line, least_payment: Amount) -> Bool {
+  claim result == would_reach(class, self, line, least_payment)
+
   (paid, _) = @paid_and_waiting(line, least_payment)
   paid > 0 and @had + paid > @claims.sum(it => above(it, class))
 }
 
-// Returns whether, with no payment, a higher class of theirs isn't paid and reserved for in full.
-fn Stake.is_short_above(self, class: Class, line: Line) -> Bool {
+// Returns whether they wait, and so aren't paid and reserved for in full in the higher classes.
+fn Stake.is_left_short_above(self, class: Class, line: Line, least_payment: Amount) -> Bool {
+  claim result
+    == (cents_to_wait(self, line, least_payment) > 0
+      and not would_be_covered_above(class, self, line, least_payment))
+
+  (_, waiting) = @paid_and_waiting(line, least_payment)
+  if waiting == 0 { return false }
   @had < @claims.sum(it => above(it, class))
     or @had + @reserve(line) < @if_withdrawn.sum(it => above(it, class))
 }

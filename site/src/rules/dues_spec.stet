@@ -39,6 +39,35 @@ pub spec fn cents_to_wait(stake: Stake, line: Line, least_payment: Amount) -> In
   cents_to_pay(stake, line) - cents_to_send(stake, line, least_payment)
 }
 
+pub spec fn all_above(claims: [Ranked], class: Class) -> Int {
+  claims.sum(it => cents_above(it, class))
+}
+
+// Nothing would be paid in a class unless every higher one is paid, and reserved for, in full.
+pub spec fn would_pay_in_turn(stakes: [Stake], line: Line, least_payment: Amount) -> Bool {
+  every class: Class {
+    if any it in stakes { would_reach(class, it, line, least_payment) } {
+      every it in stakes { would_be_covered_above(class, it, line, least_payment) }
+    }
+  }
+}
+
+spec fn would_reach(class: Class, stake: Stake, line: Line, least_payment: Amount) -> Bool {
+  payment = cents_to_send(stake, line, least_payment)
+  payment > 0 and stake.had.units + payment > all_above(stake.claims, class)
+}
+
+spec fn would_be_covered_above(
+  class: Class,
+  stake: Stake,
+  line: Line,
+  least_payment: Amount,
+) -> Bool {
+  paid = stake.had.units + cents_to_send(stake, line, least_payment)
+  paid >= all_above(stake.claims, class)
+    and paid + cents_to_hold(stake, line) >= all_above(stake.if_withdrawn, class)
+}
+
 // This and the next are in millionths of a cent.
 pub spec fn unrounded_due(claims: [Ranked], line: Line) -> Int {
   claims.sum(
@@ -73,4 +102,39 @@ proof fn costs_more_further_on(stakes: [Stake], near: Line, far: Line) {
 proof fn due_grows(claims: [Ranked], near: Line, far: Line) {
   require near.class == far.class and near.rate <= far.rate
   claim unrounded_due(claims, near) <= unrounded_due(claims, far)
+}
+
+proof fn due_is_between_classes(claims: [Ranked], line: Line, class: Class) {
+  claim if class.rank() <= line.class.rank() {
+    all_above(claims, class) <= cents_due(claims, line)
+  } else {
+    cents_due(claims, line) <= all_above(claims, class)
+  }
+
+  prove every it in claims {
+    part = it.in_class(line.class).units
+    0 <= part * line.rate / 1_000_000 <= part
+      and if class.rank() <= line.class.rank() {
+        cents_above(it, class) <= cents_above(it, line.class)
+      } else {
+        cents_above(it, line.class) + part <= cents_above(it, class)
+      }
+  }
+}
+
+// No payment passes the line's class, and above it only someone who waits can be short.
+proof fn line_keeps_turns(stakes: [Stake], line: Line, least_payment: Amount) {
+  claim every class: Class {
+    every it in stakes {
+      if class.rank() <= line.class.rank() {
+        cents_to_wait(it, line, least_payment) > 0
+          or would_be_covered_above(class, it, line, least_payment)
+      } else {
+        not would_reach(class, it, line, least_payment)
+      }
+    }
+  } by {
+    due_is_between_classes(it.claims, line, class)
+    due_is_between_classes(it.if_withdrawn, line, class)
+  }
 }

@@ -2,9 +2,9 @@
 import time { Date }
 import ./case { Case, has_claim }
 import ./dues {
-  Stake, cents_above, cents_due, cents_to_hold, cents_to_pay, cents_to_send, cents_to_wait,
-  claims_of, furthest_line, is_affordable, is_stake_in, passed_over, stakes_in, unrounded_cost,
-  unrounded_due,
+  Stake, all_above, cents_above, cents_due, cents_to_hold, cents_to_pay, cents_to_send,
+  cents_to_wait, claims_of, furthest_line, is_affordable, is_stake_in, passed_over, stakes_in,
+  unrounded_cost, unrounded_due, would_pay_in_turn,
 }
 import ./estimate { Estimate, Outcome, estimate_case }
 import ./ledger {
@@ -92,6 +92,31 @@ pub fn propose(case: Case, date: Date, amount: Amount, least_payment: Amount = 0
   Proposal { case, round }
 }
 
+// Compares a round with the one that would have been made with no least payment.
+pub proof fn least_payment_only_delays(case: Case, date: Date, amount: Amount, least: Amount) {
+  claim if propose(case, date, amount, least) returns chosen
+      and propose(case, date, amount) returns plain {
+    only_delays(chosen.round, plain.round, case, least)
+  }
+
+  prove every key, _ in case.creditors {
+    any it in stakes_in(case) { it.creditor == key }
+  }
+}
+
+spec fn only_delays(round: Round, plain: Round, case: Case, least: Amount) -> Bool {
+  round.line == plain.line and every key, _ in case.creditors {
+    (paid, waiting) = (cents_in(round.payments, key), cents_waiting(round.payments, key))
+    whole = cents_in(plain.payments, key)
+
+    // Nobody gets more, no cent is both paid and waiting, and only a whole small payment waits.
+    paid <= whole
+      and paid + waiting == whole
+      and (waiting == 0 or (paid == 0 and whole < least.units))
+      and cents_held(round.payments, key) == cents_held(plain.payments, key)
+  }
+}
+
 // Each creditor has just the payment and the reserve that the line gives them, and the payment
 // waits just if it's under the least payment.
 pub spec fn follows_line(
@@ -132,33 +157,6 @@ spec fn is_covered_above(class: Class, stake: Stake, payments: [Payment]) -> Boo
   paid = stake.had.units + cents_in(payments, stake.creditor)
   paid >= all_above(stake.claims, class)
     and paid + cents_held(payments, stake.creditor) >= all_above(stake.if_withdrawn, class)
-}
-
-// The same, of a round that's yet to be made.
-spec fn would_pay_in_turn(stakes: [Stake], line: Line, least_payment: Amount) -> Bool {
-  every class: Class {
-    every one in stakes {
-      payment = cents_to_send(one, line, least_payment)
-      if payment > 0 and one.had.units + payment > all_above(one.claims, class) {
-        every other in stakes { would_be_covered_above(class, other, line, least_payment) }
-      }
-    }
-  }
-}
-
-spec fn would_be_covered_above(
-  class: Class,
-  stake: Stake,
-  line: Line,
-  least_payment: Amount,
-) -> Bool {
-  paid = stake.had.units + cents_to_send(stake, line, least_payment)
-  paid >= all_above(stake.claims, class)
-    and paid + cents_to_hold(stake, line) >= all_above(stake.if_withdrawn, class)
-}
-
-spec fn all_above(claims: [Ranked], class: Class) -> Int {
-  claims.sum(it => cents_above(it, class))
 }
 
 fn share_out(case: Case, date: Date, amount: Amount, least_payment: Amount) -> Round fails Refusal {
@@ -221,8 +219,9 @@ fn share_out(case: Case, date: Date, amount: Amount, least_payment: Amount) -> R
   }
 
   proof rounding_costs_no_more(stakes, line)
+  proof payments_add_up(payments, stakes, line, least_payment)
   prove payments.sum(it => it.amount.units + it.reserve.units + it.waiting.units) <= amount.units
-  proof line_keeps_turns(payments, stakes, line, least_payment)
+  proof round_keeps_turns(payments, stakes, line, least_payment)
   prove if estimate_case(case) returns estimate and needed <= estimate.fund.units {
     keeps_to_estimates(payments, case, estimate)
   } by {

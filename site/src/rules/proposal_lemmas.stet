@@ -17,40 +17,27 @@ proof fn rounding_costs_no_more(stakes: [Stake], line: Line) {
   }
 }
 
-proof fn due_is_between_classes(claims: [Ranked], line: Line, class: Class) {
-  claim if class.rank() <= line.class.rank() {
-    all_above(claims, class) <= cents_due(claims, line)
-  } else {
-    cents_due(claims, line) <= all_above(claims, class)
-  }
-
-  prove every it in claims {
-    part = it.in_class(line.class).units
-    0 <= part * line.rate / 1_000_000 <= part
-      and if class.rank() <= line.class.rank() {
-        cents_above(it, class) <= cents_above(it, line.class)
-      } else {
-        cents_above(it, line.class) + part <= cents_above(it, class)
-      }
-  }
+proof fn payments_add_up(payments: [Payment], stakes: [Stake], line: Line, least_payment: Amount) {
+  claim payments.sum(it => it.amount.units + it.reserve.units + it.waiting.units)
+    == payments.sum(it => it.amount.units)
+      + payments.sum(it => it.reserve.units)
+      + payments.sum(it => it.waiting.units)
+  claim stakes.sum(it => cents_to_pay(it, line))
+    == stakes.sum(it => cents_to_send(it, line, least_payment))
+      + stakes.sum(it => cents_to_wait(it, line, least_payment))
+  claim (stakes.sum(it => cents_to_send(it, line, least_payment)) > 0)
+    == any it in stakes { cents_to_send(it, line, least_payment) > 0 }
 }
 
-proof fn line_keeps_turns(payments: [Payment], stakes: [Stake], line: Line, least_payment: Amount) {
+proof fn round_keeps_turns(
+  payments: [Payment],
+  stakes: [Stake],
+  line: Line,
+  least_payment: Amount,
+) {
   require follows_line(payments, stakes, line, least_payment)
+  require would_pay_in_turn(stakes, line, least_payment)
   claim pays_in_turn(payments, stakes)
-
-  prove every class: Class {
-    every it in stakes {
-      if class.rank() <= line.class.rank() {
-        is_covered_above(class, it, payments)
-      } else {
-        cents_due(it.claims, line) <= all_above(it.claims, class)
-      }
-    }
-  } by {
-    due_is_between_classes(it.claims, line, class)
-    due_is_between_classes(it.if_withdrawn, line, class)
-  }
 }
 
 // What everyone has had, and is due, fits in the fund. So the line isn't beyond the estimate's.
