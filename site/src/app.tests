@@ -82,6 +82,28 @@ test "a case of a thousand claims can be paid in rounds" {
   expect tab.texts(css(".schedule tbody strong")) == List.filled(500, Text("$9,500.00"))
 }
 
+test "hundreds of small payments can wait, and their schedule fits a phone and a sheet of paper" {
+  set_time_limit(2m)
+  var case = case_with(50_000_000)
+  lodge(edit case, debt_for(:loan, 99_988_000, creditor: "First Coastal Bank"))
+  for i in 0..300 {
+    lodge(edit case, debt_for(:trade, 40, creditor: "supplier {i}"))
+  }
+
+  tab = open_tab("/payments")
+  tab.resize(390, 800)
+  tab.store(:unsent, "case", json.encode(case))
+  preview_round(tab, "2027-01-15", "50000000", least_payment: "25")
+  expect not tab.overflows_horizontally(css("html"))
+  tab.click("Confirm round 1")
+  expect tab.texts(css(".waiting strong")) == ["$25.00", "$6,000.00"]
+  expect tab.texts(css(".schedule td:last-child")).count(it => it == "$20.00") == 300
+  tab.resize(720, 900)
+  tab.set_printing(true)
+  last = tab.bounding_box(css(".schedule th:last-child"))
+  expect last.x + last.width <= 720.0
+}
+
 test "neither a trial fund nor an interview's preview saves anything" {
   tab = open_tab("/")
   tab.type("Try another general fund", "24900")
