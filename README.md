@@ -12,7 +12,7 @@ It opens on a made-up case with 13 claims.
 
 - **Interview** ranks a new claim. The claim flows into its places in line as you answer.
 - **Claims** shows where the money runs out. Drag the marker to try another fund. Open a claim to see the reason for each slice, change its answers, or print, copy or download its letter.
-- **Payments** previews and records a round, and shows what each creditor has had and has to come. Open a round to print or download its schedule.
+- **Payments** previews and records a round, which can put off very small payments, and shows what each creditor has had and has to come. Open a round to print or download its schedule.
 - **Case** has the dates, money, pledged property, caps and windows. Start your own case there, or download and open one as a file.
 - **Scheme** sets out the rules for ranking and for rounds.
 
@@ -123,26 +123,27 @@ These are proved for every case. The proofs cover calls that return, and don't r
 11. **A change to the case leaves the rest alone.** Removing a claim keeps the other claims, their creditors, the property and the details. Renaming a creditor changes only that creditor, and whose name their claims are under. Saving an interview reaches only the creditor whom it names, and the one who had the claim before, and keeps their other claims apart from whose name they're under. Those only go to a new name if the accountant chose to correct it. A claim that moves alone to a new creditor keeps its number, and leaves every other claim and its creditor as they were. A property only loses its last pledge with a choice to keep or remove it, and is removed just when that was the choice.
 12. **No property is added or renamed to a name that another has.** A file or an older saved case can still hold two that match.
 13. **Removing a claim, undoing a round, replacing the case and discarding an unreadable one each follow a yes in a dialog,** unless the case that's replaced was found to be the untouched sample. Answers are saved only after the interview's checks pass, with no question left to ask. This trusts Stet's page runtime. Telling the untouched sample, and that the yes was about this claim or round and this case, are only tested.
-14. **A round follows its five steps.** Each creditor has just the payment and reserve that the line gives them. The line fits in the amount, and no further one does. The payments, reserve and remainder add up to the amount, and the remainder isn't negative.
-15. **A round is refused just when** it's over the limit, pays nobody, or is dated before the filing or the last round. It's recorded just when the case is still the one that it was worked out for.
+14. **A round follows its five steps.** Each creditor has just the payment and reserve that the line gives them, and that payment waits just if it's under the least payment. The line fits in the amount, and no further one does. The payments, reserve and remainder add up to the amount, and the remainder covers all that waits.
+15. **A round is refused just when** it's over the limit, pays nobody once the small payments wait, would break rule 17 by their waiting, or is dated before the filing or the last round. It's recorded just when the case is still the one that it was worked out for.
 16. **No payment takes a creditor beyond their estimate from the general fund,** as it stands when the round is worked out. That rests on a proof that withdrawing disputes never adds to the fund. A later change to the case can still leave them overpaid.
-17. **A round keeps the order of the classes.** If a payment takes anyone past what they have above a class, then everyone has been paid all that they have above it, and the reserve covers whatever more they'd have there with the open disputes withdrawn.
-18. **The record stays.** Apart from adding a round or undoing the latest, no change to a case alters a round's date, amount, line or schedule, or the total paid. Every cent that's been paid belongs to a creditor who has a claim. A creditor's total follows their new name, and goes to another creditor just when their last claim does. Removing a claim changes nobody's total, and is refused just when it's a paid creditor's last.
+17. **A round keeps the order of the classes.** If a payment takes anyone past what they have above a class, then everyone has been paid all that they have above it, and the reserve covers whatever more they'd have there with the open disputes withdrawn. With a least payment, this is checked for every round, and one that would break it is refused.
+18. **The record stays.** Apart from adding a round or undoing the latest, no change to a case alters a round's date, amount, least payment, line or schedule, or the total paid. Every cent that's been paid belongs to a creditor who has a claim. A creditor's total follows their new name, and goes to another creditor just when their last claim does. Removing a claim changes nobody's total, and is refused just when it's a paid creditor's last.
 19. **What's to come, or overpaid,** is the difference between a creditor's estimate from the general fund and all that they've been paid.
+20. **A least payment only delays.** Compared with the same round with none, the line and every reserve are the same, and nobody's payment is larger. Only a payment under the least payment waits, and it waits whole. None of it is in what the creditor or the case has been paid.
 
 The proofs stop at these, which are only tested:
 
 - **Which names are the same creditor, or the same property.** Case, spacing, periods, commas, apostrophes, quotation marks, dashes and invisible characters are ignored. Accents and the order of words count, but the dot on a Turkish i doesn't. "D. Ruiz" and "Dana Ruiz" are two creditors with two caps, so the interview suggests known names that share a word. Tests try generated spellings, every letter in both cases, and names that have to stay apart.
 - **The tables that the proofs share with the code:** the order of the classes, for payments and for offsets, which class each kind of debt can reach, and which place each part is listed under. Generated cases are compared with a slow model that places one cent at a time, odd cents included.
 - **The letter and the reasons.** In generated cases, every amount and percentage, and the claims' dates, are read back and compared with that model. That also tests which claim in a class gets an odd cent. The other words are tested on examples.
-- **The words and files of a round:** the names, claim numbers and running totals on a schedule, its CSV and printout, which reason a refusal gives, and the payments in a letter. So is the interview's part in moving payments, and that a reserve moves with them. The ticket's cases are tests, and generated runs of three rounds, with the case changed before each, are compared with the slow model.
-- **That an older page leaves rounds alone.** Tests check that a case is saved as version 4, and that a page holds still on a version that it doesn't know. The last build was also tried by hand. Builds from before that hold was added only warn, and move the case to the storage key "case.unread" if they save.
-- **Reading a case that an earlier version saved.** The step that joins names that now match is proved to keep every claim, to list each creditor whom it changes, and never to panic. The step to version 4 is proved to keep the claims, and never to panic. Reading the file, the step from version 1 to 2, the joined details and the notice are tested on examples, with a file from each version.
+- **The words and files of a round:** the names, claim numbers and running totals on a schedule, its CSV and printout, which reason a refusal gives and whom it names, and the payments and waiting sums in a letter. So is the interview's part in moving payments, that a reserve and a waiting sum move with them, and that the least payment's field starts blank and withdraws a preview. The tickets' cases are tests, and generated runs of three rounds, with the case and the least payment changed before each, are compared with the slow model.
+- **That an older page leaves rounds alone.** Tests check that a case is saved as version 5, and that a page holds still on a version that it doesn't know. The last build was also tried by hand. Builds from before that hold was added only warn, and move the case to the storage key "case.unread" if they save.
+- **Reading a case that an earlier version saved.** The step that joins names that now match is proved to keep every claim, to list each creditor whom it changes, and never to panic. The steps to versions 4 and 5 are proved to keep the claims, and never to panic. The step to 5 is proved to keep the rounds too. Reading the file, the step from version 1 to 2, the joined details and the notice are tested on examples, with a file from each version.
 - **The rest of what the page shows and does:** the interview's checks, turning answers into a claim, which details a new creditor gets in a move, that a move to a known creditor leaves the old one's details, that each button of a question gives its choice, which figure goes where, the drawings, saving, keeping answers while a name is retyped, holding the page while a saved case can't be read, and two tabs at once. That includes the rule that a trial fund and a preview save nothing. Page tests read these back and compare them with sums done by hand.
 
 These are checked at run time:
 
-- A saved or opened case is refused if a value is out of range, a claim has no creditor or names a missing property, a round shares more than its amount, or a payment belongs to nobody.
+- A saved or opened case is refused if a value is out of range, a claim has no creditor or names a missing property, a round shares more than its amount, a waiting payment is partly paid or isn't under the least payment, or a payment belongs to nobody.
 - A sum or an index that isn't proved safe is checked, and panics rather than give a wrong figure.
 
 To check it all, run `stet prove --thorough` and then `stet test --thorough --scripts`. Some tests need Chromium.
