@@ -70,7 +70,7 @@ view Rounds() {
       </li>
     </ol>
     <p>
-      "A round can have a least payment. It’s worked out in the same way, and then a creditor’s whole "
+      "A round can have a least payment. The steps are the same, and then a creditor’s whole "
       "payment, across all their claims, waits if it’s under that sum. Money that waits stays in the "
       "remainder, isn’t shared among the others, and is still to come. A later round works that "
       "creditor’s payment out afresh."
