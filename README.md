@@ -108,38 +108,55 @@ It opens on a made-up case with 13 claims.
 
 ## What's proved and what's tested
 
-These are proved for every case. The proofs cover calls that return, and don't rule out a panic.
+These are proved for every case, though the proofs don't rule out a panic. They're about the case that's open in the page. That the browser has saved it is only tested.
+
+**Ranking a claim**
 
 1. **The parts add up.** Every claim is ranked once, and its ranked, offset and rejected slices add up to it, to the cent.
 2. **Caps are per creditor.** A creditor's priority wages, across all their claims, are never more than the cap, and nor are their priority deposits. Nothing is marked as over a cap unless they've had the whole of it. The oldest debt draws first on a cap.
-3. **Higher classes come first.** No claim gets anything from the general fund in one class while any claim is short in a higher one. Each class gets all that those above it leave, up to what it's owed.
-4. **Offsets and property are used fully, and only once.** A creditor's offsets never total more than they owed, and they have nothing to be paid while any of that debt is left. A property never secures more than it's worth, and no debt on it is unsecured while it has value left.
-5. **The earliest pledge draws first.** Each is secured for the least of its claim's unrejected part, the value that earlier pledges left, and its creditor's balance. No pledge is secured while an earlier one on that property has a part waiting in line.
-6. **An offset takes the lowest class first,** and the oldest debt within a class. None comes off a part while its creditor has a part left in a lower class, and it only costs them security if they have nothing left in line.
-7. **The dates divide a claim to the cent.** Just the disputed part and the days after the filing are rejected, and work on the case keeps those days. Just the days in a window can have priority. What's left is deferred if it's a fine, an insider's or late, and is otherwise ordinary.
-8. **No cent is made or lost.** The general fund is the money available, plus what each property's debts leave of its value. All the payments and what's left over add up to that money and property. No slice is paid more than its amount.
-9. **A class shares in proportion.** Each payment is less than a cent from its exact share.
-10. **The figures agree.** Each slice has the amount and payment of its place, and a claim's payment is the sum of its slices'. A class's figures are the sums of its claims'. The slider's estimate has the same ranked claims and the fund that it was given, and keeps rules 3 and 9.
-11. **A change to the case leaves the rest alone.** Removing a claim keeps the other claims, their creditors, the property and the details. Renaming a creditor changes only that creditor, and whose name their claims are under. Saving an interview reaches only the creditor whom it names, and the one who had the claim before, and keeps their other claims apart from whose name they're under. Those only go to a new name if the accountant chose to correct it. A claim that moves alone to a new creditor keeps its number, and leaves every other claim and its creditor as they were. A property only loses its last pledge with a choice to keep or remove it, and is removed just when that was the choice.
-12. **No property is added or renamed to a name that another has.** A file or an older saved case can still hold two that match.
-13. **Removing a claim, undoing a round, replacing the case and discarding an unreadable one each follow a yes in a dialog,** unless the case that's replaced was found to be the untouched sample. Answers are saved only after the interview's checks pass, with no question left to ask. This trusts Stet's page runtime. Telling the untouched sample, and that the yes was about this claim or round and this case, are only tested.
-14. **A round follows its five steps.** Each creditor has just the payment and reserve that the line gives them, and that payment waits just if it's under the least payment. The line fits in the amount, and no further one does. The payments, reserve and remainder add up to the amount, and the remainder covers all that waits.
-15. **A round is refused just when** it's over the limit, pays nobody once the small payments wait, would break rule 17 by their waiting, or is dated before the filing or the last round. It's recorded just when the case is still the one that it was worked out for.
-16. **No payment takes a creditor beyond their estimate from the general fund,** as it stands when the round is worked out. That rests on a proof that withdrawing disputes never adds to the fund. A later change to the case can still leave them overpaid.
-17. **A round keeps the order of the classes.** If a payment takes anyone past what they have above a class, then everyone has been paid all that they have above it, and the reserve covers whatever more they'd have there with the open disputes withdrawn. With a least payment, this is checked for every round, and one that would break it is refused.
-18. **The record stays.** Apart from adding a round or undoing the latest, no change to a case alters a round's date, amount, least payment, line or schedule, or the total paid. Every cent that's been paid belongs to a creditor who has a claim. A creditor's total follows their new name, and goes to another creditor just when their last claim does. Removing a claim changes nobody's total, and is refused just when it's a paid creditor's last.
-19. **What's to come, or overpaid,** is the difference between a creditor's estimate from the general fund and all that they've been paid.
-20. **A least payment only delays.** Compared with the same round with none, the line and every reserve are the same, and nobody's payment is larger. Only a payment under the least payment waits, and it waits whole. None of it is in what the creditor or the case has been paid.
+3. **Offsets and property are used fully, and only once.** A creditor's offsets never total more than they owed, and they have nothing to be paid while any of that debt is left. A property never secures more than it's worth, and no debt on it is unsecured while it has value left.
+4. **The earliest pledge draws first.** Each is secured for the least of its claim's unrejected part, the value that earlier pledges left, and its creditor's balance. No pledge is secured while an earlier one on that property has a part waiting in line.
+5. **An offset takes the lowest class first,** and the oldest debt within a class. It only costs a creditor security if they have nothing left in line.
+6. **The dates divide a claim to the cent.** What's disputed is rejected. So are the days after the filing, unless the claim is for work on the case. Nothing else is. Only the days in a window can have priority.
+7. **Fines, insiders' claims and late claims are deferred,** apart from any security or offset, even if they're for wages in the window. The exception is work on the case after the filing, which keeps its priority though it's claimed late. On every other claim, what has no security, offset or priority is ordinary.
+
+**Estimates.** These four are about estimated payments, and not about what a round pays.
+
+8. **Higher classes come first.** No claim gets anything from the general fund in one class while any claim is short in a higher one. Each class gets all that those above it leave, up to what it's owed.
+9. **No cent is made or lost.** The general fund is the money available, plus what each property's debts leave of its value. The estimates and what's left over add up to all the money and property. No slice gets more than its amount.
+10. **A class shares in proportion.** Each claim's estimate in a class is less than a cent from its exact share.
+11. **The figures agree.** A claim's estimate is the sum of its slices', and a class's figures are the sums of its claims'. The slider shares its trial fund among the same ranked claims, and keeps rules 8 and 10.
+
+**Changing the case**
+
+12. **A change leaves the rest alone.**
+    - Removing a claim keeps the other claims, their creditors, the property and the case's details.
+    - Renaming a creditor changes no other creditor, and nothing in a claim but whose name it's under.
+    - Saving an interview can only change two creditors: the one whom it names, and the one who had the claim before. Their other claims stay as they were, and only take a new name if the accountant chose to correct it.
+    - A claim that moves alone to a new creditor keeps its number, and leaves every other claim and its creditor as they were.
+    - An interview only takes away a property's last pledge once the accountant has chosen to keep or remove the property. It's removed just when that was the choice.
+13. **No property is added or renamed to a name that another has.** A file or an older saved case can still hold two that match.
+14. **The page asks first.** It takes a yes in a dialog to remove a claim, undo a round, discard an unreadable case, or replace any case but the untouched sample. Answers are saved only after the interview's checks pass, with no question left to ask. This trusts Stet's page runtime. Telling the untouched sample, and that the yes was about this claim or round and this case, are only tested.
+
+**Rounds.** Here, what a creditor has been paid means the payments that the case now counts as theirs. After a claim has moved, that may not be what they really received. So these rules don't stop someone from being paid twice if their last claim is moved to another creditor and back.
+
+15. **A round follows the steps under "Rounds of payments".** Each creditor has just the payment and reserve that the line gives them. The line fits in the amount, and no further one does. The payments, reserve and remainder add up to the amount.
+16. **A round is refused for just these reasons:** it's over the limit, it pays nobody once the small payments wait, their waiting would break rule 18, or it's dated before the filing or the last round. Confirming records it just when the case hasn't changed since it was worked out.
+17. **No payment takes a creditor beyond their estimate from the general fund,** as it stands when the round is worked out. A later change to the case can still leave them overpaid.
+18. **A round keeps the order of the classes.** It pays nothing in a class unless every creditor has had, in all, as much as their parts in higher classes. The reserve covers whatever more they'd have in those with the open disputes withdrawn. With a least payment, this is checked for every round, and one that would break it is refused.
+19. **The record stays.** Only undoing a round, or replacing the whole case, alters a recorded round or lowers the total paid. Every cent that's been paid belongs to a creditor who has a claim. A creditor's total follows their new name, and goes to another creditor just when their last claim does. Removing a claim changes nobody's total, and is refused just when it's a paid creditor's last.
+20. **What's to come, or overpaid,** is the difference between a creditor's estimate from the general fund and all that they've been paid.
+21. **A least payment only delays.** A payment waits just if it's under the least payment, and it waits whole. It stays in the remainder, and isn't counted as paid. The line, the reserves and the other payments are the same as with no least payment.
 
 The proofs stop at these, which are only tested:
 
 - **Which names are the same creditor, or the same property.** Case, spacing, periods, commas, apostrophes, quotation marks, dashes and invisible characters are ignored. Accents and the order of words count, but the dot on a Turkish i doesn't. "D. Ruiz" and "Dana Ruiz" are two creditors with two caps, so the interview suggests known names that share a word. Tests try generated spellings, every letter in both cases, and names that have to stay apart.
 - **The tables that the proofs share with the code:** the order of the classes, for payments and for offsets, which class each kind of debt can reach, and which place each part is listed under. Generated cases are compared with a slow model that places one cent at a time, odd cents included.
-- **The letter and the reasons.** In generated cases, every amount and percentage, and the claims' dates, are read back and compared with that model. That also tests which claim in a class gets an odd cent. The other words are tested on examples.
-- **The words and files of a round:** the names, claim numbers and running totals on a schedule, its CSV and printout, which reason a refusal gives and whom it names, and the payments and waiting sums in a letter. So is the interview's part in moving payments, that a reserve and a waiting sum move with them, and that the least payment's field starts blank and withdraws a preview. The tickets' cases are tests, and generated runs of three rounds, with the case and the least payment changed before each, are compared with the slow model.
+- **The letter and the reasons.** In generated cases that have no rounds, every amount and percentage, and the claims' dates, are read back and compared with that model. That also tests which claim in a class gets an odd cent. The other words are tested on examples.
+- **The words and files of a round:** the names, claim numbers and running totals on a schedule, its CSV and printout, which reason a refusal gives and whom it names, and the payments and waiting sums in a letter. So is the interview's part in moving payments, that a reserve and a waiting sum move with them, and that the least payment's field starts blank and withdraws a preview. These are tested on examples, including the tickets' cases. Only a round's figures are also compared with the slow model, in generated runs of three rounds.
 - **That an older page leaves rounds alone.** Tests check that a case is saved as version 5, and that a page holds still on a version that it doesn't know. The last build was also tried by hand. Builds from before that hold was added only warn, and move the case to the storage key "case.unread" if they save.
 - **Reading a case that an earlier version saved.** The step that joins names that now match is proved to keep every claim, to list each creditor whom it changes, and never to panic. The steps to versions 4 and 5 are proved to keep the claims, and never to panic. The step to 5 is proved to keep the rounds too. Reading the file, the step from version 1 to 2, the joined details and the notice are tested on examples, with a file from each version.
-- **The rest of what the page shows and does:** the interview's checks, turning answers into a claim, which details a new creditor gets in a move, that a move to a known creditor leaves the old one's details, that each button of a question gives its choice, which figure goes where, the drawings, saving, keeping answers while a name is retyped, holding the page while a saved case can't be read, and two tabs at once. That includes the rule that a trial fund and a preview save nothing. Page tests read these back and compare them with sums done by hand.
+- **The rest of what the page shows and does:** the interview's checks, turning answers into a claim, which details a new creditor gets in a move, that a move to a known creditor leaves the old one's details, that each button of a question gives its choice, which figure goes where, the drawings, saving and the warning when it fails, keeping answers while a name is retyped, holding the page while a saved case can't be read, and two tabs at once. That includes the rule that a trial fund and a preview save nothing. Page tests read these back and compare them with sums done by hand.
 
 These are checked at run time:
 
