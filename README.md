@@ -33,6 +33,7 @@ It opens on a made-up case with 13 claims.
 - No change gives two properties the same name, and changing a claim never leaves a property with no pledge unasked.
 - Every case that an earlier version saved still opens.
 - Nothing is saved over a case that couldn't be read, unless the accountant has discarded it.
+- The page never shows an unsaved case without saying so.
 - The slider's trial fund, an unsaved interview and a round's preview never change the case or a letter.
 - A round's payments, reserve and remainder add up to its amount, and no payment takes a creditor beyond their estimate from the general fund.
 - A round pays nothing in a class until every higher class is paid, and reserved for, in full.
@@ -69,6 +70,8 @@ It opens on a made-up case with 13 claims.
 - If an older saved case has two creditors whose names now match, they're joined as it's read. They keep the first name and address and the larger debt to the company, and are an insider if either was. The Claims screen lists how they were saved, until the accountant dismisses it.
 - Amounts are under a trillion dollars, and are typed without a dollar sign. No interest is added.
 - The browser keeps one case. Replacing it asks first, unless it's the untouched sample.
+- While the case is unsaved, every screen says so and offers its download, and closing or reloading the page asks first. The warning can't be dismissed, isn't printed, and goes once a save works. Each change tries to save the whole case again.
+- An unsaved case is only in its own tab. If another tab saves meanwhile, neither writes over the other, so the first keeps its warning until it's reloaded or its case is replaced.
 - While the saved case can't be read, the page only offers to download it or, after asking, discard it.
 - A yes to removing a claim, undoing a round or replacing the case does nothing if another tab changed the case while the question was open. A question that saving a claim asks is withdrawn then.
 - If another tab changes a claim, a property or the details that are being edited, the form takes the saved version.
@@ -93,7 +96,7 @@ It opens on a made-up case with 13 claims.
 - A paid creditor's last claim can't be removed, but it can be disputed in full. Someone who has only had money held, or only waited, can be removed, and stays on the schedule.
 - A creditor is overpaid by whatever they've had beyond their estimate from the general fund. While anyone is, the Payments screen names them, and every letter says that what's to come may depend on getting money back. No letter names them to others.
 - A case is saved in a form that older versions of the page refuse to read, whether or not it has rounds. Cases from before there were rounds open with none, and with every dispute open.
-- The browser holds about 5 MB, which is some 18 rounds that each pay 2,000 creditors. If a save fails, the page says so, and the case can still be downloaded.
+- The browser holds about 5 MB, which is some 18 rounds that each pay 2,000 creditors.
 
 ### The least payment
 

@@ -13,6 +13,7 @@ import ./views/case_files
 import ./views/case_screen
 import ./views/overview
 import ./views/payments
+import ./views/save_warning { SaveWarning }
 import ./views/scheme_screen
 import ./views/statement
 import ./views/stationery
@@ -69,6 +70,7 @@ pub view Layout(children: view()) {
       </nav>
       <small class="muted">"A sample scheme, and not legal advice"</small>
     </header>
+    if desk.is_unsaved { <SaveWarning/> }
     children()
     if desk.is_unreadable { <Unreadable/> }
     <dialog.ConfirmDialog/>

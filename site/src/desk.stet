@@ -11,11 +11,12 @@ import ./sample { sample_case }
 const slot_key = "case"
 
 // An accountant's work mustn't be lost if the browser is killed, which is what :unsent is for.
-live saved = storage.slot(slot_key, sample_case(), area: :unsent)
+live saved = storage.slot(slot_key, sample_case(), area: :unsent, shows_notice: false)
 
 pub live case = @saved.value
 pub live estimate = estimate_case(@case)
 pub live is_unreadable = @saved.is_unreadable
+pub live is_unsaved = @saved.has_failed
 pub live is_sample = @case.details.company == sample_case().details.company
 
 pub fn is_untouched() -> Bool { not @is_unreadable and @case == sample_case() }

@@ -46,7 +46,7 @@ pub view FileButtons() {
   </div>
 }
 
-fn download() {
+pub fn download() {
   Files.download(File([json.encode(desk.case)], "{desk.case.details.company}.json"))
 }
 

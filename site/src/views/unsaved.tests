@@ -1,6 +1,7 @@
 // What the page does while the browser won't save the case.
 import json
-import test_tabs { BrowserTab, css, open_tab }
+import random
+import test_tabs { BrowserTab, css, open_tab, wait }
 import ../interview/steps { begin_claim, give_dates, save_claim }
 import ../rules/case { Case }
 import ../rules/ledger { total_paid }
@@ -95,34 +96,65 @@ fn take_step(tab: BrowserTab, step: Step, at: Int) {
       for it in ["Case", "New case", "Use the sample case"] { tab.click(it) }
       if tab.is_visible(css("dialog")) { tab.click("Replace the case") }
     }
-    :save_in_another_tab => {
-      other = open_tab("/")
-      take_step(other, :change_details, at + 100)
-      other.close()
-    }
+    :save_in_another_tab => take_step(open_tab("/"), :change_details, at + 100)
     :reload => tab.reload()
   }
 }
 
-fn is_unsaved(tab: BrowserTab) -> Bool {
-  for it in ["Case", "Download"] { tab.click(it) }
-  shown = tab.downloads().last() else panic("nothing was downloaded")
-  tab.stored(:unsent, "case") != shown.text()
+// Every step that changes the case changes one of these.
+fn shown(tab: BrowserTab) -> List<Text> {
+  tab.click("Payments")
+  figures = tab.texts(css(".totals, .creditors td"))
+  tab.click("Case")
+  figures + [tab.value("Who signs the letters")]
 }
 
-test "whatever is done, the page warns and a reload asks just while the case isn't the saved one" (
-  steps: [Step; 6],
-) {
+test "whatever is done, the page warns and a reload asks just while the case isn't the saved one" {
   set_time_limit(2m)
+  var steps = List<Step>(), order = random.new(each(1, 2, 3, 4, 5))
+  for _ in 0..2 { steps.extend(Step.all) }
+  order.shuffle(edit steps)
+
+  // The onlooker changes nothing, and so always has the saved case.
+  (tab, onlooker) = (open_paid("/"), open_tab("/"))
+  tab.set_storage_full(true)
+  var was_unsaved = false
+  for at, step in steps {
+    asked = tab.browser_messages().size
+    take_step(tab, step, at)
+    expect (step, tab.browser_messages().size > asked) == (step, step == :reload and was_unsaved)
+    has_warned = warns(tab)
+    was_unsaved = shown(tab) != shown(onlooker)
+    expect (step, has_warned) == (step, was_unsaved)
+  }
+}
+
+test "the warning stays in sight, fits a phone, can't be dismissed and isn't printed" {
+  tab = open_paid("/payments")
+  tab.resize(each(390, 800, 1280), 700)
+  tab.set_storage_full(true)
+  take_step(tab, :undo_round, 0)
+  tab.press("escape")
+  wait(10m)
+  tab.scroll_by(css(".creditors h2"), 0.0, 2000.0)
+  tab.click("Download the case")
+  (bar, warning) = (tab.bounding_box(css(".shell > header")), tab.bounding_box(css(".unsaved")))
+  expect warning.y == bar.height and not tab.overflows_horizontally(css("html"))
+  expect warns(tab) and tab.texts(css(".unsaved button")) == ["Download the case"]
+  tab.set_printing(true)
+  expect not warns(tab)
+}
+
+test "an unsaved case outlasts another tab's save, and doesn't write over it" {
   tab = open_paid("/")
   tab.set_storage_full(true)
-  for at, step in steps {
-    take_step(tab, step, at)
-    has_warned = warns(tab)
-    expect (step, has_warned) == (step, is_unsaved(tab))
-  }
-
-  (was_unsaved, asked) = (is_unsaved(tab), tab.browser_messages().size)
+  take_step(tab, :record_round, 0)
+  tab.set_storage_full(false)
+  take_step(tab, :save_in_another_tab, 1)
+  saved = tab.stored(:unsent, "case")
+  add_claim(tab)
+  tab.click("Payments")
+  expect warns(tab) and tab.is_visible("2 rounds so far") and tab.stored(:unsent, "case") == saved
   tab.reload()
-  expect (tab.browser_messages()[asked..] == ["Leave site?"]) == was_unsaved
+  expect tab.browser_messages() == ["Leave site?"] and not warns(tab)
 }
