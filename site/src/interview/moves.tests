@@ -2,13 +2,16 @@
 import json
 import ../rules/case { Case }
 import ../rules/estimate { estimate_case }
-import ../rules/fixtures { paid_sample, pay }
+import ../rules/fixtures { case_with, date, debt_for, lodge, paid_sample, pay }
+import ../rules/debt { Debt }
+import ../rules/money { Usd }
+import ../rules/proposal { propose }
 import ../rules/ledger { Line, paid_to }
 import ../rules/standing { standings }
-import ./answers { Answers }
+import ./answers { Answers, Renaming }
 
-fn move(edit case: Case, number: Int, name: Str) {
-  var answers = Answers { ..Answers.for_claim(case, number), renaming: :move_alone }
+fn move(edit case: Case, number: Int, name: Str, renaming: Renaming = :move_alone) {
+  var answers = Answers { ..Answers.for_claim(case, number), renaming }
   answers.set_name(name, case)
   _ = answers.record_in(edit case)
   case = json.decode<Case>(json.encode(case))
@@ -39,4 +42,93 @@ test "what came with a claim only leaves with that claim" {
   expect "{paid_to(case.rounds, "danaruiz")}" == danas
     and "{paid_to(case.rounds, "leepark")}" == lees
   expect case.rounds[0].payments[1].name == "Tom Okafor"
+}
+
+type Name = ann | bo | cy | di
+type Number = Int where 1 <= it <= 5
+type Step = move(Number, Name) | correct(Number, Name) | remove(Number) | round(u8)
+
+// What one round paid, held and left waiting for one creditor.
+data Parcel { round: Int, sums: (Usd, Usd, Usd), owner: Text, came_with: Int? = none }
+
+// Follows each parcel by the ticket's words, from whose each claim was before a step and after it.
+fn follow(edit parcels: List<Parcel>, step: Step, before: Case, after: Case) {
+  number = match step {
+    :move(it, _) | :correct(it, _) | :remove(it) => it
+    :round(_) => return
+  }
+
+  (from, to) = (before.debt(number).creditor, after.debts.get(number)?.creditor else "nobody")
+  is_gone = not after.creditors.has(from)
+  for edit parcel in parcels {
+    if parcel.owner != from or to == from { continue }
+    if is_gone and not before.creditors.has(to) {
+      parcel.owner = to
+    } else if to != "nobody" and (is_gone or parcel.came_with == number) {
+      parcel = Parcel { ..parcel, owner: to, came_with: number }
+    }
+  }
+}
+
+fn sums_for(name: Name, case: Case) -> List<(Usd, Usd, Usd)> {
+  case.rounds.map(
+    it => (it.paid_to(name.name), it.held_for(name.name), it.waiting_for(name.name).sum())
+  )
+}
+
+test "each sum is where the rules put it, and any move can be taken straight back" (
+  steps: [Step; 8],
+  probe: (Number, Name),
+) {
+  var case = case_with(10_000), parcels = List<Parcel>()
+  for (name, amount, disputed) in [
+    ("ann", 900, 0), ("ann", 700, 0), ("bo", 800, 300), ("cy", 20, 0), ("cy", 30, 0),
+  ] {
+    lodge(edit case, Debt {
+      ..debt_for(:loan, Usd.units(amount * 100), name),
+      disputed: Usd.units(disputed * 100),
+    })
+  }
+
+  first: List<Step> = [:round(100)]
+  for step in first + steps[..] {
+    before = copy case
+    match step {
+      :move(number, _) | :correct(number, _) | :remove(number) if not case.debts.has(number) =>
+        continue
+      :move(number, name) => move(edit case, number, name.name)
+      :correct(number, name) => move(edit case, number, name.name, renaming: :correction)
+      :remove(number) => case.remove_debt(number)
+      :round(amount) => {
+        proposal = propose(case, date("2027-01-15"), Usd.units(Int(amount) * 100), 5) catch _ {
+          continue
+        }
+
+        for it in proposal.round.payments {
+          parcels.push(Parcel {
+            round: case.rounds.size,
+            sums: (it.amount, it.reserve, it.waiting),
+            owner: it.name,
+          })
+        }
+
+        _ = proposal.record_in(edit case)
+      }
+    }
+
+    follow(edit parcels, step, before, case)
+    var returned = copy case
+    if case.debts.get(probe.0) is some(debt) {
+      for name in [probe.1.name, debt.creditor[..]] { move(edit returned, probe.0, name) }
+    }
+
+    for name in Name.all {
+      expect sums_for(name, returned) == sums_for(name, case)
+      for round, sums in sums_for(name, case) {
+        theirs =
+          parcels.filter(it => it.round == round and it.owner == name.name).map(it => it.sums)
+        expect sums == (theirs.sum(it => it.0), theirs.sum(it => it.1), theirs.sum(it => it.2))
+      }
+    }
+  }
 }

@@ -194,6 +194,27 @@ pub fn Case.record(edit self, number: Int?, creditor: Creditor, debt: Debt) -> I
   given
 }
 
+// Whatever else the two saves change, nobody gains or loses a cent that's been paid.
+pub proof fn moving_back_restores_totals(
+  case: Case,
+  number: Int,
+  other: Creditor,
+  moved: Debt,
+  own: Creditor,
+  returned: Debt,
+) {
+  require case.debts.get(number) is some(debt) and returned.creditor == debt.creditor
+  claim if after_saving(case, number, other, moved) returns away
+      and after_saving(away, number, own, returned) returns back {
+    every key: Text { cents_paid(back.rounds, key) == cents_paid(case.rounds, key) }
+  }
+}
+
+fn after_saving(take case: Case, number: Int, creditor: Creditor, debt: Debt) -> Case {
+  _ = case.record(number, creditor, debt)
+  case
+}
+
 // Does nothing if it's a paid creditor's last claim.
 pub fn Case.remove_debt(edit self, number: Int) {
   spec is_refused = (old @debts).get(number) is some(debt)
