@@ -30,6 +30,7 @@ It opens on a made-up case with 13 claims.
 - The money and property all go to creditors or are left over, and each class shares in proportion.
 - Removing a claim or renaming a creditor leaves the other claims' and creditors' records as they were.
 - Moving a claim changes no other claim's answers. Details that the accountant edits for a creditor who's already in the case still reach all that creditor's claims.
+- Moving a claim and moving it straight back leaves every creditor's total paid as it was.
 - No change gives two properties the same name, and changing a claim never leaves a property with no pledge unasked.
 - Every case that an earlier version saved still opens.
 - Nothing is saved over a case that couldn't be read, unless the accountant has discarded it.
@@ -93,6 +94,7 @@ It opens on a made-up case with 13 claims.
 - Rounds are numbered from 1. Only the latest can be undone, after asking, and its number is then used again.
 - A schedule lists everyone whom that round paid, held money for or left waiting, with their name, claim numbers and total as they were then.
 - Payments belong to the creditor. They follow a corrected name, stay when one of several claims is moved or removed, and go with the last claim to another creditor. So does what a round held or left waiting for them.
+- The one exception is that whatever came to a creditor with a claim leaves with it if it moves again, even if it had come back to its first creditor. It stays if that claim is removed.
 - A paid creditor's last claim can't be removed, but it can be disputed in full. Someone who has only had money held, or only waited, can be removed, and stays on the schedule.
 - A creditor is overpaid by whatever they've had beyond their estimate from the general fund. While anyone is, the Payments screen names them, and every letter says that what's to come may depend on getting money back. No letter names them to others.
 - A case is saved in a form that older versions of the page refuse to read, whether or not it has rounds. Cases from before there were rounds open with none, and with every dispute open.
@@ -108,6 +110,10 @@ It opens on a made-up case with 13 claims.
 - It's also refused if it would pay in one class while someone who waits is left short in a higher one, since higher classes must always be paid, and reserved for, in full first. So a small wage can wait while other wages are paid, but not while an ordinary debt is. The refusal names whoever has the smallest such payment.
 - A round with a least payment shows it, how much of the remainder is waiting, and a last column, "Waiting", even if nobody waits. The CSV has that column too.
 - A letter says what the latest round left waiting, and why, in place of saying that nothing was held. If a moved claim has brought several waiting payments together, it gives each, since their sum may not be under the least payment.
+
+## Limits
+
+- A case from before version 6 doesn't say what came with a claim. A payment in it counts as having come with one only if it was for that claim alone, and a round paid it beside a payment under the present name of the creditor who has both now. Other payments stay when the claim moves again, and so do those that an earlier move left behind. To put those right, undo the rounds or open an earlier download.
 
 ## What's proved and what's tested
 
@@ -141,13 +147,13 @@ These are proved for every case, though the proofs don't rule out a panic. They'
 13. **No property is added or renamed to a name that another has.** A file or an older saved case can still hold two that match.
 14. **The page asks first.** It takes a yes in a dialog to remove a claim, undo a round, discard an unreadable case, or replace any case but the untouched sample. Answers are saved only after the interview's checks pass, with no question left to ask. This trusts Stet's page runtime. Telling the untouched sample, and that the yes was about this claim or round and this case, are only tested.
 
-**Rounds.** Here, what a creditor has been paid means the payments that the case now counts as theirs. After a claim has moved, that may not be what they really received. So these rules don't stop someone from being paid twice if their last claim is moved to another creditor and back.
+**Rounds.** Here, what a creditor has been paid means the payments that the case now counts as theirs. After a claim has moved, that may not be what they really received. So someone can still be paid again for a claim that left its payments behind, as one of several does.
 
 15. **A round follows the steps under "Rounds of payments".** Each creditor has just the payment and reserve that the line gives them. The line fits in the amount, and no further one does. The payments, reserve and remainder add up to the amount.
 16. **A round is refused for just these reasons:** it's over the limit, it pays nobody once the small payments wait, their waiting would break rule 18, or it's dated before the filing or the last round. Confirming records it just when the case hasn't changed since it was worked out.
 17. **No payment takes a creditor beyond their estimate from the general fund,** as it stands when the round is worked out. A later change to the case can still leave them overpaid.
 18. **A round keeps the order of the classes.** It pays nothing in a class unless every creditor has had, in all, as much as their parts in higher classes. The reserve covers whatever more they'd have in those with the open disputes withdrawn. With a least payment, this is checked for every round, and one that would break it is refused.
-19. **The record stays.** Only undoing a round, or replacing the whole case, alters a recorded round or lowers the total paid. Every cent that's been paid belongs to a creditor who has a claim. A creditor's total follows their new name, and goes to another creditor just when their last claim does. Removing a claim changes nobody's total, and is refused just when it's a paid creditor's last.
+19. **The record stays.** Only undoing a round, or replacing the whole case, alters a recorded round or lowers the total paid. Every cent that's been paid belongs to a creditor who has a claim. A creditor's total follows their new name, and all goes to another creditor when their last claim does. Any other claim that moves takes just what came with it, whether paid, held or waiting. Moving a claim and moving it straight back leaves every total as it was. Removing a claim changes nobody's total, and is refused just when it's a paid creditor's last.
 20. **What's to come, or overpaid,** is the difference between a creditor's estimate from the general fund and all that they've been paid.
 21. **A least payment only delays.** A payment waits just if it's under the least payment, and it waits whole. It stays in the remainder, and isn't counted as paid. The line, the reserves and the other payments are the same as with no least payment.
 
@@ -156,9 +162,9 @@ The proofs stop at these, which are only tested:
 - **Which names are the same creditor, or the same property.** Case, spacing, periods, commas, apostrophes, quotation marks, dashes and invisible characters are ignored. Accents and the order of words count, but the dot on a Turkish i doesn't. "D. Ruiz" and "Dana Ruiz" are two creditors with two caps, so the interview suggests known names that share a word. Tests try generated spellings, every letter in both cases, and names that have to stay apart.
 - **The tables that the proofs share with the code:** the order of the classes, for payments and for offsets, which class each kind of debt can reach, and which place each part is listed under. Generated cases are compared with a slow model that places one cent at a time, odd cents included.
 - **The letter and the reasons.** In generated cases that have no rounds, every amount and percentage, and the claims' dates, are read back and compared with that model. That also tests which claim in a class gets an odd cent. The other words are tested on examples.
-- **The words and files of a round:** the names, claim numbers and running totals on a schedule, its CSV and printout, which reason a refusal gives and whom it names, and the payments and waiting sums in a letter. So is the interview's part in moving payments, that a reserve and a waiting sum move with them, and that the least payment's field starts blank and withdraws a preview. These are tested on examples, including the tickets' cases. Only a round's figures are also compared with the slow model, in generated runs of three rounds.
-- **That an older page leaves rounds alone.** Tests check that a case is saved as version 5, and that a page holds still on a version that it doesn't know. The last build was also tried by hand. Builds from before that hold was added only warn, and move the case to the storage key "case.unread" if they save.
-- **Reading a case that an earlier version saved.** The step that joins names that now match is proved to keep every claim, to list each creditor whom it changes, and never to panic. The steps to versions 4 and 5 are proved to keep the claims, and never to panic. The step to 5 is proved to keep the rounds too. Reading the file, the step from version 1 to 2, the joined details and the notice are tested on examples, with a file from each version.
+- **The words and files of a round:** the names, claim numbers and running totals on a schedule, its CSV and printout, which reason a refusal gives and whom it names, and the payments and waiting sums in a letter. So is the interview's part in moving payments, and that the least payment's field starts blank and withdraws a preview. These are tested on examples, including the tickets' cases. A round's figures are also compared with the slow model, in generated runs of three rounds. Generated runs of moves, corrections, removals and rounds follow each sum through the interview's saves.
+- **That an older page leaves rounds alone.** Tests check that a case is saved as version 6, and that a page holds still on a version that it doesn't know. The last build was also tried by hand. Builds from before that hold was added only warn, and move the case to the storage key "case.unread" if they save.
+- **Reading a case that an earlier version saved.** The step that joins names that now match is proved to keep every claim, to list each creditor whom it changes, and never to panic. The steps to versions 4, 5 and 6 are proved to keep the claims, and never to panic. Those to 5 and 6 are proved to keep the rounds and each creditor's total too. Reading the file, the step from version 1 to 2, which payments came with a claim, the joined details and the notice are tested on examples, with a file from each version.
 - **The rest of what the page shows and does:** the interview's checks, turning answers into a claim, which details a new creditor gets in a move, that a move to a known creditor leaves the old one's details, that each button of a question gives its choice, which figure goes where, the drawings, saving and the warning when it fails, keeping answers while a name is retyped, holding the page while a saved case can't be read, and two tabs at once. That includes the rule that a trial fund and a preview save nothing. Page tests read these back and compare them with sums done by hand.
 
 These are checked at run time:

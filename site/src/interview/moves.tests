@@ -2,7 +2,7 @@
 import json
 import ../rules/case { Case }
 import ../rules/estimate { estimate_case }
-import ../rules/fixtures { case_with, date, debt_for, lodge, paid_sample, pay }
+import ../rules/fixtures { case_v5, case_with, date, debt_for, lodge, paid_sample, pay }
 import ../rules/debt { Debt }
 import ../rules/money { Usd }
 import ../rules/proposal { propose }
@@ -42,6 +42,33 @@ test "what came with a claim only leaves with that claim" {
   expect "{paid_to(case.rounds, "danaruiz")}" == danas
     and "{paid_to(case.rounds, "leepark")}" == lees
   expect case.rounds[0].payments[1].name == "Tom Okafor"
+}
+
+test "a move that version 5 saved can be taken back, if its round shows who was paid" {
+  var case = json.decode<Case>(case_v5)
+  expect paid_to(case.rounds, "danaruiz") == 23_241.96
+  expect json.encode(case).starts_with(`{"stet_version":6,`)
+  move(edit case, 3, "Tom Okafor")
+  expect (paid_to(case.rounds, "tomokafor"), paid_to(case.rounds, "danaruiz")) == (6_800, 16_441.96)
+}
+
+test "an older case's payments stay if it can't show which claim they came with" {
+  // Either row could be the one that moved, or Tom's could have come with his other claim.
+  (shown, unclear) = each(
+    (`"name":"Dana Ruiz","numbers"`, `"name":"Dana Lee","numbers"`),
+    (`"numbers":[3]`, `"numbers":[3,13]`),
+  )
+  var case = json.decode<Case>(case_v5.replace(shown, unclear))
+  move(edit case, 3, "Tom Okafor")
+  expect (paid_to(case.rounds, "tomokafor"), paid_to(case.rounds, "danaruiz")) == (0, 23_241.96)
+}
+
+test "a payment that an edited file ties to someone else's claim never goes with it" {
+  text =
+    json.encode(paid_sample()).replace(`"payee":"danaruiz"`, `"payee":"danaruiz","came_with":3`)
+  var case = json.decode<Case>(text)
+  for name in ["Dana Ruiz", "Tom Okafor"] { move(edit case, 3, name) }
+  expect (paid_to(case.rounds, "tomokafor"), paid_to(case.rounds, "danaruiz")) == (6_800, 16_441.96)
 }
 
 type Name = ann | bo | cy | di

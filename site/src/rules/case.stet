@@ -2,7 +2,8 @@
 import json { Json }
 import ./debt { Debt }
 import ./ledger {
-  Round, cents_paid, changes_payees, handed_over, hands_over, keeps_record, paid_to,
+  Move, Payment, Round, after_move, cents_paid, changes_payees, follows_move, handed_over,
+  hands_over, keeps_record, paid_to,
 }
 import ./money { Amount }
 import ./names { creditor_key, property_key }
@@ -60,8 +61,8 @@ pub type Case {
 // An older page refuses a version that it doesn't know, where it would drop a field.
 pub Case is Json {
   is_saved = true
-  version = 5
-  fn upgrade(take old: CaseV4) -> Case { with_same_rounds(old) }
+  version = 6
+  fn upgrade(take old: CaseV5) -> Case { with_moves_marked(old) }
 }
 
 // Every cent that's been paid belongs to a creditor who has a claim.
@@ -134,6 +135,13 @@ fn Case.sole_claimant(self, number: Int) -> Text? {
   if @debts.any((other, debt) => other != number and debt.creditor == key) { none } else { key }
 }
 
+// Returns none unless the claim is another creditor's.
+pub fn Case.move_of(self, number: Int, to: Text) -> Move? {
+  from = (try @debts.get(number)).creditor
+  if from == to { return none }
+  Move { number, from, to, is_last: @sole_claimant(number) is not none }
+}
+
 pub fn Case.is_last_of_paid(self, number: Int) -> Bool {
   @sole_claimant(number) is some(key) and paid_to(@rounds, key) > 0
 }
@@ -164,9 +172,19 @@ pub fn Case.record(edit self, number: Int?, creditor: Creditor, debt: Debt) -> I
   claim keeps_creditors(old self, self, apart_from: debt.creditor)
   claim keeps_estate(old self, self)
 
-  // Payments only go to another creditor with the last claim, and then they all do.
-  claim if (old @debts).get(result) is some(was) and not @creditors.has(was.creditor) {
-    hands_over(old @rounds, @rounds, from: was.creditor, to: debt.creditor)
+  // Payments only go to another creditor with a claim: all of them with the last, and otherwise
+  // those that came with it.
+  claim if (old @debts).get(result) is some(was) and was.creditor != debt.creditor {
+    is_last = not @creditors.has(was.creditor)
+    follows_move(old @rounds, @rounds, Move {
+      number: result,
+      from: was.creditor,
+      to: debt.creditor,
+      is_last,
+    })
+      and if is_last {
+        hands_over(old @rounds, @rounds, from: was.creditor, to: debt.creditor)
+      }
   } else {
     identical(@rounds, old @rounds)
   }
@@ -180,12 +198,12 @@ pub fn Case.record(edit self, number: Int?, creditor: Creditor, debt: Debt) -> I
 
   given = if number is some(known) and @debts.has(known) { known } else { @next_number }
   if given == @next_number { @next_number += 1 }
-  sole = @sole_claimant(given)
+  moving = @move_of(given, to: debt.creditor)
   @creditors[debt.creditor] = creditor
   @debts[given] = debt
-  if sole is some(left) and left != debt.creditor {
-    @rounds = handed_over(@rounds, from: left, to: debt.creditor)
-    proof stays_accounted_for(old @rounds, @rounds, left, debt.creditor, old @debts, @debts)
+  if moving is some(move) {
+    @rounds = after_move(@rounds, move)
+    proof moves_accounted_for(old @rounds, @rounds, move, old @debts, @debts)
   } else {
     proof still_accounted_for(@rounds, old @debts, @debts)
   }
@@ -207,6 +225,22 @@ pub proof fn moving_back_restores_totals(
   claim if after_saving(case, number, other, moved) returns away
       and after_saving(away, number, own, returned) returns back {
     every key: Text { cents_paid(back.rounds, key) == cents_paid(case.rounds, key) }
+  }
+
+  if after_saving(case, number, other, moved) returns away
+      and after_saving(away, number, own, returned) returns back {
+    if moved.creditor != returned.creditor {
+      prove away.debts.get(number) == moved and back.debts.get(number) == returned
+      prove every kept, it in case.debts { kept == number or back.debts.get(kept) == it }
+      prove every _, it in back.debts { back.creditors.has(it.creditor) }
+      prove if has_claim(case.debts, moved.creditor) { back.creditors.has(moved.creditor) }
+      (from, to) = (returned.creditor, moved.creditor)
+      out = Move { number, from, to, is_last: not away.creditors.has(from) }
+      home = Move { number, from: to, to: from, is_last: not back.creditors.has(to) }
+      proof moves_cancel(case.rounds, away.rounds, back.rounds, out, home, case.debts)
+    }
+
+    proof same_payees_same_totals(case.rounds, back.rounds)
   }
 }
 

@@ -1,6 +1,6 @@
 import ../sample { sample_case }
 import ./fixtures { case_v1, case_v2, case_v3, case_v4, case_with, date, debt_for, lodge }
-import ./ledger { Line, Payment, total_paid }
+import ./ledger { Line, total_paid }
 
 test "a removed claim's number isn't used again, and its creditor goes with their last claim" {
   var case = case_with(0)
@@ -158,13 +158,13 @@ test "rounds read back from JSON, unless they don't add up or a payment is nobod
 
 test "an older case has no rounds, and is saved again as a version that older pages refuse" {
   case = json.decode<Case>(each(case_v1, case_v2, case_v3))
-  expect case.rounds.is_empty() and json.encode(case).starts_with(`{"stet_version":5,`)
+  expect case.rounds.is_empty() and json.encode(case).starts_with(`{"stet_version":6,`)
 }
 
 test "a round from version 4 has no least payment, and is saved again as a version that it refuses" {
   case = json.decode<Case>(case_v4)
   expect case == paid_case() and case.rounds[0].least_payment == 0
-  expect json.encode(case).starts_with(`{"stet_version":5,`)
+  expect json.encode(case).starts_with(`{"stet_version":6,`)
 }
 
 // A round with a least payment of $5 has paid Ann $6. Bo's $3 and Cy's $4 wait.

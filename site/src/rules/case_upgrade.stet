@@ -1,6 +1,6 @@
 // Reads the cases that were saved while more spellings told creditors apart: spacing and
 // apostrophes in version 1, and the Turkish capitals of i in version 2. Version 3 had no rounds,
-// and version 4's had no least payment.
+// version 4's had no least payment, and version 5's didn't say what came with a claim.
 part of case
 
 type CaseV1 {
@@ -86,14 +86,78 @@ pub CaseV4 is Json {
   fn upgrade(take old: CaseV3) -> CaseV4 { with_no_rounds(old) }
 }
 
+type CaseV5 {
+  details: Details,
+  creditors: Map<Text, Creditor> = Map(),
+  properties: Map<Int, Property> = Map(),
+  debts: Map<Int, Debt> = Map(),
+  joined: List<Joined> = [],
+  rounds: List<Round> = [],
+  next_number: Int = 1,
+  next_property: Int = 1,
+}
+  claim every number, debt in @debts { number < @next_number and @creditors.has(debt.creditor) }
+  claim every _, debt in @debts {
+    if debt.property is some(id) { @properties.has(id) }
+  }
+  claim every id, _ in @properties { id < @next_property }
+  claim every key, creditor in @creditors { key == creditor_key(creditor.name) }
+  claim are_accounted_for(@rounds, @debts)
+
+pub CaseV5 is Json {
+  version = 5
+  fn upgrade(take old: CaseV4) -> CaseV5 { with_same_rounds(old) }
+}
+
+fn with_moves_marked(saved: CaseV5) -> Case {
+  claim never panics
+  claim identical(result.debts, saved.debts) and keeps_record(saved.rounds, result.rounds)
+  claim every key: Text {
+    cents_paid(result.rounds, key) == cents_paid(saved.rounds, key)
+  }
+
+  CaseV5 { details, creditors, properties, debts, joined, next_number, next_property, .. } = saved
+  moved = Set.of(saved.rounds.flat_map(round => moves_shown_by(round, debts)))
+  rounds = saved.rounds.map(round => Round {
+    ..round,
+    payments: round.payments.map(it => Payment { ..it, came_with: brought_by(it, moved, debts) }),
+  })
+
+  Case { details, creditors, properties, debts, joined, rounds, next_number, next_property }
+}
+
+// A row under another name may only mean that the name was corrected. It has changed hands if its
+// round also has a row under its payee's own name.
+fn moves_shown_by(round: Round, debts: Map<Int, Debt>) -> List<Int> {
+  var numbers = List<Int>()
+  for payee, rows in round.payments.group_by(it => it.payee) {
+    if rows.size > 1 and rows.any(it => payee == creditor_key(it.name)) {
+      numbers.append(rows.filter_map(it => strangers_claim(it, debts)))
+    }
+  }
+
+  numbers
+}
+
+fn brought_by(payment: Payment, moved: Set<Int>, debts: Map<Int, Debt>) -> Int? {
+  if payment.numbers.any(it => moved.has(it)) { strangers_claim(payment, debts) } else { none }
+}
+
+// Returns a row's only claim, if that's now its payee's and the row is under another name.
+fn strangers_claim(payment: Payment, debts: Map<Int, Debt>) -> Int? {
+  [number] = payment.numbers else return none
+  owner = (try debts.get(number)).creditor
+  if payment.payee == owner and creditor_key(payment.name) != owner { number } else { none }
+}
+
 // Only the version changes, so that an older page can't drop what a round left waiting.
-fn with_same_rounds(saved: CaseV4) -> Case {
+fn with_same_rounds(saved: CaseV4) -> CaseV5 {
   claim never panics
   claim identical(result.debts, saved.debts) and identical(result.rounds, saved.rounds)
 
   CaseV4 { details, creditors, properties, debts, joined, rounds, next_number, next_property } =
     saved
-  Case { details, creditors, properties, debts, joined, rounds, next_number, next_property }
+  CaseV5 { details, creditors, properties, debts, joined, rounds, next_number, next_property }
 }
 
 fn with_no_rounds(saved: CaseV3) -> CaseV4 {

@@ -22,6 +22,10 @@ pub const case_v3: Str = embed "golden/case_v3.json"
 // The fourth version saved this, with a round from before there was a least payment.
 pub const case_v4: Str = embed "golden/case_v4.json"
 
+// The fifth version saved the sample like this, after a round of $80,000 and a move of Tom Okafor's
+// claim 3 to Dana Ruiz.
+pub const case_v5: Str = embed "golden/case_v5.json"
+
 pub fn date(text: Str) -> Date { Date.parse(text) else panic("that isn't a date") }
 
 pub fn day(text: Str) -> Period { span(text, text) }

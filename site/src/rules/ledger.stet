@@ -11,12 +11,15 @@ pub type Rate = Int where 0 <= it <= full_rate
 // How far a round reaches: all of the classes above `class`, and `rate` of that one.
 pub data Line { class: Class, rate: Rate }
 
-// One row of a schedule. `total` is all that they had been paid, with this payment. `payee` is the
-// key of the creditor whom it belongs to today, and is the only thing in a round that can change.
-// It's none once someone who was never paid has left the case. `waiting` is a payment that was put
-// off for being under the round's least payment.
+// One row of a schedule. `total` is all that they had been paid, with this payment. `waiting` is a
+// payment that was put off for being under the round's least payment.
+//
+// Only `payee` and `came_with` can change. `payee` is the key of the creditor whom the row belongs
+// to today, or none once someone who was never paid has left the case. `came_with` is the number of
+// the claim that brought it to them, if one did.
 pub data Payment {
   payee: Text?,
+  came_with: Int? = none,
   name: Text,
   numbers: List<Int>,
   amount: Amount,
@@ -136,6 +139,27 @@ fn Round.handed_over(self, from: Text, to: Text?) -> Round {
   }
 }
 
+// A claim goes to another creditor. `is_last` says that its old one has no other.
+pub data Move { number: Int, from: Text, to: Text, is_last: Bool }
+
+// Returns the same rounds, with whatever goes with the claim belonging to its new creditor.
+pub fn after_move(rounds: [Round], move: Move) -> List<Round> {
+  claim keeps_record(rounds, result) and follows_move(rounds, result, move)
+  claim if move.is_last { hands_over(rounds, result, move.from, move.to) }
+
+  rounds.map(round => Round { ..round, payments: round.payments.map(it => it.after_move(move)) })
+}
+
+fn Payment.after_move(self, move: Move) -> Payment {
+  is_tied = @came_with == move.number
+  if @payee == move.from and (move.is_last or is_tied) {
+    return Payment { ..self, payee: move.to, came_with: move.number }
+  }
+
+  // An edited file could tie anyone's payment to the claim.
+  if is_tied { Payment { ..self, came_with: none } } else { self }
+}
+
 pub spec fn cents_in(payments: [Payment], creditor: Text) -> Int {
   payments.sum(it => if it.payee == some(creditor) { it.amount.units } else { 0 })
 }
@@ -168,7 +192,8 @@ spec fn is_same_record(before: Round, after: Round) -> Bool {
     and after.least_payment == before.least_payment
     and after.payments.size == before.payments.size
     and every i in 0..before.payments.size {
-      after.payments[i] == Payment { ..before.payments[i], payee: after.payments[i].payee }
+      now = after.payments[i]
+      now == Payment { ..before.payments[i], payee: now.payee, came_with: now.came_with }
     }
 }
 
@@ -178,6 +203,20 @@ pub spec fn changes_payees(before: [Round], after: [Round], from: Text, to: Text
     after[i].payments.size == before[i].payments.size and every j in 0..before[i].payments.size {
       was = before[i].payments[j]
       after[i].payments[j] == if was.payee == from { Payment { ..was, payee: to } } else { was }
+    }
+  }
+}
+
+// A last claim takes all of its creditor's rows, and any other takes just those that came with it.
+// No other row changes hands, and just those that go are marked as having come with it.
+pub spec fn follows_move(before: [Round], after: [Round], move: Move) -> Bool {
+  after.size == before.size and every i in 0..before.size {
+    after[i].payments.size == before[i].payments.size and every j in 0..before[i].payments.size {
+      (was, now) = (before[i].payments[j], after[i].payments[j])
+      goes = was.payee == move.from and (move.is_last or was.came_with == move.number)
+      now.payee == (if goes { some(move.to) } else { was.payee })
+        and (now.came_with == move.number) == goes
+        and (goes or was.came_with == move.number or now.came_with == was.came_with)
     }
   }
 }
