@@ -4,8 +4,9 @@ import test_tabs { BrowserTab, css, open_tab, wait }
 import ../rules/case { Case }
 import ../rules/debt { Debt }
 import ../rules/estimate { estimate_case }
-import ../rules/fixtures { debt_for, lodge }
+import ../rules/fixtures { debt_for, lodge, paid_sample }
 import ../sample { sample_case }
+import ../views/round_steps { open_paid }
 import ../words/figures { dollars }
 import ./answers { Answers }
 import ./steps { answer_yes, rungs, save_claim }
@@ -190,4 +191,41 @@ test "whatever name a claim gets, no other claim changes hands unless the page h
   is_asked = number != 3 and name is "Lee Park" | "Dana Ruiz-Lee"
   expect tab.is_visible(css("dialog")) == is_asked
   if is_asked { expect saved == case } else { expect tab.address() == "/claims/{number}" }
+}
+
+test "a last claim doesn't take its creditor's payments to another without a yes" {
+  tab = open_paid("/")
+  save_under(tab, 3, "Dana Ruiz")
+  expect saved_case(tab) == paid_sample()
+  for words in ["Tom Okafor", "Dana Ruiz", "$6,800.00"] {
+    expect tab.has_text(css("dialog"), words)
+  }
+
+  if each(true, false) { tab.click("Cancel") } else { tab.press("escape") }
+  expect saved_case(tab) == paid_sample() and tab.value("Creditor’s name") == "Dana Ruiz"
+
+  tab.click("Save changes")
+  tab.click("Move the claim")
+  expect tab.texts(css(".standing dd"))[1] == "$23,241.96"
+  save_under(tab, 3, "Tom Okafor")
+  tab.click("Move this claim alone")
+  expect tab.texts(css(".standing dd")) == ["$6,800.00", "$6,800.00", "$0.00"]
+  tab.click("Payments")
+  expect tab.count(css(".overpaid")) == 0
+}
+
+test "a last claim doesn't drop its creditor's debt to the company without a yes" {
+  tab = open_tab("/")
+  save_under(tab, 7, "Quayside Properties")
+  expect saved_case(tab) == sample_case()
+  for words in ["Northwood Timber", "Quayside Properties", "$6,000.00"] {
+    expect tab.has_text(css("dialog"), words)
+  }
+
+  tab.click("Cancel")
+  expect paid(tab, 7) == "$30,600.00"
+  save_under(tab, 13, "Quayside Properties")
+  expect tab.address() == "/claims/13"
+  save_under(tab, 7, "Northwood Lumber")
+  expect tab.texts(css("h1")) == ["Northwood Lumber"] and rungs(tab)[0] == "Offset $6,000.00"
 }
