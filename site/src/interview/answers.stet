@@ -3,7 +3,7 @@ import time { Date }
 import unicode
 import ../rules/case { Case, Creditor, Property }
 import ../rules/debt { Debt }
-import ../rules/ledger { keeps_record }
+import ../rules/ledger { cents_paid, keeps_record }
 import ../rules/money { Amount }
 import ../rules/names { creditor_key }
 import ../rules/period { Period }
@@ -46,7 +46,7 @@ pub type Leftover = kept | removed
 // `number` is the claim that's being changed, if it isn't a new one. A pledge with no `property` is
 // of one that the case doesn't have yet. The details of a Yes are kept, unused, if it turns to No.
 // `set_aside` has what was answered under an earlier name, with none standing for a new creditor.
-// `renaming` and `leftover` answer the follow-ups, which are only asked as the claim is saved.
+// The last three answer the follow-ups, which are only asked as the claim is saved.
 pub data Answers {
   number: Int? = none,
   name: Text = "",
@@ -69,6 +69,7 @@ pub data Answers {
   dispute_reason: Text = "",
   is_dispute_final: Bool = false,
   renaming: Renaming? = none,
+  is_handover_agreed: Bool = false,
   leftover: Leftover? = none,
 }
 
@@ -226,6 +227,18 @@ pub fn Answers.record_in(self, edit case: Case) -> Int? {
   claim if follow_up(self, old case) is none and @renaming != :correction {
     every number, other in (old case).debts {
       some(number) == @number or case.debts.get(number) == other
+    }
+  }
+
+  // With nothing left to ask, it takes a yes to fold a creditor into another if they've been paid
+  // or owe the company.
+  claim if follow_up(self, old case) is none and not @is_handover_agreed {
+    every number, other in (old case).debts {
+      if case.debts.get(number) is some(now) and (old case).creditors.has(now.creditor) {
+        case.creditors.has(other.creditor)
+          or cents_paid((old case).rounds, other.creditor) == 0
+            and (old case).creditors.get(other.creditor)?.owes_company == 0
+      }
     }
   }
 
