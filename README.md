@@ -66,6 +66,7 @@ It opens on a made-up case with 13 claims.
 - A creditor's address, insider status and debt to the company are shared by all their claims. One letter covers them all.
 - When a claim is changed, another creditor's name moves just that claim to them, and another spelling of its own creditor's name respells it everywhere.
 - A name that the case doesn't know renames a creditor who has just that claim. If they have others, saving asks whether to correct the name on all of them, or move this claim alone to a new creditor. Canceling saves nothing, and keeps the answers. The preview counts it as a correction.
+- Before a creditor's last claim goes to another creditor, saving asks if they've been paid or owe the company, and names both creditors and the sums. Canceling saves nothing, and keeps the answers. Money that's only held or waiting moves unasked. A yes drops their debt to the company, and moving the claim back doesn't restore it.
 - A claim that moves alone keeps its number, and its old creditor stays as they were. The new one gets an address, insider status or debt to the company only where the interview's answer differs from the old creditor's.
 - Typing another creditor's name brings up their details. What had been answered comes back when the earlier name does.
 - If an older saved case has two creditors whose names now match, they're joined as it's read. They keep the first name and address and the larger debt to the company, and are an insider if either was. The Claims screen lists how they were saved, until the accountant dismisses it.
@@ -143,6 +144,7 @@ These are proved for every case, though the proofs don't rule out a panic. They'
     - Renaming a creditor changes no other creditor, and nothing in a claim but whose name it's under.
     - Saving an interview can only change two creditors: the one whom it names, and the one who had the claim before. Their other claims stay as they were, and only take a new name if the accountant chose to correct it.
     - A claim that moves alone to a new creditor keeps its number, and leaves every other claim and its creditor as they were.
+    - It takes a yes to move a creditor's last claim to another creditor, if they've been paid or owe the company.
     - An interview only takes away a property's last pledge once the accountant has chosen to keep or remove the property. It's removed just when that was the choice.
 13. **No property is added or renamed to a name that another has.** A file or an older saved case can still hold two that match.
 14. **The page asks first.** It takes a yes in a dialog to remove a claim, undo a round, discard an unreadable case, or replace any case but the untouched sample. Answers are saved only after the interview's checks pass, with no question left to ask. This trusts Stet's page runtime. Telling the untouched sample, and that the yes was about this claim or round and this case, are only tested.
@@ -165,7 +167,7 @@ The proofs stop at these, which are only tested:
 - **The words and files of a round:** the names, claim numbers and running totals on a schedule, its CSV and printout, which reason a refusal gives and whom it names, and the payments and waiting sums in a letter. So is the interview's part in moving payments, and that the least payment's field starts blank and withdraws a preview. These are tested on examples, including the tickets' cases. A round's figures are also compared with the slow model, in generated runs of three rounds. Generated runs of moves, corrections, removals and rounds follow each sum through the interview's saves.
 - **That an older page leaves rounds alone.** Tests check that a case is saved as version 6, and that a page holds still on a version that it doesn't know. The last build was also tried by hand. Builds from before that hold was added only warn, and move the case to the storage key "case.unread" if they save.
 - **Reading a case that an earlier version saved.** The step that joins names that now match is proved to keep every claim, to list each creditor whom it changes, and never to panic. The steps to versions 4, 5 and 6 are proved to keep the claims, and never to panic. Those to 5 and 6 are proved to keep the rounds and each creditor's total too. Reading the file, the step from version 1 to 2, which payments came with a claim, the joined details and the notice are tested on examples, with a file from each version.
-- **The rest of what the page shows and does:** the interview's checks, turning answers into a claim, which details a new creditor gets in a move, that a move to a known creditor leaves the old one's details, that each button of a question gives its choice, which figure goes where, the drawings, saving and the warning when it fails, keeping answers while a name is retyped, holding the page while a saved case can't be read, and two tabs at once. That includes the rule that a trial fund and a preview save nothing. Page tests read these back and compare them with sums done by hand.
+- **The rest of what the page shows and does:** the interview's checks, turning answers into a claim, which details a new creditor gets in a move, that a move to a known creditor leaves the old one's details, the names and sums in a question, that it isn't asked needlessly, that each of its buttons gives its choice, which figure goes where, the drawings, saving and the warning when it fails, keeping answers while a name is retyped, holding the page while a saved case can't be read, and two tabs at once. That includes the rule that a trial fund and a preview save nothing. Page tests read these back and compare them with sums done by hand.
 
 These are checked at run time:
 

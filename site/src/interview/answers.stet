@@ -3,8 +3,8 @@ import time { Date }
 import unicode
 import ../rules/case { Case, Creditor, Property }
 import ../rules/debt { Debt }
-import ../rules/ledger { cents_paid, keeps_record }
-import ../rules/money { Amount }
+import ../rules/ledger { cents_paid, keeps_record, paid_to }
+import ../rules/money { Amount, Usd }
 import ../rules/names { creditor_key }
 import ../rules/period { Period }
 import ../rules/scheme { Kind }
@@ -154,12 +154,19 @@ pub fn Answers.known_creditor(self, case: Case) -> Creditor? {
   case.creditor_of(try case.debts.get(try @number))
 }
 
-pub type FollowUp = renaming(Creditor) | leftover(Property)
+// A creditor's last claim goes to another. `paid` is what the first has had.
+pub data Handover { from: Creditor, to: Creditor, paid: Usd }
+
+pub type FollowUp = renaming(Creditor) | handover(Handover) | leftover(Property)
 
 // Returns what still has to be asked before these answers are saved.
 pub fn follow_up(answers: Answers, case: Case) -> FollowUp? {
   if answers.renaming is none and answers.creditor_in_doubt(case) is some(creditor) {
     return :renaming(creditor)
+  }
+
+  if not answers.is_handover_agreed and answers.costly_handover(case) is some(handover) {
+    return :handover(handover)
   }
 
   if answers.leftover is none and answers.released_property(case) is some(id) {
@@ -176,6 +183,16 @@ pub fn Answers.creditor_in_doubt(self, case: Case) -> Creditor? {
   if case.creditors.has(creditor_key(@creditor().name)) { return none }
   has_others = case.debts.any((other, it) => other != number and it.creditor == debt.creditor)
   if has_others { case.creditor_of(debt) } else { none }
+}
+
+// Returns the handover that these answers make, if it moves payments or drops a debt to the
+// company.
+fn Answers.costly_handover(self, case: Case) -> Handover? {
+  move = try case.move_of(try @number, to: creditor_key(@creditor().name))
+  if not move.is_last { return none }
+  (from, to) = (case.creditors[move.from], try case.creditors.get(move.to))
+  paid = paid_to(case.rounds, move.from)
+  if paid > 0 or from.owes_company > 0 { Handover { from, to, paid } } else { none }
 }
 
 // Returns the property whose last pledge these answers take away.

@@ -2,7 +2,7 @@
 import unicode
 import widgets/dialog
 import ../words/figures { dollars }
-import ./answers { Answers, FollowUp }
+import ./answers { Answers, FollowUp, Handover }
 
 // `on.answer` sends the answers back with the accountant's choice added.
 pub view AskFollowUp(asked: FollowUp, answers: Answers, on.answer: Answers, on.cancel) {
@@ -22,6 +22,30 @@ pub view AskFollowUp(asked: FollowUp, answers: Answers, on.answer: Answers, on.c
           </button>
           <button on.click={on.answer(Answers { ..answers, renaming: :move_alone })}>
             "Move this claim alone"
+          </button>
+        }
+      </Ask>
+    }
+    :handover(Handover { from, to, paid }) => {
+      <Ask heading="Move the last claim of {from.name} to {to.name}?" on.cancel={on.cancel()}>
+        if paid > 0 {
+          <p>
+            "The {dollars(paid)} that {from.name} has been paid will count as paid to {to.name}. "
+            "It goes with this claim if that moves again."
+          </p>
+        }
+        if from.owes_company > 0 {
+          <p>
+            "The {dollars(from.owes_company)} that {from.name} owes the company will be dropped "
+            "from the case. Moving the claim back won’t restore it."
+          </p>
+        }
+        view choices() {
+          <button
+            class="danger"
+            on.click={on.answer(Answers { ..answers, is_handover_agreed: true })}
+          >
+            "Move the claim"
           </button>
         }
       </Ask>

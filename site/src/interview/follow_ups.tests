@@ -229,3 +229,29 @@ test "a last claim doesn't drop its creditor's debt to the company without a yes
   save_under(tab, 7, "Northwood Lumber")
   expect tab.texts(css("h1")) == ["Northwood Lumber"] and rungs(tab)[0] == "Offset $6,000.00"
 }
+
+test "a move asks just if it's a last claim with payments or a debt, and gives each such sum" {
+  // Dana has two claims. Lakeside has had nothing, Tom has been paid, and Northwood also owes.
+  (number, sums) = each((1, ""), (8, ""), (3, "$6,800.00"), (7, "$7,111.08 $6,000.00"))
+  tab = open_paid("/")
+  save_under(tab, number, "priya nair")
+  shown = tab.texts(css("dialog p")).join(" ").words().list().filter(it => it.starts_with("$"))
+  expect shown.join(" ") == sums and tab.is_visible(css("dialog")) == not sums.is_empty()
+  expect (saved_case(tab) == paid_sample()) == not sums.is_empty()
+}
+
+test "canceling the question about a property forgets the yes to a handover" {
+  tab = open_tab("/claims/7/change")
+  tab.type("Creditor’s name", "Quayside Properties")
+  tab.click("Security")
+  tab.click("No")
+  for last in ["Cancel", "Keep it in the fund"] {
+    expect saved_case(tab) == sample_case()
+    for button in ["Save changes", "Move the claim", last] {
+      tab.click(button)
+      wait(1s)
+    }
+  }
+
+  expect names(saved_case(tab), [7]) == ["Quayside Properties"]
+}

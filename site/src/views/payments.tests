@@ -73,6 +73,7 @@ test "the screen names whoever is overpaid" {
   tab = open_paid("/claims/3/change")
   tab.type("Creditor’s name", "Dana Ruiz")
   tab.click("Save changes")
+  tab.click("Move the claim")
   tab.click("Payments")
   expect tab.texts(css(".overpaid li")) == ["Dana Ruiz is overpaid by $2,683.74."]
   expect table_rows(tab, ".creditors")

@@ -43,6 +43,7 @@ test "a schedule stays as it was through a withdrawal, another round, a new name
     tab.visit("/claims/3/change")
     tab.type("Creditor’s name", name)
     tab.click("Save changes")
+    if name == "Dana Ruiz" { tab.click("Move the claim") }
     tab.visit("/payments/1")
     expect table_rows(tab, ".schedule") == first_schedule
   }

@@ -83,6 +83,7 @@ test "a paid creditor's last claim can't be removed, and takes their payments wh
   tab.type("Creditor’s name", "Dana Ruiz")
   expect tab.has_text(css("form"), "Thomas Okafor has no other claim, so their payments go with")
   tab.click("Save changes")
+  tab.click("Move the claim")
   expect tab.texts(css(".standing dd")) == ["$20,558.22", "$23,241.96", "$2,683.74"]
   expect tab.is_visible("Overpaid by") and not tab.is_visible("Still to come")
 }
