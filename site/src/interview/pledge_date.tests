@@ -64,3 +64,42 @@ test "a date that's cleared a part at a time is saved as blank" {
   tab.click("Save changes")
   expect estimates() == ["$50,000.00", "$88,223.46"]
 }
+
+fn saved_date(tab: BrowserTab) -> Date? {
+  json.decode<Case>(tab.stored(:unsent, "case") else panic("nothing is saved")).debt(14).pledged_on
+}
+
+test "whatever is clicked, a half-typed date waits to be finished, and the answer is never blanked" {
+  set_time_limit(2m)
+  (was, keys) = each(
+    (some(date("2026-06-01")), "tab tab backspace"),
+    (some(date("2026-06-01")), "tab tab 2 6"),
+    (none, "0 6 0 1"),
+    (none, "0 6 0 1 2 6"),
+  )
+  tab = open_pledge(was)
+  press_keys(tab, keys)
+  for buttons in ["Save changes", "Back", "Next", "Who", "Dispute", "Claims, Stay", "Yes"] {
+    for _ in 0..2 {
+      for button in buttons.split_text(", ") {
+        tab.click(button)
+        wait(1s)
+      }
+    }
+
+    expect (buttons, tab.count(css("#pledged-on:invalid")), saved_date(tab)) == (buttons, 1, was)
+    expect tab.has_text(css("aside"), if was is none { "Jan 1, 2023" } else { "Jun 1, 2026" })
+  }
+
+  // Hiding the field drops what was typed in it, and no more.
+  is_finished = each(true, false)
+  if is_finished {
+    press_keys(tab, "tab tab 2 0 2 5")
+  } else {
+    for answer in ["No", "Yes"] { tab.click(answer) }
+  }
+
+  tab.click("Save changes")
+  expect tab.address() == "/claims/14"
+  expect saved_date(tab) == if is_finished { date("2025-06-01") } else { was }
+}
