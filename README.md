@@ -31,6 +31,7 @@ It opens on a made-up case with 13 claims.
 - Removing a claim or renaming a creditor leaves the other claims' and creditors' records as they were.
 - Moving a claim changes no other claim's answers. Details that the accountant edits for a creditor who's already in the case still reach all that creditor's claims.
 - Moving a claim and moving it straight back leaves every creditor's total paid as it was.
+- A pledge's date only becomes blank when the accountant clears it.
 - No change gives two properties the same name, and changing a claim never leaves a property with no pledge unasked.
 - Every case that an earlier version saved still opens.
 - Nothing is saved over a case that couldn't be read, unless the accountant has discarded it.
@@ -51,7 +52,7 @@ It opens on a made-up case with 13 claims.
   1. All the pledges are taken in order, earliest first, and the lower claim number wins a tie. Each is secured for the least of the claim's unrejected part, the value left in its property, and its creditor's balance. That's all their unrejected claims, less their whole debt to the company and what their earlier pledges secured, and is never below zero.
   2. The rest of each claim goes in its classes. The oldest debt draws first on a cap.
   3. The offset comes off the creditor's parts in this order: deferred, ordinary, taxes, deposits, wages, costs. Within a class, the oldest debt goes first.
-- A pledge's date is optional, and blank means the debt's first day. It only sets the order, so it can be before the debt or after the filing. A half-typed one is pointed out, and isn't saved as blank.
+- A pledge's date is optional, and blank means the debt's first day. It only sets the order, so it can be before the debt or after the filing. A half-typed one is pointed out, and stays in its field until it's finished or cleared. Meanwhile the claim can't be saved, and the preview uses the last whole date.
 - A debt's age is that of its first day, and the lower claim number wins a tie. Numbers aren't reused within a case.
 - When a period's debt doesn't divide evenly at the edge of a window or at the filing, the odd cent goes to the earlier side.
 - An estimate holds nothing back for a dispute, so other estimates may fall if one is withdrawn. Only a round does.

@@ -14,7 +14,7 @@ import ../views/statement { Forecast, NoSuchClaim, Reasons }
 import ./answers { Answers, follow_up }
 import ./follow_ups { AskFollowUp }
 import ./problems { Question, first_unanswered, problem_with }
-import ./questions { Fields }
+import ./questions { Fields, has_partial_date }
 
 view NewClaim() at "/interview" in Layout {
   <title>"Rank a claim"</title>
@@ -146,10 +146,10 @@ view Interview(heading: Str, start: Answers) {
   }
 }
 
-// A half-typed date reads as a blank one, which would give the pledge another place in the order.
-// Only the form's own button checks for that by itself.
+// A half-typed date for a pledge isn't in the answers, so going on would lose it. Only the form's
+// own button checks for that by itself.
 fn points_out_partial_date() -> Bool {
-  if Window.find("#pledged-on:invalid", "id").is_empty() { return false }
+  if not has_partial_date() { return false }
   toasts.show("Enter the date of the pledge in full, or leave it blank.", kind: :warning)
   Window.focus("pledged-on")
   true

@@ -77,7 +77,12 @@ test "whatever is clicked, a half-typed date waits to be finished, and the answe
     (none, "0 6 0 1"),
     (none, "0 6 0 1 2 6"),
   )
+
+  // With another answer changed, leaving asks first.
   tab = open_pledge(was)
+  tab.click("What")
+  tab.type("Short description (optional)", "Bridging loan")
+  tab.click("Security")
   press_keys(tab, keys)
   for buttons in ["Save changes", "Back", "Next", "Who", "Dispute", "Claims, Stay", "Yes"] {
     for _ in 0..2 {
