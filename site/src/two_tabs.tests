@@ -202,3 +202,33 @@ test "an interview that was open before a round doesn't lose it" {
   expect tab.texts(css(".forecast dd"))[0] == "$21,000.00"
   expect tab.texts(css(".standing dd"))[1] == "$16,441.96"
 }
+
+test "unsaved answers outlast a corrected name, but not a change to the claim itself" {
+  tab = open_tab("/claims/2/change")
+  tab.click("What")
+  tab.type("Amount claimed", "2900")
+  tab.click("Dispute")
+  answer_yes(tab, "Amount in dispute", "500")
+
+  is_renamed = each(true, false)
+  other = open_tab(if is_renamed { "/claims/1/change" } else { "/claims/2/change" })
+  if is_renamed {
+    other.type("Creditor’s name", "Dana Ortiz")
+    for it in ["Save changes", "Correct the name on all"] { other.click(it) }
+    expect tab.value("Amount in dispute") == "500.00"
+  } else {
+    other.click("What")
+    other.type("Amount claimed", "2000")
+    other.click("Save changes")
+    expect tab.is_visible("Who is claiming?")
+  }
+
+  tab.click("Save changes")
+  shown = (tab.texts(css("h1")) + rungs(tab) + tab.texts(css(".forecast dd"))).join(" | ")
+  expect shown
+    == if is_renamed {
+      "Dana Ortiz | Ordinary $2,400.00 | Rejected $500.00 | $2,900.00 | $840.00"
+    } else {
+      "Dana Ruiz | Ordinary $2,000.00 | $2,000.00 | $703.01"
+    }
+}
