@@ -1,6 +1,9 @@
 // What one tab does while another changes the case.
+import json
 import test_tabs { BrowserTab, css, open_tab }
+import ./interview/answers { Answers }
 import ./interview/steps { answer_yes, begin_claim, complaint, give_dates, rungs, save_claim }
+import ./rules/case { Case }
 import ./rules/fixtures { case_v1 }
 import ./views/round_steps { open_paid, preview_round }
 
@@ -231,4 +234,22 @@ test "unsaved answers outlast a corrected name, but not a change to the claim it
     } else {
       "Dana Ruiz | Ordinary $2,000.00 | $2,000.00 | $703.01"
     }
+}
+
+test "whatever another tab saves, unsaved answers last unless it changed or moved their claim" {
+  (number, change) = (each(1, 2, 8), each(Edit.all))
+  tab = open_tab("/claims/{number}/change")
+  name = each(none, some("Lee Park"))
+  if name is some(typed) { tab.type("Creditor’s name", typed) }
+  tab.click("What")
+  tab.type("Short description (optional)", "Typed here")
+
+  saved = Answers.for_claim(json.decode<Case>(save_elsewhere(change)), number)
+  is_kept = (number, change) is not (1, :move) | (8, :amount)
+  tab.click("What")
+  expect tab.value("Short description (optional)")
+    == if is_kept { "Typed here" } else { saved.description }
+  tab.click("Who")
+  expect tab.value("Creditor’s name")
+    == if is_kept and name is some(typed) { typed } else { saved.name }
 }
