@@ -77,8 +77,8 @@ It opens on a made-up case with 13 claims.
 - An unsaved case is only in its own tab. If another tab saves meanwhile, neither writes over the other, so the first keeps its warning until it's reloaded or its case is replaced.
 - While the saved case can't be read, the page only offers to download it or, after asking, discard it.
 - A yes to removing a claim, undoing a round or replacing the case does nothing if another tab changed the case while the question was open. A question that saving a claim asks is withdrawn then.
-- If another tab changes a claim, a property or the details that are being edited, the form takes the saved version.
-- If another tab changes an open interview's creditor, the interview takes their new name and whichever details changed. If it renames the pledged property, the interview asks for the property again.
+- If another tab changes a claim, a property or the details that are being edited, the form takes the saved version. Moving a claim counts as changing it, and renaming its creditor doesn't.
+- If another tab changes an open interview's creditor, the interview takes their new name and whichever details changed, and keeps its other answers. If a different name has been typed in it, that stays too. If it renames the pledged property, the interview asks for the property again.
 
 ## Rounds of payments
 

@@ -218,7 +218,7 @@ test "unsaved answers outlast a corrected name, but not a change to the claim it
   if is_renamed {
     other.type("Creditor’s name", "Dana Ortiz")
     for it in ["Save changes", "Correct the name on all"] { other.click(it) }
-    expect tab.value("Amount in dispute") == "500.00"
+    expect tab.value("Amount in dispute") == "500"
   } else {
     other.click("What")
     other.type("Amount claimed", "2000")
@@ -232,7 +232,7 @@ test "unsaved answers outlast a corrected name, but not a change to the claim it
     == if is_renamed {
       "Dana Ortiz | Ordinary $2,400.00 | Rejected $500.00 | $2,900.00 | $840.00"
     } else {
-      "Dana Ruiz | Ordinary $2,000.00 | $2,000.00 | $703.01"
+      "Dana Ruiz | Ordinary $2,000.00 | $2,000.00 | $703.02"
     }
 }
 

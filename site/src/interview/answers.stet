@@ -107,10 +107,21 @@ pub fn Answers.set_name(edit self, name: Str, case: Case) {
   @particulars = @set_aside.swap_remove(reached) else Particulars.of(reached)
 }
 
-// Takes in what another tab has saved.
+// Returns whether another tab has changed or moved a claim. Renaming its creditor does neither.
+pub fn is_claim_changed(number: Int, before: Case, after: Case) -> Bool {
+  (some(was), some(now)) = (before.debts.get(number), after.debts.get(number)) else return false
+  name = new_name(before.creditor_of(was), before, after) else return now != was
+  now != Debt { ..was, creditor: creditor_key(name) }
+}
+
+// Takes in what another tab has saved, apart from a change to the claim itself.
 pub fn Answers.catch_up(edit self, before: Case, after: Case) {
   was = @known_creditor(before)
-  if was is some(creditor) and new_name(creditor, before, after) is some(name) { @name = name }
+
+  // A different name that's been typed here is an answer too, and stays.
+  if was is some(creditor) and creditor_key(creditor.name) == creditor_key(@name) {
+    if new_name(creditor, before, after) is some(name) { @name = name }
+  }
 
   // What's known of a creditor still holds once their last claim has gone, but not in another case.
   now = @known_creditor(after)

@@ -1,6 +1,5 @@
 // The interview's screen. It asks one question at a time, beside the claim as it would rank so far.
 import icons { Icon }
-import json
 import router
 import widgets/tabs
 import widgets/toasts
@@ -11,7 +10,7 @@ import ../rules/estimate { Estimate, Outcome, estimate_case }
 import ../views/controls { AskBeforeLeaving }
 import ../views/ladder { EmptyLadder }
 import ../views/statement { Forecast, NoSuchClaim, Reasons }
-import ./answers { Answers, follow_up }
+import ./answers { Answers, follow_up, is_claim_changed }
 import ./follow_ups { AskFollowUp }
 import ./problems { Question, first_unanswered, problem_with }
 import ./questions { Fields, has_partial_date }
@@ -24,10 +23,9 @@ view NewClaim() at "/interview" in Layout {
 view ChangeClaim(number: Int) at "/claims/{number}/change" in Layout {
   <title>"Change claim {number}"</title>
   <main class="flow">
-    if desk.case.debts.get(number) is some(debt) {
-      // The key starts the interview over if another tab changes the claim.
+    if desk.case.debts.has(number) {
       <Interview
-        key={json.encode(debt)}
+        key={number}
         heading="Change claim {number}"
         start={Answers.for_claim(desk.case, number)}
       />
@@ -51,7 +49,13 @@ view Interview(heading: Str, start: Answers) {
   task follow_other_tabs {
     restart on desk.case
 
-    @answers.catch_up(@last_seen, desk.case)
+    if @answers.number is some(number) and is_claim_changed(number, @last_seen, desk.case) {
+      @answers = Answers.for_claim(desk.case, number)
+      ask(:who)
+    } else {
+      @answers.catch_up(@last_seen, desk.case)
+    }
+
     @last_seen = desk.case
     if @pending is not none {
       @pending = none
