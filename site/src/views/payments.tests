@@ -1,5 +1,5 @@
 import json
-import test_tabs { css, open_tab }
+import test_tabs { css, open_blank_tab, open_tab }
 import ../interview/steps { complaint }
 import ../rules/fixtures { case_with, debt_for, lodge }
 import ./round_steps { open_paid, preview_round, table_rows }
@@ -146,4 +146,18 @@ test "a round that would pay a lower class while a higher one waits is refused w
     and complaint(tab)
       == "That round would pay a lower class while $10.00 waits for Bo, who’d be left short in a "
         + "higher one. Higher classes come first, so lower the least payment or leave it blank."
+}
+
+test "a preview says when its date is after today, where the accountant is" {
+  // It's Mar 1 in UTC, and still Feb 28 in Honolulu.
+  (zone, today, tomorrow) =
+    each(("UTC", "2027-03-01", "2027-03-02"), ("Pacific/Honolulu", "2027-02-28", "2027-03-01"))
+  tab = open_blank_tab()
+  tab.set_time_zone(zone)
+  tab.visit("/payments")
+  for date in [today, tomorrow, "2072-01-15", "2027-01-15"] {
+    preview_round(tab, date, "80000")
+    expect tab.is_visible("Confirm round 1")
+    expect tab.has_text(css(".next-round"), "This date is after today.") == (date > today)
+  }
 }

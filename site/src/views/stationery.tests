@@ -1,4 +1,5 @@
-import test_tabs { css, open_tab }
+import test_tabs { css, open_tab, wait }
+import ./round_steps { open_paid, preview_round }
 
 with test_tabs
 
@@ -55,4 +56,22 @@ test "only the letter is printed" {
   tab.set_printing(true)
   expect tab.is_visible("Dear Tom Okafor,")
   expect not tab.is_visible("Print") and not tab.is_visible("Where This Claim Ranks")
+}
+
+test "a letter gives a later round as due, and as paid once its day has come" {
+  tab = open_paid("/payments")
+  preview_round(tab, "2027-03-02", "10000")
+  tab.click("Confirm round 2")
+  tab.click("Payments")
+  expect tab.texts(css(".totals dd")) == ["$93,420.00", "$88,040.57", "$5,379.43"]
+  tab.visit("/claims/1/letter")
+  expect tab.has_text(
+    css(".sheet"),
+    "You have been paid $16,441.96 from it. $691.68 is due on Mar 2, 2027, and $421.36 is to come after that.",
+  )
+
+  wait(24h)
+  tab.reload()
+  expect tab.has_text(css(".sheet"), "You have been paid $17,133.64 from it, so $421.36 is still")
+  expect not tab.has_text(css(".sheet"), "is due on")
 }
