@@ -3,6 +3,8 @@ import ../rules/debt { Debt }
 import ../rules/estimate { estimate_case }
 import ../rules/fixtures { case_with, date, debt_for, lodge, paid_sample, pay, waiting_sample }
 import ../rules/model { Cent, Cents, Entry, SmallCase }
+import ../rules/money { Amount }
+import ../sample { sample_case }
 import ../rules/place { Place, places }
 import ../rules/scheme { Kind }
 
@@ -108,6 +110,50 @@ test "after a move, a letter doesn't say that the sum of two waiting payments is
     "$19.00 is waiting because it’s made up of $15.76 and $3.24, each under the least payment of "
       + "$16.00."
   )
+}
+
+// Days from the letter's own.
+type Offset = Int where -2 <= it <= 2
+
+test "a letter counts as paid just the rounds up to its day, and gives each later payment as due" (
+  offsets: [Offset; 3],
+  is_overpaid: Bool,
+) {
+  var case = sample_case(), days = List<Date>()
+  for at, offset in offsets.sorted() {
+    days.push(date("2027-03-01").plus_days(offset) else panic("that's a date"))
+    _ = pay(edit case, "{days[at]}", [Amount(30_000), 40_000, 10_000][at])
+  }
+
+  // Tom's wages go over Dana's cap, so his payments leave her overpaid once all three are made.
+  if is_overpaid { rename(edit case, 3, "Dana Ruiz") }
+  made = offsets.count(it => it <= 0)
+  for number in [1, 3, 5, 7] {
+    (key, letter) = (case.debt(number).creditor, letter_for(number, case))
+    paid = paid_to(case.rounds[..made], key)
+    expect letter.contains("You have been paid {dollars(paid)} from it")
+    expect letter.contains("what you have had already") == (paid > 0)
+
+    var due = List<Text>()
+    for at, round in case.rounds {
+      rows = round.payments.filter(it => it.payee == key and it.amount > 0)
+      expect letter.contains("Round {at + 1},") == (at < made and not rows.is_empty())
+      if at >= made {
+        due += rows.map(it => "{dollars(it.amount)} is due on {date_text(days[at])}")
+      }
+    }
+
+    expect due.all(it => letter.contains(it))
+      and letter.split_text(" is due on ").list().size == due.size + 1
+    left = standing_of(key, case, estimate_case(case)).estimate - paid_to(case.rounds, key)
+    expect letter.contains(
+      if left < 0 { "overpaid by {dollars(-left)}" } else { "{dollars(left)} is " }
+    )
+    expect letter.contains("you have been overpaid") == (left < 0 and due.is_empty())
+    expect letter.contains("getting money back") == is_overpaid
+    expect letter.contains("There has been an overpayment")
+      == (is_overpaid and paid_to(case.rounds[..made], "danaruiz") > 20_558.22)
+  }
 }
 
 test "every figure in every letter is the slow model's, and there are no others" (
