@@ -91,14 +91,15 @@ It opens on a made-up case with 13 claims.
   3. Whatever more they'd be paid with every open dispute withdrawn is held for them, as the reserve. Each round works it out afresh.
   4. The line is the furthest whose payments and reserve, before rounding, fit in the amount. The remainder stays in hand.
 - So a round that exactly finishes one class reaches the next class that needs money, at 0%, and one that finishes them all reaches deferred at 100%.
-- A round is refused if it's over the limit, pays nobody, or is dated before the filing or the last round. It can be on either of those days, or in the future.
+- A round is refused if it's over the limit, pays nobody, or is dated before the filing or the last round. It can be on either of those days, or in the future. A preview says when its date is after today, by the device's clock and time zone.
+- A letter counts as paid only the rounds dated on or before its own day. It gives each later payment as due on its date, and then what's to come after that. What it says was held or is waiting is from the latest round, whatever its date. The screens' totals and the limit count every recorded round.
 - Confirming records just what was previewed. A preview is withdrawn if its date, amount or least payment is edited, or the case changes in any tab.
 - Rounds are numbered from 1. Only the latest can be undone, after asking, and its number is then used again.
 - A schedule lists everyone whom that round paid, held money for or left waiting, with their name, claim numbers and total as they were then.
 - Payments belong to the creditor. They follow a corrected name, stay when one of several claims is moved or removed, and go with the last claim to another creditor. So does what a round held or left waiting for them.
 - The one exception is that whatever came to a creditor with a claim leaves with it if it moves again, even if it had come back to its first creditor. It stays if that claim is removed.
 - A paid creditor's last claim can't be removed, but it can be disputed in full. Someone who has only had money held, or only waited, can be removed, and stays on the schedule.
-- A creditor is overpaid by whatever they've had beyond their estimate from the general fund. While anyone is, the Payments screen names them, and every letter says that what's to come may depend on getting money back. No letter names them to others.
+- A creditor is overpaid by whatever they've had beyond their estimate from the general fund. While anyone is, the Payments screen names them, and every letter says that what's to come may depend on getting money back. No letter names them to others, or says that an overpayment has been made before its round's date.
 - A case is saved in a form that older versions of the page refuse to read, whether or not it has rounds. Cases from before there were rounds open with none, and with every dispute open.
 - The browser holds about 5 MB, which is some 18 rounds that each pay 2,000 creditors.
 

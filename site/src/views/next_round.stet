@@ -9,12 +9,14 @@ import ../words/figures { date_text }
 import ../words/rounds { why_refused }
 import ./controls { MoneyField }
 import ./schedule { Schedule }
+import ./today { today }
 
 pub view NextRound() {
   var date: Date? = none
   var amount: Amount? = none
   var least_payment: Amount? = none
   var preview: Proposal? = none
+  var is_in_future = false
   var refusal: Text? = none
   live number = desk.case.rounds.size + 1
 
@@ -54,6 +56,7 @@ pub view NextRound() {
       return
     }
 
+    @is_in_future = day > today()
     Window.focus("preview")
   }
 
@@ -91,6 +94,12 @@ pub view NextRound() {
     </form>
     if @preview is some(shown) {
       <h3 id="preview" tabindex="-1">"Preview for {date_text(shown.round.date)}"</h3>
+      if @is_in_future {
+        <p class="alert warning">
+          "This date is after today. Until then, letters will give these payments as due, though the "
+          "totals and the limit count them at once."
+        </p>
+      }
       <Schedule round={shown.round}/>
       <div class="row">
         <button class="end" on.click={@preview = none}>"Cancel"</button>

@@ -1,22 +1,21 @@
 // The screen that shows a letter, to print, copy or download.
 import browser
 import icons { Icon }
-import locale
-import time
 import widgets/toasts
 import ../app { Layout }
 import ../desk
 import ../words/letter { Block, draft_letter, plain_text }
 import ./statement { NoSuchClaim }
+import ./today { today }
 
 view LetterScreen(number: Int) at "/claims/{number}/letter" in Layout {
-  var today = locale.local_date(Clock.now()) else time.date(Clock.now())
+  var day = today()
 
   <title>"Letter for claim {number}"</title>
   <main class="flow letter-screen">
     if desk.case.debts.get(number) is some(debt) {
       creditor = desk.case.creditor_of(debt)
-      blocks = draft_letter(creditor, desk.case, desk.estimate, @today)
+      blocks = draft_letter(creditor, desk.case, desk.estimate, @day)
       <div class="row tools">
         <a class="button ghost" href="/claims/{number}">
           <Icon name={icons.arrow_left}/>"Back to the claim"

@@ -2,10 +2,11 @@
 import time { Date }
 import ../rules/case { Case, Creditor }
 import ../rules/estimate { Estimate, Outcome }
-import ../rules/ledger { Round, paid_to }
+import ../rules/ledger { Round, paid_to_each }
+import ../rules/money { Usd }
 import ../rules/names { creditor_key }
 import ../rules/scheme { Class }
-import ../rules/standing { standing_of, standings }
+import ../rules/standing { Standing, standing_of, standings }
 import ./figures { date_text, dollars, period_text }
 import ./reasons { why_paid, why_ranked }
 
@@ -20,8 +21,9 @@ pub fn draft_letter(
   details = case.details
   outcomes = estimate.outcomes_for(creditor_key(creditor.name))
   claims = if outcomes.size == 1 { "claim" } else { "claims" }
+  paid = paid_to_each(case.rounds.filter(it => it.date <= today))
   var overview = summary(outcomes)
-  if paid_to(case.rounds, creditor_key(creditor.name)) > 0 {
+  if (paid.get(creditor_key(creditor.name)) else 0) > 0 {
     overview.add(" That is a total, and what you have had already counts toward it.")
   }
 
@@ -42,7 +44,9 @@ pub fn draft_letter(
     blocks.push(:paragraph("After any offset, you still owe the company {dollars(still_owed)}."))
   }
 
-  blocks + payment_blocks(creditor, case, estimate) + closing_blocks(details.accountant, estimate)
+  blocks
+    + payment_blocks(creditor, case, estimate, today, paid)
+    + closing_blocks(details.accountant, estimate)
 }
 
 fn summary(outcomes: [Outcome]) -> Text {
@@ -89,45 +93,67 @@ fn claim_blocks(outcome: Outcome, case: Case, estimate: Estimate) -> List<Block>
   blocks
 }
 
-fn payment_blocks(creditor: Creditor, case: Case, estimate: Estimate) -> List<Block> {
+// `paid` has what each creditor has had by `today`. Their standings count later rounds too.
+fn payment_blocks(
+  creditor: Creditor,
+  case: Case,
+  estimate: Estimate,
+  today: Date,
+  paid: Map<Text, Usd>,
+) -> List<Block> {
   key = creditor_key(creditor.name)
-  standing = standing_of(key, case, estimate)
-  balance = if standing.overpaid() > 0 {
-    "you have been overpaid by {dollars(standing.overpaid())}"
-  } else {
-    "{dollars(standing.to_come())} is still to come"
+  var made = List<Text>(), due = List<Text>()
+  for index, round in case.rounds {
+    for payment in round.payments {
+      if payment.payee != key or payment.amount == 0 { continue }
+      (day, amount) = (date_text(round.date), dollars(payment.amount))
+      is_theirs = payment.name == creditor.name
+      if round.date <= today {
+        to = if is_theirs { "" } else { ", paid to {payment.name}" }
+        made.push("Round {index + 1}, {day}: {amount}{to}")
+      } else {
+        to = if is_theirs { "" } else { " (payable to {payment.name})" }
+        due.push("{amount} is due on {day}{to}")
+      }
+    }
   }
 
+  standing = standing_of(key, case, estimate)
   var blocks: List<Block> = [
     :heading("Payments from the general fund"),
     :paragraph(
       "I estimate your share of the general fund at {dollars(standing.estimate)} in all. "
-        + "You have been paid {dollars(standing.paid)} from it, so {balance}."
+        + balance(standing, paid.get(key) else 0, due)
     ),
   ]
 
-  var lines = List<Text>()
-  for index, round in case.rounds {
-    for payment in round.payments {
-      if payment.payee != key or payment.amount == 0 { continue }
-      to = if payment.name == creditor.name { "" } else { ", paid to {payment.name}" }
-      lines.push("Round {index + 1}, {date_text(round.date)}: {dollars(payment.amount)}{to}")
-    }
-  }
-
-  if not lines.is_empty() { blocks.push(:paragraph(lines.join("\n"))) }
+  if not made.is_empty() { blocks.push(:paragraph(made.join("\n"))) }
   if case.rounds.last() is some(latest) { blocks.push(:paragraph(kept_back(latest, key))) }
 
-  if standings(case, estimate).any(it => it.overpaid() > 0) {
+  overpaid = standings(case, estimate).filter(it => it.overpaid() > 0)
+  if not overpaid.is_empty() {
+    has_happened = overpaid.any(it => (paid.get(it.creditor) else 0) > it.estimate)
+    cause = if has_happened { "There has been" } else { "A later round will make" }
     blocks.push(
       :paragraph(
-        "There has been an overpayment in this case, so what is still to come may depend on getting "
+        "{cause} an overpayment in this case, so what is still to come may depend on getting "
           + "money back."
       )
     )
   }
 
   blocks
+}
+
+fn balance(standing: Standing, paid: Usd, due: [Text]) -> Text {
+  (overpaid, to_come) = (dollars(standing.overpaid()), dollars(standing.to_come()))
+  opening = "You have been paid {dollars(paid)} from it"
+  match (due.is_empty(), standing.overpaid() > 0) {
+    (true, true) => "{opening}, so you have been overpaid by {overpaid}."
+    (true, false) => "{opening}, so {to_come} is still to come."
+    (false, true) => "{opening}. {due.join(", ")}, and you will then be overpaid by {overpaid}."
+    (false, false) => "{opening}. {due.join(", ")}, and {to_come} is to come after that."
+  }
 }
 
 // Says what the latest round held for a creditor, and what it left waiting.

@@ -3,6 +3,7 @@ import ../rules/debt { Debt }
 import ../rules/estimate { estimate_case }
 import ../rules/fixtures { case_with, date, debt_for, lodge, paid_sample, pay, waiting_sample }
 import ../rules/model { Cent, Cents, Entry, SmallCase }
+import ../rules/ledger { paid_to }
 import ../rules/money { Amount }
 import ../sample { sample_case }
 import ../rules/place { Place, places }
