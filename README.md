@@ -116,11 +116,15 @@ It opens on a made-up case with 13 claims.
 
 ## Limits
 
+- Saving doesn't point out a near name, or a claim entered twice.
+- An open interview saves into whichever case is open by then.
+- A round can come before the deadline for claims, and its limit counts the surplus on unsold property.
+- Rounding can leave a little of the fund that no round pays.
 - A case from before version 6 doesn't say what came with a claim. A payment in it counts as having come with one only if it was for that claim alone, and a round paid it beside a payment under the present name of the creditor who has both now. Other payments stay when the claim moves again, and so do those that an earlier move left behind. To put those right, undo the rounds or open an earlier download.
 
 ## What's proved and what's tested
 
-These are proved for every case, though the proofs don't rule out a panic. They're about the case that's open in the page. That the browser has saved it is only tested.
+These are proved for every case, though the proofs don't rule out a panic. They're about the case that's open in the page. That the browser has saved it, or else that the page says so, is only tested.
 
 **Ranking a claim**
 
@@ -166,10 +170,10 @@ The proofs stop at these, which are only tested:
 - **Which names are the same creditor, or the same property.** Case, spacing, periods, commas, apostrophes, quotation marks, dashes and invisible characters are ignored. Accents and the order of words count, but the dot on a Turkish i doesn't. "D. Ruiz" and "Dana Ruiz" are two creditors with two caps, so the interview suggests known names that share a word. Tests try generated spellings, every letter in both cases, and names that have to stay apart.
 - **The tables that the proofs share with the code:** the order of the classes, for payments and for offsets, which class each kind of debt can reach, and which place each part is listed under. Generated cases are compared with a slow model that places one cent at a time, odd cents included.
 - **The letter and the reasons.** In generated cases that have no rounds, every amount and percentage, and the claims' dates, are read back and compared with that model. That also tests which claim in a class gets an odd cent. The other words are tested on examples.
-- **The words and files of a round:** the names, claim numbers and running totals on a schedule, its CSV and printout, which reason a refusal gives and whom it names, and the payments and waiting sums in a letter. So is the interview's part in moving payments, and that the least payment's field starts blank and withdraws a preview. These are tested on examples, including the tickets' cases. A round's figures are also compared with the slow model, in generated runs of three rounds. Generated runs of moves, corrections, removals and rounds follow each sum through the interview's saves.
+- **The words and files of a round:** the names, claim numbers and running totals on a schedule, its CSV and printout, which reason a refusal gives and whom it names, and the payments and waiting sums in a letter. Which of those a letter gives as paid or as due is tested on generated dates. Also only tested are the interview's part in moving payments, a preview's note on a future date, and that the least payment's field starts blank and withdraws a preview. These are tested on examples, including the tickets' cases. A round's figures are also compared with the slow model, in generated runs of three rounds. Generated runs of moves, corrections, removals and rounds follow each sum through the interview's saves.
 - **That an older page leaves rounds alone.** Tests check that a case is saved as version 6, and that a page holds still on a version that it doesn't know. The last build was also tried by hand. Builds from before that hold was added only warn, and move the case to the storage key "case.unread" if they save.
 - **Reading a case that an earlier version saved.** The step that joins names that now match is proved to keep every claim, to list each creditor whom it changes, and never to panic. The steps to versions 4, 5 and 6 are proved to keep the claims, and never to panic. Those to 5 and 6 are proved to keep the rounds and each creditor's total too. Reading the file, the step from version 1 to 2, which payments came with a claim, the joined details and the notice are tested on examples, with a file from each version.
-- **The rest of what the page shows and does:** the interview's checks, turning answers into a claim, which details a new creditor gets in a move, that a move to a known creditor leaves the old one's details, the names and sums in a question, that it isn't asked needlessly, that each of its buttons gives its choice, which figure goes where, the drawings, saving and the warning when it fails, keeping answers while a name is retyped, holding the page while a saved case can't be read, and two tabs at once. That includes the rule that a trial fund and a preview save nothing. Page tests read these back and compare them with sums done by hand.
+- **The rest of what the page shows and does:** the interview's checks, turning answers into a claim, which details a new creditor gets in a move, that a move to a known creditor leaves the old one's details, the names and sums in a question, that it isn't asked needlessly, that each of its buttons gives its choice, which figure goes where, the drawings, saving and the warning while the case is unsaved, a half-typed date for a pledge, keeping answers while a name is retyped or corrected in another tab, holding the page while a saved case can't be read, and two tabs at once. That includes the rule that a trial fund and a preview save nothing. Page tests read these back and compare them with sums done by hand.
 
 These are checked at run time:
 
