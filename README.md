@@ -97,7 +97,7 @@ It opens on a made-up case with 13 claims.
 - Rounds are numbered from 1. Only the latest can be undone, after asking, and its number is then used again.
 - A schedule lists everyone whom that round paid, held money for or left waiting, with their name, claim numbers and total as they were then.
 - Payments belong to the creditor. They follow a corrected name, stay when one of several claims is moved or removed, and go with the last claim to another creditor. So does what a round held or left waiting for them.
-- The one exception is that whatever came to a creditor with a claim leaves with it if it moves again, even if it had come back to its first creditor. It stays if that claim is removed.
+- The one exception to their staying is that whatever came to a creditor with a claim leaves with it if it moves again. That holds even once it has come back to its first creditor. It stays if that claim is removed.
 - A paid creditor's last claim can't be removed, but it can be disputed in full. Someone who has only had money held, or only waited, can be removed, and stays on the schedule.
 - A creditor is overpaid by whatever they've had beyond their estimate from the general fund. While anyone is, the Payments screen names them, and every letter says that what's to come may depend on getting money back. No letter names them to others, or says that an overpayment has been made before its round's date.
 - A case is saved in a form that older versions of the page refuse to read, whether or not it has rounds. Cases from before there were rounds open with none, and with every dispute open.
@@ -120,7 +120,7 @@ It opens on a made-up case with 13 claims.
 - An open interview saves into whichever case is open by then.
 - A round can come before the deadline for claims, and its limit counts the surplus on unsold property.
 - Rounding can leave a little of the fund that no round pays.
-- A case from before version 6 doesn't say what came with a claim. A payment in it counts as having come with one only if it was for that claim alone, and a round paid it beside a payment under the present name of the creditor who has both now. Other payments stay when the claim moves again, and so do those that an earlier move left behind. To put those right, undo the rounds or open an earlier download.
+- A case that was saved before version 6 doesn't record what came with a claim. The page can only tell when a payment was for that claim alone, and the same round also lists the claim's present creditor, under their present name. Otherwise the payment stays when the claim moves again. A payment that an earlier move left behind stays too. To put those right, undo the rounds or open an earlier download.
 
 ## What's proved and what's tested
 
