@@ -117,6 +117,7 @@ It opens on a made-up case with 13 claims.
 ## Limits
 
 - Saving doesn't point out a near name, or a claim entered twice.
+- Another tab doesn't know of an unsaved tab's rounds, and so could pay them again.
 - An open interview saves into whichever case is open by then.
 - A round can come before the deadline for claims, and its limit counts the surplus on unsold property.
 - Rounding can leave a little of the fund that no round pays.
