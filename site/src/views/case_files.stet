@@ -1,5 +1,4 @@
 // Starts, opens and downloads cases. The browser keeps one at a time.
-import browser
 import icons { Icon }
 import json
 import router
@@ -10,6 +9,7 @@ import ../desk
 import ../rules/case { Case }
 import ../sample { sample_case }
 import ./details_form { DetailsForm, Entries }
+import ./downloads { download_text }
 
 view NewCase() at "/case/new" in Layout {
   start = Entries {
@@ -47,7 +47,7 @@ pub view FileButtons() {
 }
 
 pub fn download() {
-  Files.download(File([json.encode(desk.case)], "{desk.case.details.company}.json"))
+  download_text("{desk.case.details.company}.json", json.encode(desk.case))
 }
 
 action start_case(case: Case) {

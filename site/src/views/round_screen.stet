@@ -1,10 +1,10 @@
 // The rounds that have been recorded, and the screen for each one's schedule.
-import browser
 import icons { Icon }
 import ../app { Layout }
 import ../desk
 import ../words/figures { date_text, dollars }
 import ../words/rounds { line_text, schedule_csv }
+import ./downloads { download_text }
 import ./schedule { Schedule }
 
 view RoundScreen(number: Int) at "/payments/{number}" in Layout {
@@ -22,9 +22,7 @@ view RoundScreen(number: Int) at "/payments/{number}" in Layout {
           <a class="button ghost" href="/payments">
             <Icon name={icons.arrow_left}/>"All the rounds"
           </a>
-          <button
-            on.click={Files.download(File([schedule_csv(round)], "{company}, round {number}.csv"))}
-          >
+          <button on.click={download_text("{company}, round {number}.csv", schedule_csv(round))}>
             <Icon name={icons.download}/>"Download as CSV"
           </button>
           <button class="primary" on.click={Window.print()}>

@@ -1,10 +1,10 @@
 // The screen that shows a letter, to print, copy or download.
-import browser
 import icons { Icon }
 import widgets/toasts
 import ../app { Layout }
 import ../desk
 import ../words/letter { Block, draft_letter, plain_text }
+import ./downloads { download_text }
 import ./statement { NoSuchClaim }
 import ./today { today }
 
@@ -24,9 +24,7 @@ view LetterScreen(number: Int) at "/claims/{number}/letter" in Layout {
           <button on.click={copy_letter(plain_text(blocks))}>
             <Icon name={icons.clipboard}/>"Copy"
           </button>
-          <button
-            on.click={Files.download(File([plain_text(blocks)], "Letter to {creditor.name}.txt"))}
-          >
+          <button on.click={download_text("Letter to {creditor.name}.txt", plain_text(blocks))}>
             <Icon name={icons.download}/>"Download"
           </button>
           <button class="primary" on.click={Window.print()}>

@@ -1,7 +1,7 @@
 // Holds the page while the saved case can't be read, since any save would write over it.
-import browser
 import widgets/dialog
 import ../desk
+import ./downloads { download_text }
 
 pub view Unreadable() {
   <dialog.AlertDialog aria-label="Unreadable case" on.close={return}>
@@ -11,10 +11,7 @@ pub view Unreadable() {
     </p>
     <p>"Download it before you discard it. After that you can start a case, or open a file."</p>
     <footer>
-      <button
-        autofocus
-        on.click={Files.download(File([desk.saved_text()], "Unreadable case.json"))}
-      >
+      <button autofocus on.click={download_text("Unreadable case.json", desk.saved_text())}>
         "Download what was saved"
       </button>
       <button class="danger" on.click={discard()}>"Discard it"</button>
