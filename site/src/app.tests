@@ -1,7 +1,7 @@
-import json
 import test_tabs { css, open_tab }
 import ./interview/steps { answer_yes, begin_claim, give_dates, save_claim }
 import ./rules/fixtures { case_with, debt_for, lodge, pay }
+import ./views/case_steps { open_with, saved_text }
 import ./views/round_steps { preview_round }
 
 with test_tabs
@@ -24,9 +24,8 @@ test "every screen fits a phone, even with a long name and the largest amounts" 
   }
 
   _ = pay(edit case, "2027-01-15", 999_999_999_999.99)
-  tab = open_tab("/")
+  tab = open_with(case, "/")
   tab.resize(390, 800)
-  tab.store(:unsent, "case", json.encode(case))
   expect tab.texts(css("tbody strong")) == ["$500,000,000,749.99", "$499,999,999,250.00"]
   for address in screens + ["/payments/1"] {
     tab.visit(address)
@@ -56,8 +55,7 @@ test "a case of a thousand claims can be opened and changed" {
     lodge(edit case, debt_for(:wages, 10_000, creditor: "worker {i % 500}"))
   }
 
-  tab = open_tab("/")
-  tab.store(:unsent, "case", json.encode(case))
+  tab = open_with(case, "/")
   expect tab.texts(css(".tiers strong")) == ["—", "100%", "—", "—", "20%", "—"]
   tab.visit("/claims/1000/change")
   tab.click("What")
@@ -74,8 +72,7 @@ test "a case of a thousand claims can be paid in rounds" {
   }
 
   _ = pay(edit case, "2027-01-15", 3_000_000)
-  tab = open_tab("/payments")
-  tab.store(:unsent, "case", json.encode(case))
+  tab = open_with(case, "/payments")
   preview_round(tab, "2027-02-15", "4750000")
   expect tab.texts(css(".reach")) == ["ordinary at 10%"]
   tab.click("Confirm round 2")
@@ -90,9 +87,8 @@ test "hundreds of small payments can wait, and their schedule fits a phone and a
     lodge(edit case, debt_for(:trade, 40, creditor: "supplier {i}"))
   }
 
-  tab = open_tab("/payments")
+  tab = open_with(case, "/payments")
   tab.resize(390, 800)
-  tab.store(:unsent, "case", json.encode(case))
   preview_round(tab, "2027-01-15", "50000000", least_payment: "25")
   expect not tab.overflows_horizontally(css("html"))
   tab.click("Confirm round 1")
@@ -111,7 +107,7 @@ test "neither a trial fund nor an interview's preview saves anything" {
   give_dates(tab)
   answer_yes(tab, "What was pledged", "Lathe")
   tab.type("What it should sell for", "3000")
-  expect tab.stored(:unsent, "case") is none
+  expect saved_text(tab) is none
   save_claim(tab)
-  expect tab.stored(:unsent, "case") is not none
+  expect saved_text(tab) is not none
 }

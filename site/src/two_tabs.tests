@@ -5,6 +5,7 @@ import ./interview/answers { Answers }
 import ./interview/steps { answer_yes, begin_claim, complaint, give_dates, rungs, save_claim }
 import ./rules/case { Case }
 import ./rules/fixtures { case_v1 }
+import ./views/case_steps { choose_file, saved_text }
 import ./views/round_steps { open_paid, preview_round }
 
 with test_tabs
@@ -18,8 +19,7 @@ fn rename_dana(name: Str, choice: Str = "Correct the name on all") {
 
 fn open_acme() {
   other = open_tab("/case")
-  other.add_file("case.json", "application/json", case_v1.bytes)
-  other.type(css("input[type=file]"), "case.json")
+  choose_file(other, case_v1)
   expect other.texts(css("h1")) == ["Acme"]
 }
 
@@ -108,7 +108,7 @@ fn save_elsewhere(change: Edit) -> Text {
   other.type(change.field, change.text)
   other.click(change.form.save)
   if other.is_visible("Correct the name on all") { other.click("Correct the name on all") }
-  other.stored(:unsent, "case") else panic("the other tab saved nothing")
+  saved_text(other) else panic("the other tab saved nothing")
 }
 
 test "saving a form that hasn't been touched never undoes what another tab saved meanwhile" {
@@ -116,7 +116,7 @@ test "saving a form that hasn't been touched never undoes what another tab saved
   tab = open_form(form)
   saved = save_elsewhere(change)
   tab.click(form.save)
-  expect tab.stored(:unsent, "case") == saved
+  expect saved_text(tab) == saved
 }
 
 test "a yes to removing the sample's claim 1 doesn't remove another case's" {
@@ -137,12 +137,12 @@ test "no yes destroys what another tab saved while the question was open" {
   tab.click(ask)
   saved = save_elsewhere(each(Edit.all))
   tab.click(yes)
-  expect tab.stored(:unsent, "case") == saved
+  expect saved_text(tab) == saved
 
   // Asked again, with nothing new, the same yes counts.
   tab.click(ask)
   tab.click(yes)
-  expect tab.stored(:unsent, "case") != saved
+  expect saved_text(tab) != saved
 }
 
 test "the question about a property is put again if another tab changes the case meanwhile" {
@@ -150,7 +150,7 @@ test "the question about a property is put again if another tab changes the case
   tab.click("No")
   tab.click("Save changes")
   saved = save_elsewhere(:revalue)
-  expect not tab.is_visible(css("dialog")) and tab.stored(:unsent, "case") == saved
+  expect not tab.is_visible(css("dialog")) and saved_text(tab) == saved
   expect tab.is_visible("Another tab has changed the case, so nothing was saved. Look again.")
   tab.click("Save changes")
   expect tab.has_text(css("dialog"), "Forklift, worth $5.00")

@@ -1,27 +1,17 @@
 // What saving a changed claim asks, when the change could reach beyond that claim.
-import json
 import test_tabs { BrowserTab, css, open_tab, wait }
 import ../rules/case { Case }
 import ../rules/debt { Debt }
 import ../rules/estimate { estimate_case }
 import ../rules/fixtures { debt_for, lodge, paid_sample }
 import ../sample { sample_case }
+import ../views/case_steps { open_with, saved_case, saved_text }
 import ../views/round_steps { open_paid }
 import ../words/figures { dollars }
 import ./answers { Answers }
 import ./steps { answer_yes, rungs, save_claim }
 
 with test_tabs
-
-fn saved_case(tab: BrowserTab) -> Case {
-  json.decode<Case>(tab.stored(:unsent, "case") else return sample_case())
-}
-
-fn open_interview(case: Case, number: Int) -> BrowserTab {
-  tab = open_tab("/claims/{number}/change")
-  tab.store(:unsent, "case", json.encode(case))
-  tab
-}
 
 fn pledge_new_forklift(tab: BrowserTab) {
   tab.click("Security")
@@ -80,7 +70,7 @@ test "canceling the question about a property saves nothing, and keeps the answe
   pledge_new_forklift(tab)
   tab.click("Save changes")
   if each(true, false) { tab.click("Cancel") } else { tab.press("escape") }
-  expect tab.stored(:unsent, "case") is none and not tab.is_visible(css("dialog"))
+  expect saved_text(tab) is none and not tab.is_visible(css("dialog"))
   expect tab.value("What was pledged") == "Toyota forklift"
 }
 
@@ -93,7 +83,7 @@ test "however a pledge is changed, the page asks first just when a property woul
   number = each(3, 7, 8)
   pledge = each(NewPledge.nothing, :unlisted, :listed(1), :listed(2), :listed(3))
 
-  tab = open_interview(case, number)
+  tab = open_with(case, "/claims/{number}/change")
   tab.click("Security")
   match pledge {
     :nothing => tab.click("No")
@@ -154,7 +144,7 @@ test "another spelling of the same name asks nothing" {
 test "one save can ask both questions, and canceling either forgets the choices but not the answers" {
   var case = sample_case()
   lodge(edit case, debt_for(:trade, 100, creditor: "Lakeside Leasing"))
-  tab = open_interview(case, 8)
+  tab = open_with(case, "/claims/8/change")
   pledge_new_forklift(tab)
   tab.click("Who")
   tab.type("Creditor’s name", "Lee Park")

@@ -1,5 +1,6 @@
 import test_tabs { BrowserTab, css, open_tab }
 import ../sample { sample_case }
+import ../views/case_steps { saved_text }
 import ./steps { answer_yes, begin_claim, complaint, give_dates, rungs, save_claim }
 
 with test_tabs
@@ -97,7 +98,7 @@ test "a half-typed date for a pledge isn't taken for a blank one" {
   tab.click("Security")
   tab.type("Date of the pledge (optional)", "0026-06-01")
   tab.click(each("Save changes", "Dispute", "Back", "Next"))
-  expect tab.stored(:unsent, "case") is none
+  expect saved_text(tab) is none
   expect tab.is_focused("Date of the pledge (optional)")
 }
 

@@ -2,10 +2,11 @@
 import json
 import test_tabs { BrowserTab, css, open_tab, wait }
 import time { Date }
-import ../rules/case { Case }
+import ../rules/case
 import ../rules/debt { Debt }
 import ../rules/fixtures { date, day, debt_for, lodge }
 import ../sample { sample_case }
+import ../views/case_steps { open_with, saved_case }
 
 with test_tabs
 
@@ -22,8 +23,7 @@ fn open_pledge(pledged_on: Date?) -> BrowserTab {
     pledged_on,
   })
 
-  tab = open_tab("/claims/14/change")
-  tab.store(:unsent, "case", json.encode(case))
+  tab = open_with(case, "/claims/14/change")
   tab.click("Security")
   tab
 }
@@ -65,9 +65,7 @@ test "a date that's cleared a part at a time is saved as blank" {
   expect estimates() == ["$50,000.00", "$88,223.46"]
 }
 
-fn saved_date(tab: BrowserTab) -> Date? {
-  json.decode<Case>(tab.stored(:unsent, "case") else panic("nothing is saved")).debt(14).pledged_on
-}
+fn saved_date(tab: BrowserTab) -> Date? { saved_case(tab).debt(14).pledged_on }
 
 test "whatever is clicked, a half-typed date waits to be finished, and the answer is never blanked" {
   set_time_limit(2m)

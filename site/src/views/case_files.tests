@@ -1,6 +1,7 @@
 import test_tabs { BrowserTab, css, open_tab }
 import ../interview/steps { begin_claim, give_dates, save_claim }
 import ../rules/fixtures { case_v1 }
+import ./case_steps { choose_file, saved_text, store_text }
 
 with test_tabs
 
@@ -11,11 +12,6 @@ fn start_acme(tab: BrowserTab) {
   tab.type("Claims are due by", "2026-12-31")
   tab.type("Money available, apart from pledged property", "250")
   tab.click("Start the case")
-}
-
-fn choose_file(tab: BrowserTab, text: Str) {
-  tab.add_file("case.json", "application/json", text.bytes)
-  tab.type(css("input[type=file]"), "case.json")
 }
 
 test "a new case starts empty, and pays its first claim from its own money" {
@@ -60,13 +56,13 @@ test "a file that isn't a case changes nothing" {
 
 test "a saved case that can't be read is reported" {
   tab = open_tab("/")
-  tab.store(:unsent, "case", "damaged")
+  store_text(tab, "damaged")
   expect tab.has_text(css(".alert.danger"), "The saved case couldn’t be read")
 }
 
 test "a case from the first version opens, and two spellings in it share one cap and one offset" {
   tab = open_tab("/case")
-  if each(true, false) { choose_file(tab, case_v1) } else { tab.store(:unsent, "case", case_v1) }
+  if each(true, false) { choose_file(tab, case_v1) } else { store_text(tab, case_v1) }
   tab.visit("/")
   tab.reload()
   expect tab.texts(css("tbody a")) == ["Ann Lee", "J.P. Hart", "J.P. Hart"]
@@ -90,21 +86,21 @@ test "on every screen, a saved case that can't be read can be downloaded just as
     case_v1.replace(`"wage_days":180`, `"wage_days":-1`),
   )
   tab = open_tab(each("/", "/interview", "/claims/1", "/claims/1/change", "/case", "/case/new"))
-  tab.store(:unsent, "case", text)
+  store_text(tab, text)
 
   // A dialog is modal, so nothing behind it can save.
   expect tab.has_text(css("dialog"), "The saved case couldn’t be read")
   tab.press("escape")
   tab.click("Download what was saved")
-  expect tab.downloads()[0].text() == text and tab.stored(:unsent, "case") == text
+  expect tab.downloads()[0].text() == text and saved_text(tab) == text
 }
 
 test "a saved case that can't be read is discarded only after a yes, and then the page works" {
   tab = open_tab("/")
-  tab.store(:unsent, "case", "damaged")
+  store_text(tab, "damaged")
   tab.click("Discard it")
   tab.click("Cancel")
-  expect tab.stored(:unsent, "case") == "damaged"
+  expect saved_text(tab) == "damaged"
   tab.click("Discard it")
   tab.click("Discard the case")
   start_acme(tab)
@@ -117,7 +113,7 @@ test "when an older case's creditors are joined, the page says who they were unt
   text = case_v1
     .replace(`"name":"J.P. Hart"`, `"name":"Anna Lee"`)
     .replace(`"JP Hart","address":"2 Mill Lane","is_insider":false`, `"Ann Alee","is_insider":true`)
-  if each(true, false) { choose_file(tab, text) } else { tab.store(:unsent, "case", text) }
+  if each(true, false) { choose_file(tab, text) } else { store_text(tab, text) }
   tab.visit("/")
   tab.reload()
   expect tab.texts(css(".alert li")) == [

@@ -1,5 +1,6 @@
 import test_tabs { css, open_tab, role }
 import ../interview/steps { complaint, rungs }
+import ./case_steps { saved_text }
 
 with test_tabs
 
@@ -75,7 +76,7 @@ test "a property can't be renamed to another's name, or to none" {
   )
   tab.type("What it is", name)
   tab.click("Save")
-  expect complaint(tab) == message and tab.stored(:unsent, "case") is none
+  expect complaint(tab) == message and saved_text(tab) is none
 }
 
 test "the money available is said to include what's been paid out" {

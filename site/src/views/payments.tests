@@ -1,7 +1,7 @@
-import json
 import test_tabs { css, open_blank_tab, open_tab }
 import ../interview/steps { complaint }
 import ../rules/fixtures { case_with, debt_for, lodge }
+import ./case_steps { open_with, saved_text }
 import ./round_steps { open_paid, preview_round, table_rows }
 
 with test_tabs
@@ -20,7 +20,7 @@ test "a preview has the line, the totals and each payment, and saves nothing" {
   ]
 
   tab.click("Cancel")
-  expect tab.count(css(".schedule")) == 0 and tab.stored(:unsent, "case") is none
+  expect tab.count(css(".schedule")) == 0 and saved_text(tab) is none
 }
 
 test "a confirmed round is saved, and lowers the limit and what's to come" {
@@ -139,8 +139,7 @@ test "a round that would pay a lower class while a higher one waits is refused w
   var case = case_with(500)
   lodge(edit case, debt_for(:wages, 10, "Bo"))
   lodge(edit case, debt_for(:loan, 100, "Cy"))
-  tab = open_tab("/payments")
-  tab.store(:unsent, "case", json.encode(case))
+  tab = open_with(case, "/payments")
   preview_round(tab, "2027-01-15", "60", least_payment: "25")
   expect tab.count(css(".schedule")) == 0
     and complaint(tab)

@@ -1,7 +1,7 @@
 import csv
-import json
 import test_tabs { css, open_tab }
 import ../rules/fixtures { case_with, debt_for, lodge, pay }
+import ./case_steps { choose_file, open_with }
 import ./round_steps { open_paid, preview_round, table_rows }
 
 with test_tabs
@@ -92,8 +92,7 @@ test "a long schedule is printed whole, and a name can't be a formula in its CSV
   var case = case_with(1_000)
   for i in 0..60 { lodge(edit case, debt_for(:loan, 100, creditor: "=a{i}")) }
   for _ in 0..2 { _ = pay(edit case, "2027-01-15", 60) }
-  tab = open_tab("/payments/2")
-  tab.store(:unsent, "case", json.encode(case))
+  tab = open_with(case, "/payments/2")
   tab.click("Download as CSV")
   expect csv.rows(tab.downloads()[0].text(), ',')[1] == ["'=a0", "1", "1.00", "2.00", "0.00"]
   expect tab.is_visible("Print")
@@ -105,8 +104,7 @@ test "rounds are downloaded with the case" {
   tab = open_paid("/case")
   tab.click("Download")
   other = open_tab("/case", browser: "laptop")
-  other.add_file("case.json", "application/json", tab.downloads()[0].text().bytes)
-  other.type(css("input[type=file]"), "case.json")
+  choose_file(other, tab.downloads()[0].text())
   other.visit("/payments/1")
   expect table_rows(other, ".schedule") == first_schedule
 }

@@ -1,14 +1,10 @@
 // The steps that the page tests take through a round.
-import json
-import test_tabs { BrowserTab, css, open_tab }
+import test_tabs { BrowserTab, css }
 import ../rules/fixtures { paid_sample }
+import ./case_steps { open_with }
 
 // Opens the sample, after a first round of $80,000.
-pub fn open_paid(address: Str) -> BrowserTab {
-  tab = open_tab(address)
-  tab.store(:unsent, "case", json.encode(paid_sample()))
-  tab
-}
+pub fn open_paid(address: Str) -> BrowserTab { open_with(paid_sample(), address) }
 
 pub fn preview_round(tab: BrowserTab, date: Str, amount: Str, least_payment: Str? = none) {
   tab.type("Date of the round", date)

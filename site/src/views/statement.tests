@@ -1,4 +1,5 @@
 import test_tabs { css, open_tab }
+import ./case_steps { saved_text }
 import ./round_steps { open_paid }
 
 with test_tabs
@@ -68,10 +69,10 @@ test "a claim's screen has what its creditor has been paid, leaving out the secu
 
 test "a paid creditor's last claim can't be removed, and takes their payments when it moves" {
   tab = open_paid("/claims/3")
-  saved = tab.stored(:unsent, "case")
+  saved = saved_text(tab)
   tab.click("Remove")
   expect tab.has_text(css("body"), "last claim can’t be removed. It can be disputed in full")
-  expect not tab.is_visible(css("dialog")) and tab.stored(:unsent, "case") == saved
+  expect not tab.is_visible(css("dialog")) and saved_text(tab) == saved
 
   tab.click("Change answers")
   tab.type("Creditor’s name", "Thomas Okafor")

@@ -5,6 +5,7 @@ import test_tabs { BrowserTab, css, open_tab, wait }
 import ../interview/steps { begin_claim, give_dates, save_claim }
 import ../rules/case { Case }
 import ../rules/ledger { total_paid }
+import ./case_steps { saved_text }
 import ./round_steps { open_paid, preview_round }
 
 with test_tabs
@@ -151,10 +152,10 @@ test "an unsaved case outlasts another tab's save, and doesn't write over it" {
   take_step(tab, :record_round, 0)
   tab.set_storage_full(false)
   take_step(tab, :save_in_another_tab, 1)
-  saved = tab.stored(:unsent, "case")
+  saved = saved_text(tab)
   add_claim(tab)
   tab.click("Payments")
-  expect warns(tab) and tab.is_visible("2 rounds so far") and tab.stored(:unsent, "case") == saved
+  expect warns(tab) and tab.is_visible("2 rounds so far") and saved_text(tab) == saved
   tab.reload()
   expect tab.browser_messages() == ["Leave site?"] and not warns(tab)
 }
