@@ -1,5 +1,5 @@
 import ../rules/estimate { estimate_case }
-import ../rules/fixtures { case_with, debt_for }
+import ../rules/fixtures { case_with, debt_for, record_under }
 import ../rules/money { Usd }
 import ../sample { sample_case }
 import ../words/reasons { why_ranked }
@@ -123,14 +123,7 @@ test "answers stay with their creditor when another tab moves or removes that cr
   before = sample_case()
   var answers = Answers {}, after = copy before
   answers.set_name("Walter Pine", before)
-  if each(true, false) {
-    after.remove_debt(5)
-  } else {
-    var moved = Answers.for_claim(after, 5)
-    moved.set_name("Tom Okafor", after)
-    _ = moved.record_in(edit after)
-  }
-
+  if each(true, false) { after.remove_debt(5) } else { record_under(edit after, 5, "Tom Okafor") }
   answers.catch_up(before, after)
   expect answers.name == "Walter Pine" and answers.particulars.is_insider
 }

@@ -9,7 +9,7 @@ import ../views/case_steps { open_with, saved_case, saved_text }
 import ../views/round_steps { open_paid }
 import ../words/figures { dollars }
 import ./answers { Answers }
-import ./steps { answer_yes, rungs, save_claim }
+import ./steps { answer_yes, rungs, save_claim, save_under }
 
 with test_tabs
 
@@ -102,12 +102,6 @@ test "however a pledge is changed, the page asks first just when a property woul
   } else {
     expect tab.address() == "/claims/{number}"
   }
-}
-
-fn save_under(tab: BrowserTab, number: Int, name: Str) {
-  tab.visit("/claims/{number}/change")
-  tab.type("Creditor’s name", name)
-  tab.click("Save changes")
 }
 
 fn names(case: Case, numbers: [Int]) -> List<Text> {

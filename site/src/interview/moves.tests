@@ -2,26 +2,20 @@
 import json
 import ../rules/case { Case }
 import ../rules/estimate { estimate_case }
-import ../rules/fixtures { case_v5, case_with, date, debt_for, lodge, paid_sample, pay }
+import ../rules/fixtures {
+  case_v5, case_with, date, debt_for, lodge, paid_sample, pay, record_under,
+}
 import ../rules/debt { Debt }
 import ../rules/money { Usd }
 import ../rules/proposal { propose }
 import ../rules/ledger { Line, paid_to }
 import ../rules/standing { standings }
-import ./answers { Answers, Renaming }
-
-fn move(edit case: Case, number: Int, name: Str, renaming: Renaming = :move_alone) {
-  var answers = Answers { ..Answers.for_claim(case, number), renaming }
-  answers.set_name(name, case)
-  _ = answers.record_in(edit case)
-  case = json.decode<Case>(json.encode(case))
-}
 
 test "taking back a mistaken move takes back its payments, so nobody is paid twice" {
   var case = paid_sample()
-  move(edit case, 3, "Dana Ruiz")
+  record_under(edit case, 3, "Dana Ruiz", :move_alone)
   expect paid_to(case.rounds, "danaruiz") == 23_241.96
-  move(edit case, 3, "Tom Okafor")
+  record_under(edit case, 3, "Tom Okafor", :move_alone)
   expect (paid_to(case.rounds, "tomokafor"), paid_to(case.rounds, "danaruiz")) == (6_800, 16_441.96)
   expect standings(case, estimate_case(case)).all(it => it.overpaid() == 0)
 
@@ -32,13 +26,18 @@ test "taking back a mistaken move takes back its payments, so nobody is paid twi
 
 test "what came with a claim only leaves with that claim" {
   var case = paid_sample()
-  move(edit case, 3, "Dana Ruiz")
+  record_under(edit case, 3, "Dana Ruiz", :move_alone)
   (moved, danas, lees) = each(
     (some(2), "23241.96", "0.00"),
     (none, "23241.96", "0.00"),
     (some(3), "16441.96", "6800.00"),
   )
-  if moved is some(number) { move(edit case, number, "Lee Park") } else { case.remove_debt(3) }
+  if moved is some(number) {
+    record_under(edit case, number, "Lee Park", :move_alone)
+  } else {
+    case.remove_debt(3)
+  }
+
   expect "{paid_to(case.rounds, "danaruiz")}" == danas
     and "{paid_to(case.rounds, "leepark")}" == lees
   expect case.rounds[0].payments[1].name == "Tom Okafor"
@@ -48,7 +47,7 @@ test "a move that version 5 saved can be taken back, if its round shows who was 
   var case = json.decode<Case>(case_v5)
   expect paid_to(case.rounds, "danaruiz") == 23_241.96
   expect json.encode(case).starts_with(`{"stet_version":6,`)
-  move(edit case, 3, "Tom Okafor")
+  record_under(edit case, 3, "Tom Okafor", :move_alone)
   expect (paid_to(case.rounds, "tomokafor"), paid_to(case.rounds, "danaruiz")) == (6_800, 16_441.96)
 }
 
@@ -59,7 +58,7 @@ test "an older case's payments stay if it can't show which claim they came with"
     (`"numbers":[3]`, `"numbers":[3,13]`),
   )
   var case = json.decode<Case>(case_v5.replace(shown, unclear))
-  move(edit case, 3, "Tom Okafor")
+  record_under(edit case, 3, "Tom Okafor", :move_alone)
   expect (paid_to(case.rounds, "tomokafor"), paid_to(case.rounds, "danaruiz")) == (0, 23_241.96)
 }
 
@@ -67,7 +66,7 @@ test "a payment that an edited file ties to someone else's claim never goes with
   text =
     json.encode(paid_sample()).replace(`"payee":"danaruiz"`, `"payee":"danaruiz","came_with":3`)
   var case = json.decode<Case>(text)
-  for name in ["Dana Ruiz", "Tom Okafor"] { move(edit case, 3, name) }
+  for name in ["Dana Ruiz", "Tom Okafor"] { record_under(edit case, 3, name, :move_alone) }
   expect (paid_to(case.rounds, "tomokafor"), paid_to(case.rounds, "danaruiz")) == (6_800, 16_441.96)
 }
 
@@ -123,8 +122,8 @@ test "each sum is where the rules put it, and any move can be taken straight bac
     match step {
       :move(number, _) | :correct(number, _) | :remove(number) if not case.debts.has(number) =>
         continue
-      :move(number, name) => move(edit case, number, name.name)
-      :correct(number, name) => move(edit case, number, name.name, renaming: :correction)
+      :move(number, name) => record_under(edit case, number, name.name, :move_alone)
+      :correct(number, name) => record_under(edit case, number, name.name, :correction)
       :remove(number) => case.remove_debt(number)
       :round(amount) => {
         proposal = propose(case, date("2027-01-15"), Usd.units(Int(amount) * 100), 5) catch _ {
@@ -146,7 +145,9 @@ test "each sum is where the rules put it, and any move can be taken straight bac
     follow(edit parcels, step, before, case)
     var returned = copy case
     if case.debts.get(probe.0) is some(debt) {
-      for name in [probe.1.name, debt.creditor[..]] { move(edit returned, probe.0, name) }
+      for name in [probe.1.name, debt.creditor[..]] {
+        record_under(edit returned, probe.0, name, :move_alone)
+      }
     }
 
     for name in Name.all {

@@ -26,6 +26,12 @@ pub fn save_claim(tab: BrowserTab) {
   tab.click("Save the claim")
 }
 
+pub fn save_under(tab: BrowserTab, number: Int, name: Str) {
+  tab.visit("/claims/{number}/change")
+  tab.type("Creditor’s name", name)
+  tab.click("Save changes")
+}
+
 pub fn rungs(tab: BrowserTab) -> List<Text> {
   (names, amounts) = (tab.texts(css(".taken .name")), tab.texts(css(".taken strong")))
   List.filled_by(names.size, i => "{names[i]} {amounts[i]}")

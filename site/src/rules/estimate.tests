@@ -2,8 +2,7 @@
 import ../sample { sample_case }
 import ./case { Creditor }
 import ./debt { Debt }
-import ./fixtures { date, day, debt_for, lodge }
-import ./money { Amount }
+import ./fixtures { lodge, new_debt }
 import ./model { Cents, Entry, SmallCase }
 import ./scheme { Kind }
 import ./split { Split }
@@ -51,10 +50,6 @@ test "an odd cent falls where the model puts it, at every edge of a window and a
   }
 }
 
-fn new_debt(kind: Kind, amount: Amount, creditor: Str, arose: Str) -> Debt {
-  Debt { ..debt_for(kind, amount, creditor), period: day(arose), lodged_on: date("2026-11-16") }
-}
-
 fn outcome_of(case: Case, number: Int) -> Outcome {
   estimate_case(case).outcome(number) else panic("a claim is missing")
 }
@@ -80,9 +75,9 @@ test "a penalty is offset before an older tax" {
 
 test "a pledge is offset last, and the value that it doesn't need secures the next" {
   var case = sample_case()
-  lodge(edit case, new_debt(:trade, 1_000, "Lakeside Leasing", "2026-09-01"), owes_company: 3_000)
+  lodge(edit case, new_debt(:trade, 1_000, "Lakeside Leasing"), owes_company: 3_000)
   forklift = case.debt(8).property
-  lodge(edit case, Debt { ..new_debt(:loan, 6_000, "Lee Park", "2026-09-01"), property: forklift })
+  lodge(edit case, Debt { ..new_debt(:loan, 6_000, "Lee Park"), property: forklift })
   expect outcome_of(case, 14).ranked.split == Split { offset: 1_000 }
   expect outcome_of(case, 8).ranked.split == Split { offset: 2_000, secured: 5_000 }
   expect outcome_of(case, 15).ranked.split == Split { secured: 4_500, ordinary: 1_500 }

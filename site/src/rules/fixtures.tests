@@ -1,5 +1,7 @@
 // Values that the tests of the rules share.
+import json
 import time { Date }
+import ../interview/answers { Answers, Renaming }
 import ../sample { sample_case }
 import ./case { Case, Creditor, Details }
 import ./debt { Debt }
@@ -42,6 +44,11 @@ pub fn debt_for(kind: Kind, amount: Amount, creditor: Str = "ann") -> Debt {
   Debt { creditor, kind, amount, period: day("2026-06-01"), lodged_on: date("2026-07-15") }
 }
 
+// The same for the sample, whose dates are later.
+pub fn new_debt(kind: Kind, amount: Amount, creditor: Str, arose: Str = "2026-09-01") -> Debt {
+  Debt { ..debt_for(kind, amount, creditor), period: day(arose), lodged_on: date("2026-11-16") }
+}
+
 pub fn case_with(free_money: Amount) -> Case {
   Case(Details { company: "Acme", accountant: "Bea Count", free_money, scheme: june_scheme() })
 }
@@ -54,6 +61,14 @@ pub fn lodge(edit case: Case, debt: Debt, owes_company: Amount = 0) {
     Creditor { name, owes_company },
     Debt { ..debt, creditor: creditor_key(name) },
   )
+}
+
+// Saves a claim under another name as an interview does, and reads the case back as a reload does.
+pub fn record_under(edit case: Case, number: Int, name: Str, renaming: Renaming? = none) {
+  var answers = Answers { ..Answers.for_claim(case, number), renaming }
+  answers.set_name(name, case)
+  _ = answers.record_in(edit case)
+  case = json.decode<Case>(json.encode(case))
 }
 
 pub fn pay(edit case: Case, on: Str, amount: Amount, least_payment: Amount = 0) -> Round {

@@ -3,10 +3,12 @@ import ../interview/answers { Answers }
 import ../sample { sample_case }
 import ./case { Details }
 import ./debt { Debt }
-import ./fixtures { case_with, date, day, debt_for, lodge, paid_sample, pay, span, waiting_sample }
+import ./fixtures {
+  case_with, date, debt_for, lodge, new_debt, paid_sample, pay, record_under, span, waiting_sample,
+}
 import ./ledger { full_rate, paid_to }
 import ./model { Cents, Entry, SmallCase, SmallRound }
-import ./scheme { Class, Kind }
+import ./scheme { Kind }
 import ./standing { standing_of }
 
 fn second_round(case: Case, amount: Amount, least_payment: Amount = 0) -> Round {
@@ -19,14 +21,6 @@ fn rows(round: Round) -> List<Text> {
 
 fn waiting(round: Round) -> List<Text> {
   round.payments.filter(it => it.waiting > 0).map(it => "{it.name} {it.waiting}")
-}
-
-fn new_debt(kind: Kind, amount: Amount, creditor: Str) -> Debt {
-  Debt {
-    ..debt_for(kind, amount, creditor),
-    period: day("2026-09-01"),
-    lodged_on: date("2026-11-16"),
-  }
 }
 
 test "a first round of $30,000 stops in the wages" {
@@ -127,11 +121,7 @@ test "another's open dispute lowers the limit, and holds money for a fully secur
 
 test "a creditor who's overpaid by a claim's move gets nothing, and gives nothing back" {
   var case = paid_sample()
-  for name in ["Thomas Okafor", "Dana Ruiz"] {
-    var answers = Answers.for_claim(case, 3)
-    answers.set_name(name, case)
-    _ = answers.record_in(edit case)
-  }
+  for name in ["Thomas Okafor", "Dana Ruiz"] { record_under(edit case, 3, name) }
 
   round = pay(edit case, "2027-02-15", 1_000)
   expect round.line == Line { class: :ordinary, rate: 199_864 }

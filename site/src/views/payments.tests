@@ -1,5 +1,5 @@
 import test_tabs { css, open_blank_tab, open_tab }
-import ../interview/steps { complaint }
+import ../interview/steps { complaint, save_under }
 import ../rules/fixtures { case_with, debt_for, lodge }
 import ./case_steps { open_with, saved_text }
 import ./round_steps { open_paid, preview_round, table_rows }
@@ -70,9 +70,8 @@ test "editing the date or the amount withdraws the preview" {
 }
 
 test "the screen names whoever is overpaid" {
-  tab = open_paid("/claims/3/change")
-  tab.type("Creditor’s name", "Dana Ruiz")
-  tab.click("Save changes")
+  tab = open_paid("/")
+  save_under(tab, 3, "Dana Ruiz")
   tab.click("Move the claim")
   tab.click("Payments")
   expect tab.texts(css(".overpaid li")) == ["Dana Ruiz is overpaid by $2,683.74."]

@@ -1,5 +1,6 @@
 import csv
 import test_tabs { css, open_tab }
+import ../interview/steps { save_under }
 import ../rules/fixtures { case_with, debt_for, lodge, pay }
 import ./case_steps { choose_file, open_with }
 import ./round_steps { open_paid, preview_round, table_rows }
@@ -40,9 +41,7 @@ test "a schedule stays as it was through a withdrawal, another round, a new name
   tab.click("Confirm round 2")
   expect table_rows(tab, ".schedule") == ["Northwood Timber | 7 | $790.12 | $7,901.20 | $0.00"]
   for name in ["Thomas Okafor", "Dana Ruiz"] {
-    tab.visit("/claims/3/change")
-    tab.type("Creditor’s name", name)
-    tab.click("Save changes")
+    save_under(tab, 3, name)
     if name == "Dana Ruiz" { tab.click("Move the claim") }
     tab.visit("/payments/1")
     expect table_rows(tab, ".schedule") == first_schedule
@@ -114,9 +113,7 @@ test "a schedule and its CSV list those who wait, after a reload and a new name"
   preview_round(tab, "2027-02-15", "1000", least_payment: "25")
   previewed = tab.texts(css(".schedule"))
   tab.click("Confirm round 2")
-  tab.visit("/claims/4/change")
-  tab.type("Creditor’s name", "Priya Rao")
-  tab.click("Save changes")
+  save_under(tab, 4, "Priya Rao")
   tab.visit("/payments/2")
   tab.reload()
   expect tab.texts(css(".schedule")) == previewed

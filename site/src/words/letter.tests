@@ -1,7 +1,9 @@
 import ../interview/answers { Answers }
 import ../rules/debt { Debt }
 import ../rules/estimate { estimate_case }
-import ../rules/fixtures { case_with, date, debt_for, lodge, paid_sample, pay, waiting_sample }
+import ../rules/fixtures {
+  case_with, date, debt_for, lodge, paid_sample, pay, record_under, waiting_sample,
+}
 import ../rules/model { Cent, Cents, Entry, SmallCase }
 import ../rules/ledger { paid_to }
 import ../rules/money { Amount }
@@ -50,9 +52,7 @@ test "a letter gives each payment, the latest reserve, the dispute and what's st
 
 test "while a creditor is overpaid, every letter warns of it, and only theirs says who" {
   var case = paid_sample()
-  var answers = Answers.for_claim(case, 3)
-  answers.set_name("Dana Ruiz", case)
-  _ = answers.record_in(edit case)
+  record_under(edit case, 3, "Dana Ruiz")
   expect letter_for(1, case).contains(
     "paid $23,241.96 from it, so you have been overpaid by $2,683.74.\n\n"
       + "Round 1, Jan 15, 2027: $16,441.96\nRound 1, Jan 15, 2027: $6,800.00, paid to Tom Okafor\n"
@@ -64,16 +64,10 @@ test "while a creditor is overpaid, every letter warns of it, and only theirs sa
   expect letter.contains("Dana") == (number <= 3)
 }
 
-fn rename(edit case: Case, number: Int, name: Str) {
-  var answers = Answers.for_claim(case, number)
-  answers.set_name(name, case)
-  _ = answers.record_in(edit case)
-}
-
 test "a letter says what's waiting and why, under a new name too, and doesn't count it as paid" {
   var case = waiting_sample()
   (name, paid_as) = each(("Priya Nair", ""), ("Priya Rao", ", paid to Priya Nair"))
-  rename(edit case, 4, name)
+  record_under(edit case, 4, name)
   expect letter_for(4, case).contains(
     "You have been paid $3,296.29 from it, so $228.71 is still to come.\n\n"
       + "Round 1, Jan 15, 2027: $3,296.29{paid_as}\n\n"
@@ -106,7 +100,7 @@ test "a letter gives both a reserve and what's waiting" {
 test "after a move, a letter doesn't say that the sum of two waiting payments is under the least" {
   var case = paid_sample()
   _ = pay(edit case, "2027-02-15", 1_000, least_payment: 16)
-  rename(edit case, 4, "Dana Ruiz")
+  record_under(edit case, 4, "Dana Ruiz")
   expect letter_for(4, case).contains(
     "$19.00 is waiting because it’s made up of $15.76 and $3.24, each under the least payment of "
       + "$16.00."
@@ -127,7 +121,7 @@ test "a letter counts as paid just the rounds up to its day, and gives each late
   }
 
   // Tom's wages go over Dana's cap, so his payments leave her overpaid once all three are made.
-  if is_overpaid { rename(edit case, 3, "Dana Ruiz") }
+  if is_overpaid { record_under(edit case, 3, "Dana Ruiz") }
   made = offsets.count(it => it <= 0)
   for number in [1, 3, 5, 7] {
     (key, letter) = (case.debt(number).creditor, letter_for(number, case))
