@@ -23,6 +23,22 @@ fn open_acme() {
   expect other.texts(css("h1")) == ["Acme"]
 }
 
+test "two tabs interview the same new creditor at once, and both claims share one cap" {
+  (one, other) = (open_tab("/"), open_tab("/"))
+  for tab in [one, other] {
+    begin_claim(tab, "Lee Park", "A customer’s deposit", "2000")
+    give_dates(tab)
+  }
+
+  one.click("Offset")
+  answer_yes(one, "Total that they owed", "100")
+  save_claim(one)
+  save_claim(other)
+  expect rungs(one) == ["Priority: customer deposits $2,000.00"]
+  expect rungs(other)
+    == ["Offset $100.00", "Priority: customer deposits $1,000.00", "Ordinary $900.00"]
+}
+
 test "a creditor whom another tab renames doesn't get a second cap under their old name" {
   tab = open_tab("/")
   begin_claim(tab, "Dana Ruiz", "Wages or holiday pay", "4000")
@@ -64,6 +80,22 @@ test "a pledge doesn't pass to another case's property that has the same id" {
   open_acme()
   save_claim(tab)
   expect complaint(tab) == "Say what was pledged."
+}
+
+test "a claim that another tab removes can't be saved back" {
+  (one, other) = (open_tab("/claims/3/change"), open_tab("/claims/3"))
+  other.click("Remove")
+  other.click("Remove the claim")
+  expect one.is_visible("This case has no claim 3")
+}
+
+test "an open interview takes another tab's change to its claim, and doesn't undo it" {
+  (one, other) = (open_tab("/claims/3/change"), open_tab("/claims/3/change"))
+  other.click("What")
+  other.type("Amount claimed", "5000")
+  other.click("Save changes")
+  one.click("Save changes")
+  expect one.address() == "/claims/3" and rungs(one) == ["Priority: wages $5,000.00"]
 }
 
 test "renaming a property doesn't undo the value that another tab gave it" {

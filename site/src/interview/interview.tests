@@ -1,6 +1,5 @@
 import test_tabs { BrowserTab, css, open_tab }
 import ../sample { sample_case }
-import ../views/case_steps { saved_text }
 import ./steps { answer_yes, begin_claim, complaint, give_dates, rungs, save_claim }
 
 with test_tabs
@@ -61,47 +60,6 @@ test "a second debt on a property gets only what the first leaves" {
   expect rungs(tab) == ["Secured $2,500.00", "Ordinary $1,500.00"]
 }
 
-test "an old debt that was pledged lately waits behind the bank, until its date is cleared" {
-  tab = open_tab("/")
-  begin_claim(tab, "Lee Park", "Money lent", "50000")
-  give_dates(tab, arose: "2023-01-01", received: "2026-11-16")
-  answer_yes(tab, "Which property", "Workshop machinery ($120,000.00)")
-  tab.type("Date of the pledge (optional)", "2026-06-01")
-  save_claim(tab)
-  tab.reload()
-  expect rungs(tab) == ["Ordinary $50,000.00"] and tab.texts(css(".forecast dd"))[1] == "$11,389.66"
-  expect tab.has_text(css(".reasons"), "made on Jun 1, 2026. Earlier pledges had used $120,000.00")
-  tab.visit("/claims/6")
-  expect rungs(tab)[0] == "Secured $120,000.00"
-    and tab.texts(css(".forecast dd"))[1] == "$126,833.80"
-
-  tab.visit("/claims/14/change")
-  tab.click("Security")
-  expect tab.value("Date of the pledge (optional)") == "2026-06-01"
-  tab.type("Date of the pledge (optional)", "")
-  tab.click("Save changes")
-  expect rungs(tab) == ["Secured $50,000.00"]
-  tab.visit("/claims/6")
-  expect tab.texts(css(".forecast dd"))[1] == "$88,223.46"
-}
-
-test "a pledge's date only sets its order, even before the debt or after the filing" {
-  tab = open_tab("/claims/8/change")
-  tab.click("Security")
-  tab.type("Date of the pledge (optional)", each("1990-01-01", "2099-01-01"))
-  tab.click("Save changes")
-  expect tab.address() == "/claims/8" and rungs(tab) == ["Secured $7,000.00"]
-}
-
-test "a half-typed date for a pledge isn't taken for a blank one" {
-  tab = open_tab("/claims/8/change")
-  tab.click("Security")
-  tab.type("Date of the pledge (optional)", "0026-06-01")
-  tab.click(each("Save changes", "Dispute", "Back", "Next"))
-  expect saved_text(tab) is none
-  expect tab.is_focused("Date of the pledge (optional)")
-}
-
 test "a Yes that's changed to No leaves no trace" {
   tab = open_tab("/")
   begin_claim(tab, "Lee Park", "Money lent", "4000")
@@ -159,22 +117,6 @@ test "a property can't be listed twice, and a dispute can't be larger than the c
   expect complaint(tab) == "That’s more than the $100.00 that’s claimed."
 }
 
-test "two tabs interview the same new creditor at once, and both claims share one cap" {
-  (one, other) = (open_tab("/"), open_tab("/"))
-  for tab in [one, other] {
-    begin_claim(tab, "Lee Park", "A customer’s deposit", "2000")
-    give_dates(tab)
-  }
-
-  one.click("Offset")
-  answer_yes(one, "Total that they owed", "100")
-  save_claim(one)
-  save_claim(other)
-  expect rungs(one) == ["Priority: customer deposits $2,000.00"]
-  expect rungs(other)
-    == ["Offset $100.00", "Priority: customer deposits $1,000.00", "Ordinary $900.00"]
-}
-
 test "a changed claim replaces the old one, and doesn't compete with it" {
   tab = open_tab("/claims/3")
   tab.click("Change answers")
@@ -210,13 +152,6 @@ test "a double click on Save adds one claim" {
   tab.double_click("Save the claim")
   tab.click("Claims")
   expect tab.is_visible("14 claims")
-}
-
-test "a claim that another tab removes can't be saved back" {
-  (one, other) = (open_tab("/claims/3/change"), open_tab("/claims/3"))
-  other.click("Remove")
-  other.click("Remove the claim")
-  expect one.is_visible("This case has no claim 3")
 }
 
 test "the optional answers reach the letter" {
@@ -255,15 +190,6 @@ test "a claim that moves to another creditor leaves both creditors' details as t
   expect rungs(tab) == ["Deferred $25,000.00"]
   tab.visit("/claims/2")
   expect rungs(tab) == ["Offset $1,200.00", "Priority: wages $1,200.00"]
-}
-
-test "an open interview takes another tab's change to its claim, and doesn't undo it" {
-  (one, other) = (open_tab("/claims/3/change"), open_tab("/claims/3/change"))
-  other.click("What")
-  other.type("Amount claimed", "5000")
-  other.click("Save changes")
-  one.click("Save changes")
-  expect one.address() == "/claims/3" and rungs(one) == ["Priority: wages $5,000.00"]
 }
 
 test "correcting a name keeps the offset and the insider's tick, though it passes a known name" {

@@ -1,12 +1,12 @@
-// A pledge's date is optional, so a half-typed one mustn't pass for a blank one.
-import json
+// A pledge's date sets its order. It's optional, so a half-typed one mustn't pass for a blank one.
 import test_tabs { BrowserTab, css, open_tab, wait }
 import time { Date }
 import ../rules/case
 import ../rules/debt { Debt }
 import ../rules/fixtures { date, day, debt_for, lodge }
 import ../sample { sample_case }
-import ../views/case_steps { open_with, saved_case }
+import ../views/case_steps { open_with, saved_case, saved_text }
+import ./steps { answer_yes, begin_claim, give_dates, rungs, save_claim }
 
 with test_tabs
 
@@ -36,6 +36,47 @@ fn press_keys(tab: BrowserTab, keys: Str) {
 
 fn estimates() -> List<Text> {
   [14, 6].map(number => open_tab("/claims/{number}").texts(css(".forecast dd"))[1])
+}
+
+test "an old debt that was pledged lately waits behind the bank, until its date is cleared" {
+  tab = open_tab("/")
+  begin_claim(tab, "Lee Park", "Money lent", "50000")
+  give_dates(tab, arose: "2023-01-01", received: "2026-11-16")
+  answer_yes(tab, "Which property", "Workshop machinery ($120,000.00)")
+  tab.type(field, "2026-06-01")
+  save_claim(tab)
+  tab.reload()
+  expect rungs(tab) == ["Ordinary $50,000.00"] and tab.texts(css(".forecast dd"))[1] == "$11,389.66"
+  expect tab.has_text(css(".reasons"), "made on Jun 1, 2026. Earlier pledges had used $120,000.00")
+  tab.visit("/claims/6")
+  expect rungs(tab)[0] == "Secured $120,000.00"
+    and tab.texts(css(".forecast dd"))[1] == "$126,833.80"
+
+  tab.visit("/claims/14/change")
+  tab.click("Security")
+  expect tab.value(field) == "2026-06-01"
+  tab.type(field, "")
+  tab.click("Save changes")
+  expect rungs(tab) == ["Secured $50,000.00"]
+  tab.visit("/claims/6")
+  expect tab.texts(css(".forecast dd"))[1] == "$88,223.46"
+}
+
+test "a pledge's date only sets its order, even before the debt or after the filing" {
+  tab = open_tab("/claims/8/change")
+  tab.click("Security")
+  tab.type(field, each("1990-01-01", "2099-01-01"))
+  tab.click("Save changes")
+  expect tab.address() == "/claims/8" and rungs(tab) == ["Secured $7,000.00"]
+}
+
+test "a half-typed date for a pledge isn't taken for a blank one" {
+  tab = open_tab("/claims/8/change")
+  tab.click("Security")
+  tab.type(field, "0026-06-01")
+  tab.click(each("Save changes", "Dispute", "Back", "Next"))
+  expect saved_text(tab) is none
+  expect tab.is_focused(field)
 }
 
 test "a second click doesn't save a half-typed date as blank" {
