@@ -2,7 +2,9 @@
 import json
 import test_tabs { BrowserTab, css, open_tab }
 import ./interview/answers { Answers }
-import ./interview/steps { answer_yes, begin_claim, complaint, give_dates, rungs, save_claim }
+import ./interview/steps {
+  answer_yes, begin_claim, complaint, give_dates, rungs, save_claim, save_under,
+}
 import ./rules/case { Case }
 import ./rules/fixtures { case_v1 }
 import ./views/case_steps { choose_file, saved_text }
@@ -96,6 +98,33 @@ test "an open interview takes another tab's change to its claim, and doesn't und
   other.click("Save changes")
   one.click("Save changes")
   expect one.address() == "/claims/3" and rungs(one) == ["Priority: wages $5,000.00"]
+}
+
+test "a pledge can't be saved once another tab has removed its property" {
+  tab = open_tab("/claims/8")
+  for it in ["Remove", "Remove the claim"] { tab.click(it) }
+  begin_claim(tab, "Lee Park", "Money lent", "4000")
+  give_dates(tab)
+  answer_yes(tab, "Which property", "Forklift ($9,500.00)")
+  expect rungs(tab) == ["Secured $4,000.00"]
+
+  other = open_tab("/case")
+  for it in ["Change Forklift", "Remove"] { other.click(it) }
+  expect rungs(tab) == ["Ordinary $4,000.00"]
+  save_claim(tab)
+  expect complaint(tab) == "That property has been removed from the case. Choose another."
+  expect open_tab("/").is_visible("12 claims")
+}
+
+test "an unsaved date for a pledge gives way to the one that another tab saves" {
+  field = "Date of the pledge (optional)"
+  (tab, other) = (open_form(:lease), open_form(:lease))
+  tab.type(field, "2026-06-01")
+  other.type(field, "2025-01-02")
+  other.click("Save changes")
+  expect tab.is_visible("Who is claiming?")
+  tab.click("Security")
+  expect tab.value(field) == "2025-01-02"
 }
 
 test "renaming a property doesn't undo the value that another tab gave it" {
@@ -266,6 +295,15 @@ test "unsaved answers outlast a corrected name, but not a change to the claim it
     } else {
       "Dana Ruiz | Ordinary $2,000.00 | $2,000.00 | $703.02"
     }
+}
+
+test "unsaved answers outlast a name that another tab corrects on that same claim" {
+  tab = open_tab("/claims/3/change")
+  tab.click("What")
+  tab.type("Amount claimed", "7000")
+  save_under(open_tab("/"), 3, "Thomas Okafor")
+  tab.click("Save changes")
+  expect tab.texts(css("h1")) == ["Thomas Okafor"] and rungs(tab) == ["Priority: wages $7,000.00"]
 }
 
 test "whatever another tab saves, unsaved answers last unless it changed or moved their claim" {

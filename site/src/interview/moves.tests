@@ -1,5 +1,6 @@
 // What becomes of a creditor's payments when a claim moves.
 import json
+import test_tabs { BrowserTab, css, open_tab }
 import ../rules/case { Case }
 import ../rules/estimate { estimate_case }
 import ../rules/fixtures {
@@ -10,6 +11,8 @@ import ../rules/money { Usd }
 import ../rules/proposal { propose }
 import ../rules/ledger { Line, paid_to }
 import ../rules/standing { standings }
+import ../views/round_steps { open_paid, preview_round }
+import ./steps { rungs, save_under }
 
 test "taking back a mistaken move takes back its payments, so nobody is paid twice" {
   var case = paid_sample()
@@ -41,6 +44,55 @@ test "what came with a claim only leaves with that claim" {
   expect "{paid_to(case.rounds, "danaruiz")}" == danas
     and "{paid_to(case.rounds, "leepark")}" == lees
   expect case.rounds[0].payments[1].name == "Tom Okafor"
+}
+
+test "what came with a claim still leaves with it after a corrected name" with test_tabs {
+  tab = open_paid("/")
+  save_under(tab, 3, "Dana Ruiz")
+  tab.click("Move the claim")
+  save_under(tab, 1, "Dana Ortiz")
+  tab.click("Correct the name on all")
+  expect tab.texts(css(".standing dd")) == ["$20,558.22", "$23,241.96", "$2,683.74"]
+  expect tab.is_visible("Overpaid by")
+
+  save_under(tab, 3, "Tom Okafor")
+  tab.click("Move this claim alone")
+  expect tab.texts(css(".standing dd")) == ["$6,800.00", "$6,800.00", "$0.00"]
+  tab.visit("/claims/1")
+  expect tab.texts(css("h1")) == ["Dana Ortiz"] and tab.is_visible("Still to come")
+  expect tab.texts(css(".standing dd")) == ["$17,555.00", "$16,441.96", "$1,113.04"]
+}
+
+fn letter_says(tab: BrowserTab, number: Int, words: Str) -> Bool {
+  tab.visit("/claims/{number}/letter")
+  tab.has_text(css(".sheet"), words)
+}
+
+test "a claim that moves back brings its payment and reserve, but not its offset" with test_tabs {
+  tab = open_paid("/")
+  save_under(tab, 7, "Quayside Properties")
+  tab.click("Move the claim")
+  save_under(tab, 7, "Northwood Timber")
+  tab.click("Move this claim alone")
+  expect rungs(tab) == ["Secured $18,000.00", "Ordinary $42,000.00", "Rejected $4,000.00"]
+  expect tab.texts(css(".forecast dd")) == ["$64,000.00", "$31,810.89"]
+  expect letter_says(tab, 7, "been paid $7,111.08 from it, so $6,699.81 is still to come.")
+  expect letter_says(tab, 7, "The latest round held $790.12 for you")
+  expect letter_says(tab, 11, "You have been paid $3,634.55 from it")
+  expect letter_says(tab, 11, "The latest round held nothing for you.")
+}
+
+test "money that's only waiting moves with a last claim unasked, and comes back" with test_tabs {
+  tab = open_tab("/payments")
+  preview_round(tab, "2027-01-15", "14050", least_payment: "25")
+  tab.click("Confirm round 1")
+  save_under(tab, 3, "Priya Nair")
+  expect tab.address() == "/claims/3" and letter_says(tab, 4, "$15.59 is waiting")
+
+  save_under(tab, 3, "Tom Okafor")
+  tab.click("Move this claim alone")
+  expect letter_says(tab, 3, "$15.59 is waiting")
+  expect letter_says(tab, 4, "The latest round held nothing for you.")
 }
 
 test "a move that version 5 saved can be taken back, if its round shows who was paid" {

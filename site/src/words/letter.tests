@@ -107,6 +107,30 @@ test "after a move, a letter doesn't say that the sum of two waiting payments is
   )
 }
 
+test "a letter gives each later payment as due, and the reserve of the latest round of all" {
+  var case = paid_sample()
+  _ = pay(edit case, "2027-03-02", 10_000)
+  _ = pay(edit case, "2027-04-02", 3_000)
+  letter = letter_for(7, case)
+  expect letter.contains(
+    "You have been paid $7,111.08 from it. $3,411.03 is due on Mar 2, 2027, $678.06 is due on "
+      + "Apr 2, 2027, and $1,399.83 is to come after that."
+  )
+  expect letter.contains("The latest round held $1,244.47 for you")
+}
+
+test "a letter says whom a later payment is payable to, and that it will overpay" {
+  var case = sample_case()
+  _ = pay(edit case, "2027-03-02", 80_000)
+  record_under(edit case, 3, "Dana Ruiz")
+  expect letter_for(1, case).contains(
+    "You have been paid $0.00 from it. $16,441.96 is due on Mar 2, 2027, $6,800.00 is due on "
+      + "Mar 2, 2027 (payable to Tom Okafor), and you will then be overpaid by $2,683.74."
+  )
+  expect letter_for(each(1, 4), case)
+    .contains("A later round will make an overpayment in this case")
+}
+
 // Days from the letter's own.
 type Offset = Int where -2 <= it <= 2
 
