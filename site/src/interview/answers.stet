@@ -8,6 +8,7 @@ import ../rules/money { Amount, Usd }
 import ../rules/names { creditor_key }
 import ../rules/period { Period }
 import ../rules/scheme { Kind }
+import ./naming { Naming }
 
 // The answers that belong to the creditor, and so are the same for all their claims.
 pub data Particulars {
@@ -99,9 +100,9 @@ pub fn Answers.for_claim(case: Case, number: Int) -> Answers {
 // A name can pass through other creditors' as it's typed, so the particulars that it leaves behind
 // are kept until it comes back.
 pub fn Answers.set_name(edit self, name: Str, case: Case) {
-  left = @known_creditor(case)
+  left = @naming(case).creditor()
   @name = name
-  reached = @known_creditor(case)
+  reached = @naming(case).creditor()
   if reached == left { return }
   if @particulars != Particulars.of(left) { @set_aside[left] = @particulars }
   @particulars = @set_aside.swap_remove(reached) else Particulars.of(reached)
@@ -116,15 +117,15 @@ pub fn is_claim_changed(number: Int, before: Case, after: Case) -> Bool {
 
 // Takes in what another tab has saved, apart from a change to the claim itself.
 pub fn Answers.catch_up(edit self, before: Case, after: Case) {
-  was = @known_creditor(before)
+  was = @naming(before).creditor()
 
   // A different name that's been typed here is an answer too, and stays.
-  if was is some(creditor) and creditor_key(creditor.name) == creditor_key(@name) {
+  if before.creditors.get(@creditor_key()) is some(creditor) {
     if new_name(creditor, before, after) is some(name) { @name = name }
   }
 
   // What's known of a creditor still holds once their last claim has gone, but not in another case.
-  now = @known_creditor(after)
+  now = @naming(after).creditor()
   if now is not none or after.details.company != before.details.company {
     @particulars.take_changes(from: Particulars.of(was), to: Particulars.of(now))
   }
@@ -158,12 +159,9 @@ fn unless_zero(amount: Amount) -> Amount? {
   if amount == 0 { none } else { amount }
 }
 
-// Returns the creditor in the case whom these answers are about. When a claim is being changed, a
-// name that the case doesn't know stands for the old one until the claim is saved.
-pub fn Answers.known_creditor(self, case: Case) -> Creditor? {
-  if case.creditors.get(creditor_key(@creditor().name)) is some(named) { return named }
-  case.creditor_of(try case.debts.get(try @number))
-}
+pub fn Answers.creditor_key(self) -> Text { creditor_key(@creditor().name) }
+
+pub fn Answers.naming(self, case: Case) -> Naming { Naming.of(@creditor_key(), @number, case) }
 
 // A creditor's last claim goes to another. `paid` is what the first has had.
 pub data Handover { from: Creditor, to: Creditor, paid: Usd }
@@ -172,12 +170,11 @@ pub type FollowUp = renaming(Creditor) | handover(Handover) | leftover(Property)
 
 // Returns what still has to be asked before these answers are saved.
 pub fn follow_up(answers: Answers, case: Case) -> FollowUp? {
-  if answers.renaming is none and answers.creditor_in_doubt(case) is some(creditor) {
-    return :renaming(creditor)
-  }
-
-  if not answers.is_handover_agreed and answers.costly_handover(case) is some(handover) {
-    return :handover(handover)
+  naming = answers.naming(case)
+  if answers.renaming is none and naming is :in_doubt(creditor) { return :renaming(creditor) }
+  if not answers.is_handover_agreed and naming is :handover(from, to) {
+    paid = paid_to(case.rounds, creditor_key(from.name))
+    if paid > 0 or from.owes_company > 0 { return :handover(Handover { from, to, paid }) }
   }
 
   if answers.leftover is none and answers.released_property(case) is some(id) {
@@ -185,25 +182,6 @@ pub fn follow_up(answers: Answers, case: Case) -> FollowUp? {
   }
 
   none
-}
-
-// Returns the claim's creditor, if they have other claims and the case doesn't know the new name.
-pub fn Answers.creditor_in_doubt(self, case: Case) -> Creditor? {
-  number = try @number
-  debt = try case.debts.get(number)
-  if case.creditors.has(creditor_key(@creditor().name)) { return none }
-  has_others = case.debts.any((other, it) => other != number and it.creditor == debt.creditor)
-  if has_others { case.creditor_of(debt) } else { none }
-}
-
-// Returns the handover that these answers make, if it moves payments or drops a debt to the
-// company.
-fn Answers.costly_handover(self, case: Case) -> Handover? {
-  move = try case.move_of(try @number, to: creditor_key(@creditor().name))
-  if not move.is_last { return none }
-  (from, to) = (case.creditors[move.from], try case.creditors.get(move.to))
-  paid = paid_to(case.rounds, move.from)
-  if paid > 0 or from.owes_company > 0 { Handover { from, to, paid } } else { none }
 }
 
 // Returns the property whose last pledge these answers take away.
@@ -237,7 +215,7 @@ pub fn Answers.record_in(self, edit case: Case) -> Int? {
 
   // The answers reach only the creditor whom they name, and the one who had the claim before.
   claim every number, other in (old case).debts {
-    is_theirs = other.creditor == creditor_key(@creditor().name)
+    is_theirs = other.creditor == @creditor_key()
       or @number is some(changed) and (old case).debts.get(changed)?.creditor == other.creditor
     is_theirs
       or case.debts.get(number) == other
@@ -248,7 +226,7 @@ pub fn Answers.record_in(self, edit case: Case) -> Int? {
   claim every number, other in (old case).debts {
     some(number) == @number
       or case.debts.get(number) == other
-      or case.debts.get(number) == Debt { ..other, creditor: creditor_key(@creditor().name) }
+      or case.debts.get(number) == Debt { ..other, creditor: @creditor_key() }
   }
 
   // With nothing left to ask, only a correction puts another claim under a different creditor.
@@ -273,10 +251,10 @@ pub fn Answers.record_in(self, edit case: Case) -> Int? {
   // A claim that moves alone keeps its number, and leaves every other claim's creditor as they
   // were.
   claim if result is some(moved) and @renaming == :move_alone {
-    if @creditor_in_doubt(old case) is some(left) {
+    if @naming(old case) is :in_doubt(left) {
       @number == moved
-        and case.debts.get(moved)?.creditor == creditor_key(@creditor().name)
-        and case.creditors.get(creditor_key(@creditor().name)) == parted_from(left, @creditor())
+        and case.debts.get(moved)?.creditor == @creditor_key()
+        and case.creditors.get(@creditor_key()) == parted_from(left, @creditor())
         and every number, other in (old case).debts {
           number == moved
             or case.debts.get(number) == other
@@ -290,12 +268,13 @@ pub fn Answers.record_in(self, edit case: Case) -> Int? {
   if @is_pledged { debt.property = @pledge(edit case) }
 
   var creditor = @creditor()
-  if @renaming == :move_alone and @creditor_in_doubt(case) is some(left) {
-    creditor = parted_from(left, creditor)
-  } else if @known_creditor(case) is some(known) {
-    key = creditor_key(known.name)
-    is_own = @number is some(number) and case.debts.get(number)?.creditor == key
-    if is_own { case.rename_creditor(key, creditor) } else { creditor.name = known.name }
+  match @naming(case) {
+    :new_creditor => {}
+    :further_claim(known) | :move(known) | :handover(_, known) => creditor.name = known.name
+    :in_doubt(left) if @renaming == :move_alone => creditor = parted_from(left, creditor)
+    :respelling(own) | :correction(own) | :in_doubt(own) => {
+      case.rename_creditor(creditor_key(own.name), creditor)
+    }
   }
 
   prove every id, _ in (old case).properties {
@@ -338,7 +317,7 @@ fn Answers.debt(self, filed_on: Date) -> Debt? {
   first = @first_day else usual_day
   last = if @built_up and @last_day is some(day) and first < day { day } else { first }
   Debt {
-    creditor: creditor_key(@creditor().name),
+    creditor: @creditor_key(),
     kind,
     description: unicode.trim(@description),
     amount,

@@ -3,12 +3,15 @@ import browser
 import time { Date }
 import widgets/combobox
 import ../desk
+import ../rules/case { Case, Creditor }
+import ../rules/ledger { paid_to }
 import ../rules/names { creditor_key, similar_names }
 import ../rules/scheme { Kind }
 import ../views/controls { MoneyField, YesOrNo }
 import ../words/figures { date_text, dollars }
 import ../words/reasons { window_text }
 import ./answers { Answers }
+import ./naming { Naming }
 import ./problems { Question }
 
 const max_suggestions = 8
@@ -43,25 +46,7 @@ view Who(edit answers: Answers) {
       view row(name) { {name} }
     </combobox.Combobox>
   </label>
-  if @answers.known_creditor(desk.case) is some(known) {
-    <p class="alert">
-      if creditor_key(known.name) == creditor_key(@answers.name) {
-        "{known.name} is already in this case. "
-        "All their claims share these details, and the priority caps."
-        if @answers.number is some(number) and desk.case.is_last_of_paid(number) {
-          left = desk.case.creditor_of(desk.case.debt(number))
-          if left != known {
-            " {left.name} has no other claim, so their payments go with this one."
-          }
-        }
-      } else if @answers.creditor_in_doubt(desk.case) is not none {
-        "{known.name} has other claims. Saving will ask whether to correct the name on all of "
-        "them, or move this claim alone to a new creditor."
-      } else {
-        "This corrects the name on every claim by {known.name}."
-      }
-    </p>
-  }
+  if name_note(@answers.naming(desk.case), desk.case) is some(note) { <p class="alert">{note}</p> }
   <label>
     "Address for the letter (optional)"
     <textarea value={edit @answers.particulars.address}></textarea>
@@ -70,6 +55,28 @@ view Who(edit answers: Answers) {
     <input type="checkbox" checked={edit @answers.particulars.is_insider}/>
     "They’re a director or an owner of the company"
   </label>
+}
+
+fn name_note(naming: Naming, case: Case) -> Text? {
+  match naming {
+    :new_creditor => none
+    :handover(from, to) if paid_to(case.rounds, creditor_key(from.name)) > 0 => {
+      "{already_known(to)} {from.name} has no other claim, so their payments go with this one."
+    }
+    :further_claim(known) | :respelling(known) | :move(known) | :handover(_, known) => {
+      already_known(known)
+    }
+    :correction(own) => "This corrects the name on every claim by {own.name}."
+    :in_doubt(own) => {
+      "{own.name} has other claims. Saving will ask whether to correct the name on all of them, or "
+        + "move this claim alone to a new creditor."
+    }
+  }
+}
+
+fn already_known(creditor: Creditor) -> Text {
+  "{creditor.name} is already in this case. All their claims share these details, and the priority "
+    + "caps."
 }
 
 view What(edit answers: Answers) {

@@ -135,11 +135,13 @@ fn Case.sole_claimant(self, number: Int) -> Text? {
   if @debts.any((other, debt) => other != number and debt.creditor == key) { none } else { key }
 }
 
+pub fn Case.is_last_claim(self, number: Int) -> Bool { @sole_claimant(number) is not none }
+
 // Returns none unless the claim is another creditor's.
-pub fn Case.move_of(self, number: Int, to: Text) -> Move? {
+fn Case.move_of(self, number: Int, to: Text) -> Move? {
   from = (try @debts.get(number)).creditor
   if from == to { return none }
-  Move { number, from, to, is_last: @sole_claimant(number) is not none }
+  Move { number, from, to, is_last: @is_last_claim(number) }
 }
 
 pub fn Case.is_last_of_paid(self, number: Int) -> Bool {
