@@ -4,7 +4,7 @@ import router
 import widgets/dialog
 import widgets/toasts
 import ./desk
-import ./interview/answers { follow_up }
+import ./interview/follow_ups { follow_up }
 import ./interview/interview
 import ./interview/problems { first_unanswered }
 import ./rules/case { Case }

@@ -3,11 +3,12 @@ import time { Date }
 import unicode
 import ../rules/case { Case, Creditor, Property }
 import ../rules/debt { Debt }
-import ../rules/ledger { cents_paid, keeps_record, paid_to }
-import ../rules/money { Amount, Usd }
+import ../rules/ledger { cents_paid, keeps_record }
+import ../rules/money { Amount }
 import ../rules/names { creditor_key }
 import ../rules/period { Period }
 import ../rules/scheme { Kind }
+import ./follow_ups { follow_up, released_property }
 import ./naming { Naming }
 
 // The answers that belong to the creditor, and so are the same for all their claims.
@@ -18,23 +19,13 @@ pub data Particulars {
   owes_company: Amount? = none,
 }
 
-fn Particulars.of(known: Creditor?) -> Particulars {
+pub fn Particulars.of(known: Creditor?) -> Particulars {
   creditor = known else return Particulars {}
   Particulars {
     address: creditor.address,
     is_insider: creditor.is_insider,
     is_debtor: creditor.owes_company > 0,
     owes_company: unless_zero(creditor.owes_company),
-  }
-}
-
-// Leaves alone whatever is the same in both, which may have been typed here.
-fn Particulars.take_changes(edit self, from: Particulars, to: Particulars) {
-  if to.address != from.address { @address = to.address }
-  if to.is_insider != from.is_insider { @is_insider = to.is_insider }
-  if to.owes_company != from.owes_company {
-    @is_debtor = to.is_debtor
-    @owes_company = to.owes_company
   }
 }
 
@@ -108,53 +99,6 @@ pub fn Answers.set_name(edit self, name: Str, case: Case) {
   @particulars = @set_aside.swap_remove(reached) else Particulars.of(reached)
 }
 
-// Returns whether another tab has changed or moved a claim. Renaming its creditor does neither.
-pub fn is_claim_changed(number: Int, before: Case, after: Case) -> Bool {
-  (some(was), some(now)) = (before.debts.get(number), after.debts.get(number)) else return false
-  name = new_name(before.creditor_of(was), before, after) else return now != was
-  now != Debt { ..was, creditor: creditor_key(name) }
-}
-
-// Takes in what another tab has saved, apart from a change to the claim itself.
-pub fn Answers.catch_up(edit self, before: Case, after: Case) {
-  was = @naming(before).creditor()
-
-  // A different name that's been typed here is an answer too, and stays.
-  if before.creditors.get(@creditor_key()) is some(creditor) {
-    if new_name(creditor, before, after) is some(name) { @name = name }
-  }
-
-  // What's known of a creditor still holds once their last claim has gone, but not in another case.
-  now = @naming(after).creditor()
-  if now is not none or after.details.company != before.details.company {
-    @particulars.take_changes(from: Particulars.of(was), to: Particulars.of(now))
-  }
-
-  // In a case that's just been opened, the same id can belong to a different property.
-  if @property is some(id) and after.properties.get(id) is some(listed) {
-    if before.properties.get(id)?.name != listed.name {
-      self = Answers { ..self, property: none, property_name: "", property_value: none }
-    }
-  }
-}
-
-// Returns what a creditor has been renamed to, if they have.
-fn new_name(creditor: Creditor, before: Case, after: Case) -> Text? {
-  if after.details.company != before.details.company { return none }
-  key = creditor_key(creditor.name)
-  for number, debt in after.debts {
-    if before.debts.get(number)?.creditor != key { continue }
-
-    // A claim has only been moved if its creditor is still there, or its new one already was.
-    is_moved = after.creditors.has(key) or before.creditors.has(debt.creditor)
-    if debt.creditor != key and is_moved { continue }
-    name = after.creditor_of(debt).name
-    if name != creditor.name { return name }
-  }
-
-  none
-}
-
 fn unless_zero(amount: Amount) -> Amount? {
   if amount == 0 { none } else { amount }
 }
@@ -162,36 +106,6 @@ fn unless_zero(amount: Amount) -> Amount? {
 pub fn Answers.creditor_key(self) -> Text { creditor_key(@creditor().name) }
 
 pub fn Answers.naming(self, case: Case) -> Naming { Naming.of(@creditor_key(), @number, case) }
-
-// A creditor's last claim goes to another. `paid` is what the first has had.
-pub data Handover { from: Creditor, to: Creditor, paid: Usd }
-
-pub type FollowUp = renaming(Creditor) | handover(Handover) | leftover(Property)
-
-// Returns what still has to be asked before these answers are saved.
-pub fn follow_up(answers: Answers, case: Case) -> FollowUp? {
-  naming = answers.naming(case)
-  if answers.renaming is none and naming is :in_doubt(creditor) { return :renaming(creditor) }
-  if not answers.is_handover_agreed and naming is :handover(from, to) {
-    paid = paid_to(case.rounds, creditor_key(from.name))
-    if paid > 0 or from.owes_company > 0 { return :handover(Handover { from, to, paid }) }
-  }
-
-  if answers.leftover is none and answers.released_property(case) is some(id) {
-    return :leftover(case.property(id))
-  }
-
-  none
-}
-
-// Returns the property whose last pledge these answers take away.
-fn Answers.released_property(self, case: Case) -> Int? {
-  number = try @number
-  id = try (try case.debts.get(number)).property
-  if @is_pledged and @property == id { return none }
-  if case.debts.any((other, debt) => other != number and debt.property == id) { return none }
-  id
-}
 
 // Puts the claim in the case and returns its number, or none if it has no kind or amount. Any other
 // gap gets a harmless stand-in, for the sake of the preview, so check for problems before saving.
@@ -264,7 +178,7 @@ pub fn Answers.record_in(self, edit case: Case) -> Int? {
   }
 
   var debt = try @debt(case.details.scheme.filed_on)
-  released = @released_property(case)
+  released = released_property(self, case)
   if @is_pledged { debt.property = @pledge(edit case) }
 
   var creditor = @creditor()
@@ -354,6 +268,6 @@ proof fn only_released_is_unpledged(answers: Answers, before: Case, after: Case,
 
   claim every id: Int {
     (before.is_pledged(id) and not after.is_pledged(id))
-      == (answers.released_property(before) == id)
+      == (released_property(answers, before) == id)
   }
 }

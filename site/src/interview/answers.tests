@@ -1,5 +1,5 @@
 import ../rules/estimate { estimate_case }
-import ../rules/fixtures { case_with, debt_for, record_under }
+import ../rules/fixtures { case_with, debt_for }
 import ../rules/money { Usd }
 import ../sample { sample_case }
 import ../words/reasons { why_ranked }
@@ -117,20 +117,4 @@ test "whatever names are typed, each has what was last answered about it, or els
       answered[whose] = particulars
     }
   }
-}
-
-test "answers stay with their creditor when another tab moves or removes that creditor's claim" {
-  before = sample_case()
-  var answers = Answers {}, after = copy before
-  answers.set_name("Walter Pine", before)
-  if each(true, false) { after.remove_debt(5) } else { record_under(edit after, 5, "Tom Okafor") }
-  answers.catch_up(before, after)
-  expect answers.name == "Walter Pine" and answers.particulars.is_insider
-}
-
-test "a debt to one company isn't carried into another's case that a second tab opens" {
-  var answers = Answers {}
-  answers.set_name("Dana Ruiz", sample_case())
-  answers.catch_up(sample_case(), case_with(0))
-  expect answers.name == "Dana Ruiz" and answers.particulars == Particulars {}
 }

@@ -1,82 +1,36 @@
-// The questions that saving a changed claim asks, when the change could reach beyond that claim.
-import unicode
-import widgets/dialog
-import ../words/figures { dollars }
-import ./answers { Answers, FollowUp, Handover }
+// Chooses the questions that saving a changed claim asks, when the change could reach beyond it.
+import ../rules/case { Case, Creditor, Property }
+import ../rules/ledger { paid_to }
+import ../rules/money { Usd }
+import ../rules/names { creditor_key }
+import ./answers { Answers }
 
-// `on.answer` sends the answers back with the accountant's choice added.
-pub view AskFollowUp(asked: FollowUp, answers: Answers, on.answer: Answers, on.cancel) {
-  match asked {
-    :renaming(creditor) => {
-      name = unicode.trim(answers.name)
-      <Ask heading="Is {name} the same creditor as {creditor.name}?" on.cancel={on.cancel()}>
-        <p>"{creditor.name} has other claims. Correcting the name changes it on all of them."</p>
-        <p>
-          "Moving this claim alone makes {name} a new creditor, and leaves {creditor.name} as they "
-          "were. The address, insider status and debt to the company don’t go with it, apart from "
-          "any that you’ve changed in this interview."
-        </p>
-        view choices() {
-          <button on.click={on.answer(Answers { ..answers, renaming: :correction })}>
-            "Correct the name on all"
-          </button>
-          <button on.click={on.answer(Answers { ..answers, renaming: :move_alone })}>
-            "Move this claim alone"
-          </button>
-        }
-      </Ask>
-    }
-    :handover(Handover { from, to, paid }) => {
-      <Ask heading="Move the last claim of {from.name} to {to.name}?" on.cancel={on.cancel()}>
-        if paid > 0 {
-          <p>
-            "The {dollars(paid)} that {from.name} has been paid will count as paid to {to.name}. "
-            "It goes with this claim if that moves again."
-          </p>
-        }
-        if from.owes_company > 0 {
-          <p>
-            "The {dollars(from.owes_company)} that {from.name} owes the company will be dropped "
-            "from the case. Moving the claim back won’t restore it."
-          </p>
-        }
-        view choices() {
-          <button
-            class="danger"
-            on.click={on.answer(Answers { ..answers, is_handover_agreed: true })}
-          >
-            "Move the claim"
-          </button>
-        }
-      </Ask>
-    }
-    :leftover(property) => {
-      <Ask heading="Keep {property.name} in the fund?" on.cancel={on.cancel()}>
-        <p>"With this change, {property.name}, worth {dollars(property.value)}, has no pledge."</p>
-        <p>
-          "If you keep it, all its value joins the general fund. Remove it if the company doesn’t "
-          "have it, or if it’s now listed under another name."
-        </p>
-        view choices() {
-          <button on.click={on.answer(Answers { ..answers, leftover: :kept })}>
-            "Keep it in the fund"
-          </button>
-          <button class="danger" on.click={on.answer(Answers { ..answers, leftover: :removed })}>
-            "Remove it from the case"
-          </button>
-        }
-      </Ask>
-    }
+// A creditor's last claim goes to another. `paid` is what the first has had.
+pub data Handover { from: Creditor, to: Creditor, paid: Usd }
+
+pub type FollowUp = renaming(Creditor) | handover(Handover) | leftover(Property)
+
+// Returns what still has to be asked before these answers are saved.
+pub fn follow_up(answers: Answers, case: Case) -> FollowUp? {
+  naming = answers.naming(case)
+  if answers.renaming is none and naming is :in_doubt(creditor) { return :renaming(creditor) }
+  if not answers.is_handover_agreed and naming is :handover(from, to) {
+    paid = paid_to(case.rounds, creditor_key(from.name))
+    if paid > 0 or from.owes_company > 0 { return :handover(Handover { from, to, paid }) }
   }
+
+  if answers.leftover is none and released_property(answers, case) is some(id) {
+    return :leftover(case.property(id))
+  }
+
+  none
 }
 
-view Ask(heading: Str, children: view(), choices: view(), on.cancel) {
-  <dialog.AlertDialog class="follow-up" aria-label={heading} on.close={on.cancel()}>
-    <h2>{heading}</h2>
-    children()
-    <footer>
-      <button autofocus on.click={on.cancel()}>"Cancel"</button>
-      choices()
-    </footer>
-  </dialog.AlertDialog>
+// Returns the property whose last pledge these answers take away.
+pub fn released_property(answers: Answers, case: Case) -> Int? {
+  number = try answers.number
+  id = try (try case.debts.get(number)).property
+  if answers.is_pledged and answers.property == id { return none }
+  if case.debts.any((other, debt) => other != number and debt.property == id) { return none }
+  id
 }

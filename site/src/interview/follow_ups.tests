@@ -1,6 +1,5 @@
 // What saving a changed claim asks, when the change could reach beyond that claim.
 import test_tabs { BrowserTab, css, open_tab, wait }
-import ../rules/case { Case }
 import ../rules/debt { Debt }
 import ../rules/estimate { estimate_case }
 import ../rules/fixtures { debt_for, lodge, paid_sample }
@@ -8,7 +7,6 @@ import ../sample { sample_case }
 import ../views/case_steps { open_with, saved_case, saved_text }
 import ../views/round_steps { open_paid }
 import ../words/figures { dollars }
-import ./answers { Answers }
 import ./steps { answer_yes, rungs, save_claim, save_under }
 
 with test_tabs

@@ -10,8 +10,10 @@ import ../rules/estimate { Estimate, Outcome, estimate_case }
 import ../views/controls { AskBeforeLeaving }
 import ../views/ladder { EmptyLadder }
 import ../views/statement { Forecast, NoSuchClaim, Reasons }
-import ./answers { Answers, follow_up, is_claim_changed }
-import ./follow_ups { AskFollowUp }
+import ./answers { Answers }
+import ./catching_up { catch_up, is_claim_changed }
+import ./follow_up_dialogs { AskFollowUp }
+import ./follow_ups { follow_up }
 import ./problems { Question, first_unanswered, problem_with }
 import ./questions { Fields, has_partial_date }
 
@@ -53,7 +55,7 @@ view Interview(heading: Str, start: Answers) {
       @answers = Answers.for_claim(desk.case, number)
       ask(:who)
     } else {
-      @answers.catch_up(@last_seen, desk.case)
+      catch_up(edit @answers, @last_seen, desk.case)
     }
 
     @last_seen = desk.case
