@@ -3,6 +3,7 @@ import storage
 import widgets/dialog
 import widgets/toasts
 import ./interview/answers { Answers }
+import ./interview/saving { record_answers }
 import ./rules/case { Case, Details, Property }
 import ./rules/estimate { estimate_case }
 import ./rules/proposal { Proposal }
@@ -43,7 +44,7 @@ pub fn discard_unreadable() {
 
 // Returns the claim's number.
 pub fn save_claim(answers: Answers) -> Int {
-  @saved.change(it => answers.record_in(edit it)) else panic("only finished answers are saved")
+  @saved.change(it => record_answers(answers, edit it)) else panic("only finished answers are saved")
 }
 
 pub fn remove_claim(number: Int) { @saved.change(it => it.remove_debt(number)) }

@@ -16,6 +16,7 @@ import ./follow_up_dialogs { AskFollowUp }
 import ./follow_ups { follow_up }
 import ./problems { Question, first_unanswered, problem_with }
 import ./questions { Fields, has_partial_date }
+import ./saving { record_answers }
 
 view NewClaim() at "/interview" in Layout {
   <title>"Rank a claim"</title>
@@ -189,7 +190,7 @@ data Trial { case: Case, estimate: Estimate, outcome: Outcome }
 
 // Records the answers in a copy of the case, since the claim competes with all the others.
 fn try_out(answers: Answers, take case: Case) -> Trial? {
-  number = try answers.record_in(edit case)
+  number = try record_answers(answers, edit case)
   estimate = estimate_case(case)
   outcome = try estimate.outcome(number)
   Trial { case, estimate, outcome }

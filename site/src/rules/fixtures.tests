@@ -2,6 +2,7 @@
 import json
 import time { Date }
 import ../interview/answers { Answers, Renaming }
+import ../interview/saving { record_answers }
 import ../sample { sample_case }
 import ./case { Case, Creditor, Details }
 import ./debt { Debt }
@@ -67,7 +68,7 @@ pub fn lodge(edit case: Case, debt: Debt, owes_company: Amount = 0) {
 pub fn record_under(edit case: Case, number: Int, name: Str, renaming: Renaming? = none) {
   var answers = Answers { ..Answers.for_claim(case, number), renaming }
   answers.set_name(name, case)
-  _ = answers.record_in(edit case)
+  _ = record_answers(answers, edit case)
   case = json.decode<Case>(json.encode(case))
 }
 

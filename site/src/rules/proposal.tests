@@ -1,5 +1,6 @@
 // Compares rounds with the slow model, and with sums done by hand.
 import ../interview/answers { Answers }
+import ../interview/saving { record_answers }
 import ../sample { sample_case }
 import ./case { Details }
 import ./debt { Debt }
@@ -56,7 +57,7 @@ test "a first round of $80,000 holds a reserve for Northwood, and $500 more woul
 
 test "a withdrawn dispute's reserve is paid to its creditor, and to nobody else" {
   var case = paid_sample()
-  _ = Answers { ..Answers.for_claim(case, 7), is_disputed: false }.record_in(edit case)
+  _ = record_answers(Answers { ..Answers.for_claim(case, 7), is_disputed: false }, edit case)
   round = pay(edit case, "2027-02-15", 790.22)
   expect round.line == Line { class: :ordinary, rate: 197_530 } and round.remainder() == 0.10
   expect rows(round) == ["Northwood Timber 790.12, holding 0.00"]
@@ -65,7 +66,7 @@ test "a withdrawn dispute's reserve is paid to its creditor, and to nobody else"
 
 test "a final dispute holds nothing back, and undoing a round restores the limit" {
   var case = paid_sample()
-  _ = Answers { ..Answers.for_claim(case, 7), is_dispute_final: true }.record_in(edit case)
+  _ = record_answers(Answers { ..Answers.for_claim(case, 7), is_dispute_final: true }, edit case)
   round = pay(edit case, "2027-02-15", 14_210.22)
   expect round.line == Line { class: :ordinary, rate: 350_000 } and round.remainder() == 0
   expect rows(round) == [
@@ -107,8 +108,9 @@ test "a new claim that takes part of a cap isn't paid what its creditor has alre
 
 test "another's open dispute lowers the limit, and holds money for a fully secured creditor" {
   var case = sample_case()
-  _ = Answers { ..Answers.for_claim(case, 8), is_disputed: true, disputed: 5_000 }.record_in(
-    edit case
+  _ = record_answers(
+    Answers { ..Answers.for_claim(case, 8), is_disputed: true, disputed: 5_000 },
+    edit case,
   )
   lodge(edit case, Debt { ..new_debt(:loan, 6_000, "Lee Park"), property: case.debt(8).property })
   expect estimate_case(case).fund == 92_420 and round_limit(case) == 90_920

@@ -1,4 +1,5 @@
 import ../interview/answers { Answers }
+import ../interview/saving { record_answers }
 import ../rules/debt { Debt }
 import ../rules/estimate { estimate_case }
 import ../rules/fixtures {
@@ -42,7 +43,7 @@ test "a letter gives each payment, the latest reserve, the dispute and what's st
       + "Round 1, Jan 15, 2027: $7,111.08\n\nThe latest round held $790.12 for you"
   )
 
-  _ = Answers { ..Answers.for_claim(case, 7), is_dispute_final: true }.record_in(edit case)
+  _ = record_answers(Answers { ..Answers.for_claim(case, 7), is_dispute_final: true }, edit case)
   _ = pay(edit case, "2027-02-15", 14_210.22)
   expect letter_for(7, case).contains(
     "paid $12,600.00 from it, so $0.00 is still to come.\n\nRound 1, Jan 15, 2027: $7,111.08\n"
