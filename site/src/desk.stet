@@ -44,7 +44,8 @@ pub fn discard_unreadable() {
 
 // Returns the claim's number.
 pub fn save_claim(answers: Answers) -> Int {
-  @saved.change(it => record_answers(answers, edit it)) else panic("only finished answers are saved")
+  @saved.change(it => record_answers(answers, edit it))
+    else panic("only finished answers are saved")
 }
 
 pub fn remove_claim(number: Int) { @saved.change(it => it.remove_debt(number)) }

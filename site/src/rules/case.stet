@@ -1,13 +1,11 @@
 // A failed company's case: its creditors, its pledged property, the claims and what's been paid.
 import json { Json }
 import ./debt { Debt }
-import ./ledger {
-  Move, Payment, Round, after_move, cents_paid, changes_payees, follows_move, handed_over,
-  hands_over, keeps_record, paid_to,
-}
+import ./ledger { Payment, Round, cents_paid, keeps_record, paid_to }
 import ./money { Amount }
 import ./names { creditor_key, property_key }
 import ./scheme { Scheme }
+import ./transfer { Transfer, after_transfer, moves_rows, moves_total }
 
 part case_lemmas
 part case_upgrade
@@ -137,13 +135,6 @@ fn Case.sole_claimant(self, number: Int) -> Text? {
 
 pub fn Case.is_last_claim(self, number: Int) -> Bool { @sole_claimant(number) is not none }
 
-// Returns none unless the claim is another creditor's.
-fn Case.move_of(self, number: Int, to: Text) -> Move? {
-  from = (try @debts.get(number)).creditor
-  if from == to { return none }
-  Move { number, from, to, is_last: @is_last_claim(number) }
-}
-
 pub fn Case.is_last_of_paid(self, number: Int) -> Bool {
   @sole_claimant(number) is some(key) and paid_to(@rounds, key) > 0
 }
@@ -177,16 +168,9 @@ pub fn Case.record(edit self, number: Int?, creditor: Creditor, debt: Debt) -> I
   // Payments only go to another creditor with a claim: all of them with the last, and otherwise
   // those that came with it.
   claim if (old @debts).get(result) is some(was) and was.creditor != debt.creditor {
-    is_last = not @creditors.has(was.creditor)
-    follows_move(old @rounds, @rounds, Move {
-      number: result,
-      from: was.creditor,
-      to: debt.creditor,
-      is_last,
-    })
-      and if is_last {
-        hands_over(old @rounds, @rounds, from: was.creditor, to: debt.creditor)
-      }
+    (from, to, is_whole) = (was.creditor, debt.creditor, not @creditors.has(was.creditor))
+    moves_rows(old @rounds, @rounds, Transfer { from, to, moved_claim: result, is_whole })
+      and if is_whole { moves_total(old @rounds, @rounds, from, to) }
   } else {
     identical(@rounds, old @rounds)
   }
@@ -200,55 +184,25 @@ pub fn Case.record(edit self, number: Int?, creditor: Creditor, debt: Debt) -> I
 
   given = if number is some(known) and @debts.has(known) { known } else { @next_number }
   if given == @next_number { @next_number += 1 }
-  moving = @move_of(given, to: debt.creditor)
+  moving = @transfer_with(given, to: debt.creditor)
   @creditors[debt.creditor] = creditor
   @debts[given] = debt
-  if moving is some(move) {
-    @rounds = after_move(@rounds, move)
-    proof moves_accounted_for(old @rounds, @rounds, move, old @debts, @debts)
+  if moving is some(transfer) {
+    @rounds = after_transfer(@rounds, transfer)
+    proof transfer_keeps_owners(old @rounds, @rounds, transfer, old @debts, @debts)
   } else {
-    proof still_accounted_for(@rounds, old @debts, @debts)
+    proof same_claimants_keep_owners(@rounds, old @debts, @debts)
   }
 
   @forget_idle_creditors()
   given
 }
 
-// Whatever else the two saves change, nobody gains or loses a cent that's been paid.
-pub proof fn moving_back_restores_totals(
-  case: Case,
-  number: Int,
-  other: Creditor,
-  moved: Debt,
-  own: Creditor,
-  returned: Debt,
-) {
-  require case.debts.get(number) is some(debt) and returned.creditor == debt.creditor
-  claim if after_saving(case, number, other, moved) returns away
-      and after_saving(away, number, own, returned) returns back {
-    every key: Text { cents_paid(back.rounds, key) == cents_paid(case.rounds, key) }
-  }
-
-  if after_saving(case, number, other, moved) returns away
-      and after_saving(away, number, own, returned) returns back {
-    if moved.creditor != returned.creditor {
-      prove away.debts.get(number) == moved and back.debts.get(number) == returned
-      prove every kept, it in case.debts { kept == number or back.debts.get(kept) == it }
-      prove every _, it in back.debts { back.creditors.has(it.creditor) }
-      prove if has_claim(case.debts, moved.creditor) { back.creditors.has(moved.creditor) }
-      (from, to) = (returned.creditor, moved.creditor)
-      out = Move { number, from, to, is_last: not away.creditors.has(from) }
-      home = Move { number, from: to, to: from, is_last: not back.creditors.has(to) }
-      proof moves_cancel(case.rounds, away.rounds, back.rounds, out, home, case.debts)
-    }
-
-    proof same_payees_same_totals(case.rounds, back.rounds)
-  }
-}
-
-fn after_saving(take case: Case, number: Int, creditor: Creditor, debt: Debt) -> Case {
-  _ = case.record(number, creditor, debt)
-  case
+// Returns what a claim takes with it when it goes to this creditor, or none if it's theirs already.
+fn Case.transfer_with(self, number: Int, to: Text) -> Transfer? {
+  from = (try @debts.get(number)).creditor
+  if from == to { return none }
+  Transfer { from, to, moved_claim: number, is_whole: @is_last_claim(number) }
 }
 
 // Does nothing if it's a paid creditor's last claim.
@@ -270,10 +224,11 @@ pub fn Case.remove_debt(edit self, number: Int) {
   sole = @sole_claimant(number)
   @debts.retain((other, _) => other != number)
   if sole is some(left) {
-    @rounds = handed_over(@rounds, from: left, to: none)
-    proof stays_accounted_for(old @rounds, @rounds, left, none, old @debts, @debts)
+    transfer = Transfer { from: left, to: none }
+    @rounds = after_transfer(@rounds, transfer)
+    proof transfer_keeps_owners(old @rounds, @rounds, transfer, old @debts, @debts)
   } else {
-    proof still_accounted_for(@rounds, old @debts, @debts)
+    proof same_claimants_keep_owners(@rounds, old @debts, @debts)
   }
 
   @forget_idle_creditors()
@@ -295,20 +250,14 @@ pub fn Case.rename_creditor(edit self, key: Str, renamed: Creditor) {
 
   claim keeps_creditors(old self, self, apart_from: creditor_key(renamed.name))
   claim keeps_estate(old self, self) and @next_number == old @next_number
-  claim hands_over(old @rounds, @rounds, from: key, to: creditor_key(renamed.name))
+  claim moves_total(old @rounds, @rounds, from: key, to: creditor_key(renamed.name))
 
   new_key = creditor_key(renamed.name)
   @creditors[new_key] = renamed
   reassign(edit @debts, from: key, to: new_key)
-  if new_key != key { @rounds = handed_over(@rounds, from: key, to: new_key) }
-  proof stays_accounted_for(
-    old @rounds,
-    @rounds,
-    key,
-    creditor_key(renamed.name),
-    old @debts,
-    @debts,
-  )
+  transfer = Transfer { from: key, to: new_key }
+  if new_key != key { @rounds = after_transfer(@rounds, transfer) }
+  proof transfer_keeps_owners(old @rounds, @rounds, transfer, old @debts, @debts)
   @forget_idle_creditors()
 }
 

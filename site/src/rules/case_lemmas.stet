@@ -1,56 +1,91 @@
-// Lemmas that every payment still has an owner after a claim has moved or gone.
+// Lemmas that every payment still has an owner after a change, and that a move can be taken back.
 part of case
 
 pub spec fn has_claim(debts: Map<Int, Debt>, key: Text) -> Bool {
   any _, debt in debts { debt.creditor == key }
 }
 
-// Whoever loses their last claim has handed their payments to someone who has one, or had none.
-proof fn stays_accounted_for(
-  before: [Round],
-  after: [Round],
-  from: Text,
-  to: Text?,
+// No payment needs to change hands while every creditor still has a claim.
+proof fn same_claimants_keep_owners(
+  rounds: [Round],
   debts: Map<Int, Debt>,
   changed: Map<Int, Debt>,
 ) {
-  require are_accounted_for(before, debts) and changes_payees(before, after, from, to)
-  require every _, debt in debts { debt.creditor == from or has_claim(changed, debt.creditor) }
-  require if to is some(key) {
-    has_claim(changed, key) or not has_claim(debts, from)
+  require are_accounted_for(rounds, debts)
+  require every _, debt in debts { has_claim(changed, debt.creditor) }
+  claim are_accounted_for(rounds, changed)
+}
+
+// Whoever loses their last claim has passed their payments to someone who has one, or had none.
+proof fn transfer_keeps_owners(
+  before: [Round],
+  after: [Round],
+  transfer: Transfer,
+  debts: Map<Int, Debt>,
+  changed: Map<Int, Debt>,
+) {
+  require are_accounted_for(before, debts)
+  require keeps_record(before, after) and moves_rows(before, after, transfer)
+  require every _, debt in debts {
+    (transfer.is_whole and debt.creditor == transfer.from) or has_claim(changed, debt.creditor)
+  }
+
+  require if transfer.to is some(key) {
+    has_claim(changed, key) or not has_claim(debts, transfer.from)
   } else {
-    cents_paid(before, from) == 0
+    cents_paid(before, transfer.from) == 0
   }
 
   claim are_accounted_for(after, changed)
 
   prove every round in before {
     every it in round.payments {
-      it.payee != from or it.amount.units <= cents_paid(before, from)
+      it.payee != transfer.from or it.amount.units <= cents_paid(before, transfer.from)
     }
   }
 }
 
-proof fn still_accounted_for(rounds: [Round], debts: Map<Int, Debt>, changed: Map<Int, Debt>) {
-  require are_accounted_for(rounds, debts)
-  require every _, debt in debts { has_claim(changed, debt.creditor) }
-  claim are_accounted_for(rounds, changed)
-}
-
-proof fn moves_accounted_for(
-  before: [Round],
-  after: [Round],
-  move: Move,
-  debts: Map<Int, Debt>,
-  changed: Map<Int, Debt>,
+// Whatever else the two saves change, nobody gains or loses a cent that's been paid.
+pub proof fn moving_back_restores_totals(
+  case: Case,
+  number: Int,
+  other: Creditor,
+  moved: Debt,
+  own: Creditor,
+  returned: Debt,
 ) {
-  require are_accounted_for(before, debts) and has_claim(changed, move.to)
-  require keeps_record(before, after) and follows_move(before, after, move)
-  require every _, debt in debts {
-    (move.is_last and debt.creditor == move.from) or has_claim(changed, debt.creditor)
+  require case.debts.get(number) is some(debt) and returned.creditor == debt.creditor
+  claim if after_saving(case, number, other, moved) returns away
+      and after_saving(away, number, own, returned) returns back {
+    every key: Text { cents_paid(back.rounds, key) == cents_paid(case.rounds, key) }
   }
 
-  claim are_accounted_for(after, changed)
+  if after_saving(case, number, other, moved) returns away
+      and after_saving(away, number, own, returned) returns back {
+    if moved.creditor != returned.creditor {
+      prove away.debts.get(number) == moved and back.debts.get(number) == returned
+      prove every kept, it in case.debts { kept == number or back.debts.get(kept) == it }
+      prove every _, it in back.debts { back.creditors.has(it.creditor) }
+      prove if has_claim(case.debts, moved.creditor) { back.creditors.has(moved.creditor) }
+      (from, to) = (returned.creditor, moved.creditor)
+      out = Transfer { from, to, moved_claim: number, is_whole: not away.creditors.has(from) }
+      home = Transfer {
+        from: to,
+        to: from,
+        moved_claim: number,
+        is_whole: not back.creditors.has(to),
+      }
+
+      proof moves_cancel(case.rounds, away.rounds, back.rounds, out, home, case.debts)
+    }
+
+    proof same_payees_same_totals(case.rounds, back.rounds)
+  }
+}
+
+fn after_saving(take case: Case, number: Int, creditor: Creditor, debt: Debt) -> Case {
+  _ = case.record(number, creditor, debt)
+  case
 }
 
 spec fn has_same_payees(before: [Round], after: [Round]) -> Bool {
@@ -72,13 +107,14 @@ proof fn moves_cancel(
   before: [Round],
   away: [Round],
   back: [Round],
-  out: Move,
-  home: Move,
+  out: Transfer,
+  home: Transfer,
   debts: Map<Int, Debt>,
 ) {
-  require keeps_record(before, away) and follows_move(before, away, out)
-  require keeps_record(away, back) and follows_move(away, back, home)
-  require (home.number, home.from, home.to) == (out.number, out.to, out.from)
-  require are_accounted_for(before, debts) and not (home.is_last and has_claim(debts, out.to))
+  require keeps_record(before, away) and moves_rows(before, away, out)
+  require keeps_record(away, back) and moves_rows(away, back, home)
+  require out.moved_claim is not none and home.moved_claim == out.moved_claim
+  require out.to == home.from and home.to == out.from
+  require are_accounted_for(before, debts) and not (home.is_whole and has_claim(debts, home.from))
   claim has_same_payees(before, back)
 }

@@ -14,9 +14,9 @@ pub data Line { class: Class, rate: Rate }
 // One row of a schedule. `total` is all that they had been paid, with this payment. `waiting` is a
 // payment that was put off for being under the round's least payment.
 //
-// Only `payee` and `came_with` can change. `payee` is the key of the creditor whom the row belongs
-// to today, or none once someone who was never paid has left the case. `came_with` is the number of
-// the claim that brought it to them, if one did.
+// Only `payee` and `came_with` can change, as transfer.stet says. `payee` is the key of the
+// creditor whom the row belongs to today, or none once someone who was never paid has left the
+// case. `came_with` is the number of the claim that brought it to them, if one did.
 pub data Payment {
   payee: Text?,
   came_with: Int? = none,
@@ -109,57 +109,6 @@ pub fn paid_to_each(rounds: [Round]) -> Map<Text, Usd> {
   totals
 }
 
-// Returns the same rounds, with whatever belonged to one creditor belonging to another.
-pub fn handed_over(rounds: [Round], from: Text, to: Text?) -> List<Round> {
-  claim keeps_record(rounds, result) and hands_over(rounds, result, from, to)
-  claim changes_payees(rounds, result, from, to)
-
-  var changed = List<Round>()
-  for at, round in rounds {
-    invariant keeps_record(rounds[..at], changed) and hands_over(rounds[..at], changed, from, to)
-
-    changed.push(round.handed_over(from, to))
-  }
-
-  changed
-}
-
-fn Round.handed_over(self, from: Text, to: Text?) -> Round {
-  claim is_same_record(self, result)
-  claim result.payments.sum(it => it.amount.units) == @payments.sum(it => it.amount.units)
-  claim every key: Text {
-    cents_in(result.payments, key)
-      == (if key == from { 0 } else { cents_in(@payments, key) })
-        + if some(key) == to { cents_in(@payments, from) } else { 0 }
-  }
-
-  Round {
-    ..self,
-    payments: @payments.map(it => if it.payee == from { Payment { ..it, payee: to } } else { it }),
-  }
-}
-
-// A claim goes to another creditor. `is_last` says that its old one has no other.
-pub data Move { number: Int, from: Text, to: Text, is_last: Bool }
-
-// Returns the same rounds, with whatever goes with the claim belonging to its new creditor.
-pub fn after_move(rounds: [Round], move: Move) -> List<Round> {
-  claim keeps_record(rounds, result) and follows_move(rounds, result, move)
-  claim if move.is_last { hands_over(rounds, result, move.from, move.to) }
-
-  rounds.map(round => Round { ..round, payments: round.payments.map(it => it.after_move(move)) })
-}
-
-fn Payment.after_move(self, move: Move) -> Payment {
-  is_tied = @came_with == move.number
-  if @payee == move.from and (move.is_last or is_tied) {
-    return Payment { ..self, payee: move.to, came_with: move.number }
-  }
-
-  // An edited file could tie anyone's payment to the claim.
-  if is_tied { Payment { ..self, came_with: none } } else { self }
-}
-
 pub spec fn cents_in(payments: [Payment], creditor: Text) -> Int {
   payments.sum(it => if it.payee == some(creditor) { it.amount.units } else { 0 })
 }
@@ -195,36 +144,4 @@ spec fn is_same_record(before: Round, after: Round) -> Bool {
       now = after.payments[i]
       now == Payment { ..before.payments[i], payee: now.payee, came_with: now.came_with }
     }
-}
-
-// Each row of a schedule that belonged to `from` belongs to `to`, and no other has moved.
-pub spec fn changes_payees(before: [Round], after: [Round], from: Text, to: Text?) -> Bool {
-  after.size == before.size and every i in 0..before.size {
-    after[i].payments.size == before[i].payments.size and every j in 0..before[i].payments.size {
-      was = before[i].payments[j]
-      after[i].payments[j] == if was.payee == from { Payment { ..was, payee: to } } else { was }
-    }
-  }
-}
-
-// A last claim takes all of its creditor's rows, and any other takes just those that came with it.
-// No other row changes hands, and just those that go are marked as having come with it.
-pub spec fn follows_move(before: [Round], after: [Round], move: Move) -> Bool {
-  after.size == before.size and every i in 0..before.size {
-    after[i].payments.size == before[i].payments.size and every j in 0..before[i].payments.size {
-      (was, now) = (before[i].payments[j], after[i].payments[j])
-      goes = was.payee == move.from and (move.is_last or was.came_with == move.number)
-      now.payee == (if goes { some(move.to) } else { was.payee })
-        and (now.came_with == move.number) == goes
-        and (goes or was.came_with == move.number or now.came_with == was.came_with)
-    }
-  }
-}
-
-// All that `from` had been paid now counts as paid to `to`, and nobody else's total has changed.
-pub spec fn hands_over(before: [Round], after: [Round], from: Text, to: Text?) -> Bool {
-  every key: Text {
-    kept = if key == from { 0 } else { cents_paid(before, key) }
-    cents_paid(after, key) == kept + if some(key) == to { cents_paid(before, from) } else { 0 }
-  }
 }
