@@ -1,12 +1,11 @@
 // Drafts the letter to a creditor. It covers all their claims, since those share offsets and caps.
 import time { Date }
+import ../rules/account { Account, Installment, Overpayment, account_on, overpayment_on }
 import ../rules/case { Case, Creditor }
 import ../rules/estimate { Estimate, Outcome }
-import ../rules/ledger { Round, paid_to_each }
-import ../rules/money { Usd }
+import ../rules/ledger { Round }
 import ../rules/names { creditor_key }
 import ../rules/scheme { Class }
-import ../rules/standing { Standing, standing_of, standings }
 import ./figures { date_text, dollars, period_text }
 import ./reasons { why_paid, why_ranked }
 
@@ -19,11 +18,12 @@ pub fn draft_letter(
   today: Date,
 ) -> List<Block> {
   details = case.details
-  outcomes = estimate.outcomes_for(creditor_key(creditor.name))
+  key = creditor_key(creditor.name)
+  outcomes = estimate.outcomes_for(key)
   claims = if outcomes.size == 1 { "claim" } else { "claims" }
-  paid = paid_to_each(case.rounds.filter(it => it.date <= today))
+  account = account_on(today, creditor, case, estimate)
   var overview = summary(outcomes)
-  if (paid.get(creditor_key(creditor.name)) else 0) > 0 {
+  if account.paid() > 0 {
     overview.add(" That is a total, and what you have had already counts toward it.")
   }
 
@@ -44,9 +44,13 @@ pub fn draft_letter(
     blocks.push(:paragraph("After any offset, you still owe the company {dollars(still_owed)}."))
   }
 
-  blocks
-    + payment_blocks(creditor, case, estimate, today, paid)
-    + closing_blocks(details.accountant, estimate)
+  blocks.append(account_blocks(account))
+  if case.rounds.last() is some(latest) { blocks.push(:paragraph(kept_back(latest, key))) }
+  if overpayment_on(today, case, estimate) is some(overpayment) {
+    blocks.push(:paragraph(overpayment_warning(overpayment)))
+  }
+
+  blocks + closing_blocks(details.accountant, estimate)
 }
 
 fn summary(outcomes: [Outcome]) -> Text {
@@ -93,67 +97,38 @@ fn claim_blocks(outcome: Outcome, case: Case, estimate: Estimate) -> List<Block>
   blocks
 }
 
-// `paid` has what each creditor has had by `today`. Their standings count later rounds too.
-fn payment_blocks(
-  creditor: Creditor,
-  case: Case,
-  estimate: Estimate,
-  today: Date,
-  paid: Map<Text, Usd>,
-) -> List<Block> {
-  key = creditor_key(creditor.name)
-  var made = List<Text>(), due = List<Text>()
-  for index, round in case.rounds {
-    for payment in round.payments {
-      if payment.payee != key or payment.amount == 0 { continue }
-      (day, amount) = (date_text(round.date), dollars(payment.amount))
-      is_theirs = payment.name == creditor.name
-      if round.date <= today {
-        to = if is_theirs { "" } else { ", paid to {payment.name}" }
-        made.push("Round {index + 1}, {day}: {amount}{to}")
-      } else {
-        to = if is_theirs { "" } else { " (payable to {payment.name})" }
-        due.push("{amount} is due on {day}{to}")
-      }
-    }
-  }
-
-  standing = standing_of(key, case, estimate)
+fn account_blocks(account: Account) -> List<Block> {
+  share = "I estimate your share of the general fund at {dollars(account.estimate)} in all."
   var blocks: List<Block> = [
     :heading("Payments from the general fund"),
-    :paragraph(
-      "I estimate your share of the general fund at {dollars(standing.estimate)} in all. "
-        + balance(standing, paid.get(key) else 0, due)
-    ),
+    :paragraph("{share} {balance(account)}"),
   ]
 
+  made = account.made.map(it => made_text(it))
   if not made.is_empty() { blocks.push(:paragraph(made.join("\n"))) }
-  if case.rounds.last() is some(latest) { blocks.push(:paragraph(kept_back(latest, key))) }
-
-  overpaid = standings(case, estimate).filter(it => it.overpaid() > 0)
-  if not overpaid.is_empty() {
-    has_happened = overpaid.any(it => (paid.get(it.creditor) else 0) > it.estimate)
-    cause = if has_happened { "There has been" } else { "A later round will make" }
-    blocks.push(
-      :paragraph(
-        "{cause} an overpayment in this case, so what is still to come may depend on getting "
-          + "money back."
-      )
-    )
-  }
-
   blocks
 }
 
-fn balance(standing: Standing, paid: Usd, due: [Text]) -> Text {
-  (overpaid, to_come) = (dollars(standing.overpaid()), dollars(standing.to_come()))
-  opening = "You have been paid {dollars(paid)} from it"
-  match (due.is_empty(), standing.overpaid() > 0) {
+fn balance(account: Account) -> Text {
+  (overpaid, to_come) = (dollars(account.overpaid), dollars(account.to_come))
+  opening = "You have been paid {dollars(account.paid())} from it"
+  due = account.due.map(it => due_text(it)).join(", ")
+  match (account.due.is_empty(), account.overpaid > 0) {
     (true, true) => "{opening}, so you have been overpaid by {overpaid}."
     (true, false) => "{opening}, so {to_come} is still to come."
-    (false, true) => "{opening}. {due.join(", ")}, and you will then be overpaid by {overpaid}."
-    (false, false) => "{opening}. {due.join(", ")}, and {to_come} is to come after that."
+    (false, true) => "{opening}. {due}, and you will then be overpaid by {overpaid}."
+    (false, false) => "{opening}. {due}, and {to_come} is to come after that."
   }
+}
+
+fn made_text(made: Installment) -> Text {
+  to = if made.other_name is some(name) { ", paid to {name}" } else { "" }
+  "Round {made.round_number}, {date_text(made.date)}: {dollars(made.amount)}{to}"
+}
+
+fn due_text(due: Installment) -> Text {
+  to = if due.other_name is some(name) { " (payable to {name})" } else { "" }
+  "{dollars(due.amount)} is due on {date_text(due.date)}{to}"
 }
 
 // Says what the latest round held for a creditor, and what it left waiting.
@@ -179,6 +154,15 @@ fn kept_back(latest: Round, creditor: Str) -> Text {
   }
 
   sentences.join(" ")
+}
+
+fn overpayment_warning(overpayment: Overpayment) -> Text {
+  cause = match overpayment {
+    :made => "There has been"
+    :due => "A later round will make"
+  }
+
+  "{cause} an overpayment in this case, so what is still to come may depend on getting money back."
 }
 
 fn closing_blocks(accountant: Str, estimate: Estimate) -> List<Block> {

@@ -11,6 +11,7 @@ import ../rules/money { Amount }
 import ../sample { sample_case }
 import ../rules/place { Place, places }
 import ../rules/scheme { Kind }
+import ../rules/standing { standing_of }
 
 test "a creditor who owes more than they can claim is told the balance" {
   var case = case_with(50)
