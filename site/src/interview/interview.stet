@@ -14,8 +14,9 @@ import ./answers { Answers }
 import ./catching_up { catch_up, is_claim_changed }
 import ./follow_up_dialogs { AskFollowUp }
 import ./follow_ups { follow_up }
+import ./pledge_date { points_out_half_typed_date }
 import ./problems { Question, first_unanswered, problem_with }
-import ./questions { Fields, has_partial_date }
+import ./questions { Fields }
 import ./saving { record_answers }
 
 view NewClaim() at "/interview" in Layout {
@@ -37,6 +38,9 @@ view ChangeClaim(number: Int) at "/claims/{number}/change" in Layout {
     }
   </main>
 }
+
+// The ways out of a question: to another by its tab, to another by Next or Back, or by saving.
+type Exit = tab(Question) | step(Question) | save(Answers)
 
 view Interview(heading: Str, start: Answers) {
   var answers = start
@@ -74,9 +78,18 @@ view Interview(heading: Str, start: Answers) {
     @shows_problem = false
   }
 
-  fn step_to(chosen: Question) {
-    ask(chosen)
-    Window.focus("question")
+  // Every control leaves through here, since a half-typed date isn't in the answers and would be
+  // lost.
+  fn leave(exit: Exit) {
+    if points_out_half_typed_date() { return }
+    match exit {
+      :tab(chosen) => ask(chosen)
+      :step(chosen) => {
+        ask(chosen)
+        Window.focus("question")
+      }
+      :save(given) => save(given)
+    }
   }
 
   fn point_out_problem() {
@@ -86,7 +99,6 @@ view Interview(heading: Str, start: Answers) {
 
   fn save(given: Answers) {
     @pending = none
-    if points_out_partial_date() { return }
     if first_unanswered(given, desk.case) is some(unanswered) {
       ask(unanswered)
       return point_out_problem()
@@ -101,13 +113,15 @@ view Interview(heading: Str, start: Answers) {
 
   fn go_on() {
     if @problem is not none { return point_out_problem() }
-    if @next is some(next) { step_to(next) } else { save(@answers) }
+    leave(if @next is some(next) { :step(next) } else { :save(@answers) })
   }
 
   <AskBeforeLeaving has_changes={@answers != start}/>
   <header>
     <h1>{heading}</h1>
-    if start.number is not none { <button on.click={save(@answers)}>"Save changes"</button> }
+    if start.number is not none {
+      <button on.click={leave(:save(@answers))}>"Save changes"</button>
+    }
   </header>
   <div class="halves">
     <div class="stack">
@@ -116,7 +130,7 @@ view Interview(heading: Str, start: Answers) {
         aria-label="Questions"
         items={Question.all}
         selected={@question}
-        on.select={if not points_out_partial_date() { ask(value) }}
+        on.select={leave(:tab(value))}
       >
         view label(it) { {it.label} }
       </tabs.Tabs>
@@ -132,12 +146,7 @@ view Interview(heading: Str, start: Answers) {
           }
           <footer>
             if Question.all.get(Int(@question) - 1) is some(previous) {
-              <button
-                type="button"
-                on.click={if not points_out_partial_date() { step_to(previous) }}
-              >
-                "Back"
-              </button>
+              <button type="button" on.click={leave(:step(previous))}>"Back"</button>
             }
             <button class="primary end">
               if @next is none { "Save the claim" } else { "Next" <Icon name={icons.arrow_right}/> }
@@ -149,17 +158,13 @@ view Interview(heading: Str, start: Answers) {
     <Preview answers={@answers}/>
   </div>
   if @pending is some(given) and follow_up(given, desk.case) is some(asked) {
-    <AskFollowUp asked={asked} answers={given} on.answer={save(value)} on.cancel={@pending = none}/>
+    <AskFollowUp
+      asked={asked}
+      answers={given}
+      on.answer={leave(:save(value))}
+      on.cancel={@pending = none}
+    />
   }
-}
-
-// A half-typed date for a pledge isn't in the answers, so going on would lose it. Only the form's
-// own button checks for that by itself.
-fn points_out_partial_date() -> Bool {
-  if not has_partial_date() { return false }
-  toasts.show("Enter the date of the pledge in full, or leave it blank.", kind: :warning)
-  Window.focus("pledged-on")
-  true
 }
 
 view Preview(answers: Answers) {

@@ -1,6 +1,4 @@
-// A pledge's date sets its order. It's optional, so a half-typed one mustn't pass for a blank one.
 import test_tabs { BrowserTab, css, open_tab, wait }
-import time { Date }
 import ../rules/case
 import ../rules/debt { Debt }
 import ../rules/fixtures { date, day, debt_for, lodge }

@@ -1,5 +1,4 @@
 // The fields for each of the interview's questions.
-import browser
 import time { Date }
 import widgets/combobox
 import ../desk
@@ -12,6 +11,7 @@ import ../words/figures { date_text, dollars }
 import ../words/reasons { window_text }
 import ./answers { Answers }
 import ./naming { Naming }
+import ./pledge_date { PledgeDate }
 import ./problems { Question }
 
 const max_suggestions = 8
@@ -160,35 +160,6 @@ view Security(edit answers: Answers) {
     <PledgeDate date={edit @answers.pledged_on}/>
   }
 }
-
-// The field isn't tied to the date. A tied one stores a half-typed date as none, and empties itself
-// at the next click, which then looks as if the accountant had cleared it.
-view PledgeDate(edit date: Date?) {
-  fn store(text: Str) {
-    if not has_partial_date() { @date = Date.parse(text) }
-  }
-
-  <label>
-    "Date of the pledge (optional)"
-    // There's no input event when the rest of a half-typed date is cleared.
-    <input
-      type="date"
-      id="pledged-on"
-      aria-describedby="pledge-hint"
-      min="1000-01-01"
-      max="9999-12-31"
-      on.mount={if @date is some(day) { element.value = "{day}" }}
-      on.input={store(value)}
-      on.keyup={store(value)}
-      on.blur={store(value)}
-    />
-  </label>
-  <p class="muted" id="pledge-hint">
-    "This only sets the order of the pledges. Left blank, it’s the debt’s first day."
-  </p>
-}
-
-pub fn has_partial_date() -> Bool { not Window.find("#pledged-on:invalid", "id").is_empty() }
 
 view Offset(edit answers: Answers) {
   <p class="muted">
