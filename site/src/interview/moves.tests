@@ -129,7 +129,7 @@ type Step = move(Number, Name) | correct(Number, Name) | remove(Number) | round(
 // What one round paid, held and left waiting for one creditor.
 data Parcel { round: Int, sums: (Usd, Usd, Usd), owner: Text, came_with: Int? = none }
 
-// Follows each parcel by the ticket's words, from whose each claim was before a step and after it.
+// Follows each parcel by README.md's rules, from whose each claim was before a step and after it.
 fn follow(edit parcels: List<Parcel>, step: Step, before: Case, after: Case) {
   number = match step {
     :move(it, _) | :correct(it, _) | :remove(it) => it

@@ -1,5 +1,4 @@
 import test_tabs { BrowserTab, css, open_tab, wait }
-import ../rules/case
 import ../rules/debt { Debt }
 import ../rules/fixtures { date, day, debt_for, lodge }
 import ../sample { sample_case }

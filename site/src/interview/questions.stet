@@ -1,5 +1,4 @@
 // The fields for each of the interview's questions.
-import time { Date }
 import widgets/combobox
 import ../desk
 import ../rules/case { Case, Creditor }

@@ -1,4 +1,5 @@
-// Puts the ranking and the payout together. Every figure on the page comes from an Estimate.
+// Puts the ranking and the payout together. An Estimate has what each claim should get in all, and
+// takes no account of the rounds that have been paid.
 import ./case { Case }
 import ./money { Usd }
 import ./payout { Payout, Tier, is_fair_share, pay_out, takes_its_fill }

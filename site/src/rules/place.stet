@@ -26,5 +26,5 @@ pub fn Place.title(self) -> Text {
   }
 }
 
-// An offset or rejected slice isn't waiting for money.
+// An offset or rejected slice is never paid.
 pub fn Place.is_payable(self) -> Bool { self is :secured | :general(_) }

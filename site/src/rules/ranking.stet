@@ -174,7 +174,7 @@ pub fn rank(case: Case) -> List<Ranked> {
     }
   }
 
-  // No pledge is secured while an earlier one on that property has a part waiting in line.
+  // No pledge is secured while an earlier one on that property has a part in line.
   claim every earlier in result {
     every later in result {
       if earlier.debt.property == later.debt.property

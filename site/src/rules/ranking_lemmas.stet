@@ -52,7 +52,7 @@ proof fn caps_outlast_offsets(claims: [Ranked], case: Case) {
   }
 }
 
-spec fn waiting_total(claims: [Ranked], creditor: Text) -> Int {
+spec fn in_line_total(claims: [Ranked], creditor: Text) -> Int {
   claims.sum(it => if it.debt.creditor == creditor { it.split.unsecured().units } else { 0 })
 }
 
@@ -71,7 +71,7 @@ proof fn creditor_adds_up(claims: [Ranked], key: Text, case: Case) {
   claim pledges.unrejected_total(claims.map(it => it.number), key, case)
     == pledges.secured_for(claims.map(it => it.cover), key)
       + offset_total(claims, key)
-      + waiting_total(claims, key)
+      + in_line_total(claims, key)
 }
 
 // The balance keeps back just what the offset then takes, so a creditor whose balance has stopped a
@@ -109,21 +109,21 @@ proof fn pledges_outlast_offsets(claims: [Ranked], case: Case) {
     prove pledges.unrejected_total(case.debts.keys(), key, case)
       == pledges.unrejected_total(claims.map(it => it.number), key, case)
     prove offset_total(claims, key) == case.creditors[key].owes_company.units
-      or waiting_total(claims, key) == 0
+      or in_line_total(claims, key) == 0
   }
 
   prove every it in claims {
     it.split.secured.units <= pledges.secured_for(covers, it.debt.creditor)
-      and it.split.unsecured().units <= waiting_total(claims, it.debt.creditor)
+      and it.split.unsecured().units <= in_line_total(claims, it.debt.creditor)
   }
 
   prove every it in claims {
-    it.split.secured != it.cover.balance or waiting_total(claims, it.debt.creditor) == 0
+    it.split.secured != it.cover.balance or in_line_total(claims, it.debt.creditor) == 0
   }
 }
 
 spec fn balance_meets_offset(claims: [Ranked], key: Text, case: Case) -> Bool {
   secured = pledges.secured_for(claims.map(it => it.cover), key)
   (secured == 0 or offset_total(claims, key) == case.creditors[key].owes_company.units)
-    and (secured < pledges.opening_balance(key, case) or waiting_total(claims, key) == 0)
+    and (secured < pledges.opening_balance(key, case) or in_line_total(claims, key) == 0)
 }

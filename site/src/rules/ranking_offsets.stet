@@ -38,10 +38,10 @@ fn offset_class(edit claims: List<Ranked>, edit taken: Map<Text, Usd>, class: Cl
     invariant is_offset_up_to(class.rank(), at, claims, case)
     invariant offsets_in_order(claims)
 
-    waiting = claims[at].in_class(class)
-    if waiting == 0 { continue }
+    in_line = claims[at].in_class(class)
+    if in_line == 0 { continue }
     edit total = taken.get_or_insert(claims[at].debt.creditor, 0)
-    amount = min(waiting, case.creditor_of(claims[at].debt).owes_company - total)
+    amount = min(in_line, case.creditor_of(claims[at].debt).owes_company - total)
     total += amount
     spec before = claims
     claims[at].take_offset(class, amount)

@@ -17,7 +17,7 @@ test "new limits and money reach every class" {
   // 91 of the tax's 273 days are now in its window, and the freight claim is no longer late.
   owed = tab.texts(css(".tiers small")).map(it => Text(it.cut(' ').0))
   expect owed == ["$14,000.00", "$10,000.00", "$4,000.00", "$7,333.33", "$122,966.67", "$28,300.00"]
-  expect tab.has_text(css(".line"), "pays every class in full, with $315,900.00 left over.")
+  expect tab.has_text(css(".fund-queue"), "pays every class in full, with $315,900.00 left over.")
 }
 
 test "the windows for wages and deposits can be shortened" {

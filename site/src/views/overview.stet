@@ -3,8 +3,8 @@ import icons { Icon }
 import ../app { Layout }
 import ../desk
 import ../words/figures { date_text, dollars }
+import ./fund_queue { FundQueue }
 import ./joined { JoinedNotice }
-import ./line { Line }
 import ./register { Register }
 
 view Overview() at "/" in Layout {
@@ -38,7 +38,7 @@ view Overview() at "/" in Layout {
       </div>
     } else {
       <Totals/>
-      <Line/>
+      <FundQueue/>
       <Register/>
     }
   </main>

@@ -57,7 +57,7 @@ test "removing a secured claim says that its property stays" {
   tab.click("Remove")
   expect tab.has_text(css("dialog"), "Forklift stays in the case")
   tab.click("Remove the claim")
-  expect tab.has_text(css(".line"), "The general fund of $100,420.00")
+  expect tab.has_text(css(".fund-queue"), "The general fund of $100,420.00")
 }
 
 test "a claim's screen has what its creditor has been paid, leaving out the security" {

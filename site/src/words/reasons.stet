@@ -27,7 +27,7 @@ pub fn why_ranked(
   sentences.join(" ")
 }
 
-// Explains what a slice is expected to be paid. It's none for one that isn't waiting for money.
+// Explains what a slice is expected to be paid. It's none for one that's offset or rejected.
 pub fn why_paid(slice: Slice, estimate: Estimate) -> Text? {
   if slice.place == :secured { return "It is paid from the sale of the property." }
   :general(class) = slice.place else return none

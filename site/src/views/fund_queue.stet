@@ -6,7 +6,7 @@ import ../rules/payout { Tier }
 import ../words/figures { dollars, percent }
 import ./drawing { scaled, tone }
 
-pub view Line() {
+pub view FundQueue() {
   var trial_fund: Usd? = none
   live shown = if @trial_fund is some(fund) { desk.estimate.with_fund(fund) } else { desk.estimate }
 
@@ -15,14 +15,14 @@ pub view Line() {
     Window.focus("trial-fund")
   }
 
-  <section class="card stack line" aria-label="The line for the general fund">
+  <section class="card stack fund-queue" aria-label="The line for the general fund">
     <hgroup>
       <h2>"How far the money goes"</h2>
       <p role="status">{verdict(@shown, is_trial: @trial_fund is not none)}</p>
     </hgroup>
     if @shown.in_line() > 0 {
       <div>
-        <Queue estimate={@shown} on.move={@trial_fund = value}/>
+        <Bar estimate={@shown} on.move={@trial_fund = value}/>
         <p class="hint muted">
           if @trial_fund is none {
             "Solid is paid, and hatched is not. Drag the marker to try more or less money."
@@ -39,7 +39,7 @@ pub view Line() {
   </section>
 }
 
-view Queue(estimate: Estimate, on.move: Usd) {
+view Bar(estimate: Estimate, on.move: Usd) {
   owed = estimate.in_line()
   most = owed.to_int(:up)
 
