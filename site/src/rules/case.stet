@@ -60,7 +60,7 @@ pub type Case {
 pub Case is Json {
   is_saved = true
   version = 6
-  fn upgrade(take old: CaseV5) -> Case { with_moves_marked(old) }
+  fn upgrade(take old: CaseV5) -> Case { upgrade_to_v6(old) }
 }
 
 // Every cent that's been paid belongs to a creditor who has a claim.
