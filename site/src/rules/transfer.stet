@@ -1,5 +1,5 @@
 // How recorded payments change hands. What a round held or left waiting goes the same way.
-import ./ledger { Payment, Round, cents_paid, keeps_record }
+import ./ledger { Payment, Round, cents_in, cents_paid, keeps_record }
 
 // A whole transfer takes every row of a schedule that belongs to `from`. That happens when a
 // creditor is renamed, and when their last claim moves or is removed, in which case `to` is none.
@@ -12,10 +12,19 @@ pub fn after_transfer(rounds: [Round], transfer: Transfer) -> List<Round> {
   claim keeps_record(rounds, result) and moves_rows(rounds, result, transfer)
   claim if transfer.is_whole { moves_total(rounds, result, transfer.from, transfer.to) }
 
-  rounds.map(round => Round {
-    ..round,
-    payments: round.payments.map(it => row_after(it, transfer)),
-  })
+  rounds.map(round => round_after(round, transfer))
+}
+
+fn round_after(round: Round, transfer: Transfer) -> Round {
+  claim if transfer.is_whole {
+    every key: Text {
+      cents_in(result.payments, key)
+        == (if key == transfer.from { 0 } else { cents_in(round.payments, key) })
+          + if some(key) == transfer.to { cents_in(round.payments, transfer.from) } else { 0 }
+    }
+  }
+
+  Round { ..round, payments: round.payments.map(it => row_after(it, transfer)) }
 }
 
 fn row_after(row: Payment, transfer: Transfer) -> Payment {
