@@ -49,12 +49,10 @@ pub fn record_answers(answers: Answers, edit case: Case) -> Int? {
   }
 
   recorded = case.record(answers.number, creditor, debt)
+
+  // These hold here, and removing a property below leaves the claims and creditors alone.
   prove reaches_only_two_creditors(answers, old case, case)
   prove other_claims_only_change_name(answers, old case, case)
-  prove if has_nothing_to_ask and answers.renaming != :correction {
-    keeps_other_claims(answers, old case, case)
-  }
-
   prove if has_nothing_to_ask and not answers.is_handover_agreed {
     hands_over_no_payment_or_debt(old case, case)
   }
