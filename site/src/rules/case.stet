@@ -250,6 +250,7 @@ pub fn Case.rename_creditor(edit self, key: Str, renamed: Creditor) {
 
   claim keeps_creditors(old self, self, apart_from: creditor_key(renamed.name))
   claim keeps_estate(old self, self) and @next_number == old @next_number
+  claim moves_rows(old @rounds, @rounds, Transfer { from: key, to: creditor_key(renamed.name) })
   claim moves_total(old @rounds, @rounds, from: key, to: creditor_key(renamed.name))
 
   new_key = creditor_key(renamed.name)
